@@ -1,0 +1,101 @@
+import random
+
+// Walks every chunk and every free list, checks that they agree, and returns the free lengths.
+fn Arena.audit(self) -> List<Size> {
+  var lengths = List<Size>(), unseen = Set<Address>(), used = 0, in_use = 0
+  var address = word_size, follows_free = false
+  while address < @capacity {
+    length = @length(address)
+    is_free = @tag(address) & free_flag != 0
+    expect (@tag(address) & follows_free_flag != 0) == follows_free
+    expect @is_in_use(address) == not is_free
+    if is_free {
+      expect not follows_free
+      expect @load(address + length - 2 * word_size) == u64(length)
+      lengths.push(length)
+      if length >= shortest_listed { unseen.add(address) }
+    } else {
+      used += length
+      in_use += 1
+    }
+
+    follows_free = is_free
+    address += length
+  }
+
+  expect address == @capacity + word_size
+  expect used == @used_bytes and in_use == @starts.count()
+  for class in 1..=class_of(@capacity) {
+    var previous: Address = no_address, chunk = @free_lists[class]
+    expect (@stocked_classes.first_above(class - 1) == class) == (chunk != no_address)
+    while chunk != no_address {
+      expect unseen.swap_remove(chunk) and class_of(@length(chunk)) == class
+      expect @load(chunk + previous_field) == u64(previous)
+      (previous, chunk) = (chunk, Address(@load(chunk + next_field)))
+    }
+  }
+
+  expect unseen.is_empty()
+  lengths
+}
+
+test "neighbors are joined, in whatever order they're released" {
+  var arena = Arena.new(96)
+  addresses = [try arena.allocate(24), try arena.allocate(24), try arena.allocate(24)]
+  expect arena.allocate(24) is none
+  for at in each([0, 1, 2], [0, 2, 1], [1, 0, 2], [1, 2, 0], [2, 0, 1], [2, 1, 0]) {
+    arena.release(addresses[at])
+  }
+
+  expect arena.audit() == [96]
+}
+
+test "a leftover that's too short for a list comes back with its neighbor" {
+  var arena = Arena.new(48)
+  address = try arena.allocate(24)
+  expect arena.audit() == [16]
+  arena.release(address)
+  expect arena.audit() == [48]
+}
+
+test "a chunk that fits is found behind a shorter one of the same class" {
+  var arena = Arena.new(1040 + 32 + 1024)
+  longer = try arena.allocate(1032)
+  _ = try arena.allocate(24)
+  shorter = try arena.allocate(1016)
+  arena.release(longer)
+  arena.release(shorter)
+  expect arena.allocate(1032) == longer
+}
+
+test "an arena too small for any chunk is just full" {
+  var arena = Arena.new(each(0, 15, 16, 31))
+  expect arena.allocate(24) is none
+  expect arena.audit().sum() == arena.capacity
+}
+
+test "chunks keep their bytes, and a request fails only if nothing fits" (seed: u32) {
+  var rng = random.new(seed), arena = Arena.new(12_000), chunks = List<(Address, List<u8>)>()
+  for step in 0..200 {
+    if chunks.is_empty() or rng.chance(0.6) {
+      size = 9 + rng.below(if rng.chance(0.3) { 1500 } else { 100 })
+      fits = arena.audit().any(length => length >= size + 8)
+      found = arena.allocate(size)
+      expect (found is not none) == fits
+      address = found else continue
+      arena.body(address).fill(u8(step))
+      chunks.push((address, List.filled(size, u8(step))))
+    } else {
+      (address, contents) = chunks.swap_remove(rng.below(chunks.size))
+      expect arena.body(address) == contents
+      arena.release(address)
+    }
+  }
+
+  for (address, contents) in chunks {
+    expect arena.body(address) == contents
+    arena.release(address)
+  }
+
+  expect arena.audit() == [12_000]
+}

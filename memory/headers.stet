@@ -31,6 +31,10 @@ pub fn set_death(edit arena: Arena, block: Address, died: Stamp) {
   arena.store(block + death_field, u64(died))
 }
 
+pub fn next_dead(arena: Arena, block: Address) -> Address {
+  Address(arena.load(block + next_dead_field))
+}
+
 pub fn set_next_dead(edit arena: Arena, block: Address, next: Address) {
   arena.store(block + next_dead_field, u64(next))
 }

@@ -3,7 +3,8 @@
 pub module
 
 import ./memory/arena { Address, Arena, chunk_length }
-import ./memory/headers { Stamp, beginning, header_size }
+import ./memory/headers { Stamp, beginning, header_size, not_yet }
+import ./snapshots/timeline { Timeline }
 
 // Refers to a block. No two blocks of a heap share a birth stamp, so a handle never finds whatever
 // took its block's place. Nothing ties it to one heap, so use it only with the one it came from.
@@ -11,30 +12,51 @@ pub type Block { address: Address, birth: Stamp }
 
 pub Block is Equal
 
+// Refers to a snapshot, which lasts until it's passed to `Heap.drop`. An older one is `<` a newer
+// one. Like a Block, it's only for the heap that it came from.
+pub type Snapshot { stamp: Stamp }
+
+pub Snapshot is Equal
+pub Snapshot is Ordered
+
+// A block is `held` if it has been freed and a snapshot still sees it.
+pub type State = live | held | released
+
 // Why a call was refused. A call that's refused changes nothing.
-pub type Refusal = full | freed
+pub type Refusal = full | freed | frozen | dropped | not_in_snapshot
 
 Refusal is Shown {
   fn text(self) -> LogLine {
     match self {
       :full => "the heap has no free stretch that's long enough"
       :freed => "the block has been freed"
+      :frozen => "the block can't be changed while a snapshot sees it"
+      :dropped => "the snapshot has been dropped"
+      :not_in_snapshot => "the block wasn't live when the snapshot was taken"
     }
   }
 }
 
 // It's unique so that a slip can't copy all of its memory.
-pub unique type Heap { arena: Arena, clock: Stamp = beginning }
+pub unique type Heap {
+  // The bytes of the blocks that have been freed, and that snapshots still hold.
+  pub readonly held_bytes: Size = 0,
+  arena: Arena,
+  timeline: Timeline,
+  clock: Stamp = beginning,
+}
 
 // Returns the bytes that a block of this size takes in a heap: its contents and a 32-byte header,
 // rounded up to a multiple of 16. Every count of bytes in this package is a sum of footprints.
 pub fn footprint(size: Size) -> Int { chunk_length(header_size + size) }
 
 // Makes an empty heap. The capacity is in bytes, and is rounded down to a multiple of 16.
-pub fn Heap.new(capacity: Size) -> Heap { Heap { arena: Arena.new(capacity) } }
+pub fn Heap.new(capacity: Size) -> Heap {
+  Heap { arena: Arena.new(capacity), timeline: Timeline.new() }
+}
 
 // The bytes of the blocks that haven't been freed.
-pub fn Heap.live_bytes(self) -> Size { @arena.used_bytes }
+pub fn Heap.live_bytes(self) -> Size { @arena.used_bytes - @held_bytes }
 
 // The bytes that new blocks can use. They may be in several stretches.
 pub fn Heap.free_bytes(self) -> Size { @arena.capacity - @arena.used_bytes }
@@ -53,22 +75,68 @@ pub fn Heap.allocate_zeroed(edit self, size: Size) -> Block fails Refusal {
   block
 }
 
+// Says how far along its life a block is.
+pub fn Heap.state(self, block: Block) -> State {
+  if not @has(block) { return :released }
+  if headers.death(@arena, block.address) == not_yet { :live } else { :held }
+}
+
 // Returns the contents of a block that hasn't been freed, without copying them.
 pub fn Heap.read(self, block: Block) -> [u8] fails Refusal {
-  if not @has(block) { fail :freed }
+  if @state(block) is not :live { fail :freed }
   @contents(block)
 }
 
-// Returns a block's contents, to change in place.
+// Returns the contents of a block that was live when the snapshot was taken. Any other block is
+// refused, even if it's still in memory, so the answer never depends on the other snapshots.
+pub fn Heap.read_at(self, snapshot: Snapshot, block: Block) -> [u8] fails Refusal {
+  if not @timeline.has(snapshot.stamp) { fail :dropped }
+  was_live = @has(block) and block.birth < snapshot.stamp < headers.death(@arena, block.address)
+  if not was_live { fail :not_in_snapshot }
+  @contents(block)
+}
+
+// Returns a block's contents, to change in place. It's refused while a snapshot sees the block, so
+// then allocate a new one, and free this one.
 pub fn Heap.writable(edit self, block: Block) -> edit [u8] fails Refusal {
-  if not @has(block) { fail :freed }
+  if @state(block) is not :live { fail :freed }
+  if @timeline.has_snapshot_after(block.birth) { fail :frozen }
   @contents(block)
 }
 
-// Ends a block's life.
+// Ends a block's life. It's released at once, unless a snapshot taken since its birth remains.
 pub fn Heap.free(edit self, block: Block) fails Refusal {
-  if not @has(block) { fail :freed }
-  @arena.release(block.address)
+  if @state(block) is not :live { fail :freed }
+  if @timeline.hold(edit @arena, block.address, block.birth) {
+    death = @next_stamp()
+    headers.set_death(edit @arena, block.address, death)
+    @held_bytes += @arena.length(block.address)
+  } else {
+    @arena.release(block.address)
+  }
+}
+
+// Takes a snapshot, which sees the blocks that are live now. It copies nothing, and needs no room
+// in the heap.
+pub fn Heap.snapshot(edit self) -> Snapshot {
+  stamp = @next_stamp()
+  @timeline.add(stamp)
+  Snapshot { stamp }
+}
+
+// Lists the snapshots that haven't been dropped, oldest first.
+pub fn Heap.snapshots(self) -> List<Snapshot> {
+  @timeline.snapshots().map(stamp => Snapshot { stamp })
+}
+
+// Drops a snapshot of any age, releases the blocks that only it held, and returns their bytes.
+pub fn Heap.drop(edit self, snapshot: Snapshot) -> ignorable Size fails Refusal {
+  if not @timeline.has(snapshot.stamp) { fail :dropped }
+  free_before = @free_bytes()
+  @timeline.drop(edit @arena, snapshot.stamp)
+  released = @free_bytes() - free_before
+  @held_bytes -= released
+  released
 }
 
 fn Heap.next_stamp(edit self) -> Stamp {

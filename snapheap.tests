@@ -59,3 +59,86 @@ test "one block can fill the heap, and a larger one is refused" {
   expect heap.free_bytes() == 0
   expect heap.allocate("") fails :full
 }
+
+test "a freed block is held until the last snapshot that sees it is dropped" {
+  var heap = Heap.new(1024)
+  otter = heap.allocate("otter")
+  var readers: List<Snapshot> = [heap.snapshot(), heap.snapshot(), heap.snapshot()]
+  heap.free(otter)
+  expect heap.drop(readers.remove(each(0..3))) == 0
+  expect heap.drop(readers.remove(each(0..2))) == 0
+  expect heap.state(otter) == :held and heap.held_bytes == 48 and heap.live_bytes() == 0
+  expect heap.read_at(readers[0], otter) == "otter".bytes
+
+  expect heap.drop(readers[0]) == 48
+  expect heap.state(otter) == :released and heap.held_bytes == 0 and heap.free_bytes() == 1024
+}
+
+test "snapshots from before a block's birth or after its death neither see it nor hold it" {
+  var heap = Heap.new(1024)
+  before = heap.snapshot()
+  otter = heap.allocate("otter")
+  during = heap.snapshot()
+  heap.free(otter)
+  after = heap.snapshot()
+  expect heap.read_at(each(before, after), otter) fails :not_in_snapshot
+  expect heap.drop(during) == 48
+  expect heap.snapshots() == [before, after] and before < after
+}
+
+test "an ancient snapshot never holds a later block, so a small heap lasts forever" {
+  var heap = Heap.new(3 * 48)
+  original = heap.allocate("revision 0")
+  ancient = heap.snapshot()
+  var current = copy original
+  for revision in 1..=1000 {
+    reader = heap.snapshot()
+    heap.free(replace(edit current, heap.allocate("revision {revision}")))
+    heap.drop(reader)
+    expect heap.held_bytes == 48
+  }
+
+  expect heap.read_at(ancient, original) == "revision 0".bytes
+}
+
+test "a held block can't be freed again, changed or read as live" {
+  var heap = Heap.new(1024)
+  otter = heap.allocate("otter")
+  reader = heap.snapshot()
+  heap.free(otter)
+  expect heap.free(otter) fails :freed
+  expect heap.writable(otter) fails :freed
+  expect heap.read(otter) fails :freed
+  expect heap.drop(reader) == 48
+}
+
+test "a block is frozen just while a snapshot sees it" {
+  var heap = Heap.new(1024)
+  _ = heap.snapshot()
+  otter = heap.allocate("otter")
+  reader = heap.snapshot()
+  expect heap.writable(otter) fails :frozen
+  heap.drop(reader)
+  heap.writable(otter)[0] = 'u'
+  expect heap.read(otter) == "utter".bytes
+}
+
+test "a dropped snapshot isn't mistaken for the next one" {
+  var heap = Heap.new(1024)
+  otter = heap.allocate("otter")
+  dropped = heap.snapshot()
+  heap.drop(dropped)
+  _ = heap.snapshot()
+  expect heap.drop(dropped) fails :dropped
+  expect heap.read_at(dropped, otter) fails :dropped
+}
+
+test "a full heap can still take a snapshot, free and drop" {
+  var heap = Heap.new(48)
+  otter = heap.allocate("otter")
+  reader = heap.snapshot()
+  heap.free(otter)
+  expect heap.allocate("heron") fails :full
+  heap.drop(reader)
+  expect heap.allocate("heron") succeeds
+}

@@ -23,7 +23,7 @@ pub Snapshot is Ordered
 pub type State = live | held | released
 
 // Why a call was refused. A call that's refused changes nothing.
-pub type Refusal = full | freed | frozen | dropped | not_in_snapshot
+pub type Refusal = full | freed | frozen | dropped | not_in_snapshot | backward_range
 
 Refusal is Shown {
   fn text(self) -> LogLine {
@@ -33,6 +33,7 @@ Refusal is Shown {
       :frozen => "the block can't be changed while a snapshot sees it"
       :dropped => "the snapshot has been dropped"
       :not_in_snapshot => "the block wasn't live when the snapshot was taken"
+      :backward_range => "the range's oldest snapshot is newer than its newest"
     }
   }
 }
@@ -131,12 +132,30 @@ pub fn Heap.snapshots(self) -> List<Snapshot> {
 
 // Drops a snapshot of any age, releases the blocks that only it held, and returns their bytes.
 pub fn Heap.drop(edit self, snapshot: Snapshot) -> ignorable Size fails Refusal {
-  if not @timeline.has(snapshot.stamp) { fail :dropped }
+  @drop_range(snapshot, snapshot)
+}
+
+// Drops `oldest`, `newest` and every snapshot between them, and returns the bytes released.
+pub fn Heap.drop_range(edit self, oldest: Snapshot, newest: Snapshot) -> ignorable Size
+    fails Refusal {
+  @check_range(oldest, newest)
   free_before = @free_bytes()
-  @timeline.drop(edit @arena, snapshot.stamp)
+  @timeline.drop_range(edit @arena, oldest.stamp, newest.stamp)
   released = @free_bytes() - free_before
   @held_bytes -= released
   released
+}
+
+// Returns the bytes that `drop_range` would release now. That can be more than the sum for each
+// snapshot alone, since a block that several of them share is only released when they've all gone.
+pub fn Heap.recoverable(self, oldest: Snapshot, newest: Snapshot) -> Size fails Refusal {
+  @check_range(oldest, newest)
+  @timeline.recoverable(oldest.stamp, newest.stamp)
+}
+
+fn Heap.check_range(self, oldest: Snapshot, newest: Snapshot) fails Refusal {
+  if not @timeline.has(oldest.stamp) or not @timeline.has(newest.stamp) { fail :dropped }
+  if oldest > newest { fail :backward_range }
 }
 
 fn Heap.next_stamp(edit self) -> Stamp {

@@ -142,3 +142,36 @@ test "a full heap can still take a snapshot, free and drop" {
   heap.drop(reader)
   expect heap.allocate("heron") succeeds
 }
+
+test "a range recovers what its snapshots share, though none of them would alone" {
+  var heap = Heap.new(1024)
+  old_block = heap.allocate_zeroed(100)
+  ancient = heap.snapshot()
+  shared = heap.allocate_zeroed(16)
+  first = heap.snapshot()
+  second = heap.snapshot()
+  heap.free(old_block)
+  heap.free(shared)
+  latest = heap.snapshot()
+
+  expect heap.recoverable(first, first) == 0 and heap.recoverable(second, second) == 0
+  expect heap.recoverable(first, second) == 48
+  expect heap.recoverable(ancient, latest) == 48 + 144
+  expect heap.drop_range(first, second) == 48
+  expect heap.snapshots() == [ancient, latest]
+  expect heap.recoverable(ancient, ancient) == 144
+}
+
+test "a range that's backward, or has lost an end, is refused" {
+  var heap = Heap.new(0)
+  [a, b, c, d] = [heap.snapshot(), heap.snapshot(), heap.snapshot(), heap.snapshot()]
+  heap.drop(b)
+  expect heap.recoverable(d, c) fails :backward_range
+  expect heap.drop_range(d, c) fails :backward_range
+  for (oldest, newest) in [(a, b), (b, d)] {
+    expect heap.recoverable(oldest, newest) fails :dropped
+    expect heap.drop_range(oldest, newest) fails :dropped
+  }
+
+  expect heap.snapshots() == [a, c, d]
+}

@@ -39,6 +39,26 @@ pub fn Timeline.drop(edit self, edit arena: Arena, snapshot: Stamp) {
   if heir != beginning { @dead_list(heir).merge(edit arena, dead) }
 }
 
+// Drops the snapshots from `oldest` to `newest`. Going in that order hands each list straight to
+// the snapshot before the range, so no run is moved twice.
+pub fn Timeline.drop_range(edit self, edit arena: Arena, oldest: Stamp, newest: Stamp) {
+  while @dead_lists.iter().at_least(oldest).first()?.key is some(snapshot) and snapshot <= newest {
+    @drop(edit arena, snapshot)
+  }
+}
+
+// Returns the bytes that `drop_range` would release. No snapshot after the range sees the blocks on
+// the range's lists, so each of them stays only if the snapshot just before the range sees it.
+pub fn Timeline.recoverable(self, oldest: Stamp, newest: Stamp) -> Size {
+  heir = @before(oldest)
+  var bytes: Size = 0
+  for entry in @dead_lists.iter().at_least(oldest).at_most(newest) {
+    bytes += entry.value.bytes_unseen_by(heir)
+  }
+
+  bytes
+}
+
 // Returns the snapshot before this one, or else `beginning`, which sees no blocks.
 fn Timeline.before(self, snapshot: Stamp) -> Stamp {
   @dead_lists.iter().less_than(snapshot).descending().first()?.key else beginning

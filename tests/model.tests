@@ -1,0 +1,171 @@
+// Compares the heap with a model that's written from the spec's words. The model has no stamps and
+// no dead lists: each snapshot is a copy of the set of blocks that were live when it was taken.
+import random
+import snapheap { Block, Heap, Snapshot, State }
+
+data ModelBlock { handle: Block, contents: List<u8>, is_freed: Bool = false }
+data ModelSnapshot { handle: Snapshot, sees: Set<Int> }
+
+// A block's id is its position in `blocks`, which keeps every block that there has ever been.
+data Model { capacity: Size, blocks: List<ModelBlock> = [], snapshots: List<ModelSnapshot> = [] }
+
+fn Model.ids(self) -> List<Int> { List.filled_by(@blocks.size, id => id) }
+
+fn is_seen(id: Int, snapshots: [ModelSnapshot]) -> Bool { snapshots.any(each => each.sees.has(id)) }
+
+fn Model.state(self, id: Int) -> State {
+  if not @blocks[id].is_freed { :live } else if is_seen(id, @snapshots) { :held } else { :released }
+}
+
+fn Model.ids_in(self, state: State) -> List<Int> { @ids().filter(id => @state(id) == state) }
+
+fn Model.bytes(self, ids: [Int]) -> Int {
+  ids.sum(id => 32 + (@blocks[id].contents.size + 15) / 16 * 16)
+}
+
+fn Model.recoverable(self, first: Int, last: Int) -> Int {
+  @bytes(@ids_in(:held).filter(id => {
+    not is_seen(id, @snapshots[..first]) and not is_seen(id, @snapshots[last + 1..])
+  }))
+}
+
+// A step's numbers are a size, or else pick among the blocks or snapshots that there are.
+type Step = allocate(u8) | write(u8) | free(u8) | snapshot | drop(u8) | drop_range(u8, u8)
+
+fn take_step(edit heap: Heap, edit model: Model, step: Step) {
+  match step {
+    :allocate(size) => {
+      contents = List.filled_by(size, at => u8.wrap(31 * model.blocks.size + at))
+      model.blocks.push(ModelBlock { handle: heap.allocate(contents), contents })
+    }
+    :write(pick) => if not model.blocks.is_empty() {
+      write(edit heap, edit model, Int(pick) % model.blocks.size)
+    }
+    :free(pick) => if not model.blocks.is_empty() {
+      edit block = model.blocks[Int(pick) % model.blocks.size]
+      if block.is_freed {
+        expect heap.free(block.handle) fails :freed
+      } else {
+        heap.free(block.handle)
+      }
+
+      block.is_freed = true
+    }
+    :snapshot => {
+      sees = Set.of(model.ids_in(:live))
+      model.snapshots.push(ModelSnapshot { handle: heap.snapshot(), sees })
+    }
+    :drop(pick) => if not model.snapshots.is_empty() {
+      at = Int(pick) % model.snapshots.size
+      expect heap.drop(model.snapshots[at].handle) == model.recoverable(at, at)
+      model.snapshots.remove(at)
+    }
+    :drop_range(pick, more) => if not model.snapshots.is_empty() {
+      first = Int(pick) % model.snapshots.size
+      last = first + Int(more) % (model.snapshots.size - first)
+      released = heap.drop_range(model.snapshots[first].handle, model.snapshots[last].handle)
+      expect released == model.recoverable(first, last)
+      model.snapshots.remove_range(first, last + 1)
+    }
+  }
+}
+
+fn write(edit heap: Heap, edit model: Model, id: Int) {
+  handle = model.blocks[id].handle
+  if model.blocks[id].is_freed {
+    expect heap.writable(handle) fails :freed
+  } else if is_seen(id, model.snapshots) {
+    expect heap.writable(handle) fails :frozen
+  } else {
+    heap.writable(handle).reverse()
+    model.blocks[id].contents.reverse()
+  }
+}
+
+// Asks the heap everything that can be asked, of every block, snapshot and range.
+fn expect_agreement(heap: Heap, model: Model) {
+  expect heap.snapshots() == model.snapshots.map(each => each.handle)
+  expect heap.live_bytes() == model.bytes(model.ids_in(:live))
+  expect heap.held_bytes == model.bytes(model.ids_in(:held))
+  expect heap.live_bytes() + heap.held_bytes + heap.free_bytes() == model.capacity
+
+  for id, block in model.blocks {
+    expect heap.state(block.handle) == model.state(id)
+    if block.is_freed {
+      expect heap.read(block.handle) fails :freed
+    } else {
+      expect heap.read(block.handle) == block.contents
+    }
+
+    for snapshot in model.snapshots {
+      if snapshot.sees.has(id) {
+        expect heap.read_at(snapshot.handle, block.handle) == block.contents
+      } else {
+        expect heap.read_at(snapshot.handle, block.handle) fails :not_in_snapshot
+      }
+    }
+  }
+
+  for last, newest in model.snapshots {
+    for first, oldest in model.snapshots[..last + 1] {
+      expect heap.recoverable(oldest.handle, newest.handle) == model.recoverable(first, last)
+    }
+  }
+}
+
+// Compares the two after every `stride` steps, and ends by checking that no room was lost.
+fn compare(steps: [Step], stride: Int = 1) {
+  var model = Model { capacity: 288 * (steps.size + 1) }  // No step can take more than 288 bytes.
+  var heap = Heap.new(model.capacity)
+  for at, step in steps {
+    take_step(edit heap, edit model, step)
+    if (at + 1) % stride == 0 { expect_agreement(heap, model) }
+  }
+
+  for id in model.ids_in(:live) { heap.free(model.blocks[id].handle) }
+  for snapshot in model.snapshots { heap.drop(snapshot.handle) }
+  expect heap.allocate_zeroed(model.capacity - 32) succeeds
+}
+
+type Steps = List<Step> where it.size <= 80
+
+test "the heap agrees with the model" (steps: Steps) { compare(steps) }
+
+// Generated lists seldom pile up snapshots, so these runs take more of them than they drop.
+test "the heap agrees with the model over a long run with many snapshots" (seed: u32) {
+  var rng = random.new(seed)
+  steps = List.filled_by(240, _ => {
+    pick = u8(rng.below(256))
+    match rng.below(20) {
+      0..=5 => Step.allocate(pick)
+      6..=12 => :free(pick)
+      13..=16 => :snapshot
+      17 => :write(pick)
+      18 => :drop(pick)
+      else => :drop_range(pick, u8(rng.below(3)))
+    }
+  })
+
+  compare(steps, stride: 40)
+}
+
+test "every lifetime among four snapshots, which are dropped in every order" {
+  // There are five gaps around the snapshots. A block is born in one, and freed in it or a later
+  // one.
+  var steps = List<Step>(), death_gaps = List<Int>()
+  for gap in 0..5 {
+    for death_gap in gap..5 {
+      steps.push(:allocate(u8(16 * death_gaps.size)))
+      death_gaps.push(death_gap)
+    }
+
+    for id, death_gap in death_gaps {
+      if death_gap == gap { steps.push(:free(u8(id))) }
+    }
+
+    if gap < 4 { steps.push(:snapshot) }
+  }
+
+  for pick in [each(0..4), each(0..3), each(0..2), 0] { steps.push(:drop(u8(pick))) }
+  compare(steps)
+}

@@ -12,6 +12,29 @@ pub type Block { address: Address, birth: Stamp }
 
 pub Block is Equal
 
+// The size of `Block.to_bytes`.
+pub const handle_size = 16
+
+// Encodes a handle so that another block can hold it, as an index or a tree's node does. That
+// doesn't keep the block alive, since only `Heap.free` and snapshots decide that.
+pub fn Block.to_bytes(self) -> [u8; handle_size] {
+  claim Block.from_bytes(result) == self
+
+  var bytes = [u8(0); handle_size]
+  bytes.store_le64(0, u64(@address))
+  bytes.store_le64(8, u64(@birth))
+  bytes
+}
+
+// Decodes a handle, or returns none if the bytes can't be one. A heap treats a handle that it never
+// gave out as one whose block has been released.
+pub fn Block.from_bytes(bytes: [u8]) -> Block? {
+  claim never panics
+
+  if bytes.size != handle_size { return none }
+  Block { address: try Address.of(bytes.load_le64(0)), birth: Stamp(bytes.load_le64(8)) }
+}
+
 // Refers to a snapshot, which lasts until it's passed to `Heap.drop`. An older one is `<` a newer
 // one. Like a Block, it's only for the heap that it came from.
 pub type Snapshot { stamp: Stamp }

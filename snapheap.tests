@@ -175,3 +175,29 @@ test "a range that's backward, or has lost an end, is refused" {
 
   expect heap.snapshots() == [a, c, d]
 }
+
+test "a reader follows a handle that's stored in a block" {
+  var heap = Heap.new(1024)
+  otter = heap.allocate("otter")
+  index = heap.allocate(otter.to_bytes())
+  reader = heap.snapshot()
+  heap.free(index)
+  heap.free(otter)
+  found = try Block.from_bytes(heap.read_at(reader, index))
+  expect heap.read_at(reader, found) == "otter".bytes
+}
+
+expect Block.from_bytes("too short") is none
+expect Block.from_bytes([u8(255); handle_size]) is none
+
+test "a handle with one bit changed finds no block" {
+  var heap = Heap.new(1024)
+  blocks = List.filled_by(8, _ => heap.allocate(""))
+  for bit in 0..8 * handle_size {
+    var bytes = blocks[3].to_bytes()
+    bytes[bit / 8] ^= u8(1) << (bit % 8)
+    damaged = Block.from_bytes(bytes) else continue
+    expect heap.state(damaged) == :released
+    expect heap.free(damaged) fails :freed
+  }
+}

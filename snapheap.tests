@@ -201,3 +201,23 @@ test "a handle with one bit changed finds no block" {
     expect heap.free(damaged) fails :freed
   }
 }
+
+test "predicting and dropping never look at the blocks that stay" {
+  var heap = Heap.new(1 << 16)
+  staying = List.filled_by(100, _ => heap.allocate(""))
+  _ = heap.allocate("neighbor")  // Releasing a block does look at the tags on either side of it.
+  ancient = heap.snapshot()
+  leaving = heap.allocate("")
+  reader = heap.snapshot()
+  for block in staying[..50] { heap.free(block) }
+  heap.free(leaving)
+
+  // Reading a size or a link from any of these headers, live or held, would now panic.
+  for block in staying {
+    for word in -1..3 { heap.arena.store(block.address + 8 * word, u64.max_value()) }
+  }
+
+  expect heap.recoverable(ancient, reader) == 51 * 32
+  expect heap.drop(reader) == 32
+  expect heap.recoverable(ancient, ancient) == 50 * 32
+}

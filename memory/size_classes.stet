@@ -20,6 +20,11 @@ pub fn class_of(length: Size) -> SizeClass {
   shift * classes_per_level + (granules >> shift)
 }
 
+// The arena relies on this when it takes a chunk from a higher class without checking its length.
+pub proof fn higher_class_is_longer(wanted: Size, found: Size) {
+  claim if class_of(found) > class_of(wanted) { found > wanted } by bits
+}
+
 // A set of classes. A bit of `levels` is set when that level's word of `classes` isn't zero.
 pub type ClassSet { levels: u64 = 0, classes: [u32; level_count] = [0; level_count] }
 

@@ -1,0 +1,54 @@
+// Readers and a writer that run as separate tasks, and share one heap through a port.
+import snapheap { Block, Heap, Refusal, Snapshot }
+import tasks
+
+shared port Feed = Article { revise, open, text, close, held_bytes }
+
+type Article { heap: Heap, entry: Block, revision: Int = 0 }
+data Edition { snapshot: Snapshot, entry: Block, revision: Int }
+
+// There's room for each reader's revision, the current one and its replacement, and no more.
+fn Article.new() -> Article {
+  var heap = Heap.new(5 * 48)
+  entry = heap.allocate("revision 0")
+  Article { heap, entry }
+}
+
+fn Article.revise(edit self) fails Refusal {
+  revised = @heap.allocate("revision {@revision + 1}")
+  @heap.free(replace(edit @entry, revised))
+  @revision += 1
+}
+
+fn Article.open(edit self) -> Edition {
+  Edition { snapshot: @heap.snapshot(), entry: @entry, revision: @revision }
+}
+
+fn Article.text(self, edition: Edition) -> List<u8> fails Refusal {
+  copy @heap.read_at(edition.snapshot, edition.entry)
+}
+
+fn Article.close(edit self, edition: Edition) fails Refusal { @heap.drop(edition.snapshot) }
+fn Article.held_bytes(self) -> Size { @heap.held_bytes }
+
+type Role = writer | reader(Duration)
+
+test "readers keep their editions while a writer runs, in any order" with Feed = Article.new() {
+  roles = [Role.writer, :reader(1ms), :reader(2ms), :reader(7ms)]
+  simulate(only: [], () => {
+    _ = tasks.map(roles, role => match role {
+      :writer => for _ in 0..20 {
+        Feed.revise()
+        _ = tasks.sleep(1ms)
+      }
+      :reader(pause) => for _ in 0..3 {
+        edition = Feed.open()
+        _ = tasks.sleep(pause)
+        expect Feed.text(edition).utf8_lossy() == "revision {edition.revision}"
+        Feed.close(edition)
+      }
+    })
+  })
+
+  expect Feed.held_bytes() == 0
+}

@@ -221,3 +221,12 @@ test "predicting and dropping never look at the blocks that stay" {
   expect heap.drop(reader) == 32
   expect heap.recoverable(ancient, ancient) == 50 * 32
 }
+
+test "a made-up handle is refused even if its stamp matches the bytes at its address" {
+  var heap = Heap.new(128)
+  real = heap.allocate("otter")
+  for address in 0..128 {
+    made_up = Block { address, birth: headers.birth(heap.arena, address) }
+    expect heap.state(made_up) == if made_up == real { :live } else { :released }
+  }
+}

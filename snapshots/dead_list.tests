@@ -28,3 +28,28 @@ test "merged lists release just the blocks that an older snapshot doesn't see" (
     for (block, first_seen) in blocks { expect arena.is_in_use(block) == (first_seen <= stamp) }
   }
 }
+
+test "a run of several blocks stays whole as it moves from list to list" {
+  var arena = Arena.new(4096), list = DeadList.new()
+  for _ in 0..3 {
+    block = try arena.allocate(headers.header_size)
+    list.add(edit arena, block, Stamp(1))
+  }
+
+  // Each heir has more runs than the list that it takes over, so it's that list's runs that move.
+  // The last heir has a run with the same key, which the moving one joins.
+  for (oldest, newest) in [(2, 3), (2, 5), (1, 6)] {
+    var heir = DeadList.new()
+    for first_seen in oldest..=newest {
+      block = try arena.allocate(headers.header_size)
+      heir.add(edit arena, block, Stamp(first_seen))
+    }
+
+    heir.merge(edit arena, list)
+    list = heir
+  }
+
+  expect list.bytes_unseen_by(headers.beginning) == arena.used_bytes
+  list.release_unseen_by(edit arena, headers.beginning)
+  expect arena.used_bytes == 0
+}

@@ -1,3 +1,113 @@
 # snapheap
 
-A heap that holds a freed block only while some snapshot taken during its life remains.
+A heap that holds a freed block only while some snapshot taken during its life remains. It suits a
+writer that keeps replacing entries while readers of different ages go on seeing the old ones.
+
+- A freed block stays intact exactly as long as a snapshot taken between its birth and its freeing
+  exists. So one ancient snapshot never holds the blocks that were born after it.
+- Snapshots can be dropped in any order, and a drop never walks the live heap.
+- The heap says beforehand exactly how many bytes dropping a range of snapshots would recover.
+
+## Using it
+Add the package to your project with `stet add PATH_TO_THIS_FOLDER local/snapheap`.
+
+```stet
+import local/snapheap { Heap }
+
+fn main() {
+  var heap = Heap.new(1 << 20)
+  first = heap.allocate("Pluto is the ninth planet.")
+  reader = heap.snapshot()
+
+  second = heap.allocate("Pluto is a dwarf planet.")
+  heap.free(first)  // The reader still sees this one, so it's held.
+  heap.free(second)  // No snapshot ever saw this one, so it's released at once.
+
+  Console.print(heap.read_at(reader, first).utf8_lossy())  // Pluto is the ninth planet.
+  Console.print("{heap.recoverable(reader, reader)} bytes predicted")  // 64 bytes predicted
+  Console.print("{heap.drop(reader)} bytes released")  // 64 bytes released
+}
+```
+
+[demo/main.stet](demo/main.stet) is a small encyclopedia whose index lives in the heap too. Build
+and run it with `stet build demo/main.stet -o tmp/demo && tmp/demo`.
+
+| Call | What it does | Refusals |
+|-|-|-|
+| `Heap.new(capacity)` | Makes a heap of a fixed number of bytes | |
+| `allocate(contents)`, `allocate_zeroed(size)` | Returns a new `Block` | `:full` |
+| `read(block)` | Borrows a live block's bytes | `:freed` |
+| `writable(block)` | Borrows them to change, if no snapshot sees the block | `:freed`, `:frozen` |
+| `free(block)` | Releases the block, or holds it for the snapshots that see it | `:freed` |
+| `state(block)` | Returns `:live`, `:held` or `:released` | |
+| `snapshot()` | Returns a `Snapshot` that sees the blocks that are live now | |
+| `snapshots()` | Lists the snapshots, oldest first | |
+| `read_at(snapshot, block)` | Borrows the bytes of a block that the snapshot sees | `:dropped`, `:not_in_snapshot` |
+| `drop(snapshot)` | Drops a snapshot, and returns the bytes released | `:dropped` |
+| `drop_range(oldest, newest)` | The same, for those two and all between them | `:dropped`, `:backward_range` |
+| `recoverable(oldest, newest)` | Returns what `drop_range` would | `:dropped`, `:backward_range` |
+| `live_bytes()`, `held_bytes`, `free_bytes()` | Three counts that add up to the capacity | |
+| `block.to_bytes()`, `Block.from_bytes(bytes)` | Keeps a handle inside another block | |
+
+- Byte counts are sums of `footprint(size)`: the size plus a 32-byte header, rounded up to a
+  multiple of 16. The capacity is rounded down to one.
+- Blocks never move, so `:full` means that no single free stretch is long enough. The bytes that a
+  drop recovers may be scattered.
+- A snapshot lasts until you drop it, even if you lose its handle. Use a handle only with the heap
+  that it came from, since another heap may take it for one of its own. Handles can be guessed, so
+  don't treat one as a secret.
+- Some memory is outside the capacity: one bit for every 16 bytes, and a record for each snapshot
+  and each run (see below). That's why a full heap can still take snapshots, free and drop. A
+  capacity that the machine can't supply stops the program, as any such allocation does.
+- A heap has no lock. [tests/tasks.tests](tests/tasks.tests) shares one among tasks through a port.
+
+## How it works
+One clock stamps every birth, death and snapshot. A freed block that's older than the newest
+snapshot goes on that snapshot's dead list, which is threaded through the headers. The list is kept
+in *runs*, one for each snapshot that was the oldest to see some of its blocks, and each run knows
+its total. Dropping a snapshot releases the runs that the snapshot before it doesn't see, and
+splices the rest into that one's list. A prediction just adds up totals.
+
+| File | Its job |
+|-|-|
+| snapheap.stet | The public calls, and checking handles |
+| snapshots/timeline.stet | Which snapshot holds a freed block, and which one inherits it |
+| snapshots/dead_list.stet | One snapshot's runs |
+| memory/headers.stet | A block's stamps and its link |
+| memory/arena.stet, memory/size_classes.stet | A TLSF allocator, which joins free neighbors |
+
+## Speed
+Apart from copying the contents, `allocate` takes constant time, unless it has to search one free
+list to avoid `:full`. `free`, `snapshot` and `read_at` do a few searches in sorted maps. A drop
+takes a step for each block that it releases, and a search for each run of the shorter of the two
+lists that it merges. `recoverable` takes a search for each snapshot in the range and a step for
+each run that it counts, and reads no block.
+
+These times are from [bench/main.stet](bench/main.stet), on a shared machine where runs differed by
+up to a factor of two. A replacement's time is mostly cache misses.
+
+| Work | Time for each |
+|-|-:|
+| Replace a random one of a million entries, while 10 readers come and go | 0.7 µs |
+| The same, with 1,000 readers | 0.9 µs |
+| The same, with 100,000 readers | 1.3 µs |
+| Allocate, snapshot, free, predict and drop, among a thousand live blocks | 0.13 µs |
+| The same, among ten million | 0.13 µs |
+| Drop one of a million snapshots, handing down a list of up to a million runs | 0.5 µs |
+
+## What's proved, and what isn't
+**Proved,** for calls that don't panic:
+- A refused `allocate`, `allocate_zeroed`, `free`, `drop` or `drop_range` changes nothing.
+- `read` and `free` accept exactly the blocks that `state` calls live. That `state` is right is
+  only tested.
+- `drop_range` returns the amount by which `free_bytes()` grew.
+- A handle comes back the same from `to_bytes` and `from_bytes`. No input makes `from_bytes` panic.
+- A length in a higher size class is longer than every length in a lower one.
+
+**Only tested:** the three rules at the top of this page, that live blocks keep their contents, that
+old or invalid handles are refused, and that no room is lost. The main test compares every block,
+snapshot and range with a model whose snapshots are plain sets. Others drop four snapshots in every
+order, wreck the headers that a drop shouldn't read, and release two million blocks in one call.
+
+**Checked at run time:** every access stays inside the heap's memory, and only a chunk that's in use
+is released. A bug in the package that broke either would panic.

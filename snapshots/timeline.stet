@@ -40,7 +40,7 @@ pub fn Timeline.drop(edit self, edit arena: Arena, snapshot: Stamp) {
 }
 
 // Drops the snapshots from `oldest` to `newest`. Going in that order hands each list straight to
-// the snapshot before the range, so no run is moved twice.
+// the snapshot before the range, instead of down through the rest of the range.
 pub fn Timeline.drop_range(edit self, edit arena: Arena, oldest: Stamp, newest: Stamp) {
   while @dead_lists.iter().at_least(oldest).first()?.key is some(snapshot) and snapshot <= newest {
     @drop(edit arena, snapshot)

@@ -1,0 +1,192 @@
+// Compares the heap with a plain version of itself. The model in model.tests says which blocks are
+// held. This one also says where each block goes, which decides when a tight heap is `:full`.
+import random
+import snapheap { Block, Heap, Snapshot }
+
+data Stretch { start: Int, length: Int }
+data PlainBlock { place: Stretch, birth: Int }
+
+// A run's key is the oldest snapshot that saw its blocks when they were freed.
+data PlainSnapshot { stamp: Int, runs: Map<Int, List<Stretch>> = Map() }
+
+// The gap that was made or changed last is at the end of `gaps`.
+data PlainHeap { gaps: List<Stretch>, snapshots: List<PlainSnapshot> = [], clock: Int = 0 }
+
+// Lengths are in the same class if they agree in their top six bits.
+fn class_floor(length: Int) -> Int {
+  var step = 1
+  while length / step >= 64 { step *= 2 }
+  length / step * step
+}
+
+// Tries the latest gap of the length's own class, then the latest of the next class that has any,
+// and then the rest.
+fn PlainHeap.choose_gap(self, length: Int) -> Int? {
+  floors = @gaps.map(gap => class_floor(gap.length))
+  own = class_floor(length)
+  if floors.find_last(own) is some(at) and @gaps[at].length >= length { return at }
+  if floors.filter(floor => floor > own).min() is some(higher) { return floors.find_last(higher) }
+  @gaps.find_last_where(gap => gap.length >= length)
+}
+
+fn PlainHeap.allocate(edit self, size: Int) -> PlainBlock? {
+  length = 32 + (size + 15) / 16 * 16
+  gap = @gaps.remove(try @choose_gap(length))
+  if gap.length > length {
+    @gaps.push(Stretch { start: gap.start + length, length: gap.length - length })
+  }
+
+  @clock += 1
+  PlainBlock { place: Stretch { start: gap.start, length }, birth: @clock }
+}
+
+fn PlainHeap.release(edit self, place: Stretch) {
+  var start = place.start, end = place.start + place.length
+  if @gaps.find_where(gap => gap.start + gap.length == start) is some(at) {
+    start = @gaps.remove(at).start
+  }
+
+  if @gaps.find_where(gap => gap.start == end) is some(at) { end += @gaps.remove(at).length }
+  @gaps.push(Stretch { start, length: end - start })
+}
+
+fn PlainSnapshot.prepend(edit self, key: Int, places: List<Stretch>) {
+  @runs[key] = places + (@runs.get(key) else [])
+}
+
+fn PlainHeap.free(edit self, block: PlainBlock) {
+  if @snapshots.first_where(each => each.stamp > block.birth)?.stamp is some(first_seen) {
+    @clock += 1
+    @snapshots[@snapshots.size - 1].prepend(first_seen, [block.place])
+  } else {
+    @release(block.place)
+  }
+}
+
+fn PlainHeap.snapshot(edit self) {
+  @clock += 1
+  @snapshots.push(PlainSnapshot { stamp: @clock })
+}
+
+fn PlainHeap.drop(edit self, at: Int) -> Int {
+  var runs = @snapshots.remove(at).runs, bytes = 0
+  for key in reverse runs.keys().sorted() {
+    if at > 0 and key <= @snapshots[at - 1].stamp { break }
+    for place in runs.swap_remove(key) else panic("the run exists") {
+      @release(place)
+      bytes += place.length
+    }
+  }
+
+  if at > 0 {
+    edit heir = @snapshots[at - 1]
+    if runs.size > heir.runs.size { swap(edit runs, edit heir.runs) }
+    for key, places in runs { heir.prepend(key, places) }
+  }
+
+  bytes
+}
+
+// The two heaps, which are given the same calls.
+type Pair {
+  heap: Heap,
+  plain: PlainHeap,
+  blocks: List<(Block, PlainBlock)> = [],
+  snapshots: List<Snapshot> = [],
+}
+
+fn Pair.new(capacity: Size) -> Pair {
+  plain = PlainHeap { gaps: [Stretch { start: 0, length: capacity }] }
+  Pair { heap: Heap.new(capacity), plain }
+}
+
+// Returns false if both heaps are full.
+fn Pair.allocate(edit self, size: Size) -> ignorable Bool {
+  expected = @plain.allocate(size) else {
+    expect @heap.allocate_zeroed(size) fails :full
+    return false
+  }
+
+  block = @heap.allocate(List.filled(size, u8.wrap(expected.birth)))
+  expect block.to_bytes().load_le64s(word => Int(word))
+    == [expected.place.start + 8, expected.birth]
+  @blocks.push((block, expected))
+  true
+}
+
+fn Pair.free(edit self, at: Int) {
+  (block, expected) = @blocks.remove(at)
+  contents = @heap.read(block)
+  expect contents == List.filled(contents.size, u8.wrap(expected.birth))
+  @heap.free(block)
+  @plain.free(expected)
+}
+
+fn Pair.snapshot(edit self) {
+  @snapshots.push(@heap.snapshot())
+  @plain.snapshot()
+}
+
+fn Pair.drop_range(edit self, first: Int, last: Int) {
+  var expected = 0
+  for _ in first..=last { expected += @plain.drop(first) }
+  (oldest, newest) = (@snapshots[first], @snapshots[last])
+  expect @heap.recoverable(oldest, newest) == expected
+  expect @heap.drop_range(oldest, newest) == expected
+  @snapshots.remove_range(first, last + 1)
+  expect @heap.snapshots() == @snapshots
+}
+
+// The seed sets how large the heap and its blocks are, and how often each step is taken.
+test "a tight heap places and refuses blocks as the plain one does" (seed: u32) {
+  var rng = random.new(seed)
+  var pair = Pair.new(16 * rng.between(2, 2000))
+  longest = [16, 100, 512, 3000][rng.below(4)]
+  weights = [30.0, 24.0, [0.5, 3.0, 15.0][rng.below(3)], [0.5, 3.0][rng.below(2)]]
+  for _ in 0..600 {
+    match try rng.weighted(weights) {
+      0 => pair.allocate(rng.between(0, longest))
+      1 => if not pair.blocks.is_empty() { pair.free(rng.below(pair.blocks.size)) }
+      2 => pair.snapshot()
+      else => if not pair.snapshots.is_empty() {
+        first = rng.below(pair.snapshots.size)
+        pair.drop_range(first, min(first + rng.below(3), pair.snapshots.size - 1))
+      }
+    }
+  }
+}
+
+test "a small change feed goes as it does in the plain heap" {
+  reader_count = each(3, 40)
+  var pair = Pair.new(1 << 20), rng = random.new(1)
+  for edits in -300..1500 {
+    pair.allocate(rng.between(16, if rng.below(100) == 0 { 32 * 1024 } else { 512 }))
+    if edits < 0 { continue }
+    if edits % 10 == 0 { pair.snapshot() }
+    pair.free(299 - rng.below(if rng.below(2) == 0 { 30 } else { 300 }))
+    if pair.snapshots.size > 1 + reader_count {
+      leaving = if rng.below(4) == 0 { rng.between(1, reader_count) } else { 1 }
+      pair.drop_range(leaving, leaving)
+    }
+  }
+}
+
+test "lists of hundreds of runs are merged and released as in the plain heap" {
+  var pair = Pair.new(1500 * 64), rng = random.new(each(0..3))
+  for _ in 0..500 {
+    for _ in 0..3 { pair.allocate(rng.below(33)) }
+    pair.snapshot()
+  }
+
+  for count in [20, 500, 5, 500, 150, 150] {
+    for _ in 0..count { pair.free(rng.below(pair.blocks.size)) }
+    pair.snapshot()
+  }
+
+  // The order of the releases shows in where the next blocks go.
+  while not pair.snapshots.is_empty() {
+    leaving = max(pair.snapshots.size - 1 - rng.below(8), 0)
+    pair.drop_range(leaving, leaving)
+    for _ in 0..2 { pair.allocate(rng.below(33)) }
+  }
+}

@@ -4,7 +4,7 @@ pub module
 
 import ./memory/arena { Address, Arena, chunk_length }
 import ./memory/headers { Stamp, beginning, header_size, not_yet }
-import ./snapshots/timeline { Timeline }
+import ./snapshots/timeline { Position, SlotNumber, Timeline }
 
 // Refers to a block. No two blocks of a heap share a birth stamp, so a handle never finds whatever
 // took its block's place. Nothing ties it to one heap, so use it only with the one it came from.
@@ -37,7 +37,7 @@ pub fn Block.from_bytes(bytes: [u8]) -> Block? {
 
 // Refers to a snapshot, which lasts until it's passed to `Heap.drop`. An older one is `<` a newer
 // one. Like a Block, it's only for the heap that it came from.
-pub type Snapshot { stamp: Stamp }
+pub type Snapshot { stamp: Stamp, slot: SlotNumber }
 
 pub Snapshot is Equal
 pub Snapshot is Ordered
@@ -87,7 +87,7 @@ pub fn Heap.free_bytes(self) -> Size { @arena.capacity - @arena.used_bytes }
 
 // Makes a block that has a copy of `contents`.
 pub fn Heap.allocate(edit self, contents: [u8]) -> Block fails Refusal {
-  claim if fails { identical(self, old self) }
+  tested claim if fails { identical(self, old self) }
 
   block = @reserve(contents.size)
   @contents(block).copy_from(contents)
@@ -96,7 +96,7 @@ pub fn Heap.allocate(edit self, contents: [u8]) -> Block fails Refusal {
 
 // Makes a block of zeros, for the caller to fill through `writable`.
 pub fn Heap.allocate_zeroed(edit self, size: Size) -> Block fails Refusal {
-  claim if fails { identical(self, old self) }
+  tested claim if fails { identical(self, old self) }
 
   block = @reserve(size)
   @contents(block).fill(0)
@@ -111,7 +111,7 @@ pub fn Heap.state(self, block: Block) -> State {
 
 // Returns the contents of a block that hasn't been freed, without copying them.
 pub fn Heap.read(self, block: Block) -> [u8] fails Refusal {
-  claim succeeds == (@state(block) is :live)
+  tested claim succeeds == (@state(block) is :live)
 
   if @state(block) is not :live { fail :freed }
   @contents(block)
@@ -120,7 +120,7 @@ pub fn Heap.read(self, block: Block) -> [u8] fails Refusal {
 // Returns the contents of a block that was live when the snapshot was taken. Any other block is
 // refused, even if it's still in memory, so the answer never depends on the other snapshots.
 pub fn Heap.read_at(self, snapshot: Snapshot, block: Block) -> [u8] fails Refusal {
-  if not @timeline.has(snapshot.stamp) { fail :dropped }
+  _ = @position(snapshot)
   was_live = @has(block) and block.birth < snapshot.stamp < headers.death(@arena, block.address)
   if not was_live { fail :not_in_snapshot }
   @contents(block)
@@ -136,15 +136,16 @@ pub fn Heap.writable(edit self, block: Block) -> edit [u8] fails Refusal {
 
 // Ends a block's life. It's released at once, unless a snapshot taken since its birth remains.
 pub fn Heap.free(edit self, block: Block) fails Refusal {
-  claim succeeds == ((old self).state(block) is :live)
-  claim if fails { identical(self, old self) }
+  tested claim succeeds == ((old self).state(block) is :live)
+  tested claim if fails { identical(self, old self) }
   tested claim if succeeds {
     @state(block)
       == if @snapshots().any(each => each.stamp > block.birth) { :held } else { :released }
   }
 
   if @state(block) is not :live { fail :freed }
-  if @timeline.hold(edit @arena, block.address, block.birth) {
+  if @timeline.has_snapshot_after(block.birth) {
+    @timeline.hold(edit @arena, block.address, block.birth)
     death = @next_stamp()
     headers.set_death(edit @arena, block.address, death)
     @held_bytes += @arena.length(block.address)
@@ -157,18 +158,17 @@ pub fn Heap.free(edit self, block: Block) fails Refusal {
 // in the heap.
 pub fn Heap.snapshot(edit self) -> Snapshot {
   stamp = @next_stamp()
-  @timeline.add(stamp)
-  Snapshot { stamp }
+  Snapshot { stamp, slot: @timeline.add(stamp) }
 }
 
 // Lists the snapshots that haven't been dropped, oldest first.
 pub fn Heap.snapshots(self) -> List<Snapshot> {
-  @timeline.snapshots().map(stamp => Snapshot { stamp })
+  @timeline.map((stamp, slot) => Snapshot { stamp, slot })
 }
 
 // Drops a snapshot of any age, releases the blocks that only it held, and returns their bytes.
 pub fn Heap.drop(edit self, snapshot: Snapshot) -> ignorable Size fails Refusal {
-  claim if fails { identical(self, old self) }
+  tested claim if fails { identical(self, old self) }
 
   @drop_range(snapshot, snapshot)
 }
@@ -176,15 +176,17 @@ pub fn Heap.drop(edit self, snapshot: Snapshot) -> ignorable Size fails Refusal 
 // Drops `oldest`, `newest` and every snapshot between them, and returns the bytes released.
 pub fn Heap.drop_range(edit self, oldest: Snapshot, newest: Snapshot) -> ignorable Size
     fails Refusal {
-  claim if fails { identical(self, old self) }
-  claim if succeeds { @free_bytes() == (old self).free_bytes() + result }
+  tested claim if fails { identical(self, old self) }
+  tested claim if succeeds { @free_bytes() == (old self).free_bytes() + result }
   tested claim if succeeds {
-    result == (old @timeline).recoverable(oldest.stamp, newest.stamp)
+    (old @timeline).find(oldest.stamp, oldest.slot) is some(first)
+      and (old @timeline).find(newest.stamp, newest.slot) is some(last)
+      and result == (old @timeline).recoverable(first, last)
   }
 
-  @check_range(oldest, newest)
+  (first, last) = @positions(oldest, newest)
   free_before = @free_bytes()
-  @timeline.drop_range(edit @arena, oldest.stamp, newest.stamp)
+  @timeline.drop_range(edit @arena, first, last)
   released = @free_bytes() - free_before
   @held_bytes -= released
   released
@@ -193,13 +195,18 @@ pub fn Heap.drop_range(edit self, oldest: Snapshot, newest: Snapshot) -> ignorab
 // Returns the bytes that `drop_range` would release now. That can be more than the sum for each
 // snapshot alone, since a block that several of them share is only released when they've all gone.
 pub fn Heap.recoverable(self, oldest: Snapshot, newest: Snapshot) -> Size fails Refusal {
-  @check_range(oldest, newest)
-  @timeline.recoverable(oldest.stamp, newest.stamp)
+  (first, last) = @positions(oldest, newest)
+  @timeline.recoverable(first, last)
 }
 
-fn Heap.check_range(self, oldest: Snapshot, newest: Snapshot) fails Refusal {
-  if not @timeline.has(oldest.stamp) or not @timeline.has(newest.stamp) { fail :dropped }
-  if oldest > newest { fail :backward_range }
+fn Heap.position(self, snapshot: Snapshot) -> Position fails Refusal {
+  @timeline.find(snapshot.stamp, snapshot.slot) else fail :dropped
+}
+
+fn Heap.positions(self, oldest: Snapshot, newest: Snapshot) -> (Position, Position) fails Refusal {
+  (first, last) = (@position(oldest), @position(newest))
+  if first > last { fail :backward_range }
+  (first, last)
 }
 
 fn Heap.next_stamp(edit self) -> Stamp {

@@ -3,67 +3,148 @@
 // A freed block is always on the list of the newest snapshot that sees it. So when a snapshot is
 // dropped, only its own list has to be looked at: the snapshot before it inherits the blocks that
 // it sees too, and nobody needs the rest.
+//
+// The snapshots lie in a row. Dropping one leaves a gap, and the gaps are closed once they
+// outnumber the snapshots. That changes positions, so a handle names a slot, which never moves.
 
-import sorted { SortedMap }
 import ../memory/arena { Address, Arena }
 import ../memory/headers { Stamp, beginning }
 import ./dead_list { DeadList }
 
-pub type Timeline { dead_lists: SortedMap<Stamp, DeadList> }
+// A place in the row. It's good until the next drop.
+pub type Position = Size
 
-pub fn Timeline.new() -> Timeline { Timeline { dead_lists: SortedMap.new() } }
+pub type SlotNumber = Size
 
-pub fn Timeline.has(self, snapshot: Stamp) -> Bool { @dead_lists.has(snapshot) }
-pub fn Timeline.snapshots(self) -> List<Stamp> { @dead_lists.keys() }
+// The row starts with an entry that stands for `beginning`, so every snapshot has one before it.
+const origin = 0
 
-pub fn Timeline.has_snapshot_after(self, stamp: Stamp) -> Bool {
-  @dead_lists.last() is some(newest) and newest.key > stamp
+// A gap has no slot, and its `newer` leads toward the next snapshot, perhaps by way of other gaps.
+// The newest snapshot's `newer` is the end of the row.
+type Entry { slot: SlotNumber?, older: Position, newer: Position, dead: DeadList }
+
+// A spare slot has the stamp `beginning`.
+type Slot { stamp: Stamp, position: Position }
+
+pub type Timeline {
+  entries: List<Entry>,  // The last is never a gap.
+  stamps: List<Stamp>,   // Each entry's stamp, kept apart so that a search reads less memory.
+  slots: List<Slot> = [],
+  spare_slots: List<SlotNumber> = [],
 }
+
+pub fn Timeline.new() -> Timeline {
+  first = Entry { slot: none, older: origin, newer: 1, dead: DeadList.new() }
+  Timeline { entries: [first], stamps: [beginning] }
+}
+
+// Returns none if the snapshot has been dropped.
+pub fn Timeline.find(self, stamp: Stamp, slot: SlotNumber) -> Position? {
+  found = try @slots.get(slot)
+  if found.stamp == stamp { found.position } else { none }
+}
+
+// Returns a value for each snapshot, oldest first.
+pub fn Timeline.map<T>(self, make: fn(Stamp, SlotNumber) -> T) -> List<T> {
+  var values = List<T>()
+  values.reserve(@count())
+  for position, entry in @entries {
+    if entry.slot is some(slot) { values.push(make(@stamps[position], slot)) }
+  }
+
+  values
+}
+
+pub fn Timeline.has_snapshot_after(self, stamp: Stamp) -> Bool { @stamps[@stamps.size - 1] > stamp }
 
 // The stamp has to be later than every birth and death so far.
-pub fn Timeline.add(edit self, snapshot: Stamp) { _ = @dead_lists.put(snapshot, DeadList.new()) }
-
-// Puts a block that has just been freed on a dead list. Returns false if no snapshot sees it.
-pub fn Timeline.hold(edit self, edit arena: Arena, block: Address, birth: Stamp) -> Bool {
-  newest = @dead_lists.last()?.key else return false
-  first_seen = @dead_lists.iter().greater_than(birth).first()?.key else return false
-  @dead_list(newest).add(edit arena, block, first_seen)
-  true
+pub fn Timeline.add(edit self, stamp: Stamp) -> SlotNumber {
+  position = @entries.size
+  slot = @spare_slots.pop() else @slots.size
+  taken = Slot { stamp, position }
+  if slot == @slots.size { @slots.push(taken) } else { @slots[slot] = taken }
+  @entries.push(Entry { slot, older: position - 1, newer: position + 1, dead: DeadList.new() })
+  @stamps.push(stamp)
+  slot
 }
 
-// Forgets a snapshot, and releases the blocks that no other one sees.
-pub fn Timeline.drop(edit self, edit arena: Arena, snapshot: Stamp) {
-  var dead = @dead_lists.remove(snapshot) else panic("the snapshot exists")
-  heir = @before(snapshot)
-  dead.release_unseen_by(edit arena, heir)
-  if heir != beginning { @dead_list(heir).merge(edit arena, dead) }
+// Puts a block that has just been freed on a dead list. A snapshot has to see it.
+pub fn Timeline.hold(edit self, edit arena: Arena, block: Address, birth: Stamp) {
+  first_seen = @skip_gaps(@stamps.partition_point(stamp => stamp < birth))
+  @entries[@entries.size - 1].dead.add(edit arena, block, @stamps[first_seen])
 }
 
 // Drops the snapshots from `oldest` to `newest`. Going in that order hands each list straight to
 // the snapshot before the range, instead of down through the rest of the range.
-pub fn Timeline.drop_range(edit self, edit arena: Arena, oldest: Stamp, newest: Stamp) {
-  while @dead_lists.iter().at_least(oldest).first()?.key is some(snapshot) and snapshot <= newest {
-    @drop(edit arena, snapshot)
+pub fn Timeline.drop_range(edit self, edit arena: Arena, oldest: Position, newest: Position) {
+  heir = @entries[oldest].older
+  var position = oldest
+  while position <= newest {
+    slot = @entries[position].slot.take() else panic("links skip the gaps")
+    @slots[slot].stamp = beginning
+    @spare_slots.push(slot)
+
+    var dead = replace(edit @entries[position].dead, DeadList.new())
+    dead.release_unseen_by(edit arena, @stamps[heir])
+    @entries[heir].dead.merge(edit arena, dead)
+    position = @entries[position].newer
   }
+
+  if position == @entries.size {
+    @end_at(heir)
+  } else {
+    @entries[heir].newer = position
+    @entries[position].older = heir
+  }
+
+  if @entries.size > 2 * @count() + 1 { @close_gaps() }
 }
 
 // Returns the bytes that `drop_range` would release. No snapshot after the range sees the blocks on
 // the range's lists, so each of them stays only if the snapshot just before the range sees it.
-pub fn Timeline.recoverable(self, oldest: Stamp, newest: Stamp) -> Size {
-  heir = @before(oldest)
-  var bytes: Size = 0
-  for entry in @dead_lists.iter().at_least(oldest).at_most(newest) {
-    bytes += entry.value.bytes_unseen_by(heir)
+pub fn Timeline.recoverable(self, oldest: Position, newest: Position) -> Size {
+  heir = @stamps[@entries[oldest].older]
+  var bytes: Size = 0, position = oldest
+  while position <= newest {
+    bytes += @entries[position].dead.bytes_unseen_by(heir)
+    position = @entries[position].newer
   }
 
   bytes
 }
 
-// Returns the snapshot before this one, or else `beginning`, which sees no blocks.
-fn Timeline.before(self, snapshot: Stamp) -> Stamp {
-  @dead_lists.iter().less_than(snapshot).descending().first()?.key else beginning
+fn Timeline.count(self) -> Size { @slots.size - @spare_slots.size }
+
+// Returns the first snapshot at or after a position. It halves the way there for the next search.
+fn Timeline.skip_gaps(edit self, from: Position) -> Position {
+  var position = from
+  while @entries[position].slot is none {
+    next = @entries[position].newer
+    if @entries[next].slot is not none { return next }
+    @entries[position].newer = @entries[next].newer
+    position = @entries[next].newer
+  }
+
+  position
 }
 
-fn Timeline.dead_list(self, snapshot: Stamp) -> edit DeadList {
-  @dead_lists.get(snapshot) else panic("the snapshot exists")
+fn Timeline.end_at(edit self, last: Position) {
+  @entries.truncate(last + 1)
+  @stamps.truncate(last + 1)
+  @entries[last].newer = last + 1
+}
+
+fn Timeline.close_gaps(edit self) {
+  var last: Position = origin
+  for position in 1..@entries.size {
+    slot = @entries[position].slot else continue
+    @entries[last].newer = last + 1
+    @entries[position].older = last
+    last += 1
+    @entries.swap(last, position)
+    @stamps[last] = @stamps[position]
+    @slots[slot].position = last
+  }
+
+  @end_at(last)
 }

@@ -4,6 +4,7 @@ pub module
 
 import ./memory/arena { Address, Arena, chunk_length }
 import ./memory/headers { Stamp, beginning, header_size, not_yet }
+import ./snapshots/batch { Freed }
 import ./snapshots/timeline { Position, SlotNumber, Timeline }
 
 // Refers to a block. No two blocks of a heap share a birth stamp, so a handle never finds whatever
@@ -145,10 +146,11 @@ pub fn Heap.free(edit self, block: Block) fails Refusal {
 
   if @state(block) is not :live { fail :freed }
   if @timeline.has_snapshot_after(block.birth) {
-    @timeline.hold(edit @arena, block.address, block.birth)
     death = @next_stamp()
     headers.set_death(edit @arena, block.address, death)
-    @held_bytes += @arena.length(block.address)
+    length = @arena.length(block.address)
+    @held_bytes += length
+    @timeline.hold(edit @arena, Freed { block: block.address, length, birth: block.birth })
   } else {
     @arena.release(block.address)
   }
@@ -158,7 +160,7 @@ pub fn Heap.free(edit self, block: Block) fails Refusal {
 // in the heap.
 pub fn Heap.snapshot(edit self) -> Snapshot {
   stamp = @next_stamp()
-  Snapshot { stamp, slot: @timeline.add(stamp) }
+  Snapshot { stamp, slot: @timeline.add(edit @arena, stamp) }
 }
 
 // Lists the snapshots that haven't been dropped, oldest first.

@@ -7,8 +7,9 @@
 // The snapshots lie in a row. Dropping one leaves a gap, and the gaps are closed once they
 // outnumber the snapshots. That changes positions, so a handle names a slot, which never moves.
 
-import ../memory/arena { Address, Arena }
+import ../memory/arena { Arena }
 import ../memory/headers { Stamp, beginning }
+import ./batch { Batch, Freed }
 import ./dead_list { DeadList }
 
 // A place in the row. It's good until the next drop.
@@ -31,6 +32,7 @@ pub type Timeline {
   stamps: List<Stamp>,   // Each entry's stamp, kept apart so that a search reads less memory.
   slots: List<Slot> = [],
   spare_slots: List<SlotNumber> = [],
+  batch: Batch = Batch.new(),  // These blocks belong to the newest snapshot.
 }
 
 pub fn Timeline.new() -> Timeline {
@@ -58,7 +60,8 @@ pub fn Timeline.map<T>(self, make: fn(Stamp, SlotNumber) -> T) -> List<T> {
 pub fn Timeline.has_snapshot_after(self, stamp: Stamp) -> Bool { @stamps[@stamps.size - 1] > stamp }
 
 // The stamp has to be later than every birth and death so far.
-pub fn Timeline.add(edit self, stamp: Stamp) -> SlotNumber {
+pub fn Timeline.add(edit self, edit arena: Arena, stamp: Stamp) -> SlotNumber {
+  @file_batch(edit arena)
   position = @entries.size
   slot = @spare_slots.pop() else @slots.size
   taken = Slot { stamp, position }
@@ -69,14 +72,15 @@ pub fn Timeline.add(edit self, stamp: Stamp) -> SlotNumber {
 }
 
 // Puts a block that has just been freed on a dead list. A snapshot has to see it.
-pub fn Timeline.hold(edit self, edit arena: Arena, block: Address, birth: Stamp) {
-  first_seen = @skip_gaps(@stamps.partition_point(stamp => stamp < birth))
-  @entries[@entries.size - 1].dead.add(edit arena, block, @stamps[first_seen])
+pub fn Timeline.hold(edit self, edit arena: Arena, freed: Freed) {
+  if @batch.is_full() { @file_batch(edit arena) }
+  @batch.add(freed)
 }
 
 // Drops the snapshots from `oldest` to `newest`. Going in that order hands each list straight to
 // the snapshot before the range, instead of down through the rest of the range.
 pub fn Timeline.drop_range(edit self, edit arena: Arena, oldest: Position, newest: Position) {
+  @file_batch(edit arena)
   heir = @entries[oldest].older
   var position = oldest
   while position <= newest {
@@ -110,7 +114,20 @@ pub fn Timeline.recoverable(self, oldest: Position, newest: Position) -> Size {
     position = @entries[position].newer
   }
 
+  if position == @entries.size { bytes += @batch.bytes_unseen_by(heir) }
   bytes
+}
+
+// Moves the batch to the newest snapshot's list, each block to the run of the oldest snapshot that
+// sees it. This has to be done before a snapshot is added or dropped.
+fn Timeline.file_batch(edit self, edit arena: Arena) {
+  count = @batch.blocks.size
+  if count == 0 { return }
+
+  var first_seen = @batch.find_births(@stamps)
+  for edit position in first_seen[..count] { position = @skip_gaps(position + 1) }
+  @batch.cut_into_pieces(edit arena, first_seen[..count], @stamps)
+  @entries[@entries.size - 1].dead.add(edit arena, @batch.pieces)
 }
 
 fn Timeline.count(self) -> Size { @slots.size - @spare_slots.size }

@@ -1,0 +1,25 @@
+// A piece of a dead list: some blocks that are threaded through their headers, and that were all
+// first seen by the same snapshot.
+
+import ../memory/arena { Address, Arena, no_address }
+import ../memory/headers { Stamp }
+
+// The key is the oldest snapshot that saw the blocks when they were freed. Dropping that one leaves
+// the key good: the snapshots that remain see the blocks only if they're no older than the key.
+pub data Piece { key: Stamp, first: Address, last: Address, bytes: Size }
+
+// Puts another piece's blocks ahead of this one's.
+pub fn Piece.prepend(edit self, edit arena: Arena, front: Piece) {
+  headers.set_next_dead(edit arena, front.last, @first)
+  @first = front.first
+  @bytes += front.bytes
+}
+
+pub fn Piece.release(self, edit arena: Arena) {
+  var block = @first
+  while block != no_address {
+    next = headers.next_dead(arena, block)  // Releasing the block may overwrite its header.
+    arena.release(block)
+    block = next
+  }
+}

@@ -10,7 +10,7 @@
 // no room for links, so it's on no list, and waits for a neighbor to be released. Handing it out as
 // extra padding instead would make a chunk's length depend on where it landed.
 
-import bitset { BitSet }
+import hint
 import ./size_classes { ClassSet, class_count, class_of, granule }
 
 pub const word_size = 8
@@ -28,15 +28,18 @@ const next_field = 0
 const previous_field = word_size
 const shortest_listed = 2 * granule
 
+const growth_step = 1 << 16
+
 pub type Arena {
   pub readonly capacity: Size,
   pub readonly used_bytes: Size = 0,
-  memory: List<u8>,
+  // This reaches only a little past the furthest chunk that has been used.
+  memory: List<u8> = [],
   free_lists: List<Address>,
   stocked_classes: ClassSet,
-  // The granules where a chunk in use starts. This is kept outside `memory`, because a body can
-  // hold any bytes, including ones that look like a tag.
-  starts: BitSet,
+  // A bit for each granule where a chunk in use starts. This is kept outside `memory`, because a
+  // body can hold any bytes, including ones that look like a tag.
+  starts: List<u64> = [],
 }
 
 // Returns the room that a body of this size takes, with its tag and padding.
@@ -44,18 +47,18 @@ pub fn chunk_length(body_size: Int) -> Int { (word_size + body_size).round_up(gr
 
 // The capacity is rounded down to whole granules.
 pub fn Arena.new(capacity: Size) -> Arena {
-  granules = capacity / granule
-
-  // The extra word is a last tag that's never free, so that every chunk has a tag after it.
   var arena = Arena {
-    capacity: granules * granule,
-    memory: List.filled(granules * granule + word_size, u8(0)),
+    capacity: capacity / granule * granule,
     free_lists: List.filled(class_count, no_address),
     stocked_classes: ClassSet.new(),
-    starts: BitSet.of_words(List.filled(granules.ceil_div(64), u64(0))),
   }
 
-  if granules > 0 { arena.add_free(word_size, arena.capacity) }
+  // A list that's reserved and then grown gets huge pages, and one that starts as zeros doesn't.
+  // The extra word is a last tag that's never free, so that every chunk has a tag after it.
+  arena.memory.reserve_exact(arena.capacity + word_size)
+  arena.starts.reserve_exact(arena.capacity / granule / 64 + 1)
+  arena.reach(shortest_listed)
+  if arena.capacity > 0 { arena.add_free(word_size, arena.capacity) }
   arena
 }
 
@@ -66,6 +69,7 @@ pub fn Arena.allocate(edit self, body_size: Int) -> Address? {
   length = chunk_length(body_size)
   if length > @capacity - @used_bytes { return none }
   address = try @find_free(length)
+  if address + length + granule > @memory.size { @reach(address + length + granule) }
   spare = @length(address) - length
   @unlist(address)
   @set_tag(address, u64(body_size) << flag_bits)
@@ -75,7 +79,7 @@ pub fn Arena.allocate(edit self, body_size: Int) -> Address? {
     @set_tag(address + length, @tag(address + length) & ~follows_free_flag)
   }
 
-  @starts.add(address / granule)
+  @flip_start(address)
   @used_bytes += length
   address
 }
@@ -84,7 +88,7 @@ pub fn Arena.release(edit self, address: Address) {
   require @is_in_use(address)
 
   var start = address, end = address + @length(address)
-  @starts.remove(address / granule)
+  @flip_start(address)
   @used_bytes -= end - start
   if @tag(address) & follows_free_flag != 0 {
     start -= Size(@load(address - 2 * word_size))
@@ -103,7 +107,8 @@ pub fn Arena.release(edit self, address: Address) {
 
 // Says whether any number is the address of a chunk that's in use.
 pub fn Arena.is_in_use(self, address: Address) -> Bool {
-  address % granule == word_size and @starts.has(address / granule)
+  word = @starts.get(address / granule / 64) else return false
+  address % granule == word_size and (word >> (address / granule % 64)) & 1 != 0
 }
 
 pub fn Arena.length(self, address: Address) -> Size { chunk_length(@body_size(address)) }
@@ -118,6 +123,16 @@ pub fn Arena.store(edit self, at: Int, word: u64) { @memory.store_le64(at, word)
 fn Arena.tag(self, address: Address) -> u64 { @load(address - word_size) }
 fn Arena.set_tag(edit self, address: Address, tag: u64) { @store(address - word_size, tag) }
 fn Arena.body_size(self, address: Address) -> Size { Size(@tag(address) >> flag_bits) }
+
+fn Arena.flip_start(edit self, address: Address) {
+  @starts[address / granule / 64] ^= u64(1) << (address / granule % 64)
+}
+
+fn Arena.reach(edit self, end: Int) {
+  hint.no_inline()
+  @memory.grow_to(min(end.round_up(growth_step), @capacity + word_size), 0)
+  @starts.grow_to(@memory.size.ceil_div(64 * granule), 0)
+}
 
 // Any chunk of a higher class is long enough, but only some in the length's own class are. So that
 // list is searched past its first chunk only when the alternative is to fail.
@@ -137,7 +152,7 @@ fn Arena.find_free(self, length: Size) -> Address? {
 // Writes a free chunk, and lists it. The caller sees to the flag in the tag that follows it.
 fn Arena.add_free(edit self, address: Address, length: Size) {
   @set_tag(address, (u64(length - word_size) << flag_bits) | free_flag)
-  @store(address + length - 2 * word_size, u64(length))
+  if address + length < @capacity { @store(address + length - 2 * word_size, u64(length)) }
   if length < shortest_listed { return }
 
   class = class_of(length)

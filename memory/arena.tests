@@ -11,7 +11,8 @@ fn Arena.audit(self) -> List<Size> {
     expect @is_in_use(address) == not is_free
     if is_free {
       expect not follows_free
-      expect @load(address + length - 2 * word_size) == u64(length)
+      is_last = address + length > @capacity
+      expect is_last or @load(address + length - 2 * word_size) == u64(length)
       lengths.push(length)
       if length >= shortest_listed { unseen.add(address) }
     } else {
@@ -24,7 +25,7 @@ fn Arena.audit(self) -> List<Size> {
   }
 
   expect address == @capacity + word_size
-  expect used == @used_bytes and in_use == @starts.count()
+  expect used == @used_bytes and in_use == @starts.sum(word => word.count_ones())
   for class in 1..=class_of(@capacity) {
     var previous: Address = no_address, chunk = @free_lists[class]
     expect (@stocked_classes.first_above(class - 1) == class) == (chunk != no_address)
@@ -98,4 +99,15 @@ test "chunks keep their bytes, and a request fails only if nothing fits" (seed: 
   }
 
   expect arena.audit() == [12_000]
+}
+
+test "a chunk can end anywhere around the edge of the memory that has been reached" {
+  length = growth_step + granule * each(-3..=3)
+  var arena = Arena.new(length + each(0, 16, 32, 48, growth_step))
+  address = try arena.allocate(length - word_size)
+  arena.body(address).fill(255)
+  expect arena.audit().sum() == arena.capacity - length
+  expect not arena.is_in_use(arena.capacity - word_size)
+  arena.release(address)
+  expect arena.audit() == [arena.capacity]
 }

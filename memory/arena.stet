@@ -105,6 +105,25 @@ pub fn Arena.release(edit self, address: Address) {
   @add_free(start, end - start)
 }
 
+// Releasing a chunk touches memory in three steps, and each needs addresses from the one before.
+// These start to fetch it, so that a caller can wait for many chunks at once.
+pub fn Arena.prefetch_chunk(self, address: Address) {
+  @memory.prefetch(address)
+  @memory.prefetch(address + granule)
+  @starts.prefetch(address / granule / 64)
+}
+
+pub fn Arena.prefetch_neighbors(self, address: Address) {
+  @memory.prefetch(address + @length(address))
+  @memory.prefetch(address - word_size * Int(@tag(address) & follows_free_flag))
+}
+
+pub fn Arena.prefetch_free_neighbors(self, address: Address) {
+  if @tag(address) & follows_free_flag != 0 {
+    @memory.prefetch(address - Size(@load(address - 2 * word_size)))
+  }
+}
+
 // Says whether any number is the address of a chunk that's in use.
 pub fn Arena.is_in_use(self, address: Address) -> Bool {
   word = @starts.get(address / granule / 64) else return false

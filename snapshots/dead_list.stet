@@ -80,6 +80,7 @@ pub fn DeadList.release_unseen_by(edit self, edit arena: Arena, older: Stamp) {
     }
     :short(row) => {
       kept = row.count(piece => piece.key <= older)
+      pieces.warm(row[kept..], arena)
       for piece in reverse row[kept..] { piece.release(edit arena) }
       row.truncate(kept)
     }

@@ -4,6 +4,8 @@
 import ../memory/arena { Address, Arena, no_address }
 import ../memory/headers { Stamp }
 
+const warm_limit = 192
+
 // The key is the oldest snapshot that saw the blocks when they were freed. Dropping that one leaves
 // the key good: the snapshots that remain see the blocks only if they're no older than the key.
 pub data Piece { key: Stamp, first: Address, last: Address, bytes: Size }
@@ -22,4 +24,28 @@ pub fn Piece.release(self, edit arena: Arena) {
     arena.release(block)
     block = next
   }
+}
+
+// Fetches the memory that releasing these pieces will touch. It follows all of them side by side,
+// and stops after `warm_limit` blocks.
+pub fn warm(pieces: [Piece], arena: Arena) {
+  var queue: [Address; warm_limit] = [no_address; warm_limit], count = 0, visited = 0
+  for piece in pieces.last_items(warm_limit) {
+    arena.prefetch_chunk(piece.first)
+    arena.prefetch_chunk(piece.last)
+    queue[count] = piece.first
+    count += 1
+  }
+
+  while visited < count < warm_limit {
+    block = queue[visited]
+    arena.prefetch_neighbors(block)
+    next = headers.next_dead(arena, block)
+    arena.prefetch_chunk(next)
+    queue[count] = next
+    count += Int(next != no_address)
+    visited += 1
+  }
+
+  for block in queue[..visited] { arena.prefetch_free_neighbors(block) }
 }

@@ -11,7 +11,7 @@
 // extra padding instead would make a chunk's length depend on where it landed.
 
 import hint
-import ./size_classes { ClassSet, class_count, class_of, granule }
+import ./size_classes { ClassSet, SizeClass, class_count, class_of, exact_classes, granule }
 
 pub const word_size = 8
 
@@ -22,13 +22,16 @@ pub const no_address = 0
 
 const free_flag: u64 = 1
 const follows_free_flag: u64 = 2
-const flag_bits = 2
+const flag_bits = 8  // They have a byte to themselves, which can be set without being read.
 
 const next_field = 0
 const previous_field = word_size
 const shortest_listed = 2 * granule
 
 const growth_step = 1 << 16
+
+// Memory is reached this far into the last free chunk, so one of an exact class is all there.
+const margin = exact_classes * granule
 
 pub type Arena {
   pub readonly capacity: Size,
@@ -43,7 +46,7 @@ pub type Arena {
 }
 
 // Returns the room that a body of this size takes, with its tag and padding.
-pub fn chunk_length(body_size: Int) -> Int { (word_size + body_size).round_up(granule) }
+pub fn chunk_length(body_size: Int) -> Int { (word_size + body_size + granule - 1) & -granule }
 
 // The capacity is rounded down to whole granules.
 pub fn Arena.new(capacity: Size) -> Arena {
@@ -57,28 +60,25 @@ pub fn Arena.new(capacity: Size) -> Arena {
   // The extra word is a last tag that's never free, so that every chunk has a tag after it.
   arena.memory.reserve_exact(arena.capacity + word_size)
   arena.starts.reserve_exact(arena.capacity / granule / 64 + 1)
-  arena.reach(shortest_listed)
+  arena.reach(margin)
   if arena.capacity > 0 { arena.add_free(word_size, arena.capacity) }
   arena
 }
 
 // Returns none only if no free chunk is long enough. The body has whatever bytes were there before.
-pub fn Arena.allocate(edit self, body_size: Int) -> Address? {
+pub inline fn Arena.allocate(edit self, body_size: Int) -> Address? {
   require chunk_length(body_size) >= shortest_listed
 
   length = chunk_length(body_size)
-  if length > @capacity - @used_bytes { return none }
-  address = try @find_free(length)
-  if address + length + granule > @memory.size { @reach(address + length + granule) }
-  spare = @length(address) - length
-  @unlist(address)
-  @set_tag(address, u64(body_size) << flag_bits)
-  if spare > 0 {
-    @add_free(address + length, spare)
+  address = if @stocked_classes.first_exact_from(length / granule) is some(class) {
+    found = @pop(class)
+    @split(found, class * granule, length)
+    found
   } else {
-    @set_tag(address + length, @tag(address + length) & ~follows_free_flag)
+    try @cut_from_long_chunk(length)
   }
 
+  @set_tag(address, u64(body_size) << flag_bits)
   @flip_start(address)
   @used_bytes += length
   address
@@ -92,14 +92,15 @@ pub fn Arena.release(edit self, address: Address) {
   @used_bytes -= end - start
   if @tag(address) & follows_free_flag != 0 {
     start -= Size(@load(address - 2 * word_size))
-    @unlist(start)
+    @unlist(start, address - start)
   }
 
   if @tag(end) & free_flag != 0 {
-    @unlist(end)
-    end += @length(end)
+    length = @length(end)
+    @unlist(end, length)
+    end += length
   } else {
-    @set_tag(end, @tag(end) | follows_free_flag)
+    @set_flags(end, follows_free_flag)
   }
 
   @add_free(start, end - start)
@@ -141,6 +142,11 @@ pub fn Arena.store(edit self, at: Int, word: u64) { @memory.store_le64(at, word)
 
 fn Arena.tag(self, address: Address) -> u64 { @load(address - word_size) }
 fn Arena.set_tag(edit self, address: Address, tag: u64) { @store(address - word_size, tag) }
+
+fn Arena.set_flags(edit self, address: Address, flags: u64) {
+  @memory[address - word_size] = u8(flags)
+}
+
 fn Arena.body_size(self, address: Address) -> Size { Size(@tag(address) >> flag_bits) }
 
 fn Arena.flip_start(edit self, address: Address) {
@@ -153,23 +159,45 @@ fn Arena.reach(edit self, end: Int) {
   @starts.grow_to(@memory.size.ceil_div(64 * granule), 0)
 }
 
+fn Arena.cut_from_long_chunk(edit self, length: Int) -> Address? {
+  hint.no_inline()
+  if length > @capacity - @used_bytes { return none }
+  address = try @take_long_chunk(length)
+  if address + length + margin > @memory.size { @reach(address + length + margin) }
+  @split(address, @length(address), length)
+  address
+}
+
 // Any chunk of a higher class is long enough, but only some in the length's own class are. So that
 // list is searched past its first chunk only when the alternative is to fail.
-fn Arena.find_free(self, length: Size) -> Address? {
+inline fn Arena.take_long_chunk(edit self, length: Size) -> Address? {
   class = class_of(length)
   var address = @free_lists[class]
-  if address != no_address and @length(address) >= length { return address }
-  if @stocked_classes.first_above(class) is some(higher) { return @free_lists[higher] }
+  if address != no_address and @length(address) >= length { return @pop(class) }
+  if @stocked_classes.first_above(class) is some(higher) { return @pop(higher) }
   while address != no_address {
-    if @length(address) >= length { return address }
+    if @length(address) >= length {
+      @unlist(address, @length(address))
+      return address
+    }
+
     address = Address(@load(address + next_field))
   }
 
   none
 }
 
+// Keeps the start of a free chunk that's on no list, and gives back the rest.
+inline fn Arena.split(edit self, address: Address, length: Size, kept: Size) {
+  if kept < length {
+    @add_free(address + kept, length - kept)
+  } else {
+    @set_flags(address + kept, 0)
+  }
+}
+
 // Writes a free chunk, and lists it. The caller sees to the flag in the tag that follows it.
-fn Arena.add_free(edit self, address: Address, length: Size) {
+inline fn Arena.add_free(edit self, address: Address, length: Size) {
   @set_tag(address, (u64(length - word_size) << flag_bits) | free_flag)
   if address + length < @capacity { @store(address + length - 2 * word_size, u64(length)) }
   if length < shortest_listed { return }
@@ -177,7 +205,6 @@ fn Arena.add_free(edit self, address: Address, length: Size) {
   class = class_of(length)
   next = replace(edit @free_lists[class], address)
   @store(address + next_field, u64(next))
-  @store(address + previous_field, no_address)
   if next == no_address {
     @stocked_classes.add(class)
   } else {
@@ -185,19 +212,26 @@ fn Arena.add_free(edit self, address: Address, length: Size) {
   }
 }
 
+// Takes the first chunk off a list. The next one keeps its old `previous`, which is never read.
+inline fn Arena.pop(edit self, class: SizeClass) -> Address {
+  address = @free_lists[class]
+  next = Address(@load(address + next_field))
+  @free_lists[class] = next
+  if next == no_address { @stocked_classes.remove(class) } else { @memory.prefetch(next) }
+  address
+}
+
 // Takes a free chunk off its list, if it's on one.
-fn Arena.unlist(edit self, address: Address) {
-  length = @length(address)
+inline fn Arena.unlist(edit self, address: Address, length: Size) {
   if length < shortest_listed { return }
+  class = class_of(length)
+  if @free_lists[class] == address {
+    _ = @pop(class)
+    return
+  }
 
   next = Address(@load(address + next_field))
   previous = Address(@load(address + previous_field))
   if next != no_address { @store(next + previous_field, u64(previous)) }
-  if previous != no_address {
-    @store(previous + next_field, u64(next))
-  } else {
-    class = class_of(length)
-    @free_lists[class] = next
-    if next == no_address { @stocked_classes.remove(class) }
-  }
+  @store(previous + next_field, u64(next))
 }

@@ -31,7 +31,7 @@ fn Arena.audit(self) -> List<Size> {
     expect (@stocked_classes.first_above(class - 1) == class) == (chunk != no_address)
     while chunk != no_address {
       expect unseen.swap_remove(chunk) and class_of(@length(chunk)) == class
-      expect @load(chunk + previous_field) == u64(previous)
+      expect previous == no_address or @load(chunk + previous_field) == u64(previous)
       (previous, chunk) = (chunk, Address(@load(chunk + next_field)))
     }
   }
@@ -102,12 +102,19 @@ test "chunks keep their bytes, and a request fails only if nothing fits" (seed: 
 }
 
 test "a chunk can end anywhere around the edge of the memory that has been reached" {
-  length = growth_step + granule * each(-3..=3)
-  var arena = Arena.new(length + each(0, 16, 32, 48, growth_step))
+  length = growth_step - each(0, margin) + granule * each(-3..=3)
+  var arena = Arena.new(length + each(0, 16, 32, 48, margin - granule, margin, growth_step))
   address = try arena.allocate(length - word_size)
   arena.body(address).fill(255)
   expect arena.audit().sum() == arena.capacity - length
   expect not arena.is_in_use(arena.capacity - word_size)
+  rest = arena.capacity - length
+  if rest >= shortest_listed {
+    last = try arena.allocate(rest - word_size)
+    arena.body(last).fill(255)
+    arena.release(last)
+  }
+
   arena.release(address)
   expect arena.audit() == [arena.capacity]
 }

@@ -25,33 +25,43 @@ pub proof fn higher_class_is_longer(wanted: Size, found: Size) {
   claim if class_of(found) > class_of(wanted) { found > wanted } by bits
 }
 
-// A set of classes. A bit of `levels` is set when that level's word of `classes` isn't zero.
-pub type ClassSet { levels: u64 = 0, classes: [u32; level_count] = [0; level_count] }
+// The classes below this each have a single length, which is that many granules.
+pub const exact_classes = 2 * classes_per_level
+
+const word_count = (class_count + 63) / 64
+
+// A set of classes, with the exact ones in its first word. A bit of `stocked_words` is set when
+// that word isn't zero. Nothing looks for the first word there, so its bit isn't kept.
+pub type ClassSet { stocked_words: u64 = 0, words: [u64; word_count] = [0; word_count] }
 
 pub fn ClassSet.new() -> ClassSet { ClassSet {} }
 
-pub fn ClassSet.add(edit self, class: SizeClass) {
-  level = class / classes_per_level
-  @classes[level] |= u32(1) << (class % classes_per_level)
-  @levels |= u64(1) << level
+pub inline fn ClassSet.add(edit self, class: SizeClass) {
+  @words[class / 64] |= u64(1) << (class % 64)
+  if class >= 64 { @stocked_words |= u64(1) << (class / 64) }
 }
 
-pub fn ClassSet.remove(edit self, class: SizeClass) {
-  level = class / classes_per_level
-  @classes[level] &= ~(u32(1) << (class % classes_per_level))
-  if @classes[level] == 0 { @levels &= ~(u64(1) << level) }
+pub inline fn ClassSet.remove(edit self, class: SizeClass) {
+  @words[class / 64] &= ~(u64(1) << (class % 64))
+  if class >= 64 {
+    @stocked_words &= ~(u64(@words[class / 64] == 0) << (class / 64))
+  }
+}
+
+// Returns the smallest member that's an exact class, and has at least this many granules.
+pub inline fn ClassSet.first_exact_from(self, granules: Size) -> SizeClass? {
+  if granules >= exact_classes { return none }
+  long_enough = @words[0] & (u64.max_value() <<% granules)
+  if long_enough == 0 { none } else { long_enough.trailing_zeros() }
 }
 
 // Returns the smallest member that's greater than `class`.
-pub fn ClassSet.first_above(self, class: SizeClass) -> SizeClass? {
-  level = class / classes_per_level
-  higher_classes = @classes[level] & (~u32(1) <<% (class % classes_per_level))
-  if higher_classes != 0 {
-    return level * classes_per_level + higher_classes.trailing_zeros()
-  }
+pub inline fn ClassSet.first_above(self, class: SizeClass) -> SizeClass? {
+  higher_classes = @words[class / 64] & (~u64(1) <<% (class % 64))
+  if higher_classes != 0 { return class / 64 * 64 + higher_classes.trailing_zeros() }
 
-  higher_levels = @levels & (~u64(1) <<% level)
-  if higher_levels == 0 { return none }
-  next_level = higher_levels.trailing_zeros()
-  next_level * classes_per_level + @classes[next_level].trailing_zeros()
+  higher_words = @stocked_words & (~u64(1) <<% (class / 64))
+  if higher_words == 0 { return none }
+  word = higher_words.trailing_zeros()
+  word * 64 + @words[word].trailing_zeros()
 }

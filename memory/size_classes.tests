@@ -28,6 +28,9 @@ test "a ClassSet agrees with a plain list" (toggled: List<SizeClass>, asked: Siz
 
     for floor in [asked, class, 0] {
       expect set.first_above(floor) == members.filter(member => member > floor).min()
+      granules = floor % (exact_classes + 2)
+      exact = members.filter(member => granules <= member < exact_classes)
+      expect set.first_exact_from(granules) == exact.min()
     }
   }
 }

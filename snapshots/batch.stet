@@ -12,7 +12,7 @@ const batch_limit = 64
 
 // Each link that's followed is a wait for memory, so a run starts out in short pieces, which can be
 // followed side by side.
-const blocks_per_piece = 4
+const blocks_per_piece = 8
 
 pub data Freed { block: Address, length: Size, birth: Stamp }
 

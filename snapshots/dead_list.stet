@@ -70,6 +70,12 @@ pub fn DeadList.bytes_unseen_by(self, older: Stamp) -> Size {
   bytes
 }
 
+// Starts to fetch what `bytes_unseen_by` is likely to read. A cache line holds two pieces.
+pub fn DeadList.prefetch(self) {
+  :short(row) = @runs else return
+  for at in 0..10 by 2 { row.prefetch(at) }
+}
+
 // Releases the blocks that were born after an older snapshot, starting with the youngest run.
 pub fn DeadList.release_unseen_by(edit self, edit arena: Arena, older: Stamp) {
   used_before = arena.used_bytes

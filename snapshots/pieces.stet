@@ -8,7 +8,7 @@ const warm_limit = 192
 
 // The key is the oldest snapshot that saw the blocks when they were freed. Dropping that one leaves
 // the key good: the snapshots that remain see the blocks only if they're no older than the key.
-pub data Piece { key: Stamp, first: Address, last: Address, bytes: Size }
+pub data Piece { key: Stamp, bytes: Size, first: Address, last: Address }
 
 // Puts another piece's blocks ahead of this one's.
 pub fn Piece.prepend(edit self, edit arena: Arena, front: Piece) {
@@ -32,7 +32,6 @@ pub fn warm(pieces: [Piece], arena: Arena) {
   var queue: [Address; warm_limit] = [no_address; warm_limit], count = 0, visited = 0
   for piece in pieces.last_items(warm_limit) {
     arena.prefetch_chunk(piece.first)
-    arena.prefetch_chunk(piece.last)
     queue[count] = piece.first
     count += 1
   }

@@ -20,6 +20,9 @@ pub type SlotNumber = Size
 // The row starts with an entry that stands for `beginning`, so every snapshot has one before it.
 const origin = 0
 
+// A prediction starts to fetch each list this many entries before it gets there.
+const lookahead = 12
+
 // A gap has no slot, and its `newer` leads toward the next snapshot, perhaps by way of other gaps.
 // The newest snapshot's `newer` is the end of the row.
 type Entry { slot: SlotNumber?, older: Position, newer: Position, dead: DeadList }
@@ -110,6 +113,7 @@ pub fn Timeline.recoverable(self, oldest: Position, newest: Position) -> Size {
   heir = @stamps[@entries[oldest].older]
   var bytes: Size = 0, position = oldest
   while position <= newest {
+    if position + lookahead <= newest { @entries[position + lookahead].dead.prefetch() }
     bytes += @entries[position].dead.bytes_unseen_by(heir)
     position = @entries[position].newer
   }
@@ -125,6 +129,7 @@ fn Timeline.file_batch(edit self, edit arena: Arena) {
   if count == 0 { return }
 
   var first_seen = @batch.find_births(@stamps)
+  for position in first_seen[..count] { @entries.prefetch(position + 1) }
   for edit position in first_seen[..count] { position = @skip_gaps(position + 1) }
   @batch.cut_into_pieces(edit arena, first_seen[..count], @stamps)
   @entries[@entries.size - 1].dead.add(edit arena, @batch.pieces)

@@ -77,8 +77,42 @@ fn long_inheritance(count: Size) {
   report("drop each of {count.with_commas()} snapshots, newest first", start, count)
 }
 
+// Makes a heap for a single short use.
+fn brief_heaps(capacity: Size) {
+  rounds = 2000
+  start = Clock.monotonic()
+  for _ in 0..rounds {
+    var heap = Heap.new(capacity)
+    block = heap.allocate("otter")
+    reader = heap.snapshot()
+    heap.free(block)
+    drop_as_predicted(edit heap, reader, reader)
+  }
+
+  report("make and use a heap of {capacity.with_commas()} bytes", start, rounds)
+}
+
+// Fills a heap, frees it all in a random order under one snapshot, and drops that.
+fn whole_edition(count: Size, size: Size) {
+  start = Clock.monotonic()
+  var heap = Heap.new(footprint(size) * count), rng = random.new(1)
+  var blocks = List.filled_by(count, _ => heap.allocate_zeroed(size))
+  reader = heap.snapshot()
+  rng.shuffle(edit blocks)
+  for block in blocks { heap.free(block) }
+  drop_as_predicted(edit heap, reader, reader)
+  report(
+    "hold {count.with_commas()} blocks of {size.with_commas()} bytes for one drop",
+    start,
+    count,
+  )
+}
+
 fn main() {
   for reader_count in [0, 10, 1000, 100_000] { change_feed(reader_count) }
   for live_count in [1000, 10_000_000] { brief_readers(live_count) }
   long_inheritance(1_000_000)
+  for capacity in [1 << 10, 1 << 20, 1 << 30] { brief_heaps(capacity) }
+  whole_edition(2_000_000, 100)
+  whole_edition(500, 1 << 20)
 }

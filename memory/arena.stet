@@ -11,7 +11,7 @@
 // extra padding instead would make a chunk's length depend on where it landed.
 
 import hint
-import ./size_classes { ClassSet, SizeClass, class_count, class_of, exact_classes, granule }
+import ./size_classes { ClassSet, SizeClass, class_of, exact_classes, granule }
 
 pub const word_size = 8
 
@@ -28,7 +28,7 @@ const next_field = 0
 const previous_field = word_size
 const shortest_listed = 2 * granule
 
-const growth_step = 1 << 16
+const growth_step = 1 << 12
 
 // Memory is reached this far into the last free chunk, so one of an exact class is all there.
 const margin = exact_classes * granule
@@ -52,7 +52,7 @@ pub fn chunk_length(body_size: Int) -> Int { (word_size + body_size + granule - 
 pub fn Arena.new(capacity: Size) -> Arena {
   var arena = Arena {
     capacity: capacity / granule * granule,
-    free_lists: List.filled(class_count, no_address),
+    free_lists: List.filled(class_of(capacity) + 1, no_address),
     stocked_classes: ClassSet.new(),
   }
 

@@ -88,7 +88,7 @@ pub fn Heap.free_bytes(self) -> Size { @arena.capacity - @arena.used_bytes }
 
 // Makes a block that has a copy of `contents`.
 pub fn Heap.allocate(edit self, contents: [u8]) -> Block fails Refusal {
-  tested claim if fails { identical(self, old self) }
+  claim if fails { identical(self, old self) }
 
   block = @reserve(contents.size)
   @contents(block).copy_from(contents)
@@ -97,7 +97,7 @@ pub fn Heap.allocate(edit self, contents: [u8]) -> Block fails Refusal {
 
 // Makes a block of zeros, for the caller to fill through `writable`.
 pub fn Heap.allocate_zeroed(edit self, size: Size) -> Block fails Refusal {
-  tested claim if fails { identical(self, old self) }
+  claim if fails { identical(self, old self) }
 
   block = @reserve(size)
   @contents(block).fill(0)
@@ -112,7 +112,7 @@ pub fn Heap.state(self, block: Block) -> State {
 
 // Returns the contents of a block that hasn't been freed, without copying them.
 pub fn Heap.read(self, block: Block) -> [u8] fails Refusal {
-  tested claim succeeds == (@state(block) is :live)
+  claim succeeds == (@state(block) is :live)
 
   if @state(block) is not :live { fail :freed }
   @contents(block)
@@ -137,8 +137,8 @@ pub fn Heap.writable(edit self, block: Block) -> edit [u8] fails Refusal {
 
 // Ends a block's life. It's released at once, unless a snapshot taken since its birth remains.
 pub fn Heap.free(edit self, block: Block) fails Refusal {
-  tested claim succeeds == ((old self).state(block) is :live)
-  tested claim if fails { identical(self, old self) }
+  claim succeeds == ((old self).state(block) is :live)
+  claim if fails { identical(self, old self) }
   tested claim if succeeds {
     @state(block)
       == if @snapshots().any(each => each.stamp > block.birth) { :held } else { :released }
@@ -170,7 +170,7 @@ pub fn Heap.snapshots(self) -> List<Snapshot> {
 
 // Drops a snapshot of any age, releases the blocks that only it held, and returns their bytes.
 pub fn Heap.drop(edit self, snapshot: Snapshot) -> ignorable Size fails Refusal {
-  tested claim if fails { identical(self, old self) }
+  claim if fails { identical(self, old self) }
 
   @drop_range(snapshot, snapshot)
 }
@@ -178,8 +178,8 @@ pub fn Heap.drop(edit self, snapshot: Snapshot) -> ignorable Size fails Refusal 
 // Drops `oldest`, `newest` and every snapshot between them, and returns the bytes released.
 pub fn Heap.drop_range(edit self, oldest: Snapshot, newest: Snapshot) -> ignorable Size
     fails Refusal {
-  tested claim if fails { identical(self, old self) }
-  tested claim if succeeds { @free_bytes() == (old self).free_bytes() + result }
+  claim if fails { identical(self, old self) }
+  claim if succeeds { @free_bytes() == (old self).free_bytes() + result }
   tested claim if succeeds {
     (old @timeline).find(oldest.stamp, oldest.slot) is some(first)
       and (old @timeline).find(newest.stamp, newest.slot) is some(last)

@@ -38,7 +38,10 @@ pub fn Block.from_bytes(bytes: [u8]) -> Block? {
 
 // Refers to a snapshot, which lasts until it's passed to `Heap.drop`. An older one is `<` a newer
 // one. Like a Block, it's only for the heap that it came from.
-pub type Snapshot { stamp: Stamp, slot: SlotNumber }
+pub type Snapshot {
+  stamp: Stamp,  // This has to come first, since it decides the order.
+  slot: SlotNumber,
+}
 
 pub Snapshot is Equal
 pub Snapshot is Ordered

@@ -133,6 +133,15 @@ test "a dropped snapshot isn't mistaken for the next one" {
   expect heap.read_at(dropped, otter) fails :dropped
 }
 
+test "a snapshot that reuses an early slot is still the newest" {
+  var heap = Heap.new(0)
+  [dropped, older] = [heap.snapshot(), heap.snapshot()]
+  heap.drop(dropped)
+  newer = heap.snapshot()
+  expect newer.slot < older.slot and older < newer
+  expect heap.recoverable(newer, older) fails :backward_range
+}
+
 test "a full heap can still take a snapshot, free and drop" {
   var heap = Heap.new(48)
   otter = heap.allocate("otter")

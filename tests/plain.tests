@@ -190,3 +190,20 @@ test "lists of hundreds of runs are merged and released as in the plain heap" {
     for _ in 0..2 { pair.allocate(rng.below(33)) }
   }
 }
+
+test "where two lists share a run, the blocks of the one with fewer runs are released first" {
+  (older_runs, newer_runs) = each((140, 135), (135, 140), (140, 20), (20, 140))
+  var pair = Pair.new(140 * 4 * 32)
+  for _ in 0..140 {
+    for _ in 0..4 { pair.allocate(0) }
+    pair.snapshot()
+  }
+
+  // Every other block stays, so no gaps are joined, and the next blocks retrace the releases.
+  for run in 0..older_runs { pair.free(3 * run) }
+  pair.snapshot()
+  for run in reverse 0..newer_runs { pair.free(4 * run + 2 - min(run + 1, older_runs)) }
+  pair.drop_range(140, 140)
+  pair.drop_range(0, 139)
+  while pair.allocate(0) {}
+}

@@ -86,8 +86,7 @@ pub fn DeadList.release_unseen_by(edit self, edit arena: Arena, older: Stamp) {
     }
     :short(row) => {
       kept = row.count(piece => piece.key <= older)
-      pieces.warm(row[kept..], arena)
-      for piece in reverse row[kept..] { piece.release(edit arena) }
+      pieces.release_all(row[kept..], edit arena)
       row.truncate(kept)
     }
   }

@@ -4,7 +4,9 @@
 import ../memory/arena { Address, Arena, no_address }
 import ../memory/headers { Stamp }
 
-const warm_limit = 192
+// A group is about as much as the fastest cache can keep between fetching and releasing.
+const pieces_per_group = 32
+const warm_limit = 256
 
 // The key is the oldest snapshot that saw the blocks when they were freed. Dropping that one leaves
 // the key good: the snapshots that remain see the blocks only if they're no older than the key.
@@ -26,9 +28,20 @@ pub fn Piece.release(self, edit arena: Arena) {
   }
 }
 
+// Releases the pieces, starting with the last.
+pub fn release_all(pieces: [Piece], edit arena: Arena) {
+  var end = pieces.size
+  while end > 0 {
+    group = pieces[..end].last_items(pieces_per_group)
+    if group.size > 1 { warm(group, arena) }
+    for piece in reverse group { piece.release(edit arena) }
+    end -= group.size
+  }
+}
+
 // Fetches the memory that releasing these pieces will touch. It follows all of them side by side,
 // and stops after `warm_limit` blocks.
-pub fn warm(pieces: [Piece], arena: Arena) {
+fn warm(pieces: [Piece], arena: Arena) {
   var queue: [Address; warm_limit] = [no_address; warm_limit], count = 0, visited = 0
   for piece in pieces.last_items(warm_limit) {
     arena.prefetch_chunk(piece.first)

@@ -8,6 +8,6 @@ test "warming takes any number of pieces, of any length" {
   }
 
   warm(row, arena)
-  for piece in row { piece.release(edit arena) }
+  release_all(row, edit arena)
   expect arena.used_bytes == 0
 }

@@ -6,6 +6,9 @@
   count for one block.
 - **Should the heap grow?** Here its capacity is fixed, so that a full heap is the caller's signal
   to choose which snapshots to drop.
+- **May tuning change a block's footprint, or where it goes?** Here it may not, since both decide
+  which allocations a tight heap refuses. A 16-byte header would save about 3% of the change feed's
+  memory, and reusing freed blocks without joining them saved about 3% of its time in a trial.
 
 ## Rules that must always hold
 1. A block that I freed stays intact for as long as a snapshot taken between its birth and its

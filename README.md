@@ -57,8 +57,11 @@ and run it with `stet build demo/main.stet -o tmp/demo && tmp/demo`.
   that it came from, since another heap may take it for one of its own. Handles can be guessed, so
   don't treat one as a secret.
 - Some memory is outside the capacity: one bit for every 16 bytes, and a record for each snapshot
-  and each run (see below). That's why a full heap can still take snapshots, free and drop. A
-  capacity that the machine can't supply stops the program, as any such allocation does.
+  and each piece of a run (see below). That's why a full heap can still take snapshots, free and
+  drop. The room for snapshots' records is reused, and isn't given back while the heap lasts.
+- The capacity is reserved at once, and takes real memory as blocks first reach it, 2 MiB at a time
+  where there are huge pages. A capacity that the machine can't supply stops the program, as any
+  such allocation does.
 - A heap has no lock. [tests/tasks.tests](tests/tasks.tests) shares one among tasks through a port.
 
 ## How it works
@@ -68,32 +71,53 @@ in *runs*, one for each snapshot that was the oldest to see some of its blocks, 
 its total. Dropping a snapshot releases the runs that the snapshot before it doesn't see, and
 splices the rest into that one's list. A prediction just adds up totals.
 
+In a large heap most of the time goes on waiting for memory, so the waits are made to overlap. Freed
+blocks are sorted into their runs up to 64 at a time. A run starts out in *pieces* of up to eight
+blocks, which a drop follows side by side.
+
 | File | Its job |
 |-|-|
 | snapheap.stet | The public calls, and checking handles |
 | snapshots/timeline.stet | Which snapshot holds a freed block, and which one inherits it |
-| snapshots/dead_list.stet | One snapshot's runs |
+| snapshots/batch.stet | The blocks freed most recently, and finding their runs |
+| snapshots/dead_list.stet, snapshots/pieces.stet | One snapshot's runs, and releasing them |
 | memory/headers.stet | A block's stamps and its link |
 | memory/arena.stet, memory/size_classes.stet | A TLSF allocator, which joins free neighbors |
 
 ## Speed
 Apart from copying the contents, `allocate` takes constant time, unless it has to search one free
-list to avoid `:full`. `free`, `snapshot` and `read_at` do a few searches in sorted maps. A drop
-takes a step for each block that it releases, and a search for each run of the shorter of the two
-lists that it merges. `recoverable` takes a search for each snapshot in the range and a step for
-each run that it counts, and reads no block.
+list to avoid `:full`. `read` and `read_at` take constant time. A freed block that's held costs one
+binary search among the snapshots, which is made with the rest of its batch. A drop takes a step for
+each block that it releases. Merging its list takes a few hundred steps at most, or if a list is
+long, a search for each run of the shorter one. Once half of the snapshots have gone, one drop also
+takes a step for each of them. `recoverable` reads no block. For each snapshot in the range it takes
+up to 128 steps, or if the list is long, a search and a step for each run that it counts.
 
-These times are from [bench/main.stet](bench/main.stet), on a shared machine where runs differed by
-up to a factor of two. A replacement's time is mostly cache misses.
+[bench/change_feed.stet](bench/change_feed.stet) makes ten million edits to a million entries, with
+a new reader every 50 edits, one ancient reader, a prediction before each drop and an operator who
+asks about ranges. Run it with `stet build bench/change_feed.stet -o tmp/feed && tmp/feed 1000`.
+
+| Readers at once | Time | Peak memory | Live and held blocks, at the end |
+|-:|-:|-:|-:|
+| 10 | 7.0 s | 918 MiB | 885 MiB |
+| 1,000 | 9.1 s | 944 MiB | 912 MiB |
+| 10,000 | 9.3 s | 1,196 MiB | 1,137 MiB |
+
+These are medians from a shared machine where runs differed by up to a factor of two, and a cache
+miss took 200 to 400 ns. Over half of the time goes on such misses, in the caller's index, in
+checking a handle and in reading an entry. The peak includes the caller's 15 MiB index.
+
+These times are from [bench/main.stet](bench/main.stet), whose readers all leave in a random order.
 
 | Work | Time for each |
 |-|-:|
-| Replace a random one of a million entries, while 10 readers come and go | 0.7 µs |
-| The same, with 1,000 readers | 0.9 µs |
-| The same, with 100,000 readers | 1.3 µs |
-| Allocate, snapshot, free, predict and drop, among a thousand live blocks | 0.13 µs |
-| The same, among ten million | 0.13 µs |
-| Drop one of a million snapshots, handing down a list of up to a million runs | 0.5 µs |
+| Replace a random one of a million entries, while 10 readers come and go | 0.6 µs |
+| The same, with 1,000 readers | 1.1 µs |
+| The same, with 100,000 readers | 1.2 µs |
+| Allocate, snapshot, free, predict and drop, among a thousand live blocks | 0.1 µs |
+| The same, among ten million | 0.1 µs |
+| Drop one of a million snapshots, handing down a list of up to a million runs | 0.16 µs |
+| Make a heap of 1 MiB, and hold and release one block in it | 0.5 µs |
 
 ## What's proved, and what isn't
 **Proved,** for calls that don't panic:
@@ -108,6 +132,8 @@ up to a factor of two. A replacement's time is mostly cache misses.
 old or invalid handles are refused, and that no room is lost. The main test compares every block,
 snapshot and range with a model whose snapshots are plain sets. Others drop four snapshots in every
 order, wreck the headers that a drop shouldn't read, and release two million blocks in one call.
+[tests/plain.tests](tests/plain.tests) checks where each block goes, and which allocations are
+refused, against a plain version of the heap.
 
 **Checked at run time:** every access stays inside the heap's memory, and only a chunk that's in use
 is released. A bug in the package that broke either would panic.

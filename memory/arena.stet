@@ -6,9 +6,9 @@
 //     free:    | tag | next | previous | ...      | length  |
 //
 // A free chunk is always joined with its free neighbors. It's on the list of its size class, and
-// ends with its length so that the chunk after it can find its start. One of a single granule has
-// no room for links, so it's on no list, and waits for a neighbor to be released. Handing it out as
-// extra padding instead would make a chunk's length depend on where it landed.
+// unless it's the last chunk, it ends with its length so that the one after it can find its start.
+// One of a single granule has no room for links, so it's on no list, and waits for a neighbor to be
+// released. Handing it out as extra padding would make a chunk's length depend on where it landed.
 
 import hint
 import ./size_classes { ClassSet, SizeClass, class_of, exact_classes, granule }

@@ -10,7 +10,6 @@
 // One of a single granule has no room for links, so it's on no list, and waits for a neighbor to be
 // released. Handing it out as extra padding would make a chunk's length depend on where it landed.
 
-import hint
 import ./size_classes { ClassSet, SizeClass, class_of, exact_classes, granule }
 
 pub const word_size = 8
@@ -154,13 +153,11 @@ fn Arena.flip_start(edit self, address: Address) {
 }
 
 fn Arena.reach(edit self, end: Int) {
-  hint.no_inline()
   @memory.grow_to(min(end.round_up(growth_step), @capacity + word_size), 0)
   @starts.grow_to(@memory.size.ceil_div(64 * granule), 0)
 }
 
 fn Arena.cut_from_long_chunk(edit self, length: Int) -> Address? {
-  hint.no_inline()
   if length > @capacity - @used_bytes { return none }
   address = try @take_long_chunk(length)
   if address + length + margin > @memory.size { @reach(address + length + margin) }

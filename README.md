@@ -133,7 +133,8 @@ old or invalid handles are refused, and that no room is lost. The main test comp
 snapshot and range with a model whose snapshots are plain sets. Others drop four snapshots in every
 order, wreck the headers that a drop shouldn't read, and release two million blocks in one call.
 [tests/plain.tests](tests/plain.tests) checks where each block goes, and which allocations are
-refused, against a plain version of the heap.
+refused, against a plain version of the heap. The tests also check that the snapshots' links, slots
+and totals agree.
 
 **Checked at run time:** every access stays inside the heap's memory, and only a chunk that's in use
 is released. A bug in the package that broke either would panic.

@@ -41,7 +41,7 @@ pub fn Block.from_bytes(bytes: [u8]) -> Block? {
 pub type Snapshot {
   stamp: Stamp,  // This has to come first, since it decides the order.
   slot: SlotNumber,
-}
+} where stamp != beginning
 
 pub Snapshot is Equal
 pub Snapshot is Ordered
@@ -73,6 +73,7 @@ pub unique type Heap {
   timeline: Timeline,
   clock: Stamp = beginning,
 }
+  tested claim @timeline.is_sound(@arena)
 
 // Returns the bytes that a block of this size takes in a heap: its contents and a 32-byte header,
 // rounded up to a multiple of 16. Every count of bytes in this package is a sum of footprints.

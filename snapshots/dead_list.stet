@@ -22,6 +22,20 @@ pub type DeadList { bytes: Size, runs: Runs }
 
 pub fn DeadList.new() -> DeadList { DeadList { bytes: 0, runs: :short([]) } }
 
+pub fn DeadList.is_empty(self) -> Bool { @bytes == 0 }
+
+// Whether the pieces are in order, start and end at real blocks, and add up to the total.
+pub fn DeadList.is_sound(self, arena: Arena) -> Bool {
+  all = match @runs {
+    :short(row) => copy row
+    :long(runs) => runs.values()
+  }
+
+  all.is_sorted_by(piece => piece.key)
+    and all.all(piece => arena.is_in_use(piece.first) and arena.is_in_use(piece.last))
+    and all.sum(piece => i128(piece.bytes)) == @bytes
+}
+
 // Puts each piece at the front of its run. They have to be in order of key.
 pub fn DeadList.add(edit self, edit arena: Arena, added: [Piece]) {
   @bytes += added.sum(piece => piece.bytes)
@@ -42,10 +56,10 @@ pub fn DeadList.add(edit self, edit arena: Arena, added: [Piece]) {
 
 // Takes over all of another list's blocks.
 pub fn DeadList.merge(edit self, edit arena: Arena, take other: DeadList) {
-  if other.bytes == 0 { return }
+  if other.is_empty() { return }
 
   // Only the shorter list's runs are moved, so handing a long one down many snapshots is cheap.
-  if @bytes == 0 or other.run_count() > @run_count() { swap(edit self, edit other) }
+  if @is_empty() or other.run_count() > @run_count() { swap(edit self, edit other) }
   match other.runs {
     :short(row) => @add(edit arena, row)
     :long(runs) => @add(edit arena, runs.values())

@@ -43,6 +43,30 @@ pub fn Timeline.new() -> Timeline {
   Timeline { entries: [first], stamps: [beginning] }
 }
 
+// What the other functions rely on.
+pub fn Timeline.is_sound(self, arena: Arena) -> Bool {
+  if @stamps.size != @entries.size or @stamps.first() != beginning { return false }
+  if @entries[origin].slot is not none or not @entries[origin].dead.is_empty() { return false }
+
+  var older: Position = origin
+  for position in 1..@entries.size {
+    entry = @entries[position]
+    slot = entry.slot else continue
+    is_linked = entry.older == older and @entries[older].newer == position
+    if not is_linked or @stamps[position] <= @stamps[older] { return false }
+    if @find(@stamps[position], slot) != position or not entry.dead.is_sound(arena) { return false }
+    older = position
+  }
+
+  older == @entries.size - 1
+    and @entries[older].newer == @entries.size
+    and @slots.count(slot => slot.stamp != beginning)
+      == @entries.count(each => each.slot is not none)
+    and @batch.blocks.all(
+      freed => arena.is_in_use(freed.block) and @has_snapshot_after(freed.birth)
+    )
+}
+
 // Returns none if the snapshot has been dropped.
 pub fn Timeline.find(self, stamp: Stamp, slot: SlotNumber) -> Position? {
   found = try @slots.get(slot)

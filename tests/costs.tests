@@ -1,0 +1,101 @@
+// Limits on the work that calls take. A test's CPU time is a count of calls and loop passes, so
+// it's the same on every machine. Each limit is about twice what its test takes, setup included.
+import snapheap { Block, Heap, Refusal, Snapshot, footprint }
+import tasks
+
+const count = 4000
+
+fn expect_cpu_under(limit: Duration, work: concurrent fn() fails Refusal) {
+  expect tasks.isolated(limits: tasks.Limits { cpu: :total(limit) }, work) succeeds
+}
+
+fn drop_as_predicted(edit heap: Heap, snapshot: Snapshot, block_count: Int) {
+  expect heap.recoverable(snapshot, snapshot) == block_count * footprint(0)
+  expect heap.drop(snapshot) == block_count * footprint(0)
+}
+
+test "a drop that releases nothing takes a few steps, however many blocks are live" {
+  expect_cpu_under(25ms, () => {
+    var heap = Heap.new(count * footprint(0))
+    for _ in 0..count { _ = heap.allocate("") }
+    for _ in 0..10 * count { drop_as_predicted(edit heap, heap.snapshot(), 0) }
+  })
+}
+
+test "a drop doesn't walk the live blocks, or those that an older snapshot holds" {
+  expect_cpu_under(14ms, () => {
+    var heap = Heap.new((count + 1) * footprint(0))
+    staying = List.filled_by(count, _ => heap.allocate(""))
+    _ = heap.snapshot()
+    for at in 0..count by 2 { heap.free(staying[at]) }
+    for _ in 0..count {
+      block = heap.allocate("")
+      reader = heap.snapshot()
+      heap.free(block)
+      drop_as_predicted(edit heap, reader, 1)
+    }
+  })
+}
+
+test "readers who have left cost nothing" {
+  expect_cpu_under(2.5ms, () => {
+    var heap = Heap.new(0), reader = heap.snapshot()
+    for _ in 0..count {
+      heap.drop(replace(edit reader, heap.snapshot()))
+      expect heap.snapshots() == [reader]
+    }
+  })
+}
+
+test "a list of many runs is handed down without visiting them" {
+  expect_cpu_under(30ms, () => {
+    var heap = Heap.new(2 * count * footprint(0))
+    var lasting = List<Block>(), readers = List<Snapshot>()
+    for _ in 0..count {
+      lasting.push(heap.allocate(""))
+      brief = heap.allocate("")
+      readers.push(heap.snapshot())
+      heap.free(brief)  // So each heir has a list of its own to merge with.
+    }
+
+    for block in lasting { heap.free(block) }
+    for reader in reverse readers { drop_as_predicted(edit heap, reader, 2) }
+  })
+}
+
+test "a run of many blocks is predicted and handed down without visiting them" {
+  expect_cpu_under(30ms, () => {
+    var heap = Heap.new(count * footprint(0))
+    blocks = List.filled_by(count, _ => heap.allocate(""))
+    readers = List.filled_by(count, _ => heap.snapshot())
+    for block in blocks { heap.free(block) }
+    for reader in reverse readers[1..] { drop_as_predicted(edit heap, reader, 0) }
+    for _ in 0..count {
+      expect heap.recoverable(readers[0], readers[0]) == count * footprint(0)
+    }
+  })
+}
+
+test "freeing old blocks doesn't cross the same dropped snapshots again and again" {
+  expect_cpu_under(10ms, () => {
+    var heap = Heap.new(count * footprint(0))
+    blocks = List.filled_by(count, _ => heap.allocate(""))
+    readers = List.filled_by(count, _ => heap.snapshot())
+    heap.drop_range(readers[0], readers[count / 3])  // These are too few to have their gaps closed.
+    for block in blocks { heap.free(block) }
+    expect heap.held_bytes == count * footprint(0)
+  })
+}
+
+test "allocating and reading don't search the free stretches or the snapshots" {
+  expect_cpu_under(7ms, () => {
+    var heap = Heap.new(count * (footprint(0) + footprint(1)))
+    blocks = List.filled_by(count, _ => heap.allocate(""))
+    for at in 0..count by 2 { heap.free(blocks[at]) }  // Each leaves a stretch that's too short.
+    for _ in 0..count {
+      block = heap.allocate("x")
+      reader = heap.snapshot()
+      expect heap.read(block) == "x".bytes and heap.read_at(reader, block) == "x".bytes
+    }
+  })
+}

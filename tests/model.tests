@@ -7,7 +7,12 @@ data ModelBlock { handle: Block, contents: List<u8>, is_freed: Bool = false }
 data ModelSnapshot { handle: Snapshot, sees: Set<Int> }
 
 // A block's id is its position in `blocks`, which keeps every block that there has ever been.
-data Model { capacity: Size, blocks: List<ModelBlock> = [], snapshots: List<ModelSnapshot> = [] }
+data Model {
+  capacity: Size,
+  blocks: List<ModelBlock> = [],
+  snapshots: List<ModelSnapshot> = [],
+  dropped: List<Snapshot> = [],
+}
 
 fn Model.ids(self) -> List<Int> { List.filled_by(@blocks.size, id => id) }
 
@@ -19,14 +24,35 @@ fn Model.state(self, id: Int) -> State {
 
 fn Model.ids_in(self, state: State) -> List<Int> { @ids().filter(id => @state(id) == state) }
 
-fn Model.bytes(self, ids: [Int]) -> Int {
-  ids.sum(id => 32 + (@blocks[id].contents.size + 15) / 16 * 16)
+fn room_for(size: Int) -> Int { 32 + (size + 15) / 16 * 16 }
+
+fn Model.bytes(self, ids: [Int]) -> Int { ids.sum(id => room_for(@blocks[id].contents.size)) }
+
+// The model lets the heap choose where blocks go, and learns that from their handles.
+fn Model.longest_free_stretch(self) -> Int {
+  places = (@ids_in(:live) + @ids_in(:held)).map(id => {
+    (Int(@blocks[id].handle.to_bytes().load_le64(0)) - 8, @bytes([id]))
+  })
+
+  var longest = 0, end = 0
+  for (start, length) in places.sorted() + [(@capacity, 0)] {
+    expect start >= end
+    longest = max(longest, start - end)
+    end = start + length
+  }
+
+  longest
 }
 
 fn Model.recoverable(self, first: Int, last: Int) -> Int {
   @bytes(@ids_in(:held).filter(id => {
     not is_seen(id, @snapshots[..first]) and not is_seen(id, @snapshots[last + 1..])
   }))
+}
+
+fn Model.drop_range(edit self, first: Int, last: Int) {
+  @dropped.append(@snapshots[first..=last].map(each => each.handle))
+  @snapshots.remove_range(first, last + 1)
 }
 
 // A step's numbers are a size, or else pick among the blocks or snapshots that there are.
@@ -36,7 +62,12 @@ fn take_step(edit heap: Heap, edit model: Model, step: Step) {
   match step {
     :allocate(size) => {
       contents = List.filled_by(size, at => u8.wrap(31 * model.blocks.size + at))
-      model.blocks.push(ModelBlock { handle: heap.allocate(contents), contents })
+      handle = heap.allocate(contents) catch :full {
+        expect model.longest_free_stretch() < room_for(size)
+        return
+      }
+
+      model.blocks.push(ModelBlock { handle, contents })
     }
     :write(pick) => if not model.blocks.is_empty() {
       write(edit heap, edit model, Int(pick) % model.blocks.size)
@@ -58,14 +89,14 @@ fn take_step(edit heap: Heap, edit model: Model, step: Step) {
     :drop(pick) => if not model.snapshots.is_empty() {
       at = Int(pick) % model.snapshots.size
       expect heap.drop(model.snapshots[at].handle) == model.recoverable(at, at)
-      model.snapshots.remove(at)
+      model.drop_range(at, at)
     }
     :drop_range(pick, more) => if not model.snapshots.is_empty() {
       first = Int(pick) % model.snapshots.size
       last = first + Int(more) % (model.snapshots.size - first)
       released = heap.drop_range(model.snapshots[first].handle, model.snapshots[last].handle)
       expect released == model.recoverable(first, last)
-      model.snapshots.remove_range(first, last + 1)
+      model.drop_range(first, last)
     }
   }
 }
@@ -83,7 +114,17 @@ fn write(edit heap: Heap, edit model: Model, id: Int) {
 }
 
 // Asks the heap everything that can be asked, of every block, snapshot and range.
-fn expect_agreement(heap: Heap, model: Model) {
+fn expect_agreement(edit heap: Heap, model: Model) {
+  expect_same_blocks(heap, model)
+  expect_dropped_are_refused(edit heap, model)
+  for last, newest in model.snapshots {
+    for first, oldest in model.snapshots[..last + 1] {
+      expect heap.recoverable(oldest.handle, newest.handle) == model.recoverable(first, last)
+    }
+  }
+}
+
+fn expect_same_blocks(heap: Heap, model: Model) {
   expect heap.snapshots() == model.snapshots.map(each => each.handle)
   expect heap.live_bytes() == model.bytes(model.ids_in(:live))
   expect heap.held_bytes == model.bytes(model.ids_in(:held))
@@ -105,21 +146,31 @@ fn expect_agreement(heap: Heap, model: Model) {
       }
     }
   }
+}
 
-  for last, newest in model.snapshots {
-    for first, oldest in model.snapshots[..last + 1] {
-      expect heap.recoverable(oldest.handle, newest.handle) == model.recoverable(first, last)
+fn expect_dropped_are_refused(edit heap: Heap, model: Model) {
+  for dropped in model.dropped {
+    expect heap.drop(dropped) fails :dropped
+    for block in model.blocks.last_items(3) {
+      expect heap.read_at(dropped, block.handle) fails :dropped
+    }
+
+    other = model.snapshots.last() else continue
+    for (oldest, newest) in [(dropped, other.handle), (other.handle, dropped)] {
+      expect heap.recoverable(oldest, newest) fails :dropped
+      expect heap.drop_range(oldest, newest) fails :dropped
     }
   }
 }
 
 // Compares the two after every `stride` steps, and ends by checking that no room was lost.
-fn compare(steps: [Step], stride: Int = 1) {
-  var model = Model { capacity: 288 * (steps.size + 1) }  // No step can take more than 288 bytes.
+// Unless it's given a capacity, the heap never fills, since no step takes more than 288 bytes.
+fn compare(steps: [Step], stride: Int = 1, capacity: Size? = none) {
+  var model = Model { capacity: capacity else (288 * (steps.size + 1)) }
   var heap = Heap.new(model.capacity)
   for at, step in steps {
     take_step(edit heap, edit model, step)
-    if (at + 1) % stride == 0 { expect_agreement(heap, model) }
+    if (at + 1) % stride == 0 { expect_agreement(edit heap, model) }
   }
 
   for id in model.ids_in(:live) { heap.free(model.blocks[id].handle) }
@@ -132,9 +183,9 @@ type Steps = List<Step> where it.size <= 80
 test "the heap agrees with the model" (steps: Steps) { compare(steps) }
 
 // Generated lists seldom pile up snapshots, so these runs take more of them than they drop.
-test "the heap agrees with the model over a long run with many snapshots" (seed: u32) {
+fn long_run(seed: u32) -> List<Step> {
   var rng = random.new(seed)
-  steps = List.filled_by(240, _ => {
+  List.filled_by(240, _ => {
     pick = u8(rng.below(256))
     match rng.below(20) {
       0..=5 => Step.allocate(pick)
@@ -145,8 +196,47 @@ test "the heap agrees with the model over a long run with many snapshots" (seed:
       else => :drop_range(pick, u8(rng.below(3)))
     }
   })
+}
 
-  compare(steps, stride: 40)
+test "the heap agrees with the model over a long run with many snapshots" (seed: u32) {
+  compare(long_run(seed), stride: 40)
+}
+
+test "a heap that keeps filling up agrees with the model" (seed: u32, granules: u8) {
+  compare(long_run(seed), stride: 40, capacity: 32 + 16 * Int(granules))
+}
+
+test "lists of hundreds of runs keep and release the blocks that the model does" {
+  var rng = random.new(each(0..2)), model = Model { capacity: 400 * 48 }
+  var heap = Heap.new(model.capacity)
+  for _ in 0..200 {
+    for step in [Step.allocate(9), :allocate(16), :snapshot] {
+      take_step(edit heap, edit model, step)
+    }
+  }
+
+  // Two snapshots each get a run for every snapshot before them.
+  for side in 0..2 {
+    for id in side..400 by 2 {
+      heap.free(model.blocks[id].handle)
+      model.blocks[id].is_freed = true
+    }
+
+    take_step(edit heap, edit model, :snapshot)
+  }
+
+  while not model.snapshots.is_empty() {
+    pick = max(model.snapshots.size - 1 - rng.below([4, 200][rng.below(2)]), 0)
+    take_step(edit heap, edit model, :drop_range(u8(pick), u8(rng.below(16))))
+
+    // The heap was full, so these overwrite what has just been released.
+    for _ in 0..4 {
+      take_step(edit heap, edit model, :allocate(u8(rng.below(100))))
+    }
+
+    expect_same_blocks(heap, model)
+    expect_dropped_are_refused(edit heap, model)
+  }
 }
 
 test "every lifetime among four snapshots, which are dropped in every order" {

@@ -68,13 +68,14 @@ fn PlainHeap.snapshot(edit self) {
   @snapshots.push(PlainSnapshot { stamp: @clock })
 }
 
-fn PlainHeap.drop(edit self, at: Int) -> Int {
-  var runs = @snapshots.remove(at).runs, bytes = 0
+// Returns the places that it released.
+fn PlainHeap.drop(edit self, at: Int) -> List<Stretch> {
+  var runs = @snapshots.remove(at).runs, released = List<Stretch>()
   for key in reverse runs.keys().sorted() {
     if at > 0 and key <= @snapshots[at - 1].stamp { break }
     for place in runs.swap_remove(key) else panic("the run exists") {
       @release(place)
-      bytes += place.length
+      released.push(place)
     }
   }
 
@@ -84,7 +85,7 @@ fn PlainHeap.drop(edit self, at: Int) -> Int {
     for key, places in runs { heir.prepend(key, places) }
   }
 
-  bytes
+  released
 }
 
 // The two heaps, which are given the same calls.
@@ -93,6 +94,7 @@ type Pair {
   plain: PlainHeap,
   blocks: List<(Block, PlainBlock)> = [],
   snapshots: List<Snapshot> = [],
+  last_freed_at: Map<Int, (Block, List<u8>)> = Map(),  // With the contents that it had.
 }
 
 fn Pair.new(capacity: Size) -> Pair {
@@ -118,6 +120,7 @@ fn Pair.free(edit self, at: Int) {
   (block, expected) = @blocks.remove(at)
   contents = @heap.read(block)
   expect contents == List.filled(contents.size, u8.wrap(expected.birth))
+  @last_freed_at[expected.place.start] = (block, contents)
   @heap.free(block)
   @plain.free(expected)
 }
@@ -128,11 +131,20 @@ fn Pair.snapshot(edit self) {
 }
 
 fn Pair.drop_range(edit self, first: Int, last: Int) {
-  var expected = 0
-  for _ in first..=last { expected += @plain.drop(first) }
+  var expected = 0, leaving = List<Block>()
+  for snapshot in @snapshots[first..=last] {
+    for place in @plain.drop(first) {
+      (block, contents) = @last_freed_at[place.start]
+      expect @heap.read_at(snapshot, block) == contents
+      expected += place.length
+      leaving.push(block)
+    }
+  }
+
   (oldest, newest) = (@snapshots[first], @snapshots[last])
   expect @heap.recoverable(oldest, newest) == expected
   expect @heap.drop_range(oldest, newest) == expected
+  expect leaving.all(block => @heap.state(block) is :released)
   @snapshots.remove_range(first, last + 1)
   expect @heap.snapshots() == @snapshots
 }

@@ -28,20 +28,40 @@ pub proof fn higher_class_is_longer(wanted: Size, found: Size) {
 // The classes below this each have a single length, which is that many granules.
 pub const exact_classes = 2 * classes_per_level
 
+pub proof fn exact_class_has_one_length(length: Size) {
+  claim if class_of(length) < exact_classes { class_of(length) == length / granule } by bits
+}
+
 const word_count = (class_count + 63) / 64
 
 // A set of classes, with the exact ones in its first word. A bit of `stocked_words` is set when
 // that word isn't zero. Nothing looks for the first word there, so its bit isn't kept.
 pub type ClassSet { stocked_words: u64 = 0, words: [u64; word_count] = [0; word_count] }
+  claim every word in 1..64 {
+    has_bit(@stocked_words, word) == (word < word_count and @words[word] != 0)
+  }
 
-pub fn ClassSet.new() -> ClassSet { ClassSet {} }
+pub spec fn ClassSet.has(self, class: SizeClass) -> Bool {
+  opaque
+  has_bit(@words[class / 64], class % 64)
+}
+
+pub fn ClassSet.new() -> ClassSet {
+  claim every class: SizeClass { not result.has(class) }
+
+  ClassSet {}
+}
 
 pub inline fn ClassSet.add(edit self, class: SizeClass) {
+  claim every other: SizeClass { @has(other) == (other == class or (old self).has(other)) }
+
   @words[class / 64] |= u64(1) << (class % 64)
   if class >= 64 { @stocked_words |= u64(1) << (class / 64) }
 }
 
 pub inline fn ClassSet.remove(edit self, class: SizeClass) {
+  claim every other: SizeClass { @has(other) == (other != class and (old self).has(other)) }
+
   @words[class / 64] &= ~(u64(1) << (class % 64))
   if class >= 64 {
     @stocked_words &= ~(u64(@words[class / 64] == 0) << (class / 64))
@@ -50,6 +70,8 @@ pub inline fn ClassSet.remove(edit self, class: SizeClass) {
 
 // Returns the smallest member that's an exact class, and has at least this many granules.
 pub inline fn ClassSet.first_exact_from(self, granules: Size) -> SizeClass? {
+  claim if result is some(found) { @has(found) and granules <= found < exact_classes }
+
   if granules >= exact_classes { return none }
   long_enough = @words[0] & (u64.max_value() <<% granules)
   if long_enough == 0 { none } else { long_enough.trailing_zeros() }
@@ -57,6 +79,8 @@ pub inline fn ClassSet.first_exact_from(self, granules: Size) -> SizeClass? {
 
 // Returns the smallest member that's greater than `class`.
 pub inline fn ClassSet.first_above(self, class: SizeClass) -> SizeClass? {
+  claim if result is some(found) { @has(found) and found > class }
+
   higher_classes = @words[class / 64] & (~u64(1) <<% (class % 64))
   if higher_classes != 0 { return class / 64 * 64 + higher_classes.trailing_zeros() }
 

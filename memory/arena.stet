@@ -12,6 +12,8 @@
 
 import ./size_classes { ClassSet, SizeClass, class_of, exact_classes, granule }
 
+part proofs/arena
+
 pub const word_size = 8
 
 // Where a chunk's body starts. Its tag is in the word before that, so no chunk has the address 0.
@@ -42,13 +44,45 @@ pub type Arena {
   // A bit for each granule where a chunk in use starts. This is kept outside `memory`, because a
   // body can hold any bytes, including ones that look like a tag.
   starts: List<u64> = [],
+  // Each chunk's length, for proofs. One that's being split or joined is left out.
+  lengths: ProofOnly<SpecMap<Address, Size>> = proof_only(SpecMap<Address, Size>()),
+}
+
+// The word at a multiple of `word_size`. Memory that hasn't been reached counts as zeros.
+pub spec fn Arena.word(self, at: Int) -> u64 { word_in(@memory, at) }
+
+// Whether a chunk that's in use starts at this address.
+pub spec fn Arena.has(self, address: Int) -> Bool { is_start(@starts, address) }
+
+// The size of the body of a chunk that's in use.
+pub spec fn Arena.size_of(self, address: Int) -> Int { size_in(@tag_at(address)) }
+
+// Whether a chunk that was in use still is, with the same body, or else it still isn't.
+pub spec fn keeps_chunk(before: Arena, after: Arena, address: Address) -> Bool {
+  after.has(address) == before.has(address)
+    and (not before.has(address)
+      or (after.size_of(address) == before.size_of(address)
+        and every at in address..address + before.size_of(address) {
+          after.word(at) == before.word(at)
+        }))
 }
 
 // Returns the room that a body of this size takes, with its tag and padding.
-pub fn chunk_length(body_size: Int) -> Int { (word_size + body_size + granule - 1) & -granule }
+pub fn chunk_length(body_size: Int) -> Int {
+  claim if body_size >= 0 { result == room_for(body_size) }
+
+  (word_size + body_size + granule - 1) & -granule
+}
+
+pub spec fn room_for(body_size: Int) -> Int {
+  (word_size + body_size + granule - 1) / granule * granule
+}
 
 // The capacity is rounded down to whole granules.
 pub fn Arena.new(capacity: Size) -> Arena {
+  claim result.is_sound() and result.used_bytes == 0
+  claim every address: Address { not result.has(address) }
+
   var arena = Arena {
     capacity: capacity / granule * granule,
     free_lists: List.filled(class_of(capacity) + 1, no_address),
@@ -67,42 +101,74 @@ pub fn Arena.new(capacity: Size) -> Arena {
 // Returns none only if no free chunk is long enough. The body has whatever bytes were there before.
 pub inline fn Arena.allocate(edit self, body_size: Int) -> Address? {
   require chunk_length(body_size) >= shortest_listed
+  proved require @is_sound()
+  claim @is_sound()
+  claim if result is none { identical(self, old self) }
+  claim if result is some(made) {
+    @has(made)
+      and not (old self).has(made)
+      and @size_of(made) == body_size
+      and @used_bytes == old @used_bytes + room_for(body_size)
+  }
+
+  claim every other: Address { other == result or keeps_chunk(old self, self, other) }
 
   length = chunk_length(body_size)
   address = if @stocked_classes.first_exact_from(length / granule) is some(class) {
     found = @pop(class)
+    proof taking_leaves_room(old self, self, found)
+    proof size_classes.exact_class_has_one_length((old self).span(found))
+    prove (old self).span(found) == class * granule
+    spec taken = self
     @split(found, class * granule, length)
+    proof splitting_cuts(old self, taken, self, found, length)
     found
   } else {
     try @cut_from_long_chunk(length)
   }
 
+  prove was_cut(old self, self, address, length)
+  spec cut = self
   @set_tag(address, u64(body_size) << flag_bits)
   @flip_start(address)
   @used_bytes += length
+  @lengths = proof_only(@lengths.with_entry(address, length))
+  proof allocating_is_sound(old self, cut, self, address, length)
   address
 }
 
 pub fn Arena.release(edit self, address: Address) {
   require @is_in_use(address)
+  proved require @is_sound()
+  claim @is_sound() and not @has(address)
+  claim @used_bytes == old @used_bytes - room_for((old self).size_of(address))
+  claim every other: Address { other == address or keeps_chunk(old self, self, other) }
 
   var start = address, end = address + @length(address)
   @flip_start(address)
   @used_bytes -= end - start
+  @lengths = proof_only(@lengths.without(address))
+  proof opening_is_sound(old self, self, address)
   if @tag(address) & follows_free_flag != 0 {
     start -= Size(@load(address - 2 * word_size))
     @unlist(start, address - start)
   }
 
+  prove is_opened(old self, self, address, start, end)
+  proof opening_keeps_tag(old self, self, end)
+  spec opened = self
   if @tag(end) & free_flag != 0 {
     length = @length(end)
     @unlist(end, length)
     end += length
   } else {
     @set_flags(end, follows_free_flag)
+    proof lists_stay_sound(opened, self)
   }
 
+  prove @is_vacant(start, end - start)
   @add_free(start, end - start)
+  proof releasing_is_sound(old self, self, address, start, end)
 }
 
 // Releasing a chunk touches memory in three steps, and each needs addresses from the one before.
@@ -126,53 +192,112 @@ pub fn Arena.prefetch_free_neighbors(self, address: Address) {
 
 // Says whether any number is the address of a chunk that's in use.
 pub fn Arena.is_in_use(self, address: Address) -> Bool {
+  claim result == @has(address)
+
   word = @starts.get(address / granule / 64) else return false
   address % granule == word_size and (word >> (address / granule % 64)) & 1 != 0
 }
 
-pub fn Arena.length(self, address: Address) -> Size { chunk_length(@body_size(address)) }
+pub fn Arena.length(self, address: Address) -> Size {
+  claim if address % word_size == 0 { result == room_for(@size_of(address)) }
+
+  chunk_length(@body_size(address))
+}
 
 pub fn Arena.body(self, address: Address) -> edit [u8] {
   @memory[address..address + @body_size(address)]
 }
 
-pub fn Arena.load(self, at: Int) -> u64 { @memory.load_le64(at) }
-pub fn Arena.store(edit self, at: Int, word: u64) { @memory.store_le64(at, word) }
+pub fn Arena.load(self, at: Int) -> u64 {
+  claim if at % word_size == 0 { result == @word(at) }
+
+  @memory.load_le64(at)
+}
+
+pub fn Arena.store(edit self, at: Int, word: u64) {
+  claim if at % word_size == 0 {
+    @word(at) == word and every other: Int { other == at or @word(other) == (old self).word(other) }
+  }
+
+  @memory.store_le64(at, word)
+}
 
 fn Arena.tag(self, address: Address) -> u64 { @load(address - word_size) }
 fn Arena.set_tag(edit self, address: Address, tag: u64) { @store(address - word_size, tag) }
 
 fn Arena.set_flags(edit self, address: Address, flags: u64) {
+  proved require address % word_size == 0, @memory.size % word_size == 0
+  proved require flags == 0 or flags == follows_free_flag
+  claim size_in(@tag_at(address)) == size_in((old self).tag_at(address))
+  claim not says_free(@tag_at(address)) and says_follows_free(@tag_at(address)) == (flags != 0)
+  claim every at: Int {
+    at == address - word_size or @word(at) == (old self).word(at)
+  }
+
   @memory[address - word_size] = u8(flags)
 }
 
 fn Arena.body_size(self, address: Address) -> Size { Size(@tag(address) >> flag_bits) }
 
 fn Arena.flip_start(edit self, address: Address) {
+  proved require address % granule == word_size
+  claim every other: Int { @has(other) == ((old self).has(other) != (other == address)) }
+
   @starts[address / granule / 64] ^= u64(1) << (address / granule % 64)
 }
 
 fn Arena.reach(edit self, end: Int) {
+  proved require @capacity % granule == 0, @memory.size % word_size == 0
+  claim @memory.size % word_size == 0
+  claim every at: Int { @word(at) == (old self).word(at) }
+  claim every address: Int { @has(address) == (old self).has(address) }
+
   @memory.grow_to(min(end.round_up(growth_step), @capacity + word_size), 0)
   @starts.grow_to(@memory.size.ceil_div(64 * granule), 0)
 }
 
 fn Arena.cut_from_long_chunk(edit self, length: Int) -> Address? {
+  proved require @is_sound(), length >= shortest_listed and length % granule == 0
+  claim if result is some(found) {
+    was_cut(old self, self, found, length)
+  } else {
+    identical(self, old self)
+  }
+
   if length > @capacity - @used_bytes { return none }
   address = try @take_long_chunk(length)
+  spec unreached = self
   if address + length + margin > @memory.size { @reach(address + length + margin) }
+  spec taken = self
+  proof lists_stay_sound(unreached, taken)
+  proof taking_leaves_room(old self, taken, address)
   @split(address, @length(address), length)
+  proof splitting_cuts(old self, taken, self, address, length)
   address
 }
 
 // Any chunk of a higher class is long enough, but only some in the length's own class are. So that
 // list is searched past its first chunk only when the alternative is to fail.
 inline fn Arena.take_long_chunk(edit self, length: Size) -> Address? {
+  proved require @is_sound()
+  claim if result is some(found) {
+    was_taken(old self, self, found) and (old self).span(found) >= length
+  } else {
+    identical(self, old self)
+  }
+
+  proof tags_have_lengths(self)
   class = class_of(length)
   var address = @free_lists[class]
   if address != no_address and @length(address) >= length { return @pop(class) }
-  if @stocked_classes.first_above(class) is some(higher) { return @pop(higher) }
+  if @stocked_classes.first_above(class) is some(higher) {
+    proof size_classes.higher_class_is_longer(length, @span(@head(higher)))
+    return @pop(higher)
+  }
+
   while address != no_address {
+    invariant address == no_address or @is_listed(address)
+
     if @length(address) >= length {
       @unlist(address, @length(address))
       return address
@@ -186,6 +311,12 @@ inline fn Arena.take_long_chunk(edit self, length: Size) -> Address? {
 
 // Keeps the start of a free chunk that's on no list, and gives back the rest.
 inline fn Arena.split(edit self, address: Address, length: Size, kept: Size) {
+  proved require @is_laid_out() and @has_sound_lists(), @is_vacant(address, length)
+  proved require 0 < kept <= length and kept % granule == 0
+  claim @is_laid_out()
+    and @has_sound_lists()
+    and was_split(old self, self, address + kept, address + length)
+
   if kept < length {
     @add_free(address + kept, length - kept)
   } else {
@@ -195,40 +326,86 @@ inline fn Arena.split(edit self, address: Address, length: Size, kept: Size) {
 
 // Writes a free chunk, and lists it. The caller sees to the flag in the tag that follows it.
 inline fn Arena.add_free(edit self, address: Address, length: Size) {
+  proved require @is_laid_out() and @has_sound_lists(), @is_vacant(address, length)
+  claim @is_laid_out()
+  claim @has_sound_lists()
+  claim every other: Int {
+    @span(other) == if other == address { length } else { (old self).span(other) }
+  }
+
+  claim @is_marked_free(address, length)
+  claim writes_only(old self, self, address, address + length)
+
+  @lengths = proof_only(@lengths.with_entry(address, length))
+  proof adding_is_laid_out(old self, self, address, length)
   @set_tag(address, (u64(length - word_size) << flag_bits) | free_flag)
   if address + length < @capacity { @store(address + length - 2 * word_size, u64(length)) }
-  if length < shortest_listed { return }
+  prove @is_marked_free(address, length)
+  prove every at: Int {
+    @word(at) == (old self).word(at) or address <= at + word_size < address + length
+  }
+
+  if length < shortest_listed {
+    proof lists_stay_sound(old self, self)
+    return
+  }
 
   class = class_of(length)
   next = replace(edit @free_lists[class], address)
+  prove class == @class_at(address) and next == (old self).head(class)
+  prove next == no_address
+    or ((old self).is_listed(next)
+      and next % granule == word_size
+      and (next + shortest_listed <= address or next >= address + length))
   @store(address + next_field, u64(next))
   if next == no_address {
     @stocked_classes.add(class)
   } else {
     @store(next + previous_field, u64(address))
   }
+
+  proof pushing_is_sound(old self, self, address, class)
 }
 
 // Takes the first chunk off a list. The next one keeps its old `previous`, which is never read.
 inline fn Arena.pop(edit self, class: SizeClass) -> Address {
+  proved require @is_laid_out() and @has_sound_lists(), @head(class) != no_address
+  claim result == (old self).head(class) and was_taken(old self, self, result)
+
   address = @free_lists[class]
+  @lengths = proof_only(@lengths.without(address))
   next = Address(@load(address + next_field))
   @free_lists[class] = next
   if next == no_address { @stocked_classes.remove(class) } else { @memory.prefetch(next) }
+  proof popping_is_sound(old self, self, class)
   address
 }
 
 // Takes a free chunk off its list, if it's on one.
 inline fn Arena.unlist(edit self, address: Address, length: Size) {
-  if length < shortest_listed { return }
+  proved require @is_laid_out() and @has_sound_lists(),
+    @is_free(address) and @span(address) == length
+  claim was_taken(old self, self, address)
+
+  if length < shortest_listed {
+    @lengths = proof_only(@lengths.without(address))
+    proof lists_stay_sound(old self, self)
+    return
+  }
+
   class = class_of(length)
+  prove class == @class_at(address)
   if @free_lists[class] == address {
     _ = @pop(class)
     return
   }
 
+  proof unfold @is_linked_forward(address)
+  proof unfold @is_linked_backward(address)
   next = Address(@load(address + next_field))
   previous = Address(@load(address + previous_field))
   if next != no_address { @store(next + previous_field, u64(previous)) }
   @store(previous + next_field, u64(next))
+  @lengths = proof_only(@lengths.without(address))
+  proof unlinking_is_sound(old self, self, address)
 }

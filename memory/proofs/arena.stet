@@ -1,0 +1,638 @@
+// What makes an arena sound, and the lemmas that keep it so. None of this is compiled.
+
+part of arena
+
+// The chunks lie end to end, their tags are true, and the free lists lead only to free chunks.
+pub spec fn Arena.is_sound(self) -> Bool {
+  opaque
+  @is_laid_out() and @has_true_tags() and @has_sound_lists()
+}
+
+spec fn word_in(memory: [u8], at: Int) -> u64 {
+  opaque
+  if 0 <= at <= memory.size - word_size and at % word_size == 0 { memory.load_le64(at) } else { 0 }
+}
+
+spec fn is_start(starts: [u64], address: Int) -> Bool {
+  opaque
+
+  claim if result { address > 0 and address % granule == word_size }
+
+  0 <= address
+    and address % granule == word_size
+    and has_bit(starts.get(address / granule / 64) else 0, address / granule % 64)
+}
+
+// The length of the chunk at an address, or 0 if none starts there.
+spec fn Arena.span(self, address: Int) -> Int { span_in(@lengths, address) }
+
+spec fn span_in(lengths: SpecMap<Address, Size>, address: Int) -> Int {
+  opaque
+
+  claim 0 <= result <= 1 << 56
+  claim result == 0 or 0 <= address <= 1 << 56
+
+  lengths.get(address) else 0
+}
+
+spec fn Arena.is_laid_out(self) -> Bool {
+  @capacity % granule == 0
+    and @memory.size % word_size == 0
+    and (every a: Int {
+      if @span(a) > 0 {
+        a % granule == word_size
+          and @span(a) % granule == 0
+          and a + @span(a) <= @capacity + word_size
+      }
+    })
+    and every a: Int {
+      every b: Int {
+        if @span(a) > 0 and @span(b) > 0 and a < b { a + @span(a) <= b }
+      }
+    }
+}
+
+spec fn size_in(tag: u64) -> Int {
+  opaque
+
+  claim 0 <= result < 1 << 56
+
+  Int(tag >> flag_bits)
+}
+
+spec fn says_free(tag: u64) -> Bool {
+  opaque
+  tag & free_flag != 0
+}
+
+spec fn says_follows_free(tag: u64) -> Bool {
+  opaque
+  tag & follows_free_flag != 0
+}
+
+spec fn Arena.tag_at(self, address: Int) -> u64 { @word(address - word_size) }
+
+spec fn Arena.is_free(self, address: Int) -> Bool { @span(address) > 0 and not @has(address) }
+
+// The length that ends the chunk before this address, if that one is free.
+spec fn Arena.length_before(self, address: Int) -> Int { Int(@word(address - 2 * word_size)) }
+
+spec fn Arena.is_marked_free(self, address: Int, length: Int) -> Bool {
+  says_free(@tag_at(address))
+    and room_for(@size_of(address)) == length
+    and (address + length > @capacity or @length_before(address + length) == length)
+}
+
+spec fn Arena.is_tagged_truly(self, address: Int) -> Bool {
+  opaque
+  end = address + @span(address)
+  is_last = end == @capacity + word_size
+  if @has(address) {
+    previous = address - @length_before(address)
+    not says_free(@tag_at(address))
+      and room_for(@size_of(address)) == @span(address)
+      and (is_last or @span(end) > 0)
+      and (not says_follows_free(@tag_at(address))
+        or (@is_free(previous) and previous + @span(previous) == address))
+  } else {
+    @span(address) == 0
+      or (@is_marked_free(address, @span(address))
+        and (is_last or (@has(end) and says_follows_free(@tag_at(end)))))
+  }
+}
+
+spec fn Arena.has_true_tags(self) -> Bool {
+  (@capacity == 0 or @span(word_size) > 0)
+    and not says_free(@tag_at(@capacity + word_size))
+    and (every address: Int {
+      if @has(address) { @span(address) > 0 }
+    })
+    and every address: Int {
+      if @span(address) > 0 { @is_tagged_truly(address) }
+    }
+}
+
+spec fn Arena.head(self, class: Int) -> Address { @free_lists.get(class) else no_address }
+spec fn Arena.next_free(self, address: Int) -> Int { Int(@word(address + next_field)) }
+spec fn Arena.previous_free(self, address: Int) -> Int { Int(@word(address + previous_field)) }
+spec fn Arena.class_at(self, address: Int) -> SizeClass { class_in(@lengths, address) }
+
+// This keeps the bit tricks of `class_of` out of the proofs about lists.
+spec fn class_in(lengths: SpecMap<Address, Size>, address: Int) -> SizeClass {
+  opaque
+  class_of(span_in(lengths, address))
+}
+
+spec fn Arena.is_listed(self, address: Int) -> Bool {
+  @span(address) >= shortest_listed and not @has(address)
+}
+
+spec fn Arena.is_linked_forward(self, address: Int) -> Bool {
+  opaque
+  next = @next_free(address)
+  next == no_address
+    or (@is_listed(next)
+      and @class_at(next) == @class_at(address)
+      and @previous_free(next) == address
+      and next != @head(@class_at(address)))
+}
+
+spec fn Arena.is_linked_backward(self, address: Int) -> Bool {
+  opaque
+  previous = @previous_free(address)
+  address == @head(@class_at(address))
+    or (@is_listed(previous)
+      and @class_at(previous) == @class_at(address)
+      and @next_free(previous) == address)
+}
+
+spec fn Arena.has_sound_lists(self) -> Bool {
+  (every class: SizeClass { @stocked_classes.has(class) == (@head(class) != no_address) })
+    and (every class: SizeClass {
+      @head(class) == no_address or (@is_listed(@head(class)) and @class_at(@head(class)) == class)
+    })
+    and every address: Int {
+      if @is_listed(address) { @is_linked_forward(address) and @is_linked_backward(address) }
+    }
+}
+
+// Only free chunks' links have changed, and the chunks from `start` up to `end`.
+spec fn writes_only(before: Arena, after: Arena, start: Int, end: Int) -> Bool {
+  after.capacity == before.capacity and every at: Int {
+    after.word(at) == before.word(at)
+      or start <= at + word_size < end
+      or before.is_listed(at - next_field)
+      or before.is_listed(at - previous_field)
+  }
+}
+
+// A chunk could go here without overlapping another.
+spec fn Arena.is_vacant(self, address: Int, length: Int) -> Bool {
+  address % granule == word_size
+    and length > 0
+    and length % granule == 0
+    and address + length <= @capacity + word_size
+    and (every other in address..address + length { not @has(other) })
+    and every other: Int {
+      @span(other) == 0 or other + @span(other) <= address or other >= address + length
+    }
+}
+
+// A free chunk has been taken off its list.
+spec fn was_taken(before: Arena, after: Arena, address: Address) -> Bool {
+  before.is_free(address)
+    and after.is_laid_out()
+    and after.has_sound_lists()
+    and writes_only(before, after, 0, 0)
+    and every other: Int {
+      after.span(other) == if other == address { 0 } else { before.span(other) }
+    }
+}
+
+// The tag at `end` has kept its size, and says whether the chunk before it is free.
+spec fn is_flagged(before: Arena, after: Arena, end: Int, follows_free: Bool) -> Bool {
+  after.size_of(end) == before.size_of(end)
+    and not says_free(after.tag_at(end))
+    and (end > before.capacity or says_follows_free(after.tag_at(end)) == follows_free)
+}
+
+// Any room from `rest` up to `end` has become a free chunk.
+spec fn was_split(before: Arena, after: Arena, rest: Int, end: Int) -> Bool {
+  (every other: Int {
+    after.span(other) == if other == rest and rest < end { end - rest } else { before.span(other) }
+  })
+    and if rest < end {
+      writes_only(before, after, rest, end) and after.is_marked_free(rest, end - rest)
+    } else {
+      writes_only(before, after, end, end + word_size) and is_flagged(before, after, end, false)
+    }
+}
+
+// The start of a free chunk has been taken, and any rest is a free chunk of its own.
+spec fn was_cut(before: Arena, after: Arena, address: Address, length: Int) -> Bool {
+  end = address + before.span(address)
+  rest = address + length
+  before.is_free(address)
+    and address < rest <= end
+    and length % granule == 0
+    and after.is_laid_out()
+    and after.has_sound_lists()
+    and (every other: Int {
+      after.span(other)
+        == if other == address {
+          0
+        } else if other == rest and rest < end {
+          end - rest
+        } else {
+          before.span(other)
+        }
+    })
+    and writes_only(before, after, address, end + word_size)
+    and is_flagged(before, after, end, rest < end)
+    and (rest == end or after.is_marked_free(rest, end - rest))
+}
+
+// A chunk is no longer in use, and the chunks from `start` up to `end` have been taken out.
+spec fn is_opened(before: Arena, after: Arena, address: Address, start: Int, end: Int) -> Bool {
+  after.is_laid_out()
+    and after.has_sound_lists()
+    and writes_only(before, after, 0, 0)
+    and after.is_vacant(start, end - start)
+    and (every other: Int { after.has(other) == (other != address and before.has(other)) })
+    and every other: Int {
+      after.span(other) == if start <= other < end { 0 } else { before.span(other) }
+    }
+}
+
+// The chunks from `start` up to `end`, whose neighbors are in use, have been replaced by others.
+spec fn was_rewritten(before: Arena, after: Arena, start: Int, end: Int) -> Bool {
+  start < end
+    and before.span(start) > 0
+    and after.span(start) > 0
+    and (before.is_free(start) or not says_follows_free(before.tag_at(start)))
+    and (end == before.capacity + word_size or before.has(end))
+    and writes_only(before, after, start, end + word_size)
+    and after.size_of(end) == before.size_of(end)
+    and every other: Int {
+      start <= other < end
+        or (after.span(other) == before.span(other) and after.has(other) == before.has(other))
+    }
+}
+
+proof fn tags_have_lengths(arena: Arena) {
+  require arena.is_sound()
+  claim every address: Int {
+    if arena.span(address) > 0 { room_for(arena.size_of(address)) == arena.span(address) }
+  }
+}
+
+proof fn lists_stay_sound(before: Arena, after: Arena) {
+  require before.has_sound_lists()
+  require after.free_lists == before.free_lists,
+    identical(after.stocked_classes, before.stocked_classes)
+  require every address: Int { after.is_listed(address) == before.is_listed(address) }
+  require every address: Int {
+    if before.is_listed(address) {
+      after.span(address) == before.span(address)
+        and after.next_free(address) == before.next_free(address)
+        and after.previous_free(address) == before.previous_free(address)
+    }
+  }
+
+  claim after.has_sound_lists()
+}
+
+proof fn adding_is_laid_out(before: Arena, after: Arena, address: Int, length: Int) {
+  require before.is_laid_out(), before.is_vacant(address, length)
+  require after.capacity == before.capacity, after.memory.size == before.memory.size
+  require every other: Int {
+    after.span(other) == if other == address { length } else { before.span(other) }
+  }
+
+  claim after.is_laid_out()
+}
+
+proof fn pushing_is_sound(before: Arena, after: Arena, address: Address, class: SizeClass) {
+  spec next = before.head(class)
+
+  require not before.is_listed(no_address)
+  require before.has_sound_lists(),
+    not before.is_listed(address),
+    after.is_listed(address),
+    after.class_at(address) == class
+  require every other: Int { other == address or after.span(other) == before.span(other) }
+  require after.starts == before.starts, after.next_free(address) == next
+  require every other: SizeClass {
+    after.head(other) == if other == class { address } else { before.head(other) }
+  }
+
+  require every other: SizeClass {
+    after.stocked_classes.has(other) == (after.head(other) != no_address)
+  }
+
+  require every other: Int {
+    if before.is_listed(other) { after.next_free(other) == before.next_free(other) }
+  }
+
+  require every other: Int {
+    if before.is_listed(other) {
+      after.previous_free(other)
+        == if other == next { address } else { before.previous_free(other) }
+    }
+  }
+
+  claim after.has_sound_lists()
+
+  prove every other: Int {
+    other == address
+      or (after.class_at(other) == before.class_at(other)
+        and after.is_listed(other) == before.is_listed(other))
+  }
+
+  prove after.is_linked_forward(address), after.is_linked_backward(address)
+  prove every other: Int {
+    if before.is_listed(other) { after.is_linked_forward(other) }
+  } by {
+    unfold before.is_linked_forward(other)
+    unfold after.is_linked_forward(other)
+  }
+
+  prove every other: Int {
+    if before.is_listed(other) { after.is_linked_backward(other) }
+  } by {
+    unfold before.is_linked_backward(other)
+    unfold after.is_linked_backward(other)
+  }
+}
+
+proof fn popping_is_sound(before: Arena, after: Arena, class: SizeClass) {
+  spec address = before.head(class)
+  spec next = before.next_free(address)
+
+  require before.has_sound_lists(), address != no_address
+  require every other: Int {
+    after.span(other) == if other == address { 0 } else { before.span(other) }
+  }
+
+  require after.memory == before.memory, after.starts == before.starts
+  require every other: SizeClass {
+    after.head(other) == if other == class { before.next_free(address) } else { before.head(other) }
+  }
+
+  require every other: SizeClass {
+    after.stocked_classes.has(other) == (after.head(other) != no_address)
+  }
+
+  claim after.has_sound_lists()
+
+  unfold before.is_linked_forward(address)
+  unfold before.is_linked_backward(address)
+  prove every other: Int {
+    if after.is_listed(other) { after.is_linked_forward(other) }
+  } by {
+    unfold before.is_linked_forward(other)
+    unfold after.is_linked_forward(other)
+  }
+
+  prove every other: Int {
+    if after.is_listed(other) { after.is_linked_backward(other) }
+  } by {
+    unfold before.is_linked_backward(other)
+    unfold after.is_linked_backward(other)
+  }
+}
+
+proof fn unlinking_is_sound(before: Arena, after: Arena, address: Address) {
+  spec next = before.next_free(address)
+  spec previous = before.previous_free(address)
+
+  require not before.is_listed(no_address)
+  require before.has_sound_lists(),
+    before.is_listed(address),
+    before.head(before.class_at(address)) != address
+  require every other: Int {
+    after.span(other) == if other == address { 0 } else { before.span(other) }
+  }
+
+  require after.starts == before.starts,
+    after.free_lists == before.free_lists,
+    identical(after.stocked_classes, before.stocked_classes)
+  require every other: Int {
+    if before.is_listed(other) {
+      after.next_free(other) == if other == previous { next } else { before.next_free(other) }
+    }
+  }
+
+  require every other: Int {
+    if before.is_listed(other) {
+      after.previous_free(other)
+        == if other == next { previous } else { before.previous_free(other) }
+    }
+  }
+
+  claim after.has_sound_lists()
+
+  prove every other: Int {
+    other == address
+      or (after.class_at(other) == before.class_at(other)
+        and after.is_listed(other) == before.is_listed(other))
+  }
+
+  unfold before.is_linked_forward(address)
+  unfold before.is_linked_backward(address)
+  prove every other: Int {
+    if after.is_listed(other) { after.is_linked_forward(other) }
+  } by {
+    unfold before.is_linked_forward(other)
+    unfold after.is_linked_forward(other)
+  }
+
+  prove every other: Int {
+    if after.is_listed(other) { after.is_linked_backward(other) }
+  } by {
+    unfold before.is_linked_backward(other)
+    unfold after.is_linked_backward(other)
+  }
+}
+
+// No link lies on a tag.
+proof fn opening_keeps_tag(before: Arena, after: Arena, address: Int) {
+  require before.is_laid_out(), writes_only(before, after, 0, 0)
+  require before.span(address) > 0 or address == before.capacity + word_size
+  claim after.tag_at(address) == before.tag_at(address)
+}
+
+proof fn taking_leaves_room(before: Arena, after: Arena, address: Address) {
+  require before.is_sound(), was_taken(before, after, address)
+  require every other: Int { after.has(other) == before.has(other) }
+  claim after.is_vacant(address, before.span(address))
+  claim room_for(after.size_of(address)) == before.span(address)
+
+  opening_keeps_tag(before, after, address)
+  tags_have_lengths(before)
+}
+
+proof fn splitting_cuts(before: Arena, taken: Arena, after: Arena, address: Address, length: Int) {
+  spec end = address + before.span(address)
+
+  require before.is_sound(), was_taken(before, taken, address)
+  require every other: Int { taken.has(other) == before.has(other) }
+  require 0 < length <= before.span(address), length % granule == 0
+  require after.is_laid_out(),
+    after.has_sound_lists(),
+    was_split(taken, after, address + length, end)
+
+  claim was_cut(before, after, address, length)
+
+  unfold before.is_tagged_truly(address)
+  opening_keeps_tag(before, taken, end)
+  prove if address + length < end { after.tag_at(end) == taken.tag_at(end) }
+  prove every other: Int {
+    if taken.is_listed(other) { before.is_listed(other) }
+  }
+
+  prove writes_only(before, after, address, end + word_size)
+}
+
+proof fn other_chunk_is_kept(before: Arena, after: Arena, start: Int, end: Int, address: Address) {
+  require before.is_sound(), was_rewritten(before, after, start, end)
+  require before.span(address) > 0, not start <= address < end
+  claim address == end or after.is_tagged_truly(address)
+  claim keeps_chunk(before, after, address)
+
+  next = address + before.span(address)
+  prove next <= start or address >= end
+  prove address == end or after.tag_at(address) == before.tag_at(address)
+  prove after.length_before(next) == before.length_before(next)
+  prove if before.has(address) {
+    every at in address..next - word_size { after.word(at) == before.word(at) }
+  }
+
+  prove address == end or after.length_before(address) == before.length_before(address)
+  unfold before.is_tagged_truly(address)
+  unfold after.is_tagged_truly(address)
+}
+
+proof fn rewriting_is_sound(before: Arena, after: Arena, start: Int, end: Int) {
+  require before.is_sound(),
+    was_rewritten(before, after, start, end),
+    not says_free(after.tag_at(end))
+  require every address in start..end {
+    if after.has(address) { after.span(address) > 0 }
+  }
+
+  require every address in start..=end {
+    if after.span(address) > 0 { after.is_tagged_truly(address) }
+  }
+
+  claim after.has_true_tags()
+  claim every other: Address { start <= other < end or keeps_chunk(before, after, other) } by {
+    if before.span(other) > 0 and not start <= other < end {
+      other_chunk_is_kept(before, after, start, end, other)
+    }
+  }
+
+  prove not says_free(after.tag_at(after.capacity + word_size))
+  prove every other: Int {
+    if after.span(other) > 0 { after.is_tagged_truly(other) }
+  } by {
+    if not start <= other <= end { other_chunk_is_kept(before, after, start, end, other) }
+  }
+}
+
+proof fn allocating_is_sound(
+  before: Arena,
+  cut: Arena,
+  after: Arena,
+  address: Address,
+  length: Int,
+) {
+  require before.is_sound(), was_cut(before, cut, address, length)
+  require every other: Int { cut.has(other) == before.has(other) }
+  require every other: Int { after.has(other) == (other == address or before.has(other)) }
+  require every other: Int {
+    after.span(other) == if other == address { length } else { cut.span(other) }
+  }
+
+  require every at: Int { at == address - word_size or after.word(at) == cut.word(at) }
+  require after.capacity == cut.capacity,
+    after.free_lists == cut.free_lists,
+    identical(after.stocked_classes, cut.stocked_classes)
+  require after.memory.size == cut.memory.size
+  require room_for(after.size_of(address)) == length
+  require not says_free(after.tag_at(address)), not says_follows_free(after.tag_at(address))
+  claim after.is_sound()
+  claim every other: Address { other == address or keeps_chunk(before, after, other) }
+
+  end = address + before.span(address)
+  prove cut.is_vacant(address, length)
+  adding_is_laid_out(cut, after, address, length)
+  lists_stay_sound(cut, after)
+  unfold before.is_tagged_truly(address)
+  prove after.is_tagged_truly(address)
+  prove address + length == end or after.is_tagged_truly(address + length)
+  prove if after.span(end) > 0 { after.is_tagged_truly(end) } by {
+    unfold before.is_tagged_truly(end)
+  }
+
+  rewriting_is_sound(before, after, address, end)
+}
+
+proof fn opening_is_sound(before: Arena, after: Arena, address: Address) {
+  spec end = address + before.span(address)
+  spec previous = address - before.length_before(address)
+
+  require before.is_sound(), before.has(address)
+  require every other: Int { after.has(other) == (other != address and before.has(other)) }
+  require every other: Int {
+    after.span(other) == if other == address { 0 } else { before.span(other) }
+  }
+
+  require after.memory == before.memory, after.capacity == before.capacity
+  require after.free_lists == before.free_lists,
+    identical(after.stocked_classes, before.stocked_classes)
+
+  claim is_opened(before, after, address, address, end)
+  claim room_for(before.size_of(address)) == before.span(address)
+  claim before.span(end) > 0 or end == before.capacity + word_size
+  claim says_free(before.tag_at(end)) == before.is_free(end)
+  claim if before.is_free(end) { room_for(before.size_of(end)) == before.span(end) }
+  claim if says_follows_free(before.tag_at(address)) {
+    before.is_free(previous) and previous + before.span(previous) == address
+  }
+
+  lists_stay_sound(before, after)
+  unfold before.is_tagged_truly(address)
+  unfold before.is_tagged_truly(end)
+}
+
+// The chunk has been joined with its free neighbors, into one from `start` up to `end`.
+proof fn releasing_is_sound(before: Arena, after: Arena, address: Address, start: Int, end: Int) {
+  spec next = address + before.span(address)
+
+  require before.is_sound(), before.has(address), after.is_laid_out(), after.has_sound_lists()
+  require start
+    == if says_follows_free(before.tag_at(address)) {
+      address - before.length_before(address)
+    } else {
+      address
+    }
+
+  require end == if before.is_free(next) { next + before.span(next) } else { next }
+  require every other: Int { after.has(other) == (other != address and before.has(other)) }
+  require every other: Int {
+    after.span(other)
+      == if other == start {
+        end - start
+      } else if start < other < end {
+        0
+      } else {
+        before.span(other)
+      }
+  }
+
+  require writes_only(before, after, start, end + word_size)
+  require after.is_marked_free(start, end - start)
+  require if end > next {
+    after.tag_at(end) == before.tag_at(end)
+  } else {
+    is_flagged(before, after, end, true)
+  }
+
+  claim after.is_sound()
+  claim every other: Address { other == address or keeps_chunk(before, after, other) }
+
+  unfold before.is_tagged_truly(address)
+  prove is_flagged(before, after, end, true)
+      and (end == before.capacity + word_size or before.has(end)) by {
+    unfold before.is_tagged_truly(next)
+  }
+
+  prove every other in start..end { not after.has(other) }
+  prove after.is_tagged_truly(start)
+  prove if after.span(end) > 0 { after.is_tagged_truly(end) } by {
+    unfold before.is_tagged_truly(end)
+  }
+
+  rewriting_is_sound(before, after, start, end)
+}

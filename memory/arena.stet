@@ -51,20 +51,34 @@ pub type Arena {
 // The word at a multiple of `word_size`. Memory that hasn't been reached counts as zeros.
 pub spec fn Arena.word(self, at: Int) -> u64 { word_in(@memory, at) }
 
+pub spec fn Arena.byte(self, at: Int) -> u8 {
+  byte_of(@word(at - at.floor_mod(word_size)), at.floor_mod(word_size))
+}
+
 // Whether a chunk that's in use starts at this address.
 pub spec fn Arena.has(self, address: Int) -> Bool { is_start(@starts, address) }
 
 // The size of the body of a chunk that's in use.
 pub spec fn Arena.size_of(self, address: Int) -> Int { size_in(@tag_at(address)) }
 
+// Where that chunk's padding ends.
+pub spec fn Arena.end_of(self, address: Int) -> Int {
+  address + room_for(@size_of(address)) - word_size
+}
+
 // Whether a chunk that was in use still is, with the same body, or else it still isn't.
 pub spec fn keeps_chunk(before: Arena, after: Arena, address: Address) -> Bool {
-  after.has(address) == before.has(address)
-    and (not before.has(address)
-      or (after.size_of(address) == before.size_of(address)
-        and every at in address..address + before.size_of(address) {
-          after.word(at) == before.word(at)
-        }))
+  if not before.has(address) { return not after.has(address) }
+  after.has(address)
+    and after.size_of(address) == before.size_of(address)
+    and every at in address..before.end_of(address) { after.word(at) == before.word(at) }
+}
+
+// Whether nothing has changed but the words from `start` up to `end`.
+pub spec fn writes_within(before: Arena, after: Arena, start: Int, end: Int) -> Bool {
+  identical(after, Arena { ..before, memory: after.memory })
+    and after.memory.size == before.memory.size
+    and every at: Int { start <= at < end or after.word(at) == before.word(at) }
 }
 
 // Returns the room that a body of this size takes, with its tag and padding.

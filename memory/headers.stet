@@ -2,7 +2,12 @@
 //
 //     | birth | death | next dead block | contents ... |
 
-import ./arena { Address, Arena, no_address, word_size }
+import ./arena {
+  Address, Arena, body_write_is_local, chunk_has_room, keeps_chunk, no_address, room_for, word_size,
+  writes_within,
+}
+
+part proofs/headers
 
 // A reading of the heap's clock. Each birth, death and snapshot has its own, so there are no ties.
 pub type Stamp = distinct u64
@@ -18,23 +23,93 @@ const death_field = word_size
 const next_dead_field = 2 * word_size
 pub const header_size = 3 * word_size
 
+// What's at an address, as claims see it. It has the defaults if no block is there.
+pub spec data View {
+  length: Int = 0,
+  birth: Stamp = beginning,
+  death: Stamp = beginning,
+  contents: List<u8> = [],
+}
+
+pub spec fn view(arena: Arena, block: Address) -> View {
+  opaque
+
+  claim result.length >= 0, (result.length > 0) == arena.has(block)
+
+  if not arena.has(block) { return View {} }
+  View {
+    length: room_for(arena.size_of(block)),
+    birth: Stamp(arena.word(block + birth_field)),
+    death: Stamp(arena.word(block + death_field)),
+    contents: contents_of(arena, block),
+  }
+}
+
+spec fn contents_of(arena: Arena, block: Address) -> List<u8> {
+  opaque
+  range_list(block + header_size, block + arena.size_of(block)).map(at => arena.byte(at))
+}
+
+pub spec fn link(arena: Arena, block: Address) -> Int {
+  opaque
+  if arena.has(block) { Int(arena.word(block + next_dead_field)) } else { no_address }
+}
+
+pub spec fn is_untouched(before: Arena, after: Arena, block: Address) -> Bool {
+  view(after, block) == view(before, block) and link(after, block) == link(before, block)
+}
+
+pub spec fn changes_only(before: Arena, after: Arena, block: Address) -> Bool {
+  after.is_sound() and every other: Address { other == block or is_untouched(before, after, other) }
+}
+
 pub fn initialize(edit arena: Arena, block: Address, born: Stamp) {
+  proved require arena.is_sound(), arena.has(block)
+  claim changes_only(old arena, arena, block), link(arena, block) == no_address
+  claim view(arena, block) == View { ..view(old arena, block), birth: born, death: not_yet }
+
   arena.store(block + birth_field, u64(born))
+  proof header_write_is_local(old arena, arena, block)
+  prove view(arena, block) == View { ..view(old arena, block), birth: born }
   set_death(edit arena, block, not_yet)
   set_next_dead(edit arena, block, no_address)
+}
+
+// Releases a block's chunk. Its claims are the arena's, put in terms of blocks.
+pub inline fn release(edit arena: Arena, block: Address) {
+  proved require arena.is_sound()
+  claim changes_only(old arena, arena, block), view(arena, block) == View {}
+  claim arena.used_bytes == old arena.used_bytes - view(old arena, block).length
+
+  arena.release(block)
+  prove every other: Address { other == block or is_untouched(old arena, arena, other) } by {
+    if other != block { kept_chunk_is_untouched(old arena, arena, other) }
+  }
 }
 
 pub fn birth(arena: Arena, block: Address) -> Stamp { Stamp(arena.load(block + birth_field)) }
 pub fn death(arena: Arena, block: Address) -> Stamp { Stamp(arena.load(block + death_field)) }
 
 pub fn set_death(edit arena: Arena, block: Address, died: Stamp) {
+  proved require arena.is_sound(), arena.has(block)
+  claim changes_only(old arena, arena, block), link(arena, block) == link(old arena, block)
+  claim view(arena, block) == View { ..view(old arena, block), death: died }
+
   arena.store(block + death_field, u64(died))
+  proof header_write_is_local(old arena, arena, block)
 }
 
 pub fn next_dead(arena: Arena, block: Address) -> Address {
+  claim if arena.has(block) { result == link(arena, block) }
+
   Address(arena.load(block + next_dead_field))
 }
 
 pub fn set_next_dead(edit arena: Arena, block: Address, next: Address) {
+  proved require arena.is_sound(), arena.has(block)
+  claim changes_only(old arena, arena, block), link(arena, block) == next
+  claim view(arena, block) == view(old arena, block)
+
   arena.store(block + next_dead_field, u64(next))
+  proof header_write_is_local(old arena, arena, block)
 }

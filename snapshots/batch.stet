@@ -56,7 +56,7 @@ pub fn Batch.cut_into_pieces(edit self, edit arena: Arena, positions: [Size], st
   @pieces.clear()
   for place in sorted_by_rank(order[..positions.size])[..positions.size] {
     Freed { block, length, .. } = @blocks[place % batch_limit]
-    single = Piece { key: stamps[place / batch_limit], first: block, last: block, bytes: length }
+    single = Piece.new(stamps[place / batch_limit], block, length)
     if room > 0 and @pieces[@pieces.size - 1].key == single.key {
       @pieces[@pieces.size - 1].prepend(edit arena, single)
       room -= 1

@@ -1,7 +1,7 @@
 import ../memory/arena { Address }
 
 fn DeadList.add_block(edit self, edit arena: Arena, block: Address, key: Stamp) {
-  @add(edit arena, [Piece { key, first: block, last: block, bytes: arena.length(block) }])
+  @add(edit arena, [Piece.new(key, block, arena.length(block))])
 }
 
 // With only a few stamps, blocks often share a run, and lists often share keys.

@@ -2,7 +2,9 @@
 // first seen by the same snapshot.
 
 import ../memory/arena { Address, Arena, no_address }
-import ../memory/headers { Stamp }
+import ../memory/headers { Stamp, View, beginning, changes_only, is_untouched, link, view }
+
+part proofs/pieces
 
 // A group is about as much as the fastest cache can keep between fetching and releasing.
 const pieces_per_group = 32
@@ -10,32 +12,174 @@ const warm_limit = 256
 
 // The key is the oldest snapshot that saw the blocks when they were freed. Dropping that one leaves
 // the key good: the snapshots that remain see the blocks only if they're no older than the key.
-pub data Piece { key: Stamp, bytes: Size, first: Address, last: Address }
+pub data Piece {
+  key: Stamp,
+  bytes: Size,
+  first: Address,
+  last: Address,
+  blocks: ProofOnly<List<Address>>,
+}
+
+// The links lead through the piece's blocks, and its bytes are theirs.
+pub spec fn Piece.is_sound(self, arena: Arena) -> Bool {
+  opaque
+
+  claim if result { @key > beginning and @bytes > 0 }
+
+  @key > beginning
+    and @bytes > 0
+    and @blocks.size > 0
+    and @blocks[0] == @first
+    and @blocks[@blocks.size - 1] == @last
+    and @bytes == @blocks.sum(block => view(arena, block).length)
+    and (every block in @blocks { block != no_address and view(arena, block).length > 0 })
+    and (every j in 0..@blocks.size {
+      every i in 0..j { @blocks[i] != @blocks[j] }
+    })
+    and (every at in 1..@blocks.size { link(arena, @blocks[at - 1]) == @blocks[at] })
+    and link(arena, @last) == no_address
+}
+
+pub spec fn Piece.copies(self, block: Address, older: Stamp) -> Int {
+  opaque
+
+  claim 0 <= result <= 1, @key > older or result == 0
+
+  if @key > older and @blocks.has(block) { 1 } else { 0 }
+}
+
+// How many of the pieces with a key after `older` have the block.
+pub spec fn copies(row: [Piece], block: Address, older: Stamp) -> Int {
+  claim result >= 0
+
+  row.sum(piece => piece.copies(block, older))
+}
+
+pub spec fn bytes_after(row: [Piece], older: Stamp) -> Int {
+  row.sum(piece => if piece.key > older { piece.bytes } else { 0 })
+}
+
+pub spec fn is_sound_row(row: [Piece], arena: Arena) -> Bool {
+  (every piece in row { piece.is_sound(arena) })
+    and every block: Address { copies(row, block, beginning) <= 1 }
+}
+
+// Whether a row has just the blocks of two others, under the same keys.
+pub spec fn is_union(row: [Piece], first: [Piece], second: [Piece]) -> Bool {
+  (every older: Stamp {
+    bytes_after(row, older) == bytes_after(first, older) + bytes_after(second, older)
+  })
+    and every block: Address {
+      every older: Stamp {
+        copies(row, block, older) == copies(first, block, older) + copies(second, block, older)
+      }
+    }
+}
+
+// Whether the row's blocks have been released, and no other has been touched.
+pub spec fn was_released(row: [Piece], before: Arena, after: Arena) -> Bool {
+  after.is_sound()
+    and after.used_bytes == before.used_bytes - bytes_after(row, beginning)
+    and every block: Address {
+      if copies(row, block, beginning) > 0 {
+        view(after, block) == View {}
+      } else {
+        is_untouched(before, after, block)
+      }
+    }
+}
+
+// A piece of a single block.
+pub fn Piece.new(key: Stamp, block: Address, length: Size) -> Piece {
+  Piece { key, bytes: length, first: block, last: block, blocks: proof_only([block]) }
+}
 
 // Puts another piece's blocks ahead of this one's.
 pub fn Piece.prepend(edit self, edit arena: Arena, front: Piece) {
+  proved require arena.is_sound(), @is_sound(arena), front.is_sound(arena), front.key == @key
+  proved require every block: Address {
+    @copies(block, beginning) + front.copies(block, beginning) <= 1
+  }
+
+  claim @is_sound(arena), @key == old @key, @bytes == old @bytes + front.bytes
+  claim every block: Address {
+    every older: Stamp {
+      @copies(block, older) == (old self).copies(block, older) + front.copies(block, older)
+    }
+  }
+
+  claim changes_only(old arena, arena, front.last),
+    view(arena, front.last) == view(old arena, front.last)
+  claim front.copies(front.last, beginning) == 1
+
+  proof unfold @is_sound(arena)
+  proof unfold front.is_sound(arena)
+  prove every block in front.blocks { not @blocks.has(block) } by {
+    prove front.copies(block, beginning) == 1
+  }
+
   headers.set_next_dead(edit arena, front.last, @first)
   @first = front.first
   @bytes += front.bytes
+  @blocks = proof_only(front.blocks + @blocks)
+  proof sum_same(
+    @blocks,
+    block => view(old arena, block).length,
+    block => view(arena, block).length,
+  )
+  prove every at in 1..@blocks.size { link(arena, @blocks[at - 1]) == @blocks[at] }
+  proof unfold @is_sound(arena)
 }
 
 pub fn Piece.release(self, edit arena: Arena) {
+  proved require arena.is_sound(), @is_sound(arena)
+  claim was_released([self], old arena, arena)
+
+  proof unfold @is_sound(arena)
+  spec var done = 0
   var block = @first
   while block != no_address {
+    invariant arena.is_sound(),
+      0 <= done <= @blocks.size,
+      block == (@blocks.get(done) else no_address)
+    invariant arena.used_bytes
+      == old arena.used_bytes - @blocks[..done].sum(each => view(old arena, each).length)
+    invariant every other: Address {
+      if @blocks[..done].has(other) {
+        view(arena, other) == View {}
+      } else {
+        is_untouched(old arena, arena, other)
+      }
+    }
+
+    prove not @blocks[..done].has(block), is_untouched(old arena, arena, block)
     next = headers.next_dead(arena, block)  // Releasing the block may overwrite its header.
-    arena.release(block)
+    headers.release(edit arena, block)
     block = next
+    spec done += 1
   }
 }
 
 // Releases the pieces, starting with the last.
 pub fn release_all(pieces: [Piece], edit arena: Arena) {
+  proved require arena.is_sound(), is_sound_row(pieces, arena)
+  claim was_released(pieces, old arena, arena)
+
   var end = pieces.size
   while end > 0 {
+    invariant 0 <= end <= pieces.size, was_released(pieces[end..], old arena, arena)
+
     group = pieces[..end].last_items(pieces_per_group)
     if group.size > 1 { warm(group, arena) }
-    for piece in reverse group { piece.release(edit arena) }
     end -= group.size
+    for _at, piece in reverse group {
+      invariant was_released(pieces[end + _at..], old arena, arena)
+
+      spec between = arena
+      proof next_piece_is_sound(pieces, end + _at, old arena, arena)
+      piece.release(edit arena)
+      proof releases_add_up(pieces, end + _at, old arena, between, arena)
+    }
   }
 }
 

@@ -3,7 +3,7 @@ test "warming takes any number of pieces, of any length" {
   var arena = Arena.new(32 * piece_count * length), row = List<Piece>()
   for at in 0..piece_count * length {
     block = try arena.allocate(headers.header_size)
-    single = Piece { key: Stamp(1), first: block, last: block, bytes: 32 }
+    single = Piece.new(Stamp(1), block, 32)
     if at % length == 0 { row.push(single) } else { row[at / length].prepend(edit arena, single) }
   }
 

@@ -63,6 +63,12 @@ pub spec fn changes_only(before: Arena, after: Arena, block: Address) -> Bool {
   after.is_sound() and every other: Address { other == block or is_untouched(before, after, other) }
 }
 
+pub spec fn only_relinks(before: Arena, after: Arena) -> Bool {
+  after.is_sound()
+    and after.used_bytes == before.used_bytes
+    and every block: Address { view(after, block) == view(before, block) }
+}
+
 pub fn initialize(edit arena: Arena, block: Address, born: Stamp) {
   proved require arena.is_sound(), arena.has(block)
   claim changes_only(old arena, arena, block), link(arena, block) == no_address

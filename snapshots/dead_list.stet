@@ -7,9 +7,13 @@
 // The order in which blocks are released decides where later ones go, so a caller can notice it.
 
 import sorted { SortedMap }
-import ../memory/arena { Arena }
-import ../memory/headers { Stamp }
-import ./pieces { Piece }
+import ../memory/arena { Address, Arena }
+import ../memory/headers { Stamp, View, beginning, is_untouched, link, only_relinks, view }
+import ./pieces {
+  Piece, bytes_after, can_add, copies, is_in_order, is_sound_row, was_added, was_released,
+}
+
+part proofs/dead_list
 
 // A short list is in order of key, and may have a run in several pieces, with its front piece last.
 // A long one has a single piece for each run.
@@ -20,12 +24,70 @@ const short_limit = 128
 
 pub type DeadList { bytes: Size, runs: Runs }
 
-pub fn DeadList.new() -> DeadList { DeadList { bytes: 0, runs: :short([]) } }
+spec fn Runs.row(self) -> List<Piece> {
+  match self {
+    :short(row) => row
+    :long(runs) => row_of(runs)
+  }
+}
+
+spec fn Runs.is_ordered(self) -> Bool {
+  match self {
+    :short(row) => is_in_order(row) and row.size <= short_limit
+    :long(runs) => is_keyed(runs)
+  }
+}
+
+spec fn DeadList.row(self) -> List<Piece> { @runs.row() }
+
+// Whether nothing has changed but the links of the list's blocks.
+pub spec fn relinks_within(list: DeadList, before: Arena, after: Arena) -> Bool {
+  only_relinks(before, after) and every block: Address {
+    list.copies(block, beginning) > 0 or link(after, block) == link(before, block)
+  }
+}
+
+// How many times the list has the block, in the runs with a key after `older`.
+pub spec fn DeadList.copies(self, block: Address, older: Stamp) -> Int {
+  opaque
+
+  claim result >= 0
+
+  copies(@row(), block, older)
+}
+
+pub spec fn DeadList.bytes_after(self, older: Stamp) -> Int {
+  opaque
+  bytes_after(@row(), older)
+}
+
+pub spec fn DeadList.is_sound(self, arena: Arena) -> Bool {
+  opaque
+
+  claim if result { @adds_up() }
+
+  is_sound_row(@row(), arena) and @runs.is_ordered() and @bytes == bytes_after(@row(), beginning)
+}
+
+// The part of being sound that a prediction needs.
+pub spec fn DeadList.adds_up(self) -> Bool {
+  opaque
+  @runs.is_ordered() and @bytes == @row().sum(piece => piece.bytes)
+}
+
+pub fn DeadList.new() -> DeadList {
+  claim every arena: Arena { result.is_sound(arena) }
+  claim every block: Address {
+    every older: Stamp { result.copies(block, older) == 0 }
+  }
+
+  DeadList { bytes: 0, runs: :short([]) }
+}
 
 pub fn DeadList.is_empty(self) -> Bool { @bytes == 0 }
 
 // Whether the pieces are in order, start and end at real blocks, and add up to the total.
-pub fn DeadList.is_sound(self, arena: Arena) -> Bool {
+pub fn DeadList.looks_sound(self, arena: Arena) -> Bool {
   all = match @runs {
     :short(row) => copy row
     :long(runs) => runs.values()
@@ -38,43 +100,102 @@ pub fn DeadList.is_sound(self, arena: Arena) -> Bool {
 
 // Puts each piece at the front of its run. They have to be in order of key.
 pub fn DeadList.add(edit self, edit arena: Arena, added: [Piece]) {
+  proved require arena.is_sound(), @is_sound(arena), is_sound_row(added, arena), is_in_order(added)
+  proved require every block: Address {
+    @copies(block, beginning) + copies(added, block, beginning) <= 1
+  }
+
+  claim @is_sound(arena), relinks_within(self, old arena, arena)
+  claim every older: Stamp {
+    @bytes_after(older) == (old self).bytes_after(older) + bytes_after(added, older)
+  }
+
+  claim every block: Address {
+    every older: Stamp {
+      @copies(block, older) == (old self).copies(block, older) + copies(added, block, older)
+    }
+  }
+
+  proof unfold @is_sound(arena)
+  prove added.sum(piece => piece.bytes) == bytes_after(added, beginning)
   @bytes += added.sum(piece => piece.bytes)
-  match edit @runs {
-    :long(runs) => for piece in added { add_to_tree(edit runs, edit arena, piece) }
+  @runs.add(edit arena, added)
+}
+
+inline fn Runs.add(edit self, edit arena: Arena, added: [Piece]) {
+  proved require can_add(@row(), added, arena), @is_ordered(), is_in_order(added)
+  claim was_added(@row(), (old self).row(), added, old arena, arena), @is_ordered()
+
+  spec before = @row()
+  match edit self {
+    :long(runs) => for _at, piece in added {
+      invariant is_keyed(runs), was_added(row_of(runs), before, added[.._at], old arena, arena)
+
+      proof pieces.next_can_be_added(row_of(runs), before, added, _at, old arena, arena)
+      add_to_tree(edit runs, edit arena, piece)
+    }
     :short(row) => {
       merge_rows(edit row, added)
+      proof pieces.reordering_adds(row, before, added, arena)
       if row.size <= short_limit { return }
       join_runs(edit row, edit arena)
-      if row.size <= short_limit / 2 { return }
-
-      var runs = SortedMap<Stamp, Piece>.new()
-      for run in row { _ = runs.put(run.key, run) }
-      @runs = :long(Box.of(runs))
+      if row.size > short_limit / 2 { self = :long(Box.of(tree_of(row))) }
     }
   }
 }
 
 // Takes over all of another list's blocks.
 pub fn DeadList.merge(edit self, edit arena: Arena, take other: DeadList) {
+  proved require arena.is_sound(), @is_sound(arena), other.is_sound(arena)
+  proved require every block: Address {
+    @copies(block, beginning) + other.copies(block, beginning) <= 1
+  }
+
+  claim @is_sound(arena), relinks_within(self, old arena, arena)
+  claim every block: Address {
+    every older: Stamp {
+      @copies(block, older) == (old self).copies(block, older) + (old other).copies(block, older)
+    }
+  }
+
+  prove if other.is_empty() { other.row().is_empty() } by { unfold other.is_sound(arena) }
   if other.is_empty() { return }
 
   // Only the shorter list's runs are moved, so handing a long one down many snapshots is cheap.
   if @is_empty() or other.run_count() > @run_count() { swap(edit self, edit other) }
+  proof unfold other.is_sound(arena)
   match other.runs {
     :short(row) => @add(edit arena, row)
-    :long(runs) => @add(edit arena, runs.values())
+    :long(runs) => {
+      proof tree_is_in_order(runs)
+      @add(edit arena, runs.values())
+    }
   }
 }
 
 // Returns the bytes that `release_unseen_by` would release.
 pub fn DeadList.bytes_unseen_by(self, older: Stamp) -> Size {
+  proved require @adds_up()
+  claim result == @bytes_after(older)
+
   var bytes: Size = 0
   match @runs {
-    :long(runs) => for entry in runs.iter().greater_than(older) { bytes += entry.value.bytes }
+    :long(runs) => {
+      proof later_entries_add_up(runs, older)
+      for entry in runs.iter().greater_than(older) {
+        invariant bytes + _rest.entries().sum(each => each.value.bytes)
+          == bytes_after(row_of(runs), older)
+
+        bytes += entry.value.bytes
+      }
+    }
     :short(row) => {
       // In a long range, most lists have few runs that are older than the range.
       bytes = @bytes
-      for piece in row {
+      for _at, piece in row {
+        invariant bytes == @bytes - row[.._at].sum(each => each.bytes),
+          bytes_after(row[.._at], older) == 0
+
         if piece.key > older { break }
         bytes -= piece.bytes
       }
@@ -92,20 +213,67 @@ pub fn DeadList.prefetch(self) {
 
 // Releases the blocks that were born after an older snapshot, starting with the youngest run.
 pub fn DeadList.release_unseen_by(edit self, edit arena: Arena, older: Stamp) {
+  proved require arena.is_sound(), @is_sound(arena)
+  claim arena.is_sound(), @is_sound(arena)
+  claim arena.used_bytes == old arena.used_bytes - (old self).bytes_after(older)
+  claim every block: Address {
+    if (old self).copies(block, older) > 0 {
+      view(arena, block) == View {}
+    } else {
+      is_untouched(old arena, arena, block)
+    }
+  }
+
+  claim every block: Address {
+    every stamp: Stamp {
+      @copies(block, stamp)
+        == if (old self).copies(block, older) > 0 { 0 } else { (old self).copies(block, stamp) }
+    }
+  }
+
+  proof unfold @is_sound(arena)
+  spec before = @row()
   used_before = arena.used_bytes
-  match edit @runs {
-    :long(runs) => while runs.last() is some(youngest) and youngest.key > older {
-      youngest.value.release(edit arena)
-      _ = runs.pop_last()
+  @runs.release_unseen_by(edit arena, older)
+  proof cut_is_by_key(before, @row().size, older, old arena)
+  proof pieces.row_splits(before, @row().size, old arena)
+  proof pieces.row_stays_sound(@row(), old arena, arena)
+  @bytes -= used_before - arena.used_bytes
+}
+
+inline fn Runs.release_unseen_by(edit self, edit arena: Arena, older: Stamp) {
+  spec before = (old self).row()
+  proved require arena.is_sound(), is_sound_row(@row(), arena), @is_ordered()
+  claim @is_ordered(), @row().size <= before.size, @row() == before[..@row().size]
+  claim every at, piece in before { (piece.key > older) == (at >= @row().size) }
+  claim was_released(before[@row().size..], old arena, arena)
+
+  match edit self {
+    :long(runs) => {
+      proof tree_is_in_order(runs)
+      while runs.last() is some(youngest) and youngest.key > older {
+        spec kept = runs.entries().size
+
+        invariant is_keyed(runs), kept <= before.size, row_of(runs) == before[..kept]
+        invariant every at in kept..before.size { before[at].key > older }
+        invariant was_released(before[kept..], old arena, arena)
+
+        spec between = arena
+        prove youngest.value == before[kept - 1]
+        proof pieces.next_piece_is_sound(before, kept - 1, old arena, arena)
+        youngest.value.release(edit arena)
+        proof pieces.releases_add_up(before, kept - 1, old arena, between, arena)
+        _ = runs.pop_last()
+      }
     }
     :short(row) => {
       kept = row.count(piece => piece.key <= older)
+      proof count_finds_cut(row, older)
+      proof pieces.row_splits(row, kept, arena)
       pieces.release_all(row[kept..], edit arena)
       row.truncate(kept)
     }
   }
-
-  @bytes -= used_before - arena.used_bytes
 }
 
 fn DeadList.run_count(self) -> Size {
@@ -119,40 +287,91 @@ fn DeadList.run_count(self) -> Size {
   }
 }
 
+fn tree_of(row: [Piece]) -> SortedMap<Stamp, Piece> {
+  proved require has_whole_runs(row)
+  claim is_keyed(result), row_of(result) == row
+
+  var runs = SortedMap<Stamp, Piece>.new()
+  for _at, run in row {
+    invariant is_keyed(runs), row_of(runs) == row[.._at]
+
+    _ = runs.put(run.key, run)
+  }
+
+  runs
+}
+
 fn add_to_tree(edit runs: SortedMap<Stamp, Piece>, edit arena: Arena, piece: Piece) {
+  proved require is_keyed(runs), can_add(row_of(runs), [piece], arena)
+  claim is_keyed(runs), was_added(row_of(runs), row_of(old runs), [piece], old arena, arena)
+
   if edit runs.get(piece.key) is some(run) {
     run.prepend(edit arena, piece)
+    proof pieces.prepending_adds(
+      row_of(runs),
+      row_of(old runs),
+      piece,
+      sorted.index_of((old runs).entries(), piece.key),
+      old arena,
+      arena,
+    )
   } else {
     _ = runs.put(piece.key, piece)
+    proof pieces.reordering_adds(row_of(runs), row_of(old runs), [piece], arena)
   }
 }
 
 // Where keys are equal, the added pieces go last.
 fn merge_rows(edit row: List<Piece>, added: [Piece]) {
+  proved require is_in_order(row), is_in_order(added)
+  claim is_in_order(row), is_permutation(row, old row + added)
+
+  proof merging_keeps_pieces(row, added)
   var unmoved = row.size
   row.reserve_exact(added.size)
   row.extend(added)
   if unmoved == 0 { return }
   for at, piece in reverse added {
+    invariant is_merged_from(row, old row, added, unmoved, at)
+
     while unmoved > 0 and row[unmoved - 1].key > piece.key {
+      invariant is_merged_from(row, old row, added, unmoved, at + 1)
+
       row[unmoved + at] = row[unmoved - 1]
       unmoved -= 1
     }
 
     row[unmoved + at] = piece
   }
+
+  prove row == merged(old row, added)
 }
 
 // Makes each run a single piece.
 fn join_runs(edit row: List<Piece>, edit arena: Arena) {
+  proved require arena.is_sound(), is_sound_row(row, arena), is_in_order(row), row.size > 0
+  claim has_whole_runs(row), was_added(row, [], old row, old arena, arena)
+
+  proof pieces.row_splits(row, 1, arena)
   var last = 0
   for at in 1..row.size {
+    invariant 0 <= last < at, row.size == old row.size, row[at..] == (old row)[at..]
+    invariant has_whole_runs(row[..last + 1]), row[last].key == (old row)[at - 1].key
+    invariant was_added(row[..last + 1], [], (old row)[..at], old arena, arena)
+
+    spec (joined, between) = (row[..last + 1], arena)
+    proof pieces.next_can_be_added(joined, [], old row, at, old arena, arena)
     piece = row[at]
+    prove piece == (old row)[at]
     if piece.key == row[last].key {
+      proof pieces.piece_is_counted(joined, last)
       row[last].prepend(edit arena, piece)
+      proof pieces.prepending_adds(row[..last + 1], joined, piece, last, between, arena)
     } else {
       last += 1
       row[last] = piece
+      prove row[..last + 1] == joined + [piece]
+      proof pieces.reordering_adds(row[..last + 1], joined, [piece], arena)
     }
   }
 

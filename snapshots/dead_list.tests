@@ -1,5 +1,3 @@
-import ../memory/arena { Address }
-
 fn DeadList.add_block(edit self, edit arena: Arena, block: Address, key: Stamp) {
   @add(edit arena, [Piece.new(key, block, arena.length(block))])
 }

@@ -2,7 +2,9 @@
 // first seen by the same snapshot.
 
 import ../memory/arena { Address, Arena, no_address }
-import ../memory/headers { Stamp, View, beginning, changes_only, is_untouched, link, view }
+import ../memory/headers {
+  Stamp, View, beginning, changes_only, is_untouched, link, only_relinks, view,
+}
 
 part proofs/pieces
 
@@ -89,6 +91,60 @@ pub spec fn was_released(row: [Piece], before: Arena, after: Arena) -> Bool {
     }
 }
 
+pub spec fn is_in_order(row: [Piece]) -> Bool {
+  every j in 0..row.size {
+    every i in 0..j { row[i].key <= row[j].key }
+  }
+}
+
+// Whether two rows are sound, and have no block in common.
+pub spec fn can_add(row: [Piece], added: [Piece], arena: Arena) -> Bool {
+  arena.is_sound()
+    and is_sound_row(row, arena)
+    and is_sound_row(added, arena)
+    and every block: Address {
+      copies(row, block, beginning) + copies(added, block, beginning) <= 1
+    }
+}
+
+// Whether `sum` has the blocks of both rows, and only those blocks' links have changed.
+pub spec fn was_added(
+  sum: [Piece],
+  row: [Piece],
+  added: [Piece],
+  before: Arena,
+  after: Arena,
+) -> Bool {
+  is_sound_row(sum, after)
+    and is_union(sum, row, added)
+    and only_relinks(before, after)
+    and every block: Address {
+      copies(sum, block, beginning) > 0 or link(after, block) == link(before, block)
+    }
+}
+
+pub spec fn was_prepended(
+  joined: Piece,
+  back: Piece,
+  front: Piece,
+  before: Arena,
+  after: Arena,
+) -> Bool {
+  joined.is_sound(after)
+    and joined.key == back.key
+    and joined.key == front.key
+    and joined.bytes == back.bytes + front.bytes
+    and only_relinks(before, after)
+    and (every block: Address {
+      front.copies(block, beginning) > 0 or link(after, block) == link(before, block)
+    })
+    and every block: Address {
+      every older: Stamp {
+        joined.copies(block, older) == back.copies(block, older) + front.copies(block, older)
+      }
+    }
+}
+
 // A piece of a single block.
 pub fn Piece.new(key: Stamp, block: Address, length: Size) -> Piece {
   Piece { key, bytes: length, first: block, last: block, blocks: proof_only([block]) }
@@ -101,16 +157,7 @@ pub fn Piece.prepend(edit self, edit arena: Arena, front: Piece) {
     @copies(block, beginning) + front.copies(block, beginning) <= 1
   }
 
-  claim @is_sound(arena), @key == old @key, @bytes == old @bytes + front.bytes
-  claim every block: Address {
-    every older: Stamp {
-      @copies(block, older) == (old self).copies(block, older) + front.copies(block, older)
-    }
-  }
-
-  claim changes_only(old arena, arena, front.last),
-    view(arena, front.last) == view(old arena, front.last)
-  claim front.copies(front.last, beginning) == 1
+  claim was_prepended(self, old self, front, old arena, arena)
 
   proof unfold @is_sound(arena)
   proof unfold front.is_sound(arena)

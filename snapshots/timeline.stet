@@ -54,7 +54,10 @@ pub fn Timeline.is_sound(self, arena: Arena) -> Bool {
     slot = entry.slot else continue
     is_linked = entry.older == older and @entries[older].newer == position
     if not is_linked or @stamps[position] <= @stamps[older] { return false }
-    if @find(@stamps[position], slot) != position or not entry.dead.is_sound(arena) { return false }
+    if @find(@stamps[position], slot) != position or not entry.dead.looks_sound(arena) {
+      return false
+    }
+
     older = position
   }
 

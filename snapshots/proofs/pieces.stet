@@ -66,7 +66,7 @@ pub proof fn row_splits(row: [Piece], at: Int, arena: Arena) {
 }
 
 // Releasing a row from its end leaves the next piece sound.
-proof fn next_piece_is_sound(row: [Piece], at: Int, before: Arena, after: Arena) {
+pub proof fn next_piece_is_sound(row: [Piece], at: Int, before: Arena, after: Arena) {
   require 0 <= at < row.size, is_sound_row(row, before), was_released(row[at + 1..], before, after)
   claim row[at].is_sound(after)
 
@@ -74,7 +74,7 @@ proof fn next_piece_is_sound(row: [Piece], at: Int, before: Arena, after: Arena)
   row_stays_sound(row[..at + 1], before, after)
 }
 
-proof fn releases_add_up(row: [Piece], at: Int, before: Arena, between: Arena, after: Arena) {
+pub proof fn releases_add_up(row: [Piece], at: Int, before: Arena, between: Arena, after: Arena) {
   require 0 <= at < row.size,
     was_released(row[at + 1..], before, between),
     was_released([row[at]], between, after)
@@ -82,4 +82,64 @@ proof fn releases_add_up(row: [Piece], at: Int, before: Arena, between: Arena, a
 
   rows_add_up([row[at]], row[at + 1..])
   prove row[at..] == [row[at]] + row[at + 1..]
+}
+
+// While a row is added a piece at a time, the next piece can always be added.
+pub proof fn next_can_be_added(
+  sum: [Piece],
+  row: [Piece],
+  added: [Piece],
+  at: Int,
+  before: Arena,
+  after: Arena,
+) {
+  require 0 <= at < added.size,
+    can_add(row, added, before),
+    was_added(sum, row, added[..at], before, after)
+  claim can_add(sum, [added[at]], after), is_union(added[..at + 1], added[..at], [added[at]])
+
+  row_splits(added, at + 1, before)
+  row_splits(added[..at + 1], at, before)
+  prove added[..at + 1][at..] == [added[at]], added[..at + 1][..at] == added[..at]
+  prove every block: Address {
+    copies(sum, block, beginning) + copies([added[at]], block, beginning) <= 1
+  }
+
+  row_stays_sound([added[at]], before, after)
+}
+
+pub proof fn reordering_adds(sum: [Piece], row: [Piece], added: [Piece], arena: Arena) {
+  require can_add(row, added, arena), is_permutation(sum, row + added)
+  claim was_added(sum, row, added, arena, arena)
+
+  rows_add_up(row, added)
+  prove every older: Stamp { bytes_after(sum, older) == bytes_after(row + added, older) }
+  prove every block: Address {
+    every older: Stamp {
+      copies(sum, block, older) == copies(row + added, block, older)
+    }
+  }
+
+  permutation_all(sum, row + added, piece => piece.is_sound(arena))
+}
+
+pub proof fn prepending_adds(
+  sum: [Piece],
+  row: [Piece],
+  front: Piece,
+  at: Int,
+  before: Arena,
+  after: Arena,
+) {
+  require 0 <= at < row.size, sum.size == row.size, can_add(row, [front], before)
+  require sum == row.with_item_at(at, sum[at]),
+    was_prepended(sum[at], row[at], front, before, after)
+  claim was_added(sum, row, [front], before, after)
+
+  row_stays_sound(row, before, after)
+  prove every older: Stamp {
+    bytes_after(sum, older) == bytes_after(row, older) + bytes_after([front], older)
+  }
+
+  prove is_union(sum, row, [front])
 }

@@ -1,0 +1,148 @@
+// Lemmas about a dead list's runs.
+
+part of dead_list
+
+pub proof fn list_stays_sound(list: DeadList, before: Arena, after: Arena) {
+  require list.is_sound(before)
+  require every block: Address {
+    list.copies(block, beginning) == 0 or is_untouched(before, after, block)
+  }
+
+  claim list.is_sound(after)
+
+  pieces.row_stays_sound(list.row(), before, after)
+}
+
+spec fn row_of(runs: SortedMap<Stamp, Piece>) -> List<Piece> {
+  runs.entries().map(entry => entry.value)
+}
+
+spec fn is_keyed(runs: SortedMap<Stamp, Piece>) -> Bool {
+  runs.is_valid() and every entry in runs.entries() { entry.key == entry.value.key }
+}
+
+proof fn tree_is_in_order(runs: SortedMap<Stamp, Piece>) {
+  require is_keyed(runs)
+  claim is_in_order(row_of(runs))
+}
+
+proof fn later_entries_add_up(runs: SortedMap<Stamp, Piece>, older: Stamp) {
+  spec later = sorted.entries_above(runs.entries(), older)
+
+  require is_keyed(runs)
+
+  claim later.sum(entry => entry.value.bytes) == bytes_after(row_of(runs), older)
+
+  kept = sorted.count_up_to(runs.entries(), older)
+  row = row_of(runs)
+  prove later == runs.entries()[kept..]
+  sorted.ranges_split_at_key(runs.entries(), sorted.WrappedKey { key: older })
+  prove sorted.entries_up_to(runs.entries(), older) == runs.entries()[..kept]
+  prove every at in 0..kept { runs.entries()[at].key <= older }
+  prove every at, piece in row { (piece.key > older) == (at >= kept) }
+  prove bytes_after(row[..kept], older) == 0
+  prove bytes_after(row[kept..], older) == later.sum(entry => entry.value.bytes)
+}
+
+// A row in order is cut where its keys pass `older`.
+proof fn cut_is_by_key(row: [Piece], kept: Int, older: Stamp, arena: Arena) {
+  require 0 <= kept <= row.size, is_sound_row(row, arena)
+  require every at, piece in row { (piece.key > older) == (at >= kept) }
+  claim bytes_after(row[kept..], beginning) == bytes_after(row, older)
+  claim every block: Address {
+    copies(row[kept..], block, beginning) == copies(row, block, older)
+  }
+
+  claim every block: Address {
+    every stamp: Stamp {
+      copies(row[..kept], block, stamp)
+        == if copies(row, block, older) > 0 { 0 } else { copies(row, block, stamp) }
+    }
+  }
+
+  later_copies_are_fewer(row[..kept])
+  later_copies_are_fewer(row[kept..])
+  pieces.row_splits(row, kept, arena)
+  prove bytes_after(row[..kept], older) == 0
+  prove bytes_after(row[kept..], beginning) == bytes_after(row[kept..], older)
+  prove every block: Address { copies(row[..kept], block, older) == 0 }
+  prove every block: Address {
+    copies(row[kept..], block, beginning) == copies(row[kept..], block, older)
+  } by {
+    sum_same(
+      row[kept..],
+      piece => piece.copies(block, beginning),
+      piece => piece.copies(block, older),
+    )
+  }
+}
+
+proof fn later_copies_are_fewer(row: [Piece]) {
+  claim every block: Address {
+    every older: Stamp { copies(row, block, older) <= copies(row, block, beginning) }
+  }
+}
+
+proof fn count_finds_cut(row: [Piece], older: Stamp) {
+  require is_in_order(row)
+  claim every at, piece in row {
+    (piece.key > older) == (at >= row.count(each => each.key <= older))
+  }
+}
+
+spec fn has_whole_runs(row: [Piece]) -> Bool {
+  every j in 0..row.size {
+    every i in 0..j { row[i].key < row[j].key }
+  }
+}
+
+// What `merge_rows` makes.
+spec fn merged(row: [Piece], added: [Piece]) -> List<Piece> {
+  decreases row.size + added.size
+
+  piece = added.last() else return row
+  if row.last() is some(last) and last.key > piece.key {
+    merged(row[..row.size - 1], added) + [last]
+  } else {
+    merged(row, added[..added.size - 1]) + [piece]
+  }
+}
+
+// All but the first `unmoved` of the row, and the first `unplaced` of those added, are in place.
+spec fn is_merged_from(
+  now: [Piece],
+  row: [Piece],
+  added: [Piece],
+  unmoved: Int,
+  unplaced: Int,
+) -> Bool {
+  0 <= unmoved <= row.size
+    and 0 <= unplaced <= added.size
+    and now.size == row.size + added.size
+    and now[..unmoved] == row[..unmoved]
+    and merged(row[..unmoved], added[..unplaced]) + now[unmoved + unplaced..] == merged(row, added)
+}
+
+proof fn merging_keeps_pieces(row: [Piece], added: [Piece]) {
+  require is_in_order(row), is_in_order(added)
+  decreases row.size + added.size
+  claim is_permutation(merged(row, added), row + added), is_in_order(merged(row, added))
+
+  if added.last() is some(piece) {
+    if row.last() is some(last) and last.key > piece.key {
+      merging_keeps_pieces(row[..row.size - 1], added)
+      permutation_all(
+        merged(row[..row.size - 1], added),
+        row[..row.size - 1] + added,
+        each => each.key <= last.key,
+      )
+    } else {
+      merging_keeps_pieces(row, added[..added.size - 1])
+      permutation_all(
+        merged(row, added[..added.size - 1]),
+        row + added[..added.size - 1],
+        each => each.key <= piece.key,
+      )
+    }
+  }
+}

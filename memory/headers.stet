@@ -18,6 +18,12 @@ pub const beginning = Stamp(0)
 // The death stamp of a block that hasn't been freed. It's later than every snapshot.
 pub const not_yet = Stamp(u64.max_value())
 
+pub spec fn is_ascending(stamps: [Stamp]) -> Bool {
+  every j in 0..stamps.size {
+    every i in 0..j { stamps[i] < stamps[j] }
+  }
+}
+
 const birth_field = 0
 const death_field = word_size
 const next_dead_field = 2 * word_size

@@ -4,9 +4,11 @@
 // go side by side instead. That also keeps `free` so short that the processor can wait for the
 // headers of several calls at once.
 
-import ../memory/arena { Address, Arena }
-import ../memory/headers { Stamp }
-import ./pieces { Piece }
+import ../memory/arena { Address, Arena, no_address }
+import ../memory/headers { Stamp, beginning, is_ascending, link, only_relinks, view }
+import ./pieces { Piece, is_in_order, was_added }
+
+part proofs/batch
 
 const batch_limit = 64
 
@@ -21,22 +23,85 @@ pub type Batch {
   pub readonly pieces: List<Piece> = [],  // What `cut_into_pieces` last made.
 } where blocks.size <= batch_limit
 
+// How many times a block is among those that were born after `older`.
+pub spec fn copies(blocks: [Freed], block: Address, older: Stamp) -> Int {
+  opaque
+
+  claim result >= 0, blocks.size > 0 or result == 0
+
+  blocks.sum(freed => Int(freed.block == block and freed.birth > older))
+}
+
+pub spec fn bytes_after(blocks: [Freed], older: Stamp) -> Int {
+  blocks.sum(freed => if freed.birth > older { freed.length } else { 0 })
+}
+
+// Each block is there once, with its true length and birth.
+pub spec fn is_sound(blocks: [Freed], arena: Arena) -> Bool {
+  (every block: Address { copies(blocks, block, beginning) <= 1 }) and every freed in blocks {
+    freed.length > 0
+      and freed.birth > beginning
+      and view(arena, freed.block).length == freed.length
+      and view(arena, freed.block).birth == freed.birth
+      and link(arena, freed.block) == no_address
+  }
+}
+
+// Whether each block's key is after `older` just if its birth is.
+pub spec fn keys_follow_births(
+  blocks: [Freed],
+  positions: [Size],
+  stamps: [Stamp],
+  older: Stamp,
+) -> Bool {
+  opaque
+  positions.size == blocks.size and every at, freed in blocks {
+    stamps.get(positions[at]) is some(key) and (key > older) == (freed.birth > older)
+  }
+}
+
+pub spec fn has_same_blocks(row: [Piece], blocks: [Freed], older: Stamp) -> Bool {
+  pieces.bytes_after(row, older) == bytes_after(blocks, older) and every block: Address {
+    pieces.copies(row, block, older) == copies(blocks, block, older)
+  }
+}
+
+// Whether the last stamp that's before a birth is among the `span` that start at `at`.
+pub spec fn is_born_within(birth: Stamp, stamps: [Stamp], at: Size, span: Int) -> Bool {
+  0 < span <= stamps.size - at
+    and stamps[at] < birth
+    and (at + span == stamps.size or birth <= stamps[at + span])
+}
+
 pub fn Batch.new() -> Batch { Batch {} }
 
 pub fn Batch.is_full(self) -> Bool { @blocks.size == batch_limit }
 pub fn Batch.add(edit self, freed: Freed) { @blocks.push(freed) }
 
 pub fn Batch.bytes_unseen_by(self, older: Stamp) -> Size {
+  claim result == bytes_after(@blocks, older)
+
   @blocks.sum(freed => freed.length * Int(freed.birth > older))
 }
 
 // For each block, finds the last stamp that's earlier than its birth. The stamps have to be in
 // order, and to start with one that's earlier than every birth.
 pub fn Batch.find_births(self, stamps: [Stamp]) -> [Size; batch_limit] {
+  proved require is_ascending(stamps),
+    stamps.size > 0 and every freed in @blocks { stamps[0] < freed.birth }
+  claim every at, freed in @blocks { is_born_within(freed.birth, stamps, result[at], 1) }
+
   var found: [Size; batch_limit] = [0; batch_limit], span = stamps.size
   while span > 1 {
+    invariant span >= 1,
+      every at, freed in @blocks { is_born_within(freed.birth, stamps, found[at], span) }
+
     half = span / 2
     for at, freed in @blocks {
+      invariant every i, each in @blocks {
+        is_born_within(each.birth, stamps, found[i], if i < at { span - half } else { span })
+      }
+
       found[at] += half * Int(stamps[found[at] + half] < freed.birth)
     }
 
@@ -49,37 +114,90 @@ pub fn Batch.find_births(self, stamps: [Stamp]) -> [Size; batch_limit] {
 // Empties the batch into `pieces`, in order of key. Each block's key is the stamp at its position.
 pub fn Batch.cut_into_pieces(edit self, edit arena: Arena, positions: [Size], stamps: [Stamp]) {
   require positions.size == @blocks.size
+  proved require arena.is_sound(), is_sound(@blocks, arena), is_ascending(stamps)
+  proved require keys_follow_births(@blocks, positions, stamps, beginning)
+  claim @blocks.is_empty(), pieces.is_sound_row(@pieces, arena), is_in_order(@pieces)
+  claim every older: Stamp {
+    if keys_follow_births(old @blocks, positions, stamps, older) {
+      has_same_blocks(@pieces, old @blocks, older)
+    }
+  }
+
+  claim only_relinks(old arena, arena)
+  claim every block: Address {
+    copies(old @blocks, block, beginning) > 0 or link(arena, block) == link(old arena, block)
+  }
 
   // Blocks with the same key stay in the order that they were freed in.
   var order = [0; batch_limit], room = 0
-  for at, position in positions { order[at] = position * batch_limit + at }
+  for at, position in positions {
+    invariant every i in 0..at { order[i] == positions[i] * batch_limit + i }
+
+    order[at] = position * batch_limit + at
+  }
+
+  sorted = sorted_by_rank(order[..positions.size])
+  spec singles = sorted[..positions.size].map(place => single_at(@blocks, stamps, place))
+  proof {
+    unfold keys_follow_births(@blocks, positions, stamps, beginning)
+    sorting_keeps_blocks(
+      order[..positions.size],
+      sorted[..positions.size],
+      @blocks,
+      positions,
+      stamps,
+      arena,
+    )
+  }
+
   @pieces.clear()
-  for place in sorted_by_rank(order[..positions.size])[..positions.size] {
+  for _at, place in sorted[..positions.size] {
+    invariant was_added(@pieces, [], singles[.._at], old arena, arena), is_in_order(@pieces)
+    invariant every piece in @pieces { _at > 0 and piece.key <= singles[_at - 1].key }
+
+    spec (made, between) = (@pieces, arena)
+    proof pieces.next_can_be_added(made, [], singles, _at, old arena, arena)
     Freed { block, length, .. } = @blocks[place % batch_limit]
     single = Piece.new(stamps[place / batch_limit], block, length)
+    prove single == singles[_at]
     if room > 0 and @pieces[@pieces.size - 1].key == single.key {
+      proof pieces.piece_is_counted(made, made.size - 1)
       @pieces[@pieces.size - 1].prepend(edit arena, single)
+      proof pieces.prepending_adds(@pieces, made, single, made.size - 1, between, arena)
       room -= 1
     } else {
       @pieces.push(single)
+      proof pieces.reordering_adds(@pieces, made, [single], arena)
       room = blocks_per_piece - 1
     }
   }
 
+  prove singles[..positions.size] == singles
   @blocks.clear()
 }
 
 // Sorts numbers that all differ, by counting the smaller ones. For so few, that's faster than a
 // sort whose branches can't be predicted.
 simd fn sorted_by_rank(numbers: [Int]) -> [Int; batch_limit] {
+  spec wanted = numbers.sorted()
   require numbers.size <= batch_limit
+  proved require all_differ(numbers)
+  claim result[..numbers.size] == wanted
 
   var sorted = [0; batch_limit]
-  for number in numbers {
+  for _at, number in numbers {
+    invariant every place, each in wanted {
+      if numbers[.._at].has(each) { sorted[place] == each }
+    }
+
     var rank = 0
     for other in numbers { rank += Int(other < number) }
+    prove rank == numbers.count(other => other < number), wanted.has(number)
+    proof rank_is_place(numbers, wanted.find(number) else 0)
+    prove wanted[rank] == number, all_differ(wanted)
     sorted[rank] = number
   }
 
+  prove every each in wanted { numbers.has(each) }
   sorted
 }

@@ -1,0 +1,123 @@
+// Lemmas about sorting a batch and cutting it into pieces.
+
+part of batch
+
+spec fn all_differ(numbers: [Int]) -> Bool {
+  every j in 0..numbers.size {
+    every i in 0..j { numbers[i] != numbers[j] }
+  }
+}
+
+proof fn rank_is_place(numbers: [Int], at: Int) {
+  spec sorted = numbers.sorted()
+
+  require all_differ(numbers), 0 <= at < numbers.size, numbers.size <= batch_limit
+
+  claim numbers.count(other => other < sorted[at]) == at
+
+  prove all_differ(sorted)
+  prove sorted[..at].count(other => other < sorted[at]) == at
+  prove sorted[at..].count(other => other < sorted[at]) == 0
+  count_join(sorted[..at], sorted[at..], other => other < sorted[at])
+  prove sorted == sorted[..at] + sorted[at..]
+  prove sorted.count(other => other < sorted[at]) == at
+}
+
+// The piece that a block starts out as, given its place in the order.
+spec fn single_at(blocks: [Freed], stamps: [Stamp], place: Int) -> Piece {
+  opaque
+  freed = blocks.get(place % batch_limit) else Freed { block: 0, length: 0, birth: beginning }
+  Piece.new(stamps.get(place / batch_limit) else beginning, freed.block, freed.length)
+}
+
+spec fn are_singles(singles: [Piece], blocks: [Freed], positions: [Size], stamps: [Stamp]) -> Bool {
+  singles.size == blocks.size and positions.size == blocks.size and every at, freed in blocks {
+    stamps.get(positions[at]) is some(key)
+      and singles[at] == Piece.new(key, freed.block, freed.length)
+  }
+}
+
+proof fn singles_match(
+  singles: [Piece],
+  blocks: [Freed],
+  positions: [Size],
+  stamps: [Stamp],
+  older: Stamp,
+) {
+  require are_singles(singles, blocks, positions, stamps),
+    keys_follow_births(blocks, positions, stamps, older)
+  claim has_same_blocks(singles, blocks, older)
+
+  prove pieces.bytes_after(singles, older) == bytes_after(blocks, older)
+  prove every block: Address {
+    pieces.copies(singles, block, older) == copies(blocks, block, older)
+  } by {
+    prove every at, freed in blocks {
+      singles[at].copies(block, older) == Int(freed.block == block and freed.birth > older)
+    }
+
+    unfold copies(blocks, block, older)
+  }
+}
+
+proof fn singles_are_sound(
+  singles: [Piece],
+  blocks: [Freed],
+  positions: [Size],
+  stamps: [Stamp],
+  arena: Arena,
+) {
+  require are_singles(singles, blocks, positions, stamps),
+    keys_follow_births(blocks, positions, stamps, beginning),
+    is_sound(blocks, arena)
+  claim pieces.is_sound_row(singles, arena)
+
+  singles_match(singles, blocks, positions, stamps, beginning)
+  prove every at in 0..singles.size { singles[at].is_sound(arena) } by {
+    unfold singles[at].is_sound(arena)
+  }
+}
+
+proof fn sorting_keeps_blocks(
+  order: [Int],
+  sorted: [Int],
+  blocks: [Freed],
+  positions: [Size],
+  stamps: [Stamp],
+  arena: Arena,
+) {
+  spec singles = sorted.map(place => single_at(blocks, stamps, place))
+
+  require order.size == blocks.size and positions.size == blocks.size and blocks.size <= batch_limit
+  require every at, position in positions {
+    order[at] == position * batch_limit + at and position < stamps.size
+  }
+
+  require sorted == order.sorted(), is_ascending(stamps)
+  require arena.is_sound(),
+    is_sound(blocks, arena),
+    keys_follow_births(blocks, positions, stamps, beginning)
+
+  claim pieces.is_sound_row(singles, arena), is_in_order(singles)
+  claim every older: Stamp {
+    if keys_follow_births(blocks, positions, stamps, older) {
+      has_same_blocks(singles, blocks, older)
+    }
+  }
+
+  unsorted = order.map(place => single_at(blocks, stamps, place))
+  prove are_singles(unsorted, blocks, positions, stamps)
+  singles_are_sound(unsorted, blocks, positions, stamps, arena)
+  permutation_map(sorted, order, place => single_at(blocks, stamps, place))
+  pieces.reordering_adds(singles, [], unsorted, arena)
+  prove every older: Stamp {
+    if keys_follow_births(blocks, positions, stamps, older) {
+      has_same_blocks(singles, blocks, older)
+    }
+  } by {
+    singles_match(unsorted, blocks, positions, stamps, older)
+  }
+
+  prove every place in sorted { 0 <= place and place / batch_limit < stamps.size }
+  prove every at, place in sorted { singles[at].key == stamps[place / batch_limit] }
+}

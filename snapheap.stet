@@ -73,7 +73,7 @@ pub unique type Heap {
   timeline: Timeline,
   clock: Stamp = beginning,
 }
-  tested claim @timeline.is_sound(@arena)
+  tested claim @timeline.looks_sound(@arena)
 
 // Returns the bytes that a block of this size takes in a heap: its contents and a 32-byte header,
 // rounded up to a multiple of 16. Every count of bytes in this package is a sum of footprints.
@@ -151,10 +151,9 @@ pub fn Heap.free(edit self, block: Block) fails Refusal {
   if @state(block) is not :live { fail :freed }
   if @timeline.has_snapshot_after(block.birth) {
     death = @next_stamp()
-    headers.set_death(edit @arena, block.address, death)
     length = @arena.length(block.address)
     @held_bytes += length
-    @timeline.hold(edit @arena, Freed { block: block.address, length, birth: block.birth })
+    @timeline.hold(edit @arena, Freed { block: block.address, length, birth: block.birth }, death)
   } else {
     @arena.release(block.address)
   }

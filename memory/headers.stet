@@ -37,6 +37,10 @@ pub spec data View {
   contents: List<u8> = [],
 }
 
+pub spec fn View.is_live(self) -> Bool { @length > 0 and @death == not_yet }
+pub spec fn View.is_held(self) -> Bool { @length > 0 and @death != not_yet }
+pub spec fn View.is_seen_by(self, snapshot: Stamp) -> Bool { @birth < snapshot < @death }
+
 pub spec fn view(arena: Arena, block: Address) -> View {
   opaque
 

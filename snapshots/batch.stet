@@ -10,7 +10,7 @@ import ./pieces { Piece, is_in_order, was_added }
 
 part proofs/batch
 
-const batch_limit = 64
+pub const batch_limit = 64
 
 // Each link that's followed is a wait for memory, so a run starts out in short pieces, which can be
 // followed side by side.

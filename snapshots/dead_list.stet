@@ -75,6 +75,56 @@ pub spec fn DeadList.adds_up(self) -> Bool {
   @runs.is_ordered() and @bytes == @row().sum(piece => piece.bytes)
 }
 
+// Whether this is `list` with the pieces added.
+pub spec fn DeadList.has_gained(
+  self,
+  list: DeadList,
+  added: [Piece],
+  before: Arena,
+  after: Arena,
+) -> Bool {
+  @is_sound(after)
+    and relinks_within(self, before, after)
+    and (every older: Stamp {
+      @bytes_after(older) == list.bytes_after(older) + bytes_after(added, older)
+    })
+    and every block: Address {
+      every older: Stamp {
+        @copies(block, older) == list.copies(block, older) + copies(added, block, older)
+      }
+    }
+}
+
+// Whether this is `list` with the runs of `dead` that `stamp` sees, and the rest have been
+// released.
+pub spec fn DeadList.has_inherited(
+  self,
+  list: DeadList,
+  dead: DeadList,
+  stamp: Stamp,
+  before: Arena,
+  after: Arena,
+) -> Bool {
+  after.is_sound()
+    and @is_sound(after)
+    and after.used_bytes == before.used_bytes - dead.bytes_after(stamp)
+    and (every block: Address {
+      view(after, block)
+        == if dead.copies(block, stamp) > 0 { View {} } else { view(before, block) }
+    })
+    and (every block: Address {
+      list.copies(block, beginning) + dead.copies(block, beginning) > 0
+        or link(after, block) == link(before, block)
+    })
+    and every block: Address {
+      every older: Stamp {
+        @copies(block, older)
+          == list.copies(block, older)
+            + if dead.copies(block, stamp) > 0 { 0 } else { dead.copies(block, older) }
+      }
+    }
+}
+
 pub fn DeadList.new() -> DeadList {
   claim every arena: Arena { result.is_sound(arena) }
   claim every block: Address {
@@ -105,16 +155,7 @@ pub fn DeadList.add(edit self, edit arena: Arena, added: [Piece]) {
     @copies(block, beginning) + copies(added, block, beginning) <= 1
   }
 
-  claim @is_sound(arena), relinks_within(self, old arena, arena)
-  claim every older: Stamp {
-    @bytes_after(older) == (old self).bytes_after(older) + bytes_after(added, older)
-  }
-
-  claim every block: Address {
-    every older: Stamp {
-      @copies(block, older) == (old self).copies(block, older) + copies(added, block, older)
-    }
-  }
+  claim @has_gained(old self, added, old arena, arena)
 
   proof unfold @is_sound(arena)
   prove added.sum(piece => piece.bytes) == bytes_after(added, beginning)
@@ -142,6 +183,21 @@ inline fn Runs.add(edit self, edit arena: Arena, added: [Piece]) {
       if row.size > short_limit / 2 { self = :long(Box.of(tree_of(row))) }
     }
   }
+}
+
+// Takes over the blocks of a dropped snapshot's list that `stamp` sees, and releases the rest.
+pub inline fn DeadList.inherit(edit self, edit arena: Arena, take dead: DeadList, stamp: Stamp) {
+  proved require arena.is_sound(), @is_sound(arena), dead.is_sound(arena)
+  proved require every block: Address {
+    @copies(block, beginning) + dead.copies(block, beginning) <= 1
+  }
+
+  claim @has_inherited(old self, old dead, stamp, old arena, arena)
+
+  proof later_runs_have_fewer(dead, beginning, stamp)
+  dead.release_unseen_by(edit arena, stamp)
+  proof list_stays_sound(self, old arena, arena)
+  @merge(edit arena, dead)
 }
 
 // Takes over all of another list's blocks.

@@ -7,12 +7,16 @@
 // The snapshots lie in a row. Dropping one leaves a gap, and the gaps are closed once they
 // outnumber the snapshots. That changes positions, so a handle names a slot, which never moves.
 
-import ../memory/arena { Arena }
-import ../memory/headers { Stamp, beginning, is_ascending, not_yet }
+import ../memory/arena { Address, Arena, no_address }
+import ../memory/headers {
+  Stamp, View, beginning, changes_only, is_ascending, is_untouched, link, not_yet, only_relinks,
+  view,
+}
 import ./batch { Batch, Freed }
 import ./dead_list { DeadList }
+import ./pieces { Piece }
 
-part proofs/timeline
+part proofs/timeline, proofs/holdings
 
 // A place in the row. It's good until the next drop.
 pub type Position = Size
@@ -32,15 +36,79 @@ type Entry { slot: SlotNumber?, older: Position, newer: Position, dead: DeadList
 // A spare slot has the stamp `beginning`.
 type Slot { stamp: Stamp, position: Position }
 
+// Each snapshot's stamp and slot, as claims see them.
+pub type Taken = SpecMap<Stamp, SlotNumber>
+
 pub type Timeline {
   entries: List<Entry>,  // The last is never a gap.
   stamps: List<Stamp>,   // Each entry's stamp, kept apart so that a search reads less memory.
   slots: List<Slot> = [],
   spare_slots: List<SlotNumber> = [],
   batch: Batch = Batch.new(),  // These blocks belong to the newest snapshot.
-  // Each snapshot's stamp and slot, for claims.
-  pub readonly taken: ProofOnly<SpecMap<Stamp, SlotNumber>> =
-    proof_only(SpecMap<Stamp, SlotNumber>()),
+  pub readonly taken: ProofOnly<Taken> = proof_only(Taken()),
+}
+
+// Each held block is in just one place: on the list of the newest snapshot that sees it, or in the
+// batch. No other block is in either.
+pub spec fn Timeline.is_sound(self, arena: Arena) -> Bool {
+  arena.is_sound()
+    and @has_sound_row()
+    and @has_sound_lists(arena)
+    and @has_sound_batch(arena)
+    and has_sound_blocks(@taken, arena)
+}
+
+pub spec fn is_seen(block: View, taken: Taken) -> Bool {
+  opaque
+  any stamp: Stamp { taken.has(stamp) and block.is_seen_by(stamp) }
+}
+
+// Whether a stamp is later than every snapshot, birth and death so far.
+pub spec fn is_latest(stamp: Stamp, taken: Taken, arena: Arena) -> Bool {
+  beginning < stamp < not_yet
+    and (every other: Stamp {
+      if taken.has(other) { other < stamp }
+    })
+    and every block: Address {
+      found = view(arena, block)
+      found.birth < stamp and (found.death < stamp or found.death == not_yet)
+    }
+}
+
+pub spec fn releases_only_unseen(before: Arena, after: Arena, taken: Taken) -> Bool {
+  every block: Address {
+    was = view(before, block)
+    view(after, block) == was
+      or (view(after, block) == View {} and was.is_held() and not is_seen(was, taken))
+  }
+}
+
+// Whether just the range's snapshots have gone, with the predicted bytes and no block that's
+// needed.
+pub spec fn was_range_dropped(
+  timeline: Timeline,
+  left: Taken,
+  oldest: Position,
+  newest: Position,
+  before: Arena,
+  after: Arena,
+) -> Bool {
+  after.used_bytes == before.used_bytes - timeline.predicted(oldest, newest)
+    and releases_only_unseen(before, after, left)
+    and every stamp: Stamp {
+      left.get(stamp)
+        == if timeline.stamp_at(oldest) <= stamp <= timeline.stamp_at(newest) {
+          none
+        } else {
+          timeline.taken.get(stamp)
+        }
+    }
+}
+
+// What `recoverable` returns, and `drop_range` releases.
+pub spec fn Timeline.predicted(self, oldest: Position, newest: Position) -> Int {
+  if not @is_range(oldest, newest) { return 0 }
+  @bytes_in(oldest, @entries[newest].newer, @stamp_at(@entries[oldest].older))
 }
 
 pub spec fn Timeline.has_sound_row(self) -> Bool {
@@ -52,13 +120,18 @@ pub spec fn Timeline.has_sound_row(self) -> Bool {
 
 pub fn Timeline.new() -> Timeline {
   claim result.has_sound_row(), result.taken.is_empty()
+  claim every arena: Arena {
+    if arena.is_sound() and (every block: Address { view(arena, block).length == 0 }) {
+      result.is_sound(arena)
+    }
+  }
 
   first = Entry { slot: none, older: origin, newer: 1, dead: DeadList.new() }
   Timeline { entries: [first], stamps: [beginning] }
 }
 
 // What the other functions rely on.
-pub fn Timeline.is_sound(self, arena: Arena) -> Bool {
+pub fn Timeline.looks_sound(self, arena: Arena) -> Bool {
   if @stamps.size != @entries.size or @stamps.first() != beginning { return false }
   if @entries[origin].slot is not none or not @entries[origin].dead.is_empty() { return false }
 
@@ -119,18 +192,17 @@ pub fn Timeline.has_snapshot_after(self, stamp: Stamp) -> Bool {
   @stamps[@stamps.size - 1] > stamp
 }
 
-// The stamp has to be later than every birth and death so far.
 pub fn Timeline.add(edit self, edit arena: Arena, stamp: Stamp) -> SlotNumber {
-  proved require @has_sound_row(),
-    beginning < stamp < not_yet,
-    every other: Stamp {
-      if @taken.has(other) { other < stamp }
-    }
-
-  claim @has_sound_row(), identical(@taken, (old @taken).with_entry(stamp, result))
+  proved require @is_sound(arena), is_latest(stamp, @taken, arena)
+  claim @is_sound(arena),
+    only_relinks(old arena, arena),
+    identical(@taken, (old @taken).with_entry(stamp, result))
 
   @file_batch(edit arena)
-  @push(stamp)
+  spec filed = self
+  slot = @push(stamp)
+  proof pushing_is_sound(filed, self, arena, stamp)
+  slot
 }
 
 inline fn Timeline.push(edit self, stamp: Stamp) -> SlotNumber {
@@ -157,93 +229,160 @@ inline fn Timeline.push(edit self, stamp: Stamp) -> SlotNumber {
   slot
 }
 
-// Puts a block that has just been freed on a dead list. A snapshot has to see it.
-pub fn Timeline.hold(edit self, edit arena: Arena, freed: Freed) {
+// Ends the life of a block that a snapshot sees, and sends it to that snapshot's dead list.
+pub inline fn Timeline.hold(edit self, edit arena: Arena, freed: Freed, death: Stamp) {
+  spec was = view(old arena, freed.block)
+  proved require @is_sound(arena), is_latest(death, @taken, arena), @has_snapshot_after(freed.birth)
+  proved require was.is_live(), was.length == freed.length, was.birth == freed.birth
+  claim @is_sound(arena), arena.used_bytes == old arena.used_bytes
+  claim view(arena, freed.block) == View { ..was, death }
+  claim every block: Address {
+    block == freed.block or view(arena, block) == view(old arena, block)
+  }
+
   if @batch.is_full() { @file_batch(edit arena) }
+  spec (filed, before) = (self, arena)
+  prove @stamps[@stamps.size - 1] < death by { stops_are_taken(self) }
+  headers.set_death(edit arena, freed.block, death)
   @batch.add(freed)
+  proof holding_is_sound(filed, self, before, arena, freed)
 }
 
 // Drops the snapshots from `oldest` to `newest`. Going in that order hands each list straight to
 // the snapshot before the range, instead of down through the rest of the range.
 pub fn Timeline.drop_range(edit self, edit arena: Arena, oldest: Position, newest: Position) {
-  proved require @has_sound_row(), @is_range(oldest, newest)
-  claim @has_sound_row()
-  claim every stamp: Stamp {
-    @taken.get(stamp)
-      == if (old @stamps)[oldest] <= stamp <= (old @stamps)[newest] {
-        none
-      } else {
-        (old @taken).get(stamp)
-      }
-  }
+  proved require @is_sound(arena), @is_range(oldest, newest)
+  claim @is_sound(arena), was_range_dropped(old self, @taken, oldest, newest, old arena, arena)
 
   @file_batch(edit arena)
-  spec filed = self
-  proof stops_are_taken(filed)
+  proof predictions_agree(old self, self, oldest, newest)
   heir = @entries[oldest].older
+  @drop_each(edit arena, heir, oldest, newest)
+  @link_back_to(heir)
+  if @entries.size > 2 * @count() + 1 { @close_gaps() }
+}
+
+inline fn Timeline.drop_each(
+  edit self,
+  edit arena: Arena,
+  heir: Position,
+  oldest: Position,
+  newest: Position,
+) {
+  proved require @is_sound(arena),
+    @batch.blocks.is_empty(),
+    @is_range(oldest, newest) and heir == @entries[oldest].older
+  claim heir < @entries.size and @is_dropping(heir, @entries[heir].newer, arena)
+  claim was_range_dropped(old self, @taken, oldest, newest, old arena, arena)
+
+  proof stops_are_taken(self)
   var position = oldest
   while position <= newest {
-    invariant @has_sound_links(),
-      @has_sound_slots(),
-      @has_back_links(position),
-      @stamps == filed.stamps
-    invariant @is_stop(heir) and @entries[heir].newer == position, heir < oldest <= position
-    invariant every at in position..@entries.size { identical(@entries[at], filed.entries[at]) }
-    invariant every at in newest + 1..position { not filed.is_stop(at) }
+    invariant @is_dropping(heir, position, arena), @stamps == old @stamps
+    invariant heir < oldest <= position <= (old @entries)[newest].newer
+    invariant position <= newest or position == (old @entries)[newest].newer
+    invariant every at in position..@entries.size { identical(@entries[at], (old @entries)[at]) }
     invariant every stamp: Stamp {
       @taken.get(stamp)
-        == if oldest <= filed.place_of(stamp) < position { none } else { filed.taken.get(stamp) }
+        == if oldest <= (old self).place_of(stamp) < position {
+          none
+        } else {
+          (old @taken).get(stamp)
+        }
     }
 
+    invariant releases_only_unseen(old arena, arena, @taken)
+    invariant arena.used_bytes
+      == old arena.used_bytes - (old self).bytes_in(oldest, position, @stamps[heir])
+
+    spec (before, between) = (self, arena)
+    prove (old self).is_stop(position) by { unfold @has_sound_links() }
+    proof range_goes_on(old self, oldest, position, newest, @stamps[heir])
     @drop_one(edit arena, heir, position)
+    proof unseen_stay_unseen(old arena, between, arena, before.taken, @taken)
     position = @entries[heir].newer
   }
 
-  spec dropped = self
-  if position == @entries.size { @end_at(heir) } else { @entries[position].older = heir }
-  prove @has_sound_links() by { unfold dropped.has_sound_links() }
-  prove @has_sound_slots() by {
-    unfold dropped.has_sound_links()
-    unfold dropped.has_sound_slots()
-  }
+  prove every at in newest + 1..position { not (old self).is_stop(at) }
+}
 
+// Ends a drop, by having whatever now comes after `heir` lead back to it.
+inline fn Timeline.link_back_to(edit self, heir: Position) {
+  proved require @has_sound_links(),
+    @has_sound_slots(),
+    @is_stop(heir) and @has_back_links(@entries[heir].newer)
+  proved require @entries[heir].newer == @entries.size or @is_stop(@entries.size - 1)
+  claim @has_sound_row(), keeps_lists(old self, self)
+
+  proof unfold @has_sound_links()
+  next = @entries[heir].newer
+  if next == @entries.size { @end_at(heir) } else { @entries[next].older = heir }
+  prove @has_sound_links()
+  prove @has_sound_slots() by { unfold (old self).has_sound_slots() }
   prove @has_back_links(origin)
-  prove @has_sound_row()
-  if @entries.size > 2 * @count() + 1 { @close_gaps() }
+  prove every arena: Arena {
+    if (old self).has_sound_lists(arena) {
+      every at in 0..@entries.size { @has_sound_list(at, arena) }
+    }
+  } by {
+    prove every at in 0..@entries.size { @has_sound_list(at, arena) } by {
+      prove (old self).has_sound_list(at, arena)
+    }
+  }
 }
 
 // Drops the snapshot that comes next after `heir`.
 inline fn Timeline.drop_one(edit self, edit arena: Arena, heir: Position, position: Position) {
+  proved require @is_dropping(heir, position, arena), position < @entries.size
+  claim was_dropped(old self, self, heir, position)
+    and @is_dropping(heir, @entries[heir].newer, arena)
+  claim releases_only_unseen(old arena, arena, @taken)
+  claim arena.used_bytes
+    == old arena.used_bytes - (old @entries)[position].dead.bytes_after(@stamps[heir])
+
+  proof lists_are_apart(self, heir, position, arena)
+  dead = @vacate(heir, position)
+  spec vacated = self
+  @entries[heir].dead.inherit(edit arena, dead, @stamps[heir])
+  proof row_is_kept(vacated, self)
+  proof dropping_is_sound(old self, self, heir, position, old arena, arena)
+}
+
+// Turns that snapshot into a gap, and returns its list.
+inline fn Timeline.vacate(edit self, heir: Position, position: Position) -> DeadList {
   proved require @has_sound_links(), @has_sound_slots(), @has_back_links(position)
   proved require @is_stop(heir) and @entries[heir].newer == position < @entries.size
-  claim @has_sound_links(), @has_sound_slots(), @entries.size == old @entries.size
-  claim @is_stop(heir)
-    and @entries[heir].newer == (old @entries)[position].newer
-    and @has_back_links(@entries[heir].newer)
-  claim every at, entry in old @entries {
-    at == heir or at == position or identical(@entries[at], entry)
-  }
-
-  claim identical(@taken, (old @taken).without(@stamps[position]))
+  claim @has_sound_links(),
+    @has_sound_slots(),
+    was_dropped(old self, self, heir, position) and @has_back_links(@entries[heir].newer)
+  claim identical(result, (old @entries)[position].dead),
+    identical(@entries[heir].dead, (old @entries)[heir].dead)
 
   proof unfold @has_sound_links()
   slot = @entries[position].slot.take() else panic("links skip the gaps")
   @slots[slot].stamp = beginning
   @spare_slots.push(slot)
   @taken = proof_only(@taken.without(@stamps[position]))
-
-  var dead = replace(edit @entries[position].dead, DeadList.new())
-  dead.release_unseen_by(edit arena, @stamps[heir])
-  @entries[heir].dead.merge(edit arena, dead)
   @entries[heir].newer = @entries[position].newer
+  replace(edit @entries[position].dead, DeadList.new())
 }
 
 // Returns the bytes that `drop_range` would release. No snapshot after the range sees the blocks on
 // the range's lists, so each of them stays only if the snapshot just before the range sees it.
 pub fn Timeline.recoverable(self, oldest: Position, newest: Position) -> Size {
+  proved require @has_sound_row(), @is_range(oldest, newest), @lists_add_up()
+  claim result == @predicted(oldest, newest)
+
   heir = @stamps[@entries[oldest].older]
   var bytes: Size = 0, position = oldest
   while position <= newest {
+    invariant oldest <= position,
+      if position <= newest { @is_stop(position) } else { position == @entries[newest].newer }
+    invariant bytes
+        + (if position == @entries.size { batch.bytes_after(@batch.blocks, heir) } else { 0 })
+      == @bytes_in(oldest, position, heir)
+
+    proof range_goes_on(self, oldest, position, newest, heir)
     if position + lookahead <= newest { @entries[position + lookahead].dead.prefetch() }
     bytes += @entries[position].dead.bytes_unseen_by(heir)
     position = @entries[position].newer
@@ -256,22 +395,45 @@ pub fn Timeline.recoverable(self, oldest: Position, newest: Position) -> Size {
 // Moves the batch to the newest snapshot's list, each block to the run of the oldest snapshot that
 // sees it. This has to be done before a snapshot is added or dropped.
 fn Timeline.file_batch(edit self, edit arena: Arena) {
-  proved require @has_sound_row()
-  claim @has_sound_row(), every at: Int { @is_stop(at) == (old self).is_stop(at) }
+  proved require @is_sound(arena)
+  claim @is_sound(arena),
+    @batch.blocks.is_empty(),
+    only_relinks(old arena, arena),
+    predicts_the_same(old self, self)
 
   count = @batch.blocks.size
   if count == 0 { return }
 
-  var first_seen = @batch.find_births(@stamps)
-  for position in first_seen[..count] { @entries.prefetch(position + 1) }
-  for edit position in first_seen[..count] {
-    invariant @has_sound_links(), has_same_stops(old @entries, @entries)
+  first_seen = @find_first_seen()
+  spec found = self
+  proof shortcuts_are_sound(old self, found, arena)
+  proof keys_are_as_good(old self, first_seen[..count])
+  @batch.cut_into_pieces(edit arena, first_seen[..count], @stamps)
+  spec cut = arena
+  proof pieces_can_be_filed(found, @batch.pieces, old arena, cut)
+  @entries[@entries.size - 1].dead.add(edit arena, @batch.pieces)
+  proof filing_is_sound(found, self, old arena, cut, arena)
+}
 
-    position = @skip_gaps(position + 1)
+// For each block of the batch, finds the oldest snapshot that sees it.
+inline fn Timeline.find_first_seen(edit self) -> [Position; batch.batch_limit] {
+  proved require @has_sound_row(), every freed in @batch.blocks { freed.birth > beginning }
+  claim @has_sound_links(), has_same_stops(old @entries, @entries)
+  claim every at, freed in @batch.blocks { (old self).is_first_to_see(result[at], freed.birth) }
+
+  var found = @batch.find_births(@stamps)
+  spec earlier = found
+  for position in found[..@batch.blocks.size] { @entries.prefetch(position + 1) }
+  for at in 0..@batch.blocks.size {
+    invariant @has_sound_links(), has_same_stops(old @entries, @entries)
+    invariant every i in 0..at { (old self).is_first_to_see(found[i], @batch.blocks[i].birth) }
+    invariant every i in at..@batch.blocks.size { found[i] == earlier[i] }
+
+    found[at] = @skip_gaps(found[at] + 1)
+    proof search_finds_first(old self, @batch.blocks[at].birth, earlier[at], found[at])
   }
 
-  @batch.cut_into_pieces(edit arena, first_seen[..count], @stamps)
-  @entries[@entries.size - 1].dead.add(edit arena, @batch.pieces)
+  found
 }
 
 fn Timeline.count(self) -> Size { @slots.size - @spare_slots.size }
@@ -305,7 +467,7 @@ fn Timeline.end_at(edit self, last: Position) {
 
 fn Timeline.close_gaps(edit self) {
   proved require @has_sound_row()
-  claim @has_sound_row()
+  claim @has_sound_row(), keeps_lists(old self, self)
 
   spec var sources: List<Int> = [origin]
   var last: Position = origin

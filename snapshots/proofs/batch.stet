@@ -121,3 +121,27 @@ proof fn sorting_keeps_blocks(
   prove every place in sorted { 0 <= place and place / batch_limit < stamps.size }
   prove every at, place in sorted { singles[at].key == stamps[place / batch_limit] }
 }
+
+pub proof fn adding_counts(blocks: [Freed], freed: Freed) {
+  require freed.birth > beginning, every each in blocks { each.block != freed.block }
+  claim every block: Address {
+    copies(blocks + [freed], block, beginning)
+      == if block == freed.block { 1 } else { copies(blocks, block, beginning) }
+  }
+}
+
+pub proof fn copies_follow_births(blocks: [Freed], arena: Arena) {
+  require is_sound(blocks, arena)
+  claim every block: Address {
+    if copies(blocks, block, beginning) > 0 {
+      any freed in blocks { freed.block == block }
+    }
+  }
+
+  claim every block: Address {
+    every older: Stamp {
+      copies(blocks, block, older)
+        == if view(arena, block).birth > older { copies(blocks, block, beginning) } else { 0 }
+    }
+  }
+}

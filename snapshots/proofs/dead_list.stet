@@ -13,6 +13,11 @@ pub proof fn list_stays_sound(list: DeadList, before: Arena, after: Arena) {
   pieces.row_stays_sound(list.row(), before, after)
 }
 
+pub proof fn later_runs_have_fewer(list: DeadList, older: Stamp, newer: Stamp) {
+  require older <= newer
+  claim every block: Address { list.copies(block, newer) <= list.copies(block, older) }
+}
+
 spec fn row_of(runs: SortedMap<Stamp, Piece>) -> List<Piece> {
   runs.entries().map(entry => entry.value)
 }

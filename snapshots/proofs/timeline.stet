@@ -84,9 +84,7 @@ spec fn Timeline.place_of(self, stamp: Stamp) -> Int {
 }
 
 // Whether a stamp could be that of the entry just before a range.
-spec fn is_boundary(taken: SpecMap<Stamp, SlotNumber>, stamp: Stamp) -> Bool {
-  stamp == beginning or taken.has(stamp)
-}
+spec fn is_boundary(taken: Taken, stamp: Stamp) -> Bool { stamp == beginning or taken.has(stamp) }
 
 // Whether only the gaps' links differ.
 spec fn has_same_stops(before: [Entry], after: [Entry]) -> Bool {
@@ -154,12 +152,28 @@ proof fn closing_ends(before: Timeline, closed: Timeline, after: Timeline, sourc
       identical(entry, Entry { ..closed.entries[at], newer: at + 1 })
     }
 
+  require after.batch.blocks == before.batch.blocks
+
   claim after.has_sound_row()
+  claim keeps_lists(before, after)
 
   unfold before.has_sound_links()
   prove after.has_sound_links()
   prove every at in 0..sources.size { after.is_stop(at) }
   prove after.has_back_links(origin)
+  prove every at, source in sources {
+    before.entries[source].newer == (sources.get(at + 1) else size)
+  }
+
   unfold before.has_sound_slots()
   prove after.has_sound_slots()
+  prove every at, source in sources {
+    after.stamp_at(at + 1) == before.stamp_at(before.entries[source].newer)
+  }
+
+  prove every arena: Arena {
+    if before.has_sound_lists(arena) { after.has_sound_lists(arena) }
+  } by {
+    moved_lists_are_sound(before, after, sources, arena)
+  }
 }

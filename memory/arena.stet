@@ -61,6 +61,10 @@ pub spec fn Arena.has(self, address: Int) -> Bool { is_start(@starts, address) }
 // The size of the body of a chunk that's in use.
 pub spec fn Arena.size_of(self, address: Int) -> Int { size_in(@tag_at(address)) }
 
+pub spec fn Arena.room_at(self, address: Int) -> Int {
+  if @has(address) { room_for(@size_of(address)) } else { 0 }
+}
+
 // Where that chunk's padding ends.
 pub spec fn Arena.end_of(self, address: Int) -> Int {
   address + room_for(@size_of(address)) - word_size
@@ -79,6 +83,18 @@ pub spec fn writes_within(before: Arena, after: Arena, start: Int, end: Int) -> 
   identical(after, Arena { ..before, memory: after.memory })
     and after.memory.size == before.memory.size
     and every at: Int { start <= at < end or after.word(at) == before.word(at) }
+}
+
+pub spec fn Arena.bytes(self) -> List<u8> { @memory }
+
+pub spec fn writes_bytes_within(before: Arena, after: Arena, start: Int, end: Int) -> Bool {
+  identical(after, Arena { ..before, memory: after.memory })
+    and after.memory.size == before.memory.size
+    and every at, byte in before.memory { start <= at < end or after.memory[at] == byte }
+}
+
+pub spec fn Arena.is_one_free_stretch(self) -> Bool {
+  @used_bytes == 0 and @span(word_size) == @capacity
 }
 
 // Returns the room that a body of this size takes, with its tag and padding.

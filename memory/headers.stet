@@ -4,7 +4,7 @@
 
 import ./arena {
   Address, Arena, body_write_is_local, chunk_has_room, keeps_chunk, no_address, room_for, word_size,
-  writes_within,
+  writes_bytes_within, writes_within,
 }
 
 part proofs/headers
@@ -79,6 +79,37 @@ pub spec fn only_relinks(before: Arena, after: Arena) -> Bool {
     and every block: Address { view(after, block) == view(before, block) }
 }
 
+pub spec fn live_bytes(arena: Arena) -> Int {
+  opaque
+  range_list(0, arena.capacity).sum(block => live_length(arena, block))
+}
+
+pub spec fn held_bytes(arena: Arena) -> Int {
+  opaque
+  range_list(0, arena.capacity).sum(block => held_length(arena, block))
+}
+
+spec fn live_length(arena: Arena, at: Int) -> Int {
+  if Address.of(at) is some(block) and view(arena, block).is_live() {
+    view(arena, block).length
+  } else {
+    0
+  }
+}
+
+spec fn held_length(arena: Arena, at: Int) -> Int {
+  if Address.of(at) is some(block) and view(arena, block).is_held() {
+    view(arena, block).length
+  } else {
+    0
+  }
+}
+
+// Whether nothing has changed but a block's contents.
+pub spec fn only_writes(before: Arena, after: Arena, block: Address) -> Bool {
+  writes_bytes_within(before, after, block + header_size, block + before.size_of(block))
+}
+
 pub fn initialize(edit arena: Arena, block: Address, born: Stamp) {
   proved require arena.is_sound(), arena.has(block)
   claim changes_only(old arena, arena, block), link(arena, block) == no_address
@@ -103,8 +134,17 @@ pub inline fn release(edit arena: Arena, block: Address) {
   }
 }
 
-pub fn birth(arena: Arena, block: Address) -> Stamp { Stamp(arena.load(block + birth_field)) }
-pub fn death(arena: Arena, block: Address) -> Stamp { Stamp(arena.load(block + death_field)) }
+pub fn birth(arena: Arena, block: Address) -> Stamp {
+  claim if arena.has(block) { result == view(arena, block).birth }
+
+  Stamp(arena.load(block + birth_field))
+}
+
+pub fn death(arena: Arena, block: Address) -> Stamp {
+  claim if arena.has(block) { result == view(arena, block).death }
+
+  Stamp(arena.load(block + death_field))
+}
 
 pub fn set_death(edit arena: Arena, block: Address, died: Stamp) {
   proved require arena.is_sound(), arena.has(block)

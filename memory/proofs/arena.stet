@@ -5,7 +5,16 @@ part of arena
 // The chunks lie end to end, their tags are true, and the free lists lead only to free chunks.
 pub spec fn Arena.is_sound(self) -> Bool {
   opaque
-  @is_laid_out() and @has_true_tags() and @has_sound_lists()
+  @is_laid_out() and @has_true_tags() and @has_sound_lists() and @used_bytes == @total_in_use()
+}
+
+spec fn Arena.used_at(self, address: Int) -> Int {
+  if @has(address) { @span(address) } else { 0 }
+}
+
+spec fn Arena.total_in_use(self) -> Int {
+  opaque
+  range_list(0, @capacity).sum(address => @used_at(address))
 }
 
 spec fn word_in(memory: [u8], at: Int) -> u64 {
@@ -520,6 +529,23 @@ proof fn rewriting_is_sound(before: Arena, after: Arena, start: Int, end: Int) {
   }
 }
 
+proof fn total_follows_one_chunk(before: Arena, after: Arena, address: Address) {
+  require after.capacity == before.capacity, address < before.capacity
+  require every other: Int {
+    other == address or after.used_at(other) == before.used_at(other)
+  }
+
+  claim after.total_in_use()
+    == before.total_in_use() + after.used_at(address) - before.used_at(address)
+
+  sum_differs_at(
+    range_list(0, before.capacity),
+    address,
+    at => before.used_at(at),
+    at => after.used_at(at),
+  )
+}
+
 proof fn allocating_is_sound(
   before: Arena,
   cut: Arena,
@@ -538,7 +564,7 @@ proof fn allocating_is_sound(
   require after.capacity == cut.capacity,
     after.free_lists == cut.free_lists,
     identical(after.stocked_classes, cut.stocked_classes)
-  require after.memory.size == cut.memory.size
+  require after.memory.size == cut.memory.size, after.used_bytes == before.used_bytes + length
   require room_for(after.size_of(address)) == length, length >= shortest_listed
   require not says_free(after.tag_at(address)), not says_follows_free(after.tag_at(address))
   claim after.is_sound()
@@ -556,6 +582,7 @@ proof fn allocating_is_sound(
   }
 
   rewriting_is_sound(before, after, address, end)
+  total_follows_one_chunk(before, after, address)
 }
 
 proof fn opening_is_sound(before: Arena, after: Arena, address: Address) {
@@ -613,6 +640,7 @@ proof fn releasing_is_sound(before: Arena, after: Arena, address: Address, start
 
   require writes_only(before, after, start, end + word_size)
   require after.is_marked_free(start, end - start)
+  require after.used_bytes == before.used_bytes - before.span(address)
   require if end > next {
     after.tag_at(end) == before.tag_at(end)
   } else {
@@ -635,11 +663,12 @@ proof fn releasing_is_sound(before: Arena, after: Arena, address: Address, start
   }
 
   rewriting_is_sound(before, after, start, end)
+  total_follows_one_chunk(before, after, address)
 }
 
 pub proof fn chunk_has_room(arena: Arena, address: Address) {
   require arena.is_sound(), arena.has(address)
-  claim room_for(arena.size_of(address)) >= shortest_listed
+  claim room_for(arena.size_of(address)) >= shortest_listed, address < arena.capacity
 
   tags_have_lengths(arena)
 }
@@ -663,6 +692,7 @@ pub proof fn body_write_is_local(before: Arena, after: Arena, address: Address) 
   }
 
   lists_stay_sound(before, after)
+  total_follows_one_chunk(before, after, address)
   prove not says_free(after.tag_at(after.capacity + word_size))
   prove every other: Int {
     if after.span(other) > 0 { after.is_tagged_truly(other) }
@@ -671,5 +701,42 @@ pub proof fn body_write_is_local(before: Arena, after: Arena, address: Address) 
     prove after.tag_at(other) == before.tag_at(other), after.tag_at(end) == before.tag_at(end)
     unfold before.is_tagged_truly(other)
     unfold after.is_tagged_truly(other)
+  }
+}
+
+pub proof fn used_bytes_add_up(arena: Arena) {
+  require arena.is_sound()
+  claim arena.used_bytes == range_list(0, arena.capacity).sum(address => arena.room_at(address))
+
+  tags_have_lengths(arena)
+  sum_same(range_list(0, arena.capacity), at => arena.used_at(at), at => arena.room_at(at))
+}
+
+pub proof fn no_room_is_lost(arena: Arena) {
+  require arena.is_sound(), every address: Address { not arena.has(address) }
+  claim arena.is_one_free_stretch()
+
+  unfold arena.is_tagged_truly(word_size)
+  prove every address in 0..arena.capacity { arena.used_at(address) == 0 }
+}
+
+pub proof fn bytes_are_in_memory(arena: Arena, start: Size, end: Int) {
+  require arena.is_sound(), start <= end <= arena.bytes().size
+  claim range_list(start, end).map(at => arena.byte(at)) == arena.bytes()[start..end]
+
+  prove arena.memory.size % word_size == 0
+  prove every at in start..end { arena.byte(at) == arena.memory[at] } by {
+    loaded_word_has_bytes(arena.memory, at - at % word_size)
+  }
+}
+
+pub proof fn bytes_are_within_words(before: Arena, after: Arena, start: Int, end: Int) {
+  require start % word_size == 0, writes_bytes_within(before, after, start, end)
+  claim writes_within(before, after, start, end)
+
+  prove every at: Int { start <= at < end or after.word(at) == before.word(at) } by {
+    if 0 <= at <= before.memory.size - word_size { loads_same(before.memory, at, after.memory, at) }
+    unfold word_in(before.memory, at)
+    unfold word_in(after.memory, at)
   }
 }

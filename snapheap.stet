@@ -3,9 +3,11 @@
 pub module
 
 import ./memory/arena { Address, Arena, chunk_length }
-import ./memory/headers { Stamp, beginning, header_size, not_yet }
+import ./memory/headers { Stamp, View, beginning, header_size, not_yet, view }
 import ./snapshots/batch { Freed }
-import ./snapshots/timeline { Position, SlotNumber, Timeline }
+import ./snapshots/timeline { Position, SlotNumber, Timeline, is_latest, is_seen }
+
+part terms, proofs/heap
 
 // Refers to a block. No two blocks of a heap share a birth stamp, so a handle never finds whatever
 // took its block's place. Nothing ties it to one heap, so use it only with the one it came from.
@@ -73,7 +75,13 @@ pub unique type Heap {
   timeline: Timeline,
   clock: Stamp = beginning,
 }
-  tested claim @timeline.looks_sound(@arena)
+  claim is_sound(@timeline, @arena, @clock, @held_bytes)
+  // `writable` can't have claims, so proved.stet has these for it.
+  claim every pub method except [writable] { keeps_editions(old self, self) }
+  claim every pub method except [writable] { revives_nothing(old self, self) }
+
+// The clock stops short of `not_yet`. At a stamp a nanosecond, it would get here in 584 years.
+const last_stamp = not_yet - 2
 
 // Returns the bytes that a block of this size takes in a heap: its contents and a 32-byte header,
 // rounded up to a multiple of 16. Every count of bytes in this package is a sum of footprints.
@@ -93,23 +101,51 @@ pub fn Heap.free_bytes(self) -> Size { @arena.capacity - @arena.used_bytes }
 // Makes a block that has a copy of `contents`.
 pub fn Heap.allocate(edit self, contents: [u8]) -> Block fails Refusal {
   claim if fails { identical(self, old self) }
+  claim if succeeds {
+    was_born(old self, self, result) and @contents_of(result) == contents
+  }
+
+  claim if succeeds {
+    @free_bytes() == (old self).free_bytes() - footprint(contents.size)
+  }
 
   block = @reserve(contents.size)
+  spec reserved = @arena
   @contents(block).copy_from(contents)
+  proof {
+    headers.contents_write_is_local(reserved, @arena, block.address)
+    headers.contents_are_in_memory(@arena, block.address)
+    writing_is_sound(@timeline, reserved, @arena, @clock, @held_bytes, block.address)
+  }
+
   block
 }
 
 // Makes a block of zeros, for the caller to fill through `writable`.
 pub fn Heap.allocate_zeroed(edit self, size: Size) -> Block fails Refusal {
   claim if fails { identical(self, old self) }
+  claim if succeeds {
+    was_born(old self, self, result) and @contents_of(result) == repeated_byte(0, size)
+  }
+
+  claim if succeeds { @free_bytes() == (old self).free_bytes() - footprint(size) }
 
   block = @reserve(size)
+  spec reserved = @arena
   @contents(block).fill(0)
+  proof {
+    headers.contents_write_is_local(reserved, @arena, block.address)
+    headers.contents_are_in_memory(@arena, block.address)
+    writing_is_sound(@timeline, reserved, @arena, @clock, @held_bytes, block.address)
+  }
+
   block
 }
 
 // Says how far along its life a block is.
 pub fn Heap.state(self, block: Block) -> State {
+  claim (result is :live) == @is_live(block), (result is :held) == @is_held(block)
+
   if not @has(block) { return :released }
   if headers.death(@arena, block.address) == not_yet { :live } else { :held }
 }
@@ -117,17 +153,23 @@ pub fn Heap.state(self, block: Block) -> State {
 // Returns the contents of a block that hasn't been freed, without copying them.
 pub fn Heap.read(self, block: Block) -> [u8] fails Refusal {
   claim succeeds == (@state(block) is :live)
+  claim if succeeds { result == @contents_of(block) }
 
   if @state(block) is not :live { fail :freed }
+  proof headers.contents_are_in_memory(@arena, block.address)
   @contents(block)
 }
 
 // Returns the contents of a block that was live when the snapshot was taken. Any other block is
 // refused, even if it's still in memory, so the answer never depends on the other snapshots.
 pub fn Heap.read_at(self, snapshot: Snapshot, block: Block) -> [u8] fails Refusal {
+  claim succeeds == @sees(snapshot, block)
+  claim if succeeds { result == @contents_of(block) }
+
   _ = @position(snapshot)
   was_live = @has(block) and block.birth < snapshot.stamp < headers.death(@arena, block.address)
   if not was_live { fail :not_in_snapshot }
+  proof headers.contents_are_in_memory(@arena, block.address)
   @contents(block)
 }
 
@@ -143,37 +185,65 @@ pub fn Heap.writable(edit self, block: Block) -> edit [u8] fails Refusal {
 pub fn Heap.free(edit self, block: Block) fails Refusal {
   claim succeeds == ((old self).state(block) is :live)
   claim if fails { identical(self, old self) }
-  tested claim if succeeds {
-    @state(block)
-      == if @snapshots().any(each => each.stamp > block.birth) { :held } else { :released }
+  claim if succeeds {
+    @state(block) == if (old self).is_needed(block) { :held } else { :released }
   }
 
+  claim changes_only(old self, self, block)
+
   if @state(block) is not :live { fail :freed }
+  proof unfold is_sound(@timeline, @arena, @clock, @held_bytes)
+  proof needed_is_seen(self)
+  proof arena.chunk_has_room(@arena, block.address)
   if @timeline.has_snapshot_after(block.birth) {
-    death = @next_stamp()
-    length = @arena.length(block.address)
-    @held_bytes += length
-    @timeline.hold(edit @arena, Freed { block: block.address, length, birth: block.birth }, death)
+    freed = Freed { block: block.address, length: @arena.length(block.address), birth: block.birth }
+    @held_bytes += freed.length
+    @timeline.hold(edit @arena, freed, tick(edit @clock))
   } else {
-    @arena.release(block.address)
+    headers.release(edit @arena, block.address)
+    proof timeline.live_change_is_sound(@timeline, old @arena, @arena, block.address)
   }
+
+  proof headers.live_bytes_follow_one_block(old @arena, @arena, block.address)
 }
 
 // Takes a snapshot, which sees the blocks that are live now. It copies nothing, and needs no room
 // in the heap.
 pub fn Heap.snapshot(edit self) -> Snapshot {
-  stamp = @next_stamp()
-  Snapshot { stamp, slot: @timeline.add(edit @arena, stamp) }
+  claim not (old self).has_snapshot(result)
+  claim every other: Snapshot {
+    @has_snapshot(other) == (other == result or (old self).has_snapshot(other))
+  }
+
+  claim every block: Block { @sees(result, block) == @is_live(block) }
+  claim every block: Block { keeps(old self, self, block) }
+
+  proof unfold is_sound(@timeline, @arena, @clock, @held_bytes)
+  stamp = tick(edit @clock)
+  slot = @timeline.add(edit @arena, stamp)
+  proof headers.live_bytes_stay(old @arena, @arena)
+  Snapshot { stamp, slot }
 }
 
 // Lists the snapshots that haven't been dropped, oldest first.
 pub fn Heap.snapshots(self) -> List<Snapshot> {
+  claim every snapshot: Snapshot { result.has(snapshot) == @has_snapshot(snapshot) }
+  claim every at in 1..result.size { result[at - 1] < result[at] }
+
+  proof timeline.listing_is_complete(@timeline)
   @timeline.map((stamp, slot) => Snapshot { stamp, slot })
 }
 
 // Drops a snapshot of any age, releases the blocks that only it held, and returns their bytes.
 pub fn Heap.drop(edit self, snapshot: Snapshot) -> ignorable Size fails Refusal {
   claim if fails { identical(self, old self) }
+  claim succeeds == (old self).has_snapshot(snapshot)
+  claim if succeeds { @free_bytes() == (old self).free_bytes() + result }
+  claim if (old self).recoverable(snapshot, snapshot) returns predicted {
+    succeeds and result == predicted
+  }
+
+  claim if succeeds { were_dropped(old self, self, snapshot, snapshot) }
 
   @drop_range(snapshot, snapshot)
 }
@@ -183,24 +253,32 @@ pub fn Heap.drop_range(edit self, oldest: Snapshot, newest: Snapshot) -> ignorab
     fails Refusal {
   claim if fails { identical(self, old self) }
   claim if succeeds { @free_bytes() == (old self).free_bytes() + result }
-  tested claim if succeeds {
-    (old @timeline).find(oldest.stamp, oldest.slot) is some(first)
-      and (old @timeline).find(newest.stamp, newest.slot) is some(last)
-      and result == (old @timeline).recoverable(first, last)
+  claim succeeds == (old self).has_range(oldest, newest)
+  claim if (old self).recoverable(oldest, newest) returns predicted {
+    succeeds and result == predicted
   }
 
+  claim if succeeds { were_dropped(old self, self, oldest, newest) }
+
   (first, last) = @positions(oldest, newest)
-  free_before = @free_bytes()
+  proof unfold is_sound(@timeline, @arena, @clock, @held_bytes)
+  used_before = @arena.used_bytes
   @timeline.drop_range(edit @arena, first, last)
-  released = @free_bytes() - free_before
+  released = used_before - @arena.used_bytes
   @held_bytes -= released
+  proof headers.live_bytes_stay(old @arena, @arena)
+  prove is_sound(@timeline, @arena, @clock, @held_bytes)
+  proof needed_is_seen(self)
   released
 }
 
 // Returns the bytes that `drop_range` would release now. That can be more than the sum for each
 // snapshot alone, since a block that several of them share is only released when they've all gone.
 pub fn Heap.recoverable(self, oldest: Snapshot, newest: Snapshot) -> Size fails Refusal {
+  claim succeeds == @has_range(oldest, newest)
+
   (first, last) = @positions(oldest, newest)
+  proof timeline.soundness_gives(@timeline, @arena)
   @timeline.recoverable(first, last)
 }
 
@@ -214,16 +292,38 @@ fn Heap.positions(self, oldest: Snapshot, newest: Snapshot) -> (Position, Positi
   (first, last)
 }
 
-fn Heap.next_stamp(edit self) -> Stamp {
-  @clock += 1
-  @clock
+fn tick(edit clock: Stamp) -> Stamp {
+  require clock < last_stamp
+
+  clock += 1
+  clock
 }
 
 // Makes a block whose contents are whatever was in that memory before.
 fn Heap.reserve(edit self, size: Size) -> Block fails Refusal {
+  claim if fails { identical(self, old self) }
+  claim if succeeds {
+    was_born(old self, self, result) and @arena.size_of(result.address) == header_size + size
+  }
+
+  claim if succeeds { @arena.used_bytes == old @arena.used_bytes + footprint(size) }
+
+  proof unfold is_sound(@timeline, @arena, @clock, @held_bytes)
   address = @arena.allocate(header_size + size) else fail :full
-  birth = @next_stamp()
+  prove every other: Address {
+    other == address or headers.is_untouched(old @arena, @arena, other)
+  } by {
+    if other != address { headers.kept_chunk_is_untouched(old @arena, @arena, other) }
+  }
+
+  birth = tick(edit @clock)
   headers.initialize(edit @arena, address, birth)
+  proof {
+    arena.chunk_has_room(@arena, address)
+    timeline.live_change_is_sound(@timeline, old @arena, @arena, address)
+    headers.live_bytes_follow_one_block(old @arena, @arena, address)
+  }
+
   Block { address, birth }
 }
 

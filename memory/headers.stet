@@ -45,6 +45,7 @@ pub spec fn view(arena: Arena, block: Address) -> View {
   opaque
 
   claim result.length >= 0, (result.length > 0) == arena.has(block)
+  claim result.length > 0 or result == View {}
 
   if not arena.has(block) { return View {} }
   View {
@@ -114,6 +115,7 @@ pub fn initialize(edit arena: Arena, block: Address, born: Stamp) {
   proved require arena.is_sound(), arena.has(block)
   claim changes_only(old arena, arena, block), link(arena, block) == no_address
   claim view(arena, block) == View { ..view(old arena, block), birth: born, death: not_yet }
+  claim arena.size_of(block) == (old arena).size_of(block)
 
   arena.store(block + birth_field, u64(born))
   proof header_write_is_local(old arena, arena, block)
@@ -150,6 +152,7 @@ pub fn set_death(edit arena: Arena, block: Address, died: Stamp) {
   proved require arena.is_sound(), arena.has(block)
   claim changes_only(old arena, arena, block), link(arena, block) == link(old arena, block)
   claim view(arena, block) == View { ..view(old arena, block), death: died }
+  claim arena.size_of(block) == (old arena).size_of(block)
 
   arena.store(block + death_field, u64(died))
   proof header_write_is_local(old arena, arena, block)
@@ -165,6 +168,7 @@ pub fn set_next_dead(edit arena: Arena, block: Address, next: Address) {
   proved require arena.is_sound(), arena.has(block)
   claim changes_only(old arena, arena, block), link(arena, block) == next
   claim view(arena, block) == view(old arena, block)
+  claim arena.size_of(block) == (old arena).size_of(block)
 
   arena.store(block + next_dead_field, u64(next))
   proof header_write_is_local(old arena, arena, block)

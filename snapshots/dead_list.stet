@@ -136,18 +136,6 @@ pub fn DeadList.new() -> DeadList {
 
 pub fn DeadList.is_empty(self) -> Bool { @bytes == 0 }
 
-// Whether the pieces are in order, start and end at real blocks, and add up to the total.
-pub fn DeadList.looks_sound(self, arena: Arena) -> Bool {
-  all = match @runs {
-    :short(row) => copy row
-    :long(runs) => runs.values()
-  }
-
-  all.is_sorted_by(piece => piece.key)
-    and all.all(piece => arena.is_in_use(piece.first) and arena.is_in_use(piece.last))
-    and all.sum(piece => i128(piece.bytes)) == @bytes
-}
-
 // Puts each piece at the front of its run. They have to be in order of key.
 pub fn DeadList.add(edit self, edit arena: Arena, added: [Piece]) {
   proved require arena.is_sound(), @is_sound(arena), is_sound_row(added, arena), is_in_order(added)

@@ -130,33 +130,6 @@ pub fn Timeline.new() -> Timeline {
   Timeline { entries: [first], stamps: [beginning] }
 }
 
-// What the other functions rely on.
-pub fn Timeline.looks_sound(self, arena: Arena) -> Bool {
-  if @stamps.size != @entries.size or @stamps.first() != beginning { return false }
-  if @entries[origin].slot is not none or not @entries[origin].dead.is_empty() { return false }
-
-  var older: Position = origin
-  for position in 1..@entries.size {
-    entry = @entries[position]
-    slot = entry.slot else continue
-    is_linked = entry.older == older and @entries[older].newer == position
-    if not is_linked or @stamps[position] <= @stamps[older] { return false }
-    if @find(@stamps[position], slot) != position or not entry.dead.looks_sound(arena) {
-      return false
-    }
-
-    older = position
-  }
-
-  older == @entries.size - 1
-    and @entries[older].newer == @entries.size
-    and @slots.count(slot => slot.stamp != beginning)
-      == @entries.count(each => each.slot is not none)
-    and @batch.blocks.all(
-      freed => arena.is_in_use(freed.block) and @has_snapshot_after(freed.birth)
-    )
-}
-
 pub spec fn Timeline.is_range(self, oldest: Position, newest: Position) -> Bool {
   origin < oldest <= newest and @is_stop(oldest) and @is_stop(newest)
 }
@@ -167,15 +140,28 @@ pub fn Timeline.find(self, stamp: Stamp, slot: SlotNumber) -> Position? {
     (result is not none) == (@taken.get(stamp) == slot)
   }
 
+  claim if @has_sound_row() and stamp != beginning and result is some(position) {
+    @is_range(position, position) and @stamp_at(position) == stamp
+  }
+
   found = try @slots.get(slot)
   if found.stamp == stamp { found.position } else { none }
 }
 
 // Returns a value for each snapshot, oldest first.
 pub fn Timeline.map<T>(self, make: fn(Stamp, SlotNumber) -> T) -> List<T> {
+  spec all = @listed()
+  claim result.size == all.size
+    and every at, each in all { identical(result[at], make(each.0, each.1)) }
+
   var values = List<T>()
   values.reserve(@count())
   for position, entry in @entries {
+    spec done = @listed_before(position)
+
+    invariant values.size == done.size
+      and every at, each in done { identical(values[at], make(each.0, each.1)) }
+
     if entry.slot is some(slot) { values.push(make(@stamps[position], slot)) }
   }
 

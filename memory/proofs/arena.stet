@@ -356,7 +356,6 @@ proof fn pushing_is_sound(before: Arena, after: Arena, address: Address, class: 
 
 proof fn popping_is_sound(before: Arena, after: Arena, class: SizeClass) {
   spec address = before.head(class)
-  spec next = before.next_free(address)
 
   require before.has_sound_lists(), address != no_address
   require every other: Int {

@@ -157,6 +157,12 @@ pub proof fn soundness_gives(timeline: Timeline, arena: Arena) {
   require timeline.is_sound(arena)
   claim timeline.lists_add_up()
   claim every block: Address {
+    if view(arena, block).is_live() {
+      link(arena, block) == no_address and not is_boundary(timeline.taken, view(arena, block).birth)
+    }
+  }
+
+  claim every block: Address {
     if view(arena, block).is_held() { is_seen(view(arena, block), timeline.taken) }
   }
 }

@@ -177,3 +177,49 @@ proof fn closing_ends(before: Timeline, closed: Timeline, after: Timeline, sourc
     moved_lists_are_sound(before, after, sources, arena)
   }
 }
+
+// The stamp and the slot of each snapshot before a position.
+pub spec fn Timeline.listed_before(self, end: Int) -> List<(Stamp, SlotNumber)> {
+  if not 0 < end <= @entries.size { return [] }
+  slot = @entries[end - 1].slot else return @listed_before(end - 1)
+  @listed_before(end - 1) + [(@stamp_at(end - 1), slot)]
+}
+
+pub spec fn Timeline.listed(self) -> List<(Stamp, SlotNumber)> { @listed_before(@entries.size) }
+
+proof fn listing_grows(timeline: Timeline, end: Int) {
+  spec all = timeline.listed_before(end)
+
+  require timeline.has_sound_links(), 0 <= end <= timeline.entries.size
+
+  claim every each in all {
+    any at in 0..end {
+      timeline.stamps[at] == each.0 and timeline.entries[at].slot == each.1
+    }
+  }
+
+  claim every at in 0..end {
+    if timeline.entries[at].slot is some(slot) { all.has((timeline.stamps[at], slot)) }
+  }
+
+  claim every at in 1..all.size { all[at - 1].0 < all[at].0 }
+
+  if end > 0 { listing_grows(timeline, end - 1) }
+}
+
+pub proof fn listing_is_complete(timeline: Timeline) {
+  spec all = timeline.listed()
+
+  require timeline.has_sound_row()
+
+  claim every each in all { timeline.taken.get(each.0) == each.1 and each.0 != beginning }
+  claim every stamp: Stamp {
+    if timeline.taken.get(stamp) is some(slot) { all.has((stamp, slot)) }
+  }
+
+  claim every at in 1..all.size { all[at - 1].0 < all[at].0 }
+
+  listing_grows(timeline, timeline.entries.size)
+  unfold timeline.has_sound_links()
+  unfold timeline.has_sound_slots()
+}

@@ -1,0 +1,51 @@
+// What makes a heap sound, and the lemmas behind its claims.
+
+part of snapheap
+
+spec fn is_sound(row: Timeline, memory: Arena, clock: Stamp, held_bytes: Size) -> Bool {
+  opaque
+  row.is_sound(memory)
+    and clock <= last_stamp
+    and is_latest(clock + 1, row.taken, memory)
+    and memory.used_bytes - held_bytes == headers.live_bytes(memory)
+}
+
+// Whatever is written in a live block, the heap stays sound. `writable` can't cite a lemma, since
+// its caller does the writing, so the prover finds this one by its `about` line.
+proof fn writing_is_sound(
+  row: Timeline,
+  before: Arena,
+  after: Arena,
+  clock: Stamp,
+  held_bytes: Size,
+  address: Address,
+) {
+  about is_sound(row, before, clock, held_bytes),
+    is_sound(row, after, clock, held_bytes),
+    view(before, address)
+
+  require is_sound(row, before, clock, held_bytes),
+    view(before, address).is_live(),
+    headers.only_writes(before, after, address)
+
+  claim is_sound(row, after, clock, held_bytes)
+
+  unfold is_sound(row, before, clock, held_bytes)
+  headers.contents_write_is_local(before, after, address)
+  timeline.soundness_gives(row, before)
+  timeline.live_change_is_sound(row, before, after, address)
+  headers.live_bytes_stay(before, after)
+}
+
+// The words for callers say the same as the timeline's.
+proof fn needed_is_seen(heap: Heap) {
+  claim every block: Block {
+    heap.is_needed(block) == is_seen(heap.find(block), heap.timeline.taken)
+  } by {
+    prove every stamp: Stamp {
+      if heap.timeline.taken.get(stamp) is some(slot) and heap.find(block).is_seen_by(stamp) {
+        heap.sees(Snapshot { stamp, slot }, block)
+      }
+    }
+  }
+}

@@ -2,12 +2,12 @@
 
 pub module
 
-import ./memory/arena { Address, Arena, chunk_length }
-import ./memory/headers { Stamp, View, beginning, header_size, not_yet, view }
-import ./snapshots/batch { Freed }
-import ./snapshots/timeline { Position, SlotNumber, Timeline, is_latest, is_seen }
+import ./arena { Address, Arena, chunk_length }
+import ./headers { Stamp, View, beginning, header_size, not_yet, view }
+import ./batch { Freed }
+import ./timeline { Position, SlotNumber, Timeline, is_latest, is_seen }
 
-part terms, proofs/heap
+part terms, proofs/snapheap
 
 // Refers to a block. No two blocks of a heap share a birth stamp, so a handle never finds whatever
 // took its block's place. Nothing ties it to one heap, so use it only with the one it came from.

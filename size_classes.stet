@@ -3,32 +3,32 @@
 // level is cut into 32 classes of equal width.
 
 // Every chunk's address and length is a multiple of this.
-pub const granule = 16
+internal const granule = 16
 
 const class_bits = 5
 const classes_per_level = 1 << class_bits
 const level_count = 49  // This is enough for any Size.
-pub const class_count = level_count * classes_per_level
+internal const class_count = level_count * classes_per_level
 
-pub type SizeClass = Int where 0 <= it < class_count
+internal type SizeClass = Int where 0 <= it < class_count
 
 // Each length below 1 KiB has a class to itself. Above that, the lengths in a class are within
 // about 3% of each other.
-pub fn class_of(length: Size) -> SizeClass {
+internal fn class_of(length: Size) -> SizeClass {
   granules = length / granule
   shift = max(u64(granules).bit_width() - class_bits - 1, 0)
   shift * classes_per_level + (granules >> shift)
 }
 
 // The arena relies on this when it takes a chunk from a higher class without checking its length.
-pub proof fn higher_class_is_longer(wanted: Size, found: Size) {
+internal proof fn higher_class_is_longer(wanted: Size, found: Size) {
   claim if class_of(found) > class_of(wanted) { found > wanted } by bits
 }
 
 // The classes below this each have a single length, which is that many granules.
-pub const exact_classes = 2 * classes_per_level
+internal const exact_classes = 2 * classes_per_level
 
-pub proof fn exact_class_has_one_length(length: Size) {
+internal proof fn exact_class_has_one_length(length: Size) {
   claim if class_of(length) < exact_classes { class_of(length) == length / granule } by bits
 }
 
@@ -36,30 +36,30 @@ const word_count = (class_count + 63) / 64
 
 // A set of classes, with the exact ones in its first word. A bit of `stocked_words` is set when
 // that word isn't zero. Nothing looks for the first word there, so its bit isn't kept.
-pub type ClassSet { stocked_words: u64 = 0, words: [u64; word_count] = [0; word_count] }
+internal type ClassSet { stocked_words: u64 = 0, words: [u64; word_count] = [0; word_count] }
   claim every word in 1..64 {
     has_bit(@stocked_words, word) == (word < word_count and @words[word] != 0)
   }
 
-pub spec fn ClassSet.has(self, class: SizeClass) -> Bool {
+internal spec fn ClassSet.has(self, class: SizeClass) -> Bool {
   opaque
   has_bit(@words[class / 64], class % 64)
 }
 
-pub fn ClassSet.new() -> ClassSet {
+internal fn ClassSet.new() -> ClassSet {
   claim every class: SizeClass { not result.has(class) }
 
   ClassSet {}
 }
 
-pub inline fn ClassSet.add(edit self, class: SizeClass) {
+internal inline fn ClassSet.add(edit self, class: SizeClass) {
   claim every other: SizeClass { @has(other) == (other == class or (old self).has(other)) }
 
   @words[class / 64] |= u64(1) << (class % 64)
   if class >= 64 { @stocked_words |= u64(1) << (class / 64) }
 }
 
-pub inline fn ClassSet.remove(edit self, class: SizeClass) {
+internal inline fn ClassSet.remove(edit self, class: SizeClass) {
   claim every other: SizeClass { @has(other) == (other != class and (old self).has(other)) }
 
   @words[class / 64] &= ~(u64(1) << (class % 64))
@@ -69,7 +69,7 @@ pub inline fn ClassSet.remove(edit self, class: SizeClass) {
 }
 
 // Returns the smallest member that's an exact class, and has at least this many granules.
-pub inline fn ClassSet.first_exact_from(self, granules: Size) -> SizeClass? {
+internal inline fn ClassSet.first_exact_from(self, granules: Size) -> SizeClass? {
   claim if result is some(found) { @has(found) and granules <= found < exact_classes }
 
   if granules >= exact_classes { return none }
@@ -78,7 +78,7 @@ pub inline fn ClassSet.first_exact_from(self, granules: Size) -> SizeClass? {
 }
 
 // Returns the smallest member that's greater than `class`.
-pub inline fn ClassSet.first_above(self, class: SizeClass) -> SizeClass? {
+internal inline fn ClassSet.first_above(self, class: SizeClass) -> SizeClass? {
   claim if result is some(found) { @has(found) and found > class }
 
   higher_classes = @words[class / 64] & (~u64(1) <<% (class % 64))

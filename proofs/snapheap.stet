@@ -12,7 +12,7 @@ spec fn is_sound(row: Timeline, memory: Arena, clock: Stamp, held_bytes: Size) -
 
 // Whatever is written in a live block, the heap stays sound. `writable` can't cite a lemma, since
 // its caller does the writing, so the prover finds this one by its `about` line.
-proof fn writing_is_sound(
+internal proof fn writing_is_sound(
   row: Timeline,
   before: Arena,
   after: Arena,

@@ -179,13 +179,15 @@ proof fn closing_ends(before: Timeline, closed: Timeline, after: Timeline, sourc
 }
 
 // The stamp and the slot of each snapshot before a position.
-pub spec fn Timeline.listed_before(self, end: Int) -> List<(Stamp, SlotNumber)> {
+internal spec fn Timeline.listed_before(self, end: Int) -> List<(Stamp, SlotNumber)> {
   if not 0 < end <= @entries.size { return [] }
   slot = @entries[end - 1].slot else return @listed_before(end - 1)
   @listed_before(end - 1) + [(@stamp_at(end - 1), slot)]
 }
 
-pub spec fn Timeline.listed(self) -> List<(Stamp, SlotNumber)> { @listed_before(@entries.size) }
+internal spec fn Timeline.listed(self) -> List<(Stamp, SlotNumber)> {
+  @listed_before(@entries.size)
+}
 
 proof fn listing_grows(timeline: Timeline, end: Int) {
   spec all = timeline.listed_before(end)
@@ -207,7 +209,7 @@ proof fn listing_grows(timeline: Timeline, end: Int) {
   if end > 0 { listing_grows(timeline, end - 1) }
 }
 
-pub proof fn listing_is_complete(timeline: Timeline) {
+internal proof fn listing_is_complete(timeline: Timeline) {
   spec all = timeline.listed()
 
   require timeline.has_sound_row()

@@ -14,12 +14,12 @@ import ./size_classes { ClassSet, SizeClass, class_of, exact_classes, granule }
 
 part proofs/arena
 
-pub const word_size = 8
+internal const word_size = 8
 
 // Where a chunk's body starts. Its tag is in the word before that, so no chunk has the address 0.
-pub type Address = Size
+internal type Address = Size
 
-pub const no_address = 0
+internal const no_address = 0
 
 const free_flag: u64 = 1
 const follows_free_flag: u64 = 2
@@ -34,7 +34,7 @@ const growth_step = 1 << 12
 // Memory is reached this far into the last free chunk, so one of an exact class is all there.
 const margin = exact_classes * granule
 
-pub type Arena {
+internal type Arena {
   pub readonly capacity: Size,
   pub readonly used_bytes: Size = 0,
   // This reaches only a little past the furthest chunk that has been used.
@@ -49,29 +49,29 @@ pub type Arena {
 }
 
 // The word at a multiple of `word_size`. Memory that hasn't been reached counts as zeros.
-pub spec fn Arena.word(self, at: Int) -> u64 { word_in(@memory, at) }
+internal spec fn Arena.word(self, at: Int) -> u64 { word_in(@memory, at) }
 
-pub spec fn Arena.byte(self, at: Int) -> u8 {
+internal spec fn Arena.byte(self, at: Int) -> u8 {
   byte_of(@word(at - at.floor_mod(word_size)), at.floor_mod(word_size))
 }
 
 // Whether a chunk that's in use starts at this address.
-pub spec fn Arena.has(self, address: Int) -> Bool { is_start(@starts, address) }
+internal spec fn Arena.has(self, address: Int) -> Bool { is_start(@starts, address) }
 
 // The size of the body of a chunk that's in use.
-pub spec fn Arena.size_of(self, address: Int) -> Int { size_in(@tag_at(address)) }
+internal spec fn Arena.size_of(self, address: Int) -> Int { size_in(@tag_at(address)) }
 
-pub spec fn Arena.room_at(self, address: Int) -> Int {
+internal spec fn Arena.room_at(self, address: Int) -> Int {
   if @has(address) { room_for(@size_of(address)) } else { 0 }
 }
 
 // Where that chunk's padding ends.
-pub spec fn Arena.end_of(self, address: Int) -> Int {
+internal spec fn Arena.end_of(self, address: Int) -> Int {
   address + room_for(@size_of(address)) - word_size
 }
 
 // Whether a chunk that was in use still is, with the same body, or else it still isn't.
-pub spec fn keeps_chunk(before: Arena, after: Arena, address: Address) -> Bool {
+internal spec fn keeps_chunk(before: Arena, after: Arena, address: Address) -> Bool {
   if not before.has(address) { return not after.has(address) }
   after.has(address)
     and after.size_of(address) == before.size_of(address)
@@ -79,37 +79,37 @@ pub spec fn keeps_chunk(before: Arena, after: Arena, address: Address) -> Bool {
 }
 
 // Whether nothing has changed but the words from `start` up to `end`.
-pub spec fn writes_within(before: Arena, after: Arena, start: Int, end: Int) -> Bool {
+internal spec fn writes_within(before: Arena, after: Arena, start: Int, end: Int) -> Bool {
   identical(after, Arena { ..before, memory: after.memory })
     and after.memory.size == before.memory.size
     and every at: Int { start <= at < end or after.word(at) == before.word(at) }
 }
 
-pub spec fn Arena.bytes(self) -> List<u8> { @memory }
+internal spec fn Arena.bytes(self) -> List<u8> { @memory }
 
-pub spec fn writes_bytes_within(before: Arena, after: Arena, start: Int, end: Int) -> Bool {
+internal spec fn writes_bytes_within(before: Arena, after: Arena, start: Int, end: Int) -> Bool {
   identical(after, Arena { ..before, memory: after.memory })
     and after.memory.size == before.memory.size
     and every at, byte in before.memory { start <= at < end or after.memory[at] == byte }
 }
 
-pub spec fn Arena.is_one_free_stretch(self) -> Bool {
+internal spec fn Arena.is_one_free_stretch(self) -> Bool {
   @used_bytes == 0 and @span(word_size) == @capacity
 }
 
 // Returns the room that a body of this size takes, with its tag and padding.
-pub fn chunk_length(body_size: Int) -> Int {
+internal fn chunk_length(body_size: Int) -> Int {
   claim if body_size >= 0 { result == room_for(body_size) }
 
   (word_size + body_size + granule - 1) & -granule
 }
 
-pub spec fn room_for(body_size: Int) -> Int {
+internal spec fn room_for(body_size: Int) -> Int {
   (word_size + body_size + granule - 1) / granule * granule
 }
 
 // The capacity is rounded down to whole granules.
-pub fn Arena.new(capacity: Size) -> Arena {
+internal fn Arena.new(capacity: Size) -> Arena {
   claim result.is_sound() and result.used_bytes == 0
   claim every address: Address { not result.has(address) }
 
@@ -129,7 +129,7 @@ pub fn Arena.new(capacity: Size) -> Arena {
 }
 
 // Returns none only if no free chunk is long enough. The body has whatever bytes were there before.
-pub inline fn Arena.allocate(edit self, body_size: Int) -> Address? {
+internal inline fn Arena.allocate(edit self, body_size: Int) -> Address? {
   require chunk_length(body_size) >= shortest_listed
   proved require @is_sound()
   claim @is_sound()
@@ -167,7 +167,7 @@ pub inline fn Arena.allocate(edit self, body_size: Int) -> Address? {
   address
 }
 
-pub fn Arena.release(edit self, address: Address) {
+internal fn Arena.release(edit self, address: Address) {
   require @is_in_use(address)
   proved require @is_sound()
   claim @is_sound() and not @has(address)
@@ -203,48 +203,48 @@ pub fn Arena.release(edit self, address: Address) {
 
 // Releasing a chunk touches memory in three steps, and each needs addresses from the one before.
 // These start to fetch it, so that a caller can wait for many chunks at once.
-pub fn Arena.prefetch_chunk(self, address: Address) {
+internal fn Arena.prefetch_chunk(self, address: Address) {
   @memory.prefetch(address)
   @memory.prefetch(address + granule)
   @starts.prefetch(address / granule / 64)
 }
 
-pub fn Arena.prefetch_neighbors(self, address: Address) {
+internal fn Arena.prefetch_neighbors(self, address: Address) {
   @memory.prefetch(address + @length(address))
   @memory.prefetch(address - word_size * Int(@tag(address) & follows_free_flag))
 }
 
-pub fn Arena.prefetch_free_neighbors(self, address: Address) {
+internal fn Arena.prefetch_free_neighbors(self, address: Address) {
   if @tag(address) & follows_free_flag != 0 {
     @memory.prefetch(address - Size(@load(address - 2 * word_size)))
   }
 }
 
 // Says whether any number is the address of a chunk that's in use.
-pub fn Arena.is_in_use(self, address: Address) -> Bool {
+internal fn Arena.is_in_use(self, address: Address) -> Bool {
   claim result == @has(address)
 
   word = @starts.get(address / granule / 64) else return false
   address % granule == word_size and (word >> (address / granule % 64)) & 1 != 0
 }
 
-pub fn Arena.length(self, address: Address) -> Size {
+internal fn Arena.length(self, address: Address) -> Size {
   claim if address % word_size == 0 { result == room_for(@size_of(address)) }
 
   chunk_length(@body_size(address))
 }
 
-pub fn Arena.body(self, address: Address) -> edit [u8] {
+internal fn Arena.body(self, address: Address) -> edit [u8] {
   @memory[address..address + @body_size(address)]
 }
 
-pub fn Arena.load(self, at: Int) -> u64 {
+internal fn Arena.load(self, at: Int) -> u64 {
   claim if at % word_size == 0 { result == @word(at) }
 
   @memory.load_le64(at)
 }
 
-pub fn Arena.store(edit self, at: Int, word: u64) {
+internal fn Arena.store(edit self, at: Int, word: u64) {
   claim if at % word_size == 0 {
     @word(at) == word and every other: Int { other == at or @word(other) == (old self).word(other) }
   }

@@ -2,7 +2,7 @@
 
 part of dead_list
 
-pub proof fn list_stays_sound(list: DeadList, before: Arena, after: Arena) {
+internal proof fn list_stays_sound(list: DeadList, before: Arena, after: Arena) {
   require list.is_sound(before)
   require every block: Address {
     list.copies(block, beginning) == 0 or is_untouched(before, after, block)
@@ -13,7 +13,7 @@ pub proof fn list_stays_sound(list: DeadList, before: Arena, after: Arena) {
   pieces.row_stays_sound(list.row(), before, after)
 }
 
-pub proof fn later_runs_have_fewer(list: DeadList, older: Stamp, newer: Stamp) {
+internal proof fn later_runs_have_fewer(list: DeadList, older: Stamp, newer: Stamp) {
   require older <= newer
   claim every block: Address { list.copies(block, newer) <= list.copies(block, older) }
 }

@@ -4,27 +4,27 @@
 // go side by side instead. That also keeps `free` so short that the processor can wait for the
 // headers of several calls at once.
 
-import ../memory/arena { Address, Arena, no_address }
-import ../memory/headers { Stamp, beginning, is_ascending, link, only_relinks, view }
+import ./arena { Address, Arena, no_address }
+import ./headers { Stamp, beginning, is_ascending, link, only_relinks, view }
 import ./pieces { Piece, is_in_order, was_added }
 
 part proofs/batch
 
-pub const batch_limit = 64
+internal const batch_limit = 64
 
 // Each link that's followed is a wait for memory, so a run starts out in short pieces, which can be
 // followed side by side.
 const blocks_per_piece = 8
 
-pub data Freed { block: Address, length: Size, birth: Stamp }
+internal data Freed { block: Address, length: Size, birth: Stamp }
 
-pub type Batch {
+internal type Batch {
   pub readonly blocks: List<Freed> = [],
   pub readonly pieces: List<Piece> = [],  // What `cut_into_pieces` last made.
 } where blocks.size <= batch_limit
 
 // How many times a block is among those that were born after `older`.
-pub spec fn copies(blocks: [Freed], block: Address, older: Stamp) -> Int {
+internal spec fn copies(blocks: [Freed], block: Address, older: Stamp) -> Int {
   opaque
 
   claim result >= 0, blocks.size > 0 or result == 0
@@ -32,12 +32,12 @@ pub spec fn copies(blocks: [Freed], block: Address, older: Stamp) -> Int {
   blocks.sum(freed => Int(freed.block == block and freed.birth > older))
 }
 
-pub spec fn bytes_after(blocks: [Freed], older: Stamp) -> Int {
+internal spec fn bytes_after(blocks: [Freed], older: Stamp) -> Int {
   blocks.sum(freed => if freed.birth > older { freed.length } else { 0 })
 }
 
 // Each block is there once, with its true length and birth.
-pub spec fn is_sound(blocks: [Freed], arena: Arena) -> Bool {
+internal spec fn is_sound(blocks: [Freed], arena: Arena) -> Bool {
   (every block: Address { copies(blocks, block, beginning) <= 1 }) and every freed in blocks {
     freed.length > 0
       and freed.birth > beginning
@@ -48,7 +48,7 @@ pub spec fn is_sound(blocks: [Freed], arena: Arena) -> Bool {
 }
 
 // Whether each block's key is after `older` just if its birth is.
-pub spec fn keys_follow_births(
+internal spec fn keys_follow_births(
   blocks: [Freed],
   positions: [Size],
   stamps: [Stamp],
@@ -60,25 +60,25 @@ pub spec fn keys_follow_births(
   }
 }
 
-pub spec fn has_same_blocks(row: [Piece], blocks: [Freed], older: Stamp) -> Bool {
+internal spec fn has_same_blocks(row: [Piece], blocks: [Freed], older: Stamp) -> Bool {
   pieces.bytes_after(row, older) == bytes_after(blocks, older) and every block: Address {
     pieces.copies(row, block, older) == copies(blocks, block, older)
   }
 }
 
 // Whether the last stamp that's before a birth is among the `span` that start at `at`.
-pub spec fn is_born_within(birth: Stamp, stamps: [Stamp], at: Size, span: Int) -> Bool {
+internal spec fn is_born_within(birth: Stamp, stamps: [Stamp], at: Size, span: Int) -> Bool {
   0 < span <= stamps.size - at
     and stamps[at] < birth
     and (at + span == stamps.size or birth <= stamps[at + span])
 }
 
-pub fn Batch.new() -> Batch { Batch {} }
+internal fn Batch.new() -> Batch { Batch {} }
 
-pub fn Batch.is_full(self) -> Bool { @blocks.size == batch_limit }
-pub fn Batch.add(edit self, freed: Freed) { @blocks.push(freed) }
+internal fn Batch.is_full(self) -> Bool { @blocks.size == batch_limit }
+internal fn Batch.add(edit self, freed: Freed) { @blocks.push(freed) }
 
-pub fn Batch.bytes_unseen_by(self, older: Stamp) -> Size {
+internal fn Batch.bytes_unseen_by(self, older: Stamp) -> Size {
   claim result == bytes_after(@blocks, older)
 
   @blocks.sum(freed => freed.length * Int(freed.birth > older))
@@ -86,7 +86,7 @@ pub fn Batch.bytes_unseen_by(self, older: Stamp) -> Size {
 
 // For each block, finds the last stamp that's earlier than its birth. The stamps have to be in
 // order, and to start with one that's earlier than every birth.
-pub fn Batch.find_births(self, stamps: [Stamp]) -> [Size; batch_limit] {
+internal fn Batch.find_births(self, stamps: [Stamp]) -> [Size; batch_limit] {
   proved require is_ascending(stamps),
     stamps.size > 0 and every freed in @blocks { stamps[0] < freed.birth }
   claim every at, freed in @blocks { is_born_within(freed.birth, stamps, result[at], 1) }
@@ -112,7 +112,12 @@ pub fn Batch.find_births(self, stamps: [Stamp]) -> [Size; batch_limit] {
 }
 
 // Empties the batch into `pieces`, in order of key. Each block's key is the stamp at its position.
-pub fn Batch.cut_into_pieces(edit self, edit arena: Arena, positions: [Size], stamps: [Stamp]) {
+internal fn Batch.cut_into_pieces(
+  edit self,
+  edit arena: Arena,
+  positions: [Size],
+  stamps: [Stamp],
+) {
   require positions.size == @blocks.size
   proved require arena.is_sound(), is_sound(@blocks, arena), is_ascending(stamps)
   proved require keys_follow_births(@blocks, positions, stamps, beginning)
@@ -179,11 +184,12 @@ pub fn Batch.cut_into_pieces(edit self, edit arena: Arena, positions: [Size], st
 // Sorts numbers that all differ, by counting the smaller ones. For so few, that's faster than a
 // sort whose branches can't be predicted.
 simd fn sorted_by_rank(numbers: [Int]) -> [Int; batch_limit] {
-  spec wanted = numbers.sorted()
   require numbers.size <= batch_limit
   proved require all_differ(numbers)
-  claim result[..numbers.size] == wanted
+  claim is_permutation(result[..numbers.size], numbers), is_rising(result[..numbers.size])
 
+  spec wanted = numbers.sorted()
+  prove all_differ(wanted), is_rising(wanted)
   var sorted = [0; batch_limit]
   for _at, number in numbers {
     invariant every place, each in wanted {
@@ -193,11 +199,12 @@ simd fn sorted_by_rank(numbers: [Int]) -> [Int; batch_limit] {
     var rank = 0
     for other in numbers { rank += Int(other < number) }
     prove rank == numbers.count(other => other < number), wanted.has(number)
-    proof rank_is_place(numbers, wanted.find(number) else 0)
+    proof rank_is_place(numbers, wanted, wanted.find(number) else 0)
     prove wanted[rank] == number, all_differ(wanted)
     sorted[rank] = number
   }
 
   prove every each in wanted { numbers.has(each) }
+  prove sorted[..numbers.size] == wanted
   sorted
 }

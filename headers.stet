@@ -10,15 +10,15 @@ import ./arena {
 part proofs/headers
 
 // A reading of the heap's clock. Each birth, death and snapshot has its own, so there are no ties.
-pub type Stamp = distinct u64
+internal type Stamp = distinct u64
 
 // This is earlier than any stamp that the clock gives out.
-pub const beginning = Stamp(0)
+internal const beginning = Stamp(0)
 
 // The death stamp of a block that hasn't been freed. It's later than every snapshot.
-pub const not_yet = Stamp(u64.max_value())
+internal const not_yet = Stamp(u64.max_value())
 
-pub spec fn is_ascending(stamps: [Stamp]) -> Bool {
+internal spec fn is_ascending(stamps: [Stamp]) -> Bool {
   every j in 0..stamps.size {
     every i in 0..j { stamps[i] < stamps[j] }
   }
@@ -27,21 +27,21 @@ pub spec fn is_ascending(stamps: [Stamp]) -> Bool {
 const birth_field = 0
 const death_field = word_size
 const next_dead_field = 2 * word_size
-pub const header_size = 3 * word_size
+internal const header_size = 3 * word_size
 
 // What's at an address, as claims see it. It has the defaults if no block is there.
-pub spec data View {
+internal spec data View {
   length: Int = 0,
   birth: Stamp = beginning,
   death: Stamp = beginning,
   contents: List<u8> = [],
 }
 
-pub spec fn View.is_live(self) -> Bool { @length > 0 and @death == not_yet }
-pub spec fn View.is_held(self) -> Bool { @length > 0 and @death != not_yet }
-pub spec fn View.is_seen_by(self, snapshot: Stamp) -> Bool { @birth < snapshot < @death }
+internal spec fn View.is_live(self) -> Bool { @length > 0 and @death == not_yet }
+internal spec fn View.is_held(self) -> Bool { @length > 0 and @death != not_yet }
+internal spec fn View.is_seen_by(self, snapshot: Stamp) -> Bool { @birth < snapshot < @death }
 
-pub spec fn view(arena: Arena, block: Address) -> View {
+internal spec fn view(arena: Arena, block: Address) -> View {
   opaque
 
   claim result.length >= 0, (result.length > 0) == arena.has(block)
@@ -61,31 +61,31 @@ spec fn contents_of(arena: Arena, block: Address) -> List<u8> {
   range_list(block + header_size, block + arena.size_of(block)).map(at => arena.byte(at))
 }
 
-pub spec fn link(arena: Arena, block: Address) -> Int {
+internal spec fn link(arena: Arena, block: Address) -> Int {
   opaque
   if arena.has(block) { Int(arena.word(block + next_dead_field)) } else { no_address }
 }
 
-pub spec fn is_untouched(before: Arena, after: Arena, block: Address) -> Bool {
+internal spec fn is_untouched(before: Arena, after: Arena, block: Address) -> Bool {
   view(after, block) == view(before, block) and link(after, block) == link(before, block)
 }
 
-pub spec fn changes_only(before: Arena, after: Arena, block: Address) -> Bool {
+internal spec fn changes_only(before: Arena, after: Arena, block: Address) -> Bool {
   after.is_sound() and every other: Address { other == block or is_untouched(before, after, other) }
 }
 
-pub spec fn only_relinks(before: Arena, after: Arena) -> Bool {
+internal spec fn only_relinks(before: Arena, after: Arena) -> Bool {
   after.is_sound()
     and after.used_bytes == before.used_bytes
     and every block: Address { view(after, block) == view(before, block) }
 }
 
-pub spec fn live_bytes(arena: Arena) -> Int {
+internal spec fn live_bytes(arena: Arena) -> Int {
   opaque
   range_list(0, arena.capacity).sum(block => live_length(arena, block))
 }
 
-pub spec fn held_bytes(arena: Arena) -> Int {
+internal spec fn held_bytes(arena: Arena) -> Int {
   opaque
   range_list(0, arena.capacity).sum(block => held_length(arena, block))
 }
@@ -107,11 +107,11 @@ spec fn held_length(arena: Arena, at: Int) -> Int {
 }
 
 // Whether nothing has changed but a block's contents.
-pub spec fn only_writes(before: Arena, after: Arena, block: Address) -> Bool {
+internal spec fn only_writes(before: Arena, after: Arena, block: Address) -> Bool {
   writes_bytes_within(before, after, block + header_size, block + before.size_of(block))
 }
 
-pub fn initialize(edit arena: Arena, block: Address, born: Stamp) {
+internal fn initialize(edit arena: Arena, block: Address, born: Stamp) {
   proved require arena.is_sound(), arena.has(block)
   claim changes_only(old arena, arena, block), link(arena, block) == no_address
   claim view(arena, block) == View { ..view(old arena, block), birth: born, death: not_yet }
@@ -125,7 +125,7 @@ pub fn initialize(edit arena: Arena, block: Address, born: Stamp) {
 }
 
 // Releases a block's chunk. Its claims are the arena's, put in terms of blocks.
-pub inline fn release(edit arena: Arena, block: Address) {
+internal inline fn release(edit arena: Arena, block: Address) {
   proved require arena.is_sound()
   claim changes_only(old arena, arena, block), view(arena, block) == View {}
   claim arena.used_bytes == old arena.used_bytes - view(old arena, block).length
@@ -136,19 +136,19 @@ pub inline fn release(edit arena: Arena, block: Address) {
   }
 }
 
-pub fn birth(arena: Arena, block: Address) -> Stamp {
+internal fn birth(arena: Arena, block: Address) -> Stamp {
   claim if arena.has(block) { result == view(arena, block).birth }
 
   Stamp(arena.load(block + birth_field))
 }
 
-pub fn death(arena: Arena, block: Address) -> Stamp {
+internal fn death(arena: Arena, block: Address) -> Stamp {
   claim if arena.has(block) { result == view(arena, block).death }
 
   Stamp(arena.load(block + death_field))
 }
 
-pub fn set_death(edit arena: Arena, block: Address, died: Stamp) {
+internal fn set_death(edit arena: Arena, block: Address, died: Stamp) {
   proved require arena.is_sound(), arena.has(block)
   claim changes_only(old arena, arena, block), link(arena, block) == link(old arena, block)
   claim view(arena, block) == View { ..view(old arena, block), death: died }
@@ -158,13 +158,13 @@ pub fn set_death(edit arena: Arena, block: Address, died: Stamp) {
   proof header_write_is_local(old arena, arena, block)
 }
 
-pub fn next_dead(arena: Arena, block: Address) -> Address {
+internal fn next_dead(arena: Arena, block: Address) -> Address {
   claim if arena.has(block) { result == link(arena, block) }
 
   Address(arena.load(block + next_dead_field))
 }
 
-pub fn set_next_dead(edit arena: Arena, block: Address, next: Address) {
+internal fn set_next_dead(edit arena: Arena, block: Address, next: Address) {
   proved require arena.is_sound(), arena.has(block)
   claim changes_only(old arena, arena, block), link(arena, block) == next
   claim view(arena, block) == view(old arena, block)

@@ -7,8 +7,8 @@
 // The snapshots lie in a row. Dropping one leaves a gap, and the gaps are closed once they
 // outnumber the snapshots. That changes positions, so a handle names a slot, which never moves.
 
-import ../memory/arena { Address, Arena, no_address }
-import ../memory/headers {
+import ./arena { Address, Arena, no_address }
+import ./headers {
   Stamp, View, beginning, changes_only, is_ascending, is_untouched, link, not_yet, only_relinks,
   view,
 }
@@ -19,9 +19,9 @@ import ./pieces { Piece }
 part proofs/timeline, proofs/holdings
 
 // A place in the row. It's good until the next drop.
-pub type Position = Size
+internal type Position = Size
 
-pub type SlotNumber = Size
+internal type SlotNumber = Size
 
 // The row starts with an entry that stands for `beginning`, so every snapshot has one before it.
 const origin = 0
@@ -37,9 +37,9 @@ type Entry { slot: SlotNumber?, older: Position, newer: Position, dead: DeadList
 type Slot { stamp: Stamp, position: Position }
 
 // Each snapshot's stamp and slot, as claims see them.
-pub type Taken = SpecMap<Stamp, SlotNumber>
+internal type Taken = SpecMap<Stamp, SlotNumber>
 
-pub type Timeline {
+internal type Timeline {
   entries: List<Entry>,  // The last is never a gap.
   stamps: List<Stamp>,   // Each entry's stamp, kept apart so that a search reads less memory.
   slots: List<Slot> = [],
@@ -50,7 +50,7 @@ pub type Timeline {
 
 // Each held block is in just one place: on the list of the newest snapshot that sees it, or in the
 // batch. No other block is in either.
-pub spec fn Timeline.is_sound(self, arena: Arena) -> Bool {
+internal spec fn Timeline.is_sound(self, arena: Arena) -> Bool {
   arena.is_sound()
     and @has_sound_row()
     and @has_sound_lists(arena)
@@ -58,13 +58,13 @@ pub spec fn Timeline.is_sound(self, arena: Arena) -> Bool {
     and has_sound_blocks(@taken, arena)
 }
 
-pub spec fn is_seen(block: View, taken: Taken) -> Bool {
+internal spec fn is_seen(block: View, taken: Taken) -> Bool {
   opaque
   any stamp: Stamp { taken.has(stamp) and block.is_seen_by(stamp) }
 }
 
 // Whether a stamp is later than every snapshot, birth and death so far.
-pub spec fn is_latest(stamp: Stamp, taken: Taken, arena: Arena) -> Bool {
+internal spec fn is_latest(stamp: Stamp, taken: Taken, arena: Arena) -> Bool {
   beginning < stamp < not_yet
     and (every other: Stamp {
       if taken.has(other) { other < stamp }
@@ -75,7 +75,7 @@ pub spec fn is_latest(stamp: Stamp, taken: Taken, arena: Arena) -> Bool {
     }
 }
 
-pub spec fn releases_only_unseen(before: Arena, after: Arena, taken: Taken) -> Bool {
+internal spec fn releases_only_unseen(before: Arena, after: Arena, taken: Taken) -> Bool {
   every block: Address {
     was = view(before, block)
     view(after, block) == was
@@ -85,7 +85,7 @@ pub spec fn releases_only_unseen(before: Arena, after: Arena, taken: Taken) -> B
 
 // Whether just the range's snapshots have gone, with the predicted bytes and no block that's
 // needed.
-pub spec fn was_range_dropped(
+internal spec fn was_range_dropped(
   timeline: Timeline,
   left: Taken,
   oldest: Position,
@@ -106,19 +106,19 @@ pub spec fn was_range_dropped(
 }
 
 // What `recoverable` returns, and `drop_range` releases.
-pub spec fn Timeline.predicted(self, oldest: Position, newest: Position) -> Int {
+internal spec fn Timeline.predicted(self, oldest: Position, newest: Position) -> Int {
   if not @is_range(oldest, newest) { return 0 }
   @bytes_in(oldest, @entries[newest].newer, @stamp_at(@entries[oldest].older))
 }
 
-pub spec fn Timeline.has_sound_row(self) -> Bool {
+internal spec fn Timeline.has_sound_row(self) -> Bool {
   @has_sound_links()
     and @has_sound_slots()
     and @has_back_links(origin)
     and @is_stop(@entries.size - 1)
 }
 
-pub fn Timeline.new() -> Timeline {
+internal fn Timeline.new() -> Timeline {
   claim result.has_sound_row(), result.taken.is_empty()
   claim every arena: Arena {
     if arena.is_sound() and (every block: Address { view(arena, block).length == 0 }) {
@@ -130,12 +130,12 @@ pub fn Timeline.new() -> Timeline {
   Timeline { entries: [first], stamps: [beginning] }
 }
 
-pub spec fn Timeline.is_range(self, oldest: Position, newest: Position) -> Bool {
+internal spec fn Timeline.is_range(self, oldest: Position, newest: Position) -> Bool {
   origin < oldest <= newest and @is_stop(oldest) and @is_stop(newest)
 }
 
 // Returns none if the snapshot has been dropped.
-pub fn Timeline.find(self, stamp: Stamp, slot: SlotNumber) -> Position? {
+internal fn Timeline.find(self, stamp: Stamp, slot: SlotNumber) -> Position? {
   claim if @has_sound_row() and stamp != beginning {
     (result is not none) == (@taken.get(stamp) == slot)
   }
@@ -149,7 +149,7 @@ pub fn Timeline.find(self, stamp: Stamp, slot: SlotNumber) -> Position? {
 }
 
 // Returns a value for each snapshot, oldest first.
-pub fn Timeline.map<T>(self, make: fn(Stamp, SlotNumber) -> T) -> List<T> {
+internal fn Timeline.map<T>(self, make: fn(Stamp, SlotNumber) -> T) -> List<T> {
   spec all = @listed()
   claim result.size == all.size
     and every at, each in all { identical(result[at], make(each.0, each.1)) }
@@ -168,7 +168,7 @@ pub fn Timeline.map<T>(self, make: fn(Stamp, SlotNumber) -> T) -> List<T> {
   values
 }
 
-pub fn Timeline.has_snapshot_after(self, stamp: Stamp) -> Bool {
+internal fn Timeline.has_snapshot_after(self, stamp: Stamp) -> Bool {
   claim if @has_sound_row() {
     result == any later: Stamp { @taken.has(later) and later > stamp }
   } by {
@@ -178,7 +178,7 @@ pub fn Timeline.has_snapshot_after(self, stamp: Stamp) -> Bool {
   @stamps[@stamps.size - 1] > stamp
 }
 
-pub fn Timeline.add(edit self, edit arena: Arena, stamp: Stamp) -> SlotNumber {
+internal fn Timeline.add(edit self, edit arena: Arena, stamp: Stamp) -> SlotNumber {
   proved require @is_sound(arena), is_latest(stamp, @taken, arena)
   claim @is_sound(arena),
     only_relinks(old arena, arena),
@@ -216,7 +216,7 @@ inline fn Timeline.push(edit self, stamp: Stamp) -> SlotNumber {
 }
 
 // Ends the life of a block that a snapshot sees, and sends it to that snapshot's dead list.
-pub inline fn Timeline.hold(edit self, edit arena: Arena, freed: Freed, death: Stamp) {
+internal inline fn Timeline.hold(edit self, edit arena: Arena, freed: Freed, death: Stamp) {
   spec was = view(old arena, freed.block)
   proved require @is_sound(arena), is_latest(death, @taken, arena), @has_snapshot_after(freed.birth)
   proved require was.is_live(), was.length == freed.length, was.birth == freed.birth
@@ -236,7 +236,7 @@ pub inline fn Timeline.hold(edit self, edit arena: Arena, freed: Freed, death: S
 
 // Drops the snapshots from `oldest` to `newest`. Going in that order hands each list straight to
 // the snapshot before the range, instead of down through the rest of the range.
-pub fn Timeline.drop_range(edit self, edit arena: Arena, oldest: Position, newest: Position) {
+internal fn Timeline.drop_range(edit self, edit arena: Arena, oldest: Position, newest: Position) {
   proved require @is_sound(arena), @is_range(oldest, newest)
   claim @is_sound(arena), was_range_dropped(old self, @taken, oldest, newest, old arena, arena)
 
@@ -355,7 +355,7 @@ inline fn Timeline.vacate(edit self, heir: Position, position: Position) -> Dead
 
 // Returns the bytes that `drop_range` would release. No snapshot after the range sees the blocks on
 // the range's lists, so each of them stays only if the snapshot just before the range sees it.
-pub fn Timeline.recoverable(self, oldest: Position, newest: Position) -> Size {
+internal fn Timeline.recoverable(self, oldest: Position, newest: Position) -> Size {
   proved require @has_sound_row(), @is_range(oldest, newest), @lists_add_up()
   claim result == @predicted(oldest, newest)
 

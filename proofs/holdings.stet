@@ -146,14 +146,14 @@ proof fn predictions_agree(before: Timeline, after: Timeline, oldest: Position, 
   prove after.bytes_in(oldest, end, older) == before.bytes_in(oldest, end, older)
 }
 
-pub spec fn Timeline.lists_add_up(self) -> Bool {
+internal spec fn Timeline.lists_add_up(self) -> Bool {
   every at, entry in @entries {
     if @is_stop(at) { entry.dead.adds_up() }
   }
 }
 
 // What a sound timeline tells the code that uses it.
-pub proof fn soundness_gives(timeline: Timeline, arena: Arena) {
+internal proof fn soundness_gives(timeline: Timeline, arena: Arena) {
   require timeline.is_sound(arena)
   claim timeline.lists_add_up()
   claim every block: Address {
@@ -199,7 +199,7 @@ proof fn list_is_kept(before: Timeline, after: Timeline, at: Int, was: Arena, no
 }
 
 // Making, writing or releasing a block that isn't held makes no difference to the timeline.
-pub proof fn live_change_is_sound(timeline: Timeline, was: Arena, now: Arena, block: Address) {
+internal proof fn live_change_is_sound(timeline: Timeline, was: Arena, now: Arena, block: Address) {
   require timeline.is_sound(was), changes_only(was, now, block), not view(was, block).is_held()
   require view(now, block).length == 0
     or (view(now, block).is_live()

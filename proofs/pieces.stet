@@ -3,14 +3,14 @@
 part of pieces
 
 // A piece's blocks are among its row's.
-pub proof fn piece_is_counted(row: [Piece], at: Int) {
+internal proof fn piece_is_counted(row: [Piece], at: Int) {
   require 0 <= at < row.size
   claim every block: Address {
     row[at].copies(block, beginning) <= copies(row, block, beginning)
   }
 }
 
-pub proof fn piece_stays_sound(piece: Piece, before: Arena, after: Arena) {
+internal proof fn piece_stays_sound(piece: Piece, before: Arena, after: Arena) {
   require piece.is_sound(before)
   require every block: Address {
     piece.copies(block, beginning) == 0 or is_untouched(before, after, block)
@@ -28,7 +28,7 @@ pub proof fn piece_stays_sound(piece: Piece, before: Arena, after: Arena) {
 }
 
 // A row only depends on its own blocks.
-pub proof fn row_stays_sound(row: [Piece], before: Arena, after: Arena) {
+internal proof fn row_stays_sound(row: [Piece], before: Arena, after: Arena) {
   require is_sound_row(row, before)
   require every block: Address {
     copies(row, block, beginning) == 0 or is_untouched(before, after, block)
@@ -42,7 +42,7 @@ pub proof fn row_stays_sound(row: [Piece], before: Arena, after: Arena) {
   }
 }
 
-pub proof fn rows_add_up(first: [Piece], second: [Piece]) {
+internal proof fn rows_add_up(first: [Piece], second: [Piece]) {
   claim every older: Stamp {
     bytes_after(first + second, older) == bytes_after(first, older) + bytes_after(second, older)
   }
@@ -55,7 +55,7 @@ pub proof fn rows_add_up(first: [Piece], second: [Piece]) {
   }
 }
 
-pub proof fn row_splits(row: [Piece], at: Int, arena: Arena) {
+internal proof fn row_splits(row: [Piece], at: Int, arena: Arena) {
   require 0 <= at <= row.size, is_sound_row(row, arena)
   claim is_sound_row(row[..at], arena),
     is_sound_row(row[at..], arena),
@@ -66,7 +66,7 @@ pub proof fn row_splits(row: [Piece], at: Int, arena: Arena) {
 }
 
 // Releasing a row from its end leaves the next piece sound.
-pub proof fn next_piece_is_sound(row: [Piece], at: Int, before: Arena, after: Arena) {
+internal proof fn next_piece_is_sound(row: [Piece], at: Int, before: Arena, after: Arena) {
   require 0 <= at < row.size, is_sound_row(row, before), was_released(row[at + 1..], before, after)
   claim row[at].is_sound(after)
 
@@ -74,7 +74,13 @@ pub proof fn next_piece_is_sound(row: [Piece], at: Int, before: Arena, after: Ar
   row_stays_sound(row[..at + 1], before, after)
 }
 
-pub proof fn releases_add_up(row: [Piece], at: Int, before: Arena, between: Arena, after: Arena) {
+internal proof fn releases_add_up(
+  row: [Piece],
+  at: Int,
+  before: Arena,
+  between: Arena,
+  after: Arena,
+) {
   require 0 <= at < row.size,
     was_released(row[at + 1..], before, between),
     was_released([row[at]], between, after)
@@ -85,7 +91,7 @@ pub proof fn releases_add_up(row: [Piece], at: Int, before: Arena, between: Aren
 }
 
 // While a row is added a piece at a time, the next piece can always be added.
-pub proof fn next_can_be_added(
+internal proof fn next_can_be_added(
   sum: [Piece],
   row: [Piece],
   added: [Piece],
@@ -108,7 +114,7 @@ pub proof fn next_can_be_added(
   row_stays_sound([added[at]], before, after)
 }
 
-pub proof fn reordering_adds(sum: [Piece], row: [Piece], added: [Piece], arena: Arena) {
+internal proof fn reordering_adds(sum: [Piece], row: [Piece], added: [Piece], arena: Arena) {
   require can_add(row, added, arena), is_permutation(sum, row + added)
   claim was_added(sum, row, added, arena, arena)
 
@@ -123,7 +129,7 @@ pub proof fn reordering_adds(sum: [Piece], row: [Piece], added: [Piece], arena: 
   permutation_all(sum, row + added, piece => piece.is_sound(arena))
 }
 
-pub proof fn prepending_adds(
+internal proof fn prepending_adds(
   sum: [Piece],
   row: [Piece],
   front: Piece,

@@ -8,16 +8,19 @@ spec fn all_differ(numbers: [Int]) -> Bool {
   }
 }
 
-proof fn rank_is_place(numbers: [Int], at: Int) {
-  spec sorted = numbers.sorted()
+spec fn is_rising(numbers: [Int]) -> Bool {
+  every j in 0..numbers.size {
+    every i in 0..j { numbers[i] < numbers[j] }
+  }
+}
 
-  require all_differ(numbers), 0 <= at < numbers.size, numbers.size <= batch_limit
-
+proof fn rank_is_place(numbers: [Int], sorted: [Int], at: Int) {
+  require is_permutation(sorted, numbers), is_rising(sorted), 0 <= at < sorted.size
   claim numbers.count(other => other < sorted[at]) == at
 
-  prove all_differ(sorted)
   prove sorted[..at].count(other => other < sorted[at]) == at
   prove sorted[at..].count(other => other < sorted[at]) == 0
+
   count_join(sorted[..at], sorted[at..], other => other < sorted[at])
   prove sorted == sorted[..at] + sorted[at..]
   prove sorted.count(other => other < sorted[at]) == at
@@ -93,7 +96,7 @@ proof fn sorting_keeps_blocks(
     order[at] == position * batch_limit + at and position < stamps.size
   }
 
-  require sorted == order.sorted(), is_ascending(stamps)
+  require is_permutation(sorted, order), is_rising(sorted), is_ascending(stamps)
   require arena.is_sound(),
     is_sound(blocks, arena),
     keys_follow_births(blocks, positions, stamps, beginning)
@@ -122,7 +125,7 @@ proof fn sorting_keeps_blocks(
   prove every at, place in sorted { singles[at].key == stamps[place / batch_limit] }
 }
 
-pub proof fn adding_counts(blocks: [Freed], freed: Freed) {
+internal proof fn adding_counts(blocks: [Freed], freed: Freed) {
   require freed.birth > beginning, every each in blocks { each.block != freed.block }
   claim every block: Address {
     copies(blocks + [freed], block, beginning)
@@ -130,7 +133,7 @@ pub proof fn adding_counts(blocks: [Freed], freed: Freed) {
   }
 }
 
-pub proof fn copies_follow_births(blocks: [Freed], arena: Arena) {
+internal proof fn copies_follow_births(blocks: [Freed], arena: Arena) {
   require is_sound(blocks, arena)
   claim every block: Address {
     if copies(blocks, block, beginning) > 0 {

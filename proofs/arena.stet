@@ -3,7 +3,7 @@
 part of arena
 
 // The chunks lie end to end, their tags are true, and the free lists lead only to free chunks.
-pub spec fn Arena.is_sound(self) -> Bool {
+internal spec fn Arena.is_sound(self) -> Bool {
   opaque
   @is_laid_out() and @has_true_tags() and @has_sound_lists() and @used_bytes == @total_in_use()
 }
@@ -665,7 +665,7 @@ proof fn releasing_is_sound(before: Arena, after: Arena, address: Address, start
   total_follows_one_chunk(before, after, address)
 }
 
-pub proof fn chunk_has_room(arena: Arena, address: Address) {
+internal proof fn chunk_has_room(arena: Arena, address: Address) {
   require arena.is_sound(), arena.has(address)
   claim room_for(arena.size_of(address)) >= shortest_listed, address < arena.capacity
 
@@ -673,7 +673,7 @@ pub proof fn chunk_has_room(arena: Arena, address: Address) {
 }
 
 // Whatever is written in a chunk's body, the arena stays sound and the other chunks are kept.
-pub proof fn body_write_is_local(before: Arena, after: Arena, address: Address) {
+internal proof fn body_write_is_local(before: Arena, after: Arena, address: Address) {
   require before.is_sound(), before.has(address)
   require writes_within(before, after, address, before.end_of(address))
   claim after.is_sound()
@@ -703,7 +703,7 @@ pub proof fn body_write_is_local(before: Arena, after: Arena, address: Address) 
   }
 }
 
-pub proof fn used_bytes_add_up(arena: Arena) {
+internal proof fn used_bytes_add_up(arena: Arena) {
   require arena.is_sound()
   claim arena.used_bytes == range_list(0, arena.capacity).sum(address => arena.room_at(address))
 
@@ -711,7 +711,7 @@ pub proof fn used_bytes_add_up(arena: Arena) {
   sum_same(range_list(0, arena.capacity), at => arena.used_at(at), at => arena.room_at(at))
 }
 
-pub proof fn no_room_is_lost(arena: Arena) {
+internal proof fn no_room_is_lost(arena: Arena) {
   require arena.is_sound(), every address: Address { not arena.has(address) }
   claim arena.is_one_free_stretch()
 
@@ -719,7 +719,7 @@ pub proof fn no_room_is_lost(arena: Arena) {
   prove every address in 0..arena.capacity { arena.used_at(address) == 0 }
 }
 
-pub proof fn bytes_are_in_memory(arena: Arena, start: Size, end: Int) {
+internal proof fn bytes_are_in_memory(arena: Arena, start: Size, end: Int) {
   require arena.is_sound(), start <= end <= arena.bytes().size
   claim range_list(start, end).map(at => arena.byte(at)) == arena.bytes()[start..end]
 
@@ -729,7 +729,7 @@ pub proof fn bytes_are_in_memory(arena: Arena, start: Size, end: Int) {
   }
 }
 
-pub proof fn bytes_are_within_words(before: Arena, after: Arena, start: Int, end: Int) {
+internal proof fn bytes_are_within_words(before: Arena, after: Arena, start: Int, end: Int) {
   require start % word_size == 0, writes_bytes_within(before, after, start, end)
   claim writes_within(before, after, start, end)
 

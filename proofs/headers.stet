@@ -2,7 +2,7 @@
 
 part of headers
 
-pub proof fn kept_chunk_is_untouched(before: Arena, after: Arena, block: Address) {
+internal proof fn kept_chunk_is_untouched(before: Arena, after: Arena, block: Address) {
   require before.is_sound(), keeps_chunk(before, after, block)
   claim is_untouched(before, after, block)
 
@@ -46,7 +46,7 @@ proof fn header_write_is_local(before: Arena, after: Arena, block: Address) {
   contents_are_kept(before, after, block)
 }
 
-pub proof fn contents_write_is_local(before: Arena, after: Arena, block: Address) {
+internal proof fn contents_write_is_local(before: Arena, after: Arena, block: Address) {
   require before.is_sound(), before.has(block), only_writes(before, after, block)
   claim changes_only(before, after, block), link(after, block) == link(before, block)
   claim view(after, block) == View { ..view(before, block), contents: view(after, block).contents }
@@ -59,7 +59,7 @@ pub proof fn contents_write_is_local(before: Arena, after: Arena, block: Address
   }
 }
 
-pub proof fn contents_are_in_memory(memory: Arena, block: Address) {
+internal proof fn contents_are_in_memory(memory: Arena, block: Address) {
   spec (start, end) = (block + header_size, block + memory.size_of(block))
 
   require memory.is_sound(), memory.has(block)
@@ -71,7 +71,7 @@ pub proof fn contents_are_in_memory(memory: Arena, block: Address) {
   if start <= end <= memory.bytes().size { arena.bytes_are_in_memory(memory, start, end) }
 }
 
-pub proof fn live_bytes_follow_one_block(before: Arena, after: Arena, block: Address) {
+internal proof fn live_bytes_follow_one_block(before: Arena, after: Arena, block: Address) {
   require after.capacity == before.capacity, block < before.capacity
   require every other: Address { other == block or view(after, other) == view(before, other) }
   claim live_bytes(after)
@@ -85,7 +85,7 @@ pub proof fn live_bytes_follow_one_block(before: Arena, after: Arena, block: Add
   )
 }
 
-pub proof fn live_bytes_stay(before: Arena, after: Arena) {
+internal proof fn live_bytes_stay(before: Arena, after: Arena) {
   require after.capacity == before.capacity
   require every block: Address { live_length(after, block) == live_length(before, block) }
   claim live_bytes(after) == live_bytes(before)
@@ -97,7 +97,7 @@ pub proof fn live_bytes_stay(before: Arena, after: Arena) {
   )
 }
 
-pub proof fn used_bytes_are_live_or_held(memory: Arena) {
+internal proof fn used_bytes_are_live_or_held(memory: Arena) {
   require memory.is_sound()
   claim memory.used_bytes == live_bytes(memory) + held_bytes(memory)
 

@@ -7,8 +7,8 @@
 // The order in which blocks are released decides where later ones go, so a caller can notice it.
 
 import sorted { SortedMap }
-import ../memory/arena { Address, Arena }
-import ../memory/headers { Stamp, View, beginning, is_untouched, link, only_relinks, view }
+import ./arena { Address, Arena }
+import ./headers { Stamp, View, beginning, is_untouched, link, only_relinks, view }
 import ./pieces {
   Piece, bytes_after, can_add, copies, is_in_order, is_sound_row, was_added, was_released,
 }
@@ -22,7 +22,7 @@ type Runs = short(List<Piece>) | long(Box<SortedMap<Stamp, Piece>>)
 // The most pieces that a short list has.
 const short_limit = 128
 
-pub type DeadList { bytes: Size, runs: Runs }
+internal type DeadList { bytes: Size, runs: Runs }
 
 spec fn Runs.row(self) -> List<Piece> {
   match self {
@@ -41,14 +41,14 @@ spec fn Runs.is_ordered(self) -> Bool {
 spec fn DeadList.row(self) -> List<Piece> { @runs.row() }
 
 // Whether nothing has changed but the links of the list's blocks.
-pub spec fn relinks_within(list: DeadList, before: Arena, after: Arena) -> Bool {
+internal spec fn relinks_within(list: DeadList, before: Arena, after: Arena) -> Bool {
   only_relinks(before, after) and every block: Address {
     list.copies(block, beginning) > 0 or link(after, block) == link(before, block)
   }
 }
 
 // How many times the list has the block, in the runs with a key after `older`.
-pub spec fn DeadList.copies(self, block: Address, older: Stamp) -> Int {
+internal spec fn DeadList.copies(self, block: Address, older: Stamp) -> Int {
   opaque
 
   claim result >= 0
@@ -56,12 +56,12 @@ pub spec fn DeadList.copies(self, block: Address, older: Stamp) -> Int {
   copies(@row(), block, older)
 }
 
-pub spec fn DeadList.bytes_after(self, older: Stamp) -> Int {
+internal spec fn DeadList.bytes_after(self, older: Stamp) -> Int {
   opaque
   bytes_after(@row(), older)
 }
 
-pub spec fn DeadList.is_sound(self, arena: Arena) -> Bool {
+internal spec fn DeadList.is_sound(self, arena: Arena) -> Bool {
   opaque
 
   claim if result { @adds_up() }
@@ -70,13 +70,13 @@ pub spec fn DeadList.is_sound(self, arena: Arena) -> Bool {
 }
 
 // The part of being sound that a prediction needs.
-pub spec fn DeadList.adds_up(self) -> Bool {
+internal spec fn DeadList.adds_up(self) -> Bool {
   opaque
   @runs.is_ordered() and @bytes == @row().sum(piece => piece.bytes)
 }
 
 // Whether this is `list` with the pieces added.
-pub spec fn DeadList.has_gained(
+internal spec fn DeadList.has_gained(
   self,
   list: DeadList,
   added: [Piece],
@@ -97,7 +97,7 @@ pub spec fn DeadList.has_gained(
 
 // Whether this is `list` with the runs of `dead` that `stamp` sees, and the rest have been
 // released.
-pub spec fn DeadList.has_inherited(
+internal spec fn DeadList.has_inherited(
   self,
   list: DeadList,
   dead: DeadList,
@@ -125,7 +125,7 @@ pub spec fn DeadList.has_inherited(
     }
 }
 
-pub fn DeadList.new() -> DeadList {
+internal fn DeadList.new() -> DeadList {
   claim every arena: Arena { result.is_sound(arena) }
   claim every block: Address {
     every older: Stamp { result.copies(block, older) == 0 }
@@ -134,10 +134,10 @@ pub fn DeadList.new() -> DeadList {
   DeadList { bytes: 0, runs: :short([]) }
 }
 
-pub fn DeadList.is_empty(self) -> Bool { @bytes == 0 }
+internal fn DeadList.is_empty(self) -> Bool { @bytes == 0 }
 
 // Puts each piece at the front of its run. They have to be in order of key.
-pub fn DeadList.add(edit self, edit arena: Arena, added: [Piece]) {
+internal fn DeadList.add(edit self, edit arena: Arena, added: [Piece]) {
   proved require arena.is_sound(), @is_sound(arena), is_sound_row(added, arena), is_in_order(added)
   proved require every block: Address {
     @copies(block, beginning) + copies(added, block, beginning) <= 1
@@ -174,7 +174,12 @@ inline fn Runs.add(edit self, edit arena: Arena, added: [Piece]) {
 }
 
 // Takes over the blocks of a dropped snapshot's list that `stamp` sees, and releases the rest.
-pub inline fn DeadList.inherit(edit self, edit arena: Arena, take dead: DeadList, stamp: Stamp) {
+internal inline fn DeadList.inherit(
+  edit self,
+  edit arena: Arena,
+  take dead: DeadList,
+  stamp: Stamp,
+) {
   proved require arena.is_sound(), @is_sound(arena), dead.is_sound(arena)
   proved require every block: Address {
     @copies(block, beginning) + dead.copies(block, beginning) <= 1
@@ -189,7 +194,7 @@ pub inline fn DeadList.inherit(edit self, edit arena: Arena, take dead: DeadList
 }
 
 // Takes over all of another list's blocks.
-pub fn DeadList.merge(edit self, edit arena: Arena, take other: DeadList) {
+internal fn DeadList.merge(edit self, edit arena: Arena, take other: DeadList) {
   proved require arena.is_sound(), @is_sound(arena), other.is_sound(arena)
   proved require every block: Address {
     @copies(block, beginning) + other.copies(block, beginning) <= 1
@@ -218,7 +223,7 @@ pub fn DeadList.merge(edit self, edit arena: Arena, take other: DeadList) {
 }
 
 // Returns the bytes that `release_unseen_by` would release.
-pub fn DeadList.bytes_unseen_by(self, older: Stamp) -> Size {
+internal fn DeadList.bytes_unseen_by(self, older: Stamp) -> Size {
   proved require @adds_up()
   claim result == @bytes_after(older)
 
@@ -250,13 +255,13 @@ pub fn DeadList.bytes_unseen_by(self, older: Stamp) -> Size {
 }
 
 // Starts to fetch what `bytes_unseen_by` is likely to read. A cache line holds two pieces.
-pub fn DeadList.prefetch(self) {
+internal fn DeadList.prefetch(self) {
   :short(row) = @runs else return
   for at in 0..10 by 2 { row.prefetch(at) }
 }
 
 // Releases the blocks that were born after an older snapshot, starting with the youngest run.
-pub fn DeadList.release_unseen_by(edit self, edit arena: Arena, older: Stamp) {
+internal fn DeadList.release_unseen_by(edit self, edit arena: Arena, older: Stamp) {
   proved require arena.is_sound(), @is_sound(arena)
   claim arena.is_sound(), @is_sound(arena)
   claim arena.used_bytes == old arena.used_bytes - (old self).bytes_after(older)

@@ -1,10 +1,8 @@
 // A piece of a dead list: some blocks that are threaded through their headers, and that were all
 // first seen by the same snapshot.
 
-import ../memory/arena { Address, Arena, no_address }
-import ../memory/headers {
-  Stamp, View, beginning, changes_only, is_untouched, link, only_relinks, view,
-}
+import ./arena { Address, Arena, no_address }
+import ./headers { Stamp, View, beginning, changes_only, is_untouched, link, only_relinks, view }
 
 part proofs/pieces
 
@@ -14,7 +12,7 @@ const warm_limit = 256
 
 // The key is the oldest snapshot that saw the blocks when they were freed. Dropping that one leaves
 // the key good: the snapshots that remain see the blocks only if they're no older than the key.
-pub data Piece {
+internal data Piece {
   key: Stamp,
   bytes: Size,
   first: Address,
@@ -23,7 +21,7 @@ pub data Piece {
 }
 
 // The links lead through the piece's blocks, and its bytes are theirs.
-pub spec fn Piece.is_sound(self, arena: Arena) -> Bool {
+internal spec fn Piece.is_sound(self, arena: Arena) -> Bool {
   opaque
 
   claim if result { @key > beginning and @bytes > 0 }
@@ -42,7 +40,7 @@ pub spec fn Piece.is_sound(self, arena: Arena) -> Bool {
     and link(arena, @last) == no_address
 }
 
-pub spec fn Piece.copies(self, block: Address, older: Stamp) -> Int {
+internal spec fn Piece.copies(self, block: Address, older: Stamp) -> Int {
   opaque
 
   claim 0 <= result <= 1, @key > older or result == 0
@@ -51,23 +49,23 @@ pub spec fn Piece.copies(self, block: Address, older: Stamp) -> Int {
 }
 
 // How many of the pieces with a key after `older` have the block.
-pub spec fn copies(row: [Piece], block: Address, older: Stamp) -> Int {
+internal spec fn copies(row: [Piece], block: Address, older: Stamp) -> Int {
   claim result >= 0
 
   row.sum(piece => piece.copies(block, older))
 }
 
-pub spec fn bytes_after(row: [Piece], older: Stamp) -> Int {
+internal spec fn bytes_after(row: [Piece], older: Stamp) -> Int {
   row.sum(piece => if piece.key > older { piece.bytes } else { 0 })
 }
 
-pub spec fn is_sound_row(row: [Piece], arena: Arena) -> Bool {
+internal spec fn is_sound_row(row: [Piece], arena: Arena) -> Bool {
   (every piece in row { piece.is_sound(arena) })
     and every block: Address { copies(row, block, beginning) <= 1 }
 }
 
 // Whether a row has just the blocks of two others, under the same keys.
-pub spec fn is_union(row: [Piece], first: [Piece], second: [Piece]) -> Bool {
+internal spec fn is_union(row: [Piece], first: [Piece], second: [Piece]) -> Bool {
   (every older: Stamp {
     bytes_after(row, older) == bytes_after(first, older) + bytes_after(second, older)
   })
@@ -79,7 +77,7 @@ pub spec fn is_union(row: [Piece], first: [Piece], second: [Piece]) -> Bool {
 }
 
 // Whether the row's blocks have been released, and no other has been touched.
-pub spec fn was_released(row: [Piece], before: Arena, after: Arena) -> Bool {
+internal spec fn was_released(row: [Piece], before: Arena, after: Arena) -> Bool {
   after.is_sound()
     and after.used_bytes == before.used_bytes - bytes_after(row, beginning)
     and every block: Address {
@@ -91,14 +89,14 @@ pub spec fn was_released(row: [Piece], before: Arena, after: Arena) -> Bool {
     }
 }
 
-pub spec fn is_in_order(row: [Piece]) -> Bool {
+internal spec fn is_in_order(row: [Piece]) -> Bool {
   every j in 0..row.size {
     every i in 0..j { row[i].key <= row[j].key }
   }
 }
 
 // Whether two rows are sound, and have no block in common.
-pub spec fn can_add(row: [Piece], added: [Piece], arena: Arena) -> Bool {
+internal spec fn can_add(row: [Piece], added: [Piece], arena: Arena) -> Bool {
   arena.is_sound()
     and is_sound_row(row, arena)
     and is_sound_row(added, arena)
@@ -108,7 +106,7 @@ pub spec fn can_add(row: [Piece], added: [Piece], arena: Arena) -> Bool {
 }
 
 // Whether `sum` has the blocks of both rows, and only those blocks' links have changed.
-pub spec fn was_added(
+internal spec fn was_added(
   sum: [Piece],
   row: [Piece],
   added: [Piece],
@@ -123,7 +121,7 @@ pub spec fn was_added(
     }
 }
 
-pub spec fn was_prepended(
+internal spec fn was_prepended(
   joined: Piece,
   back: Piece,
   front: Piece,
@@ -146,12 +144,12 @@ pub spec fn was_prepended(
 }
 
 // A piece of a single block.
-pub fn Piece.new(key: Stamp, block: Address, length: Size) -> Piece {
+internal fn Piece.new(key: Stamp, block: Address, length: Size) -> Piece {
   Piece { key, bytes: length, first: block, last: block, blocks: proof_only([block]) }
 }
 
 // Puts another piece's blocks ahead of this one's.
-pub fn Piece.prepend(edit self, edit arena: Arena, front: Piece) {
+internal fn Piece.prepend(edit self, edit arena: Arena, front: Piece) {
   proved require arena.is_sound(), @is_sound(arena), front.is_sound(arena), front.key == @key
   proved require every block: Address {
     @copies(block, beginning) + front.copies(block, beginning) <= 1
@@ -178,7 +176,7 @@ pub fn Piece.prepend(edit self, edit arena: Arena, front: Piece) {
   proof unfold @is_sound(arena)
 }
 
-pub fn Piece.release(self, edit arena: Arena) {
+internal fn Piece.release(self, edit arena: Arena) {
   proved require arena.is_sound(), @is_sound(arena)
   claim was_released([self], old arena, arena)
 
@@ -208,7 +206,7 @@ pub fn Piece.release(self, edit arena: Arena) {
 }
 
 // Releases the pieces, starting with the last.
-pub fn release_all(pieces: [Piece], edit arena: Arena) {
+internal fn release_all(pieces: [Piece], edit arena: Arena) {
   proved require arena.is_sound(), is_sound_row(pieces, arena)
   claim was_released(pieces, old arena, arena)
 

@@ -267,7 +267,11 @@ fn Arena.set_flags(edit self, address: Address, flags: u64) {
   @memory[address - word_size] = u8(flags)
 }
 
-fn Arena.body_size(self, address: Address) -> Size { Size(@tag(address) >> flag_bits) }
+fn Arena.body_size(self, address: Address) -> Size {
+  claim if address % word_size == 0 { result == @size_of(address) }
+
+  Size(@tag(address) >> flag_bits)
+}
 
 fn Arena.flip_start(edit self, address: Address) {
   proved require address % granule == word_size

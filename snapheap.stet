@@ -176,9 +176,33 @@ pub fn Heap.read_at(self, snapshot: Snapshot, block: Block) -> [u8] fails Refusa
 // Returns a block's contents, to change in place. It's refused while a snapshot sees the block, so
 // then allocate a new one, and free this one.
 pub fn Heap.writable(edit self, block: Block) -> edit [u8] fails Refusal {
-  if @state(block) is not :live { fail :freed }
-  if @timeline.has_snapshot_after(block.birth) { fail :frozen }
+  @check_writable(block)
   @contents(block)
+}
+
+// A function that lends a place can't have claims, so this has those of `writable`.
+inline fn Heap.check_writable(self, block: Block) fails Refusal {
+  claim succeeds == (@is_live(block) and not @is_needed(block))
+
+  // Whatever the caller then writes, the heap stays sound.
+  claim if succeeds {
+    every after: Arena {
+      if headers.only_writes(@arena, after, block.address) {
+        is_sound(@timeline, after, @clock, @held_bytes)
+      }
+    }
+  }
+
+  if @state(block) is not :live { fail :freed }
+  proof needed_is_seen(self)
+  if @timeline.has_snapshot_after(block.birth) { fail :frozen }
+  prove every after: Arena {
+    if headers.only_writes(@arena, after, block.address) {
+      is_sound(@timeline, after, @clock, @held_bytes)
+    }
+  } by {
+    writing_is_sound(@timeline, @arena, after, @clock, @held_bytes, block.address)
+  }
 }
 
 // Ends a block's life. It's released at once, unless a snapshot taken since its birth remains.

@@ -10,9 +10,8 @@ spec fn is_sound(row: Timeline, memory: Arena, clock: Stamp, held_bytes: Size) -
     and memory.used_bytes - held_bytes == headers.live_bytes(memory)
 }
 
-// Whatever is written in a live block, the heap stays sound. `writable` can't cite a lemma, since
-// its caller does the writing, so the prover finds this one by its `about` line.
-internal proof fn writing_is_sound(
+// Whatever is written in a live block, the heap stays sound.
+proof fn writing_is_sound(
   row: Timeline,
   before: Arena,
   after: Arena,
@@ -20,10 +19,6 @@ internal proof fn writing_is_sound(
   held_bytes: Size,
   address: Address,
 ) {
-  about is_sound(row, before, clock, held_bytes),
-    is_sound(row, after, clock, held_bytes),
-    view(before, address)
-
   require is_sound(row, before, clock, held_bytes),
     view(before, address).is_live(),
     headers.only_writes(before, after, address)

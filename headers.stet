@@ -106,7 +106,12 @@ spec fn held_length(arena: Arena, at: Int) -> Int {
   }
 }
 
-// Whether nothing has changed but a block's contents.
+internal spec fn changes_only_contents(before: Arena, after: Arena, block: Address) -> Bool {
+  changes_only(before, after, block)
+    and view(after, block) == View { ..view(before, block), contents: view(after, block).contents }
+}
+
+// Whether no byte has changed outside a block's contents.
 internal spec fn only_writes(before: Arena, after: Arena, block: Address) -> Bool {
   writes_bytes_within(before, after, block + header_size, block + before.size_of(block))
 }

@@ -76,9 +76,8 @@ pub unique type Heap {
   clock: Stamp = beginning,
 }
   claim is_sound(@timeline, @arena, @clock, @held_bytes)
-  // `writable` can't have claims, so proved.stet has these for it.
-  claim every pub method except [writable] { keeps_editions(old self, self) }
-  claim every pub method except [writable] { revives_nothing(old self, self) }
+  // proved.stet shows the same of a write through `writable`.
+  claim every pub method except [writable] { can_follow(old self, self) }
 
 // The clock stops short of `not_yet`. At a stamp a nanosecond, it would get here in 584 years.
 const last_stamp = not_yet - 2
@@ -89,6 +88,9 @@ pub fn footprint(size: Size) -> Int { chunk_length(header_size + size) }
 
 // Makes an empty heap. The capacity is in bytes, and is rounded down to a multiple of 16.
 pub fn Heap.new(capacity: Size) -> Heap {
+  claim every block: Block { result.is_released(block) }
+  claim every snapshot: Snapshot { not result.has_snapshot(snapshot) }
+
   Heap { arena: Arena.new(capacity), timeline: Timeline.new() }
 }
 
@@ -184,11 +186,12 @@ pub fn Heap.writable(edit self, block: Block) -> edit [u8] fails Refusal {
 inline fn Heap.check_writable(self, block: Block) fails Refusal {
   claim succeeds == (@is_live(block) and not @is_needed(block))
 
-  // Whatever the caller then writes, the heap stays sound.
+  // Whatever the caller then writes, the heap stays sound and nothing else changes.
   claim if succeeds {
     every after: Arena {
       if headers.only_writes(@arena, after, block.address) {
         is_sound(@timeline, after, @clock, @held_bytes)
+          and headers.changes_only_contents(@arena, after, block.address)
       }
     }
   }
@@ -199,6 +202,7 @@ inline fn Heap.check_writable(self, block: Block) fails Refusal {
   prove every after: Arena {
     if headers.only_writes(@arena, after, block.address) {
       is_sound(@timeline, after, @clock, @held_bytes)
+        and headers.changes_only_contents(@arena, after, block.address)
     }
   } by {
     writing_is_sound(@timeline, @arena, after, @clock, @held_bytes, block.address)

@@ -79,20 +79,25 @@ pub spec fn keeps_editions(before: Heap, after: Heap) -> Bool {
   }
 }
 
-// Whether a handle is of no use, and is too old to be given out later.
-pub spec fn Heap.is_stale_block(self, block: Block) -> Bool {
-  block.birth <= @clock and @is_released(block)
-}
-
-pub spec fn Heap.is_stale_snapshot(self, snapshot: Snapshot) -> Bool {
-  snapshot.stamp <= @clock and not @has_snapshot(snapshot)
-}
-
+// Whether no dropped snapshot has come back, and no freed block has changed but by its release. A
+// handle whose stamp is still to come can only be made up, and may yet be given out.
 pub spec fn revives_nothing(before: Heap, after: Heap) -> Bool {
-  (every block: Block {
-    if before.is_stale_block(block) { after.is_stale_block(block) }
-  })
-    and every snapshot: Snapshot {
-      if before.is_stale_snapshot(snapshot) { after.is_stale_snapshot(snapshot) }
+  (every snapshot: Snapshot {
+    if snapshot.stamp <= before.clock and after.has_snapshot(snapshot) {
+      before.has_snapshot(snapshot)
     }
+  })
+    and every block: Block {
+      if block.birth <= before.clock and not before.is_live(block) {
+        keeps(before, after, block) or after.is_released(block)
+      }
+    }
+}
+
+// What's true across any call, and so across any series of them.
+pub spec fn can_follow(before: Heap, after: Heap) -> Bool {
+  before.clock <= after.clock
+    and after.arena.capacity == before.arena.capacity
+    and keeps_editions(before, after)
+    and revives_nothing(before, after)
 }

@@ -48,8 +48,7 @@ proof fn header_write_is_local(before: Arena, after: Arena, block: Address) {
 
 internal proof fn contents_write_is_local(before: Arena, after: Arena, block: Address) {
   require before.is_sound(), before.has(block), only_writes(before, after, block)
-  claim changes_only(before, after, block), link(after, block) == link(before, block)
-  claim view(after, block) == View { ..view(before, block), contents: view(after, block).contents }
+  claim changes_only_contents(before, after, block), link(after, block) == link(before, block)
 
   chunk_has_room(before, block)
   arena.bytes_are_within_words(before, after, block + header_size, block + before.size_of(block))

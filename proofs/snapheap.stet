@@ -23,7 +23,8 @@ proof fn writing_is_sound(
     view(before, address).is_live(),
     headers.only_writes(before, after, address)
 
-  claim is_sound(row, after, clock, held_bytes)
+  claim is_sound(row, after, clock, held_bytes),
+    headers.changes_only_contents(before, after, address)
 
   unfold is_sound(row, before, clock, held_bytes)
   headers.contents_write_is_local(before, after, address)
@@ -43,4 +44,39 @@ proof fn needed_is_seen(heap: Heap) {
       }
     }
   }
+}
+
+pub proof fn held_blocks_are_needed(heap: Heap) {
+  claim every block: Block {
+    if heap.is_held(block) { heap.is_needed(block) }
+  }
+
+  needed_is_seen(heap)
+  timeline.soundness_gives(heap.timeline, heap.arena)
+}
+
+// Each count is the sum of its blocks' lengths.
+pub proof fn byte_counts_are_true(heap: Heap) {
+  claim heap.held_bytes == headers.held_bytes(heap.arena)
+  claim if heap.live_bytes() returns bytes { bytes == headers.live_bytes(heap.arena) }
+
+  headers.used_bytes_are_live_or_held(heap.arena)
+}
+
+pub proof fn no_room_is_lost(heap: Heap) {
+  require every block: Block { not heap.is_live(block) }
+  require every snapshot: Snapshot { not heap.has_snapshot(snapshot) }
+  claim heap.arena.is_one_free_stretch()
+
+  held_blocks_are_needed(heap)
+  prove every address: Address { not heap.arena.has(address) } by {
+    prove heap.is_released(Block { address, birth: view(heap.arena, address).birth })
+  }
+
+  arena.no_room_is_lost(heap.arena)
+}
+
+pub proof fn following_is_transitive(first: Heap, second: Heap, third: Heap) {
+  require can_follow(first, second), can_follow(second, third)
+  claim can_follow(first, third)
 }

@@ -1,0 +1,136 @@
+// The package's rules, proved for any series of calls. Users can't import this file, and nothing
+// runs it. The claims here use the real calls wherever they can, and not the proofs' own terms.
+import ./snapheap { Block, Heap, Refusal, Snapshot, can_follow, keeps }
+
+pub type Call =
+  | allocate(List<u8>)
+  | allocate_zeroed(Size)
+  | write(Block, List<u8>)
+  | free(Block)
+  | snapshot
+  | drop(Snapshot)
+  | drop_range(Snapshot, Snapshot)
+
+// Until its snapshot is dropped, a reader gets the bytes that a block had when it was taken.
+pub fn a_reader_keeps_its_edition(edit heap: Heap, block: Block, calls: [Call]) -> Bool {
+  claim result
+
+  contents = copy (heap.read(block) catch _ { return true })
+  reader = heap.snapshot()
+  make_all(edit heap, calls)
+  if not heap.snapshots().has(reader) { return true }
+  seen = heap.read_at(reader, block) catch _ { return false }
+  seen == contents
+}
+
+// A freed block is held just while a snapshot from between its birth and its freeing remains. So
+// one from before its birth, however ancient, never holds it.
+pub fn a_block_is_held_just_while_needed(
+  edit heap: Heap,
+  contents: [u8],
+  during: [Call],
+  after: [Call],
+) -> Bool {
+  claim result
+
+  earlier = heap.snapshots()
+  block = heap.allocate(contents) catch _ { return true }
+  make_all(edit heap, during)
+  at_death = heap.snapshots()
+  heap.free(block) catch _ { return true }
+  make_all(edit heap, after)
+  proof snapheap.held_blocks_are_needed(heap)
+  is_needed = heap.snapshots().any(each => at_death.has(each) and not earlier.has(each))
+  heap.state(block) == if is_needed { :held } else { :released }
+}
+
+pub fn a_prediction_comes_true(edit heap: Heap, oldest: Snapshot, newest: Snapshot) -> Bool {
+  claim result
+
+  predicted = heap.recoverable(oldest, newest) catch _ { return true }
+  (free_bytes, held_bytes) = (heap.free_bytes(), heap.held_bytes)
+  released = heap.drop_range(oldest, newest) catch _ { return false }
+  released == predicted
+    and heap.free_bytes() == free_bytes + predicted
+    and heap.held_bytes == held_bytes - predicted
+}
+
+// Only a write to a live block changes it, and only freeing it ends its life.
+pub fn a_live_block_is_left_alone(edit heap: Heap, contents: [u8], calls: [Call]) -> Bool {
+  claim result
+
+  block = heap.allocate(contents) catch _ { return true }
+  for call in calls {
+    invariant heap.is_live(block), heap.contents_of(block) == contents
+
+    if not call.is_about(block) { make(edit heap, call) }
+  }
+
+  seen = heap.read(block) catch _ { return false }
+  seen == contents
+}
+
+pub fn a_released_block_never_returns(
+  edit heap: Heap,
+  block: Block,
+  first: [Call],
+  later: [Call],
+) -> Bool {
+  claim result
+
+  heap.free(block) catch _ { return true }
+  make_all(edit heap, first)
+  if heap.state(block) is not :released { return true }
+  make_all(edit heap, later)
+  heap.state(block) is :released
+}
+
+pub fn a_dropped_snapshot_never_returns(
+  edit heap: Heap,
+  snapshot: Snapshot,
+  calls: [Call],
+) -> Bool {
+  claim result
+
+  _ = heap.drop(snapshot) catch _ { return true }
+  make_all(edit heap, calls)
+  not heap.snapshots().has(snapshot)
+}
+
+fn Call.is_about(self, block: Block) -> Bool {
+  match self {
+    :write(changed, _) | :free(changed) => changed == block
+    else => false
+  }
+}
+
+fn make_all(edit heap: Heap, calls: [Call]) {
+  claim can_follow(old heap, heap)
+
+  for call in calls {
+    invariant can_follow(old heap, heap)
+
+    spec between = heap
+    make(edit heap, call)
+    proof snapheap.following_is_transitive(old heap, between, heap)
+  }
+}
+
+fn make(edit heap: Heap, call: Call) {
+  claim can_follow(old heap, heap)
+  claim every block: Block {
+    if (old heap).is_live(block) and not call.is_about(block) { keeps(old heap, heap, block) }
+  }
+
+  _ = {
+    match call {
+      :allocate(contents) => _ = heap.allocate(contents)
+      :allocate_zeroed(size) => _ = heap.allocate_zeroed(size)
+      :write(block, contents) => heap.writable(block).copy_from(contents)
+      :free(block) => heap.free(block)
+      :snapshot => _ = heap.snapshot()
+      :drop(snapshot) => _ = heap.drop(snapshot)
+      :drop_range(oldest, newest) => _ = heap.drop_range(oldest, newest)
+    }
+  } catch _ {}
+}

@@ -146,7 +146,6 @@ internal inline fn Arena.allocate(edit self, body_size: Int) -> Address? {
   length = chunk_length(body_size)
   address = if @stocked_classes.first_exact_from(length / granule) is some(class) {
     found = @pop(class)
-    proof taking_leaves_room(old self, self, found)
     proof size_classes.exact_class_has_one_length((old self).span(found))
     prove (old self).span(found) == class * granule
     spec taken = self
@@ -435,7 +434,6 @@ inline fn Arena.unlist(edit self, address: Address, length: Size) {
   }
 
   proof unfold @is_linked_forward(address)
-  proof unfold @is_linked_backward(address)
   next = Address(@load(address + next_field))
   previous = Address(@load(address + previous_field))
   if next != no_address { @store(next + previous_field, u64(previous)) }

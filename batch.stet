@@ -93,15 +93,8 @@ internal fn Batch.find_births(self, stamps: [Stamp]) -> [Size; batch_limit] {
 
   var found: [Size; batch_limit] = [0; batch_limit], span = stamps.size
   while span > 1 {
-    invariant span >= 1,
-      every at, freed in @blocks { is_born_within(freed.birth, stamps, found[at], span) }
-
     half = span / 2
     for at, freed in @blocks {
-      invariant every i, each in @blocks {
-        is_born_within(each.birth, stamps, found[i], if i < at { span - half } else { span })
-      }
-
       found[at] += half * Int(stamps[found[at] + half] < freed.birth)
     }
 
@@ -135,16 +128,11 @@ internal fn Batch.cut_into_pieces(
 
   // Blocks with the same key stay in the order that they were freed in.
   var order = [0; batch_limit], room = 0
-  for at, position in positions {
-    invariant every i in 0..at { order[i] == positions[i] * batch_limit + i }
-
-    order[at] = position * batch_limit + at
-  }
+  for at, position in positions { order[at] = position * batch_limit + at }
 
   sorted = sorted_by_rank(order[..positions.size])
   spec singles = sorted[..positions.size].map(place => single_at(@blocks, stamps, place))
   proof {
-    unfold keys_follow_births(@blocks, positions, stamps, beginning)
     sorting_keeps_blocks(
       order[..positions.size],
       sorted[..positions.size],
@@ -166,7 +154,6 @@ internal fn Batch.cut_into_pieces(
     single = Piece.new(stamps[place / batch_limit], block, length)
     prove single == singles[_at]
     if room > 0 and @pieces[@pieces.size - 1].key == single.key {
-      proof pieces.piece_is_counted(made, made.size - 1)
       @pieces[@pieces.size - 1].prepend(edit arena, single)
       proof pieces.prepending_adds(@pieces, made, single, made.size - 1, between, arena)
       room -= 1
@@ -189,7 +176,6 @@ simd fn sorted_by_rank(numbers: [Int]) -> [Int; batch_limit] {
   claim is_permutation(result[..numbers.size], numbers), is_rising(result[..numbers.size])
 
   spec wanted = numbers.sorted()
-  prove all_differ(wanted), is_rising(wanted)
   var sorted = [0; batch_limit]
   for _at, number in numbers {
     invariant every place, each in wanted {
@@ -200,11 +186,9 @@ simd fn sorted_by_rank(numbers: [Int]) -> [Int; batch_limit] {
     for other in numbers { rank += Int(other < number) }
     prove rank == numbers.count(other => other < number), wanted.has(number)
     proof rank_is_place(numbers, wanted, wanted.find(number) else 0)
-    prove wanted[rank] == number, all_differ(wanted)
     sorted[rank] = number
   }
 
-  prove every each in wanted { numbers.has(each) }
   prove sorted[..numbers.size] == wanted
   sorted
 }

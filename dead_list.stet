@@ -207,12 +207,10 @@ internal fn DeadList.merge(edit self, edit arena: Arena, take other: DeadList) {
     }
   }
 
-  prove if other.is_empty() { other.row().is_empty() } by { unfold other.is_sound(arena) }
   if other.is_empty() { return }
 
   // Only the shorter list's runs are moved, so handing a long one down many snapshots is cheap.
   if @is_empty() or other.run_count() > @run_count() { swap(edit self, edit other) }
-  proof unfold other.is_sound(arena)
   match other.runs {
     :short(row) => @add(edit arena, row)
     :long(runs) => {
@@ -280,12 +278,10 @@ internal fn DeadList.release_unseen_by(edit self, edit arena: Arena, older: Stam
     }
   }
 
-  proof unfold @is_sound(arena)
   spec before = @row()
   used_before = arena.used_bytes
   @runs.release_unseen_by(edit arena, older)
   proof cut_is_by_key(before, @row().size, older, old arena)
-  proof pieces.row_splits(before, @row().size, old arena)
   proof pieces.row_stays_sound(@row(), old arena, arena)
   @bytes -= used_before - arena.used_bytes
 }
@@ -299,13 +295,10 @@ inline fn Runs.release_unseen_by(edit self, edit arena: Arena, older: Stamp) {
 
   match edit self {
     :long(runs) => {
-      proof tree_is_in_order(runs)
       while runs.last() is some(youngest) and youngest.key > older {
         spec kept = runs.entries().size
 
         invariant is_keyed(runs), kept <= before.size, row_of(runs) == before[..kept]
-        invariant every at in kept..before.size { before[at].key > older }
-        invariant was_released(before[kept..], old arena, arena)
 
         spec between = arena
         prove youngest.value == before[kept - 1]
@@ -381,8 +374,6 @@ fn merge_rows(edit row: List<Piece>, added: [Piece]) {
   row.extend(added)
   if unmoved == 0 { return }
   for at, piece in reverse added {
-    invariant is_merged_from(row, old row, added, unmoved, at)
-
     while unmoved > 0 and row[unmoved - 1].key > piece.key {
       invariant is_merged_from(row, old row, added, unmoved, at + 1)
 
@@ -401,25 +392,21 @@ fn join_runs(edit row: List<Piece>, edit arena: Arena) {
   proved require arena.is_sound(), is_sound_row(row, arena), is_in_order(row), row.size > 0
   claim has_whole_runs(row), was_added(row, [], old row, old arena, arena)
 
-  proof pieces.row_splits(row, 1, arena)
   var last = 0
   for at in 1..row.size {
     invariant 0 <= last < at, row.size == old row.size, row[at..] == (old row)[at..]
     invariant has_whole_runs(row[..last + 1]), row[last].key == (old row)[at - 1].key
-    invariant was_added(row[..last + 1], [], (old row)[..at], old arena, arena)
 
     spec (joined, between) = (row[..last + 1], arena)
     proof pieces.next_can_be_added(joined, [], old row, at, old arena, arena)
     piece = row[at]
     prove piece == (old row)[at]
     if piece.key == row[last].key {
-      proof pieces.piece_is_counted(joined, last)
       row[last].prepend(edit arena, piece)
       proof pieces.prepending_adds(row[..last + 1], joined, piece, last, between, arena)
     } else {
       last += 1
       row[last] = piece
-      prove row[..last + 1] == joined + [piece]
       proof pieces.reordering_adds(row[..last + 1], joined, [piece], arena)
     }
   }

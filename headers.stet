@@ -124,7 +124,6 @@ internal fn initialize(edit arena: Arena, block: Address, born: Stamp) {
 
   arena.store(block + birth_field, u64(born))
   proof header_write_is_local(old arena, arena, block)
-  prove view(arena, block) == View { ..view(old arena, block), birth: born }
   set_death(edit arena, block, not_yet)
   set_next_dead(edit arena, block, no_address)
 }

@@ -157,11 +157,7 @@ internal fn Piece.prepend(edit self, edit arena: Arena, front: Piece) {
 
   claim was_prepended(self, old self, front, old arena, arena)
 
-  proof unfold @is_sound(arena)
-  proof unfold front.is_sound(arena)
-  prove every block in front.blocks { not @blocks.has(block) } by {
-    prove front.copies(block, beginning) == 1
-  }
+  prove every block in front.blocks { not @blocks.has(block) }
 
   headers.set_next_dead(edit arena, front.last, @first)
   @first = front.first
@@ -173,14 +169,12 @@ internal fn Piece.prepend(edit self, edit arena: Arena, front: Piece) {
     block => view(arena, block).length,
   )
   prove every at in 1..@blocks.size { link(arena, @blocks[at - 1]) == @blocks[at] }
-  proof unfold @is_sound(arena)
 }
 
 internal fn Piece.release(self, edit arena: Arena) {
   proved require arena.is_sound(), @is_sound(arena)
   claim was_released([self], old arena, arena)
 
-  proof unfold @is_sound(arena)
   spec var done = 0
   var block = @first
   while block != no_address {
@@ -212,18 +206,14 @@ internal fn release_all(pieces: [Piece], edit arena: Arena) {
 
   var end = pieces.size
   while end > 0 {
-    invariant 0 <= end <= pieces.size, was_released(pieces[end..], old arena, arena)
-
     group = pieces[..end].last_items(pieces_per_group)
     if group.size > 1 { warm(group, arena) }
     end -= group.size
     for _at, piece in reverse group {
       invariant was_released(pieces[end + _at..], old arena, arena)
 
-      spec between = arena
       proof next_piece_is_sound(pieces, end + _at, old arena, arena)
       piece.release(edit arena)
-      proof releases_add_up(pieces, end + _at, old arena, between, arena)
     }
   }
 }

@@ -107,13 +107,7 @@ fn Call.is_about(self, block: Block) -> Bool {
 fn make_all(edit heap: Heap, calls: [Call]) {
   claim can_follow(old heap, heap)
 
-  for call in calls {
-    invariant can_follow(old heap, heap)
-
-    spec between = heap
-    make(edit heap, call)
-    proof snapheap.following_is_transitive(old heap, between, heap)
-  }
+  for call in calls { make(edit heap, call) }
 }
 
 fn make(edit heap: Heap, call: Call) {

@@ -246,7 +246,6 @@ pub fn Heap.snapshot(edit self) -> Snapshot {
   claim every block: Block { @sees(result, block) == @is_live(block) }
   claim every block: Block { keeps(old self, self, block) }
 
-  proof unfold is_sound(@timeline, @arena, @clock, @held_bytes)
   stamp = tick(edit @clock)
   slot = @timeline.add(edit @arena, stamp)
   proof headers.live_bytes_stay(old @arena, @arena)
@@ -289,14 +288,11 @@ pub fn Heap.drop_range(edit self, oldest: Snapshot, newest: Snapshot) -> ignorab
   claim if succeeds { were_dropped(old self, self, oldest, newest) }
 
   (first, last) = @positions(oldest, newest)
-  proof unfold is_sound(@timeline, @arena, @clock, @held_bytes)
   used_before = @arena.used_bytes
   @timeline.drop_range(edit @arena, first, last)
   released = used_before - @arena.used_bytes
   @held_bytes -= released
   proof headers.live_bytes_stay(old @arena, @arena)
-  prove is_sound(@timeline, @arena, @clock, @held_bytes)
-  proof needed_is_seen(self)
   released
 }
 
@@ -306,7 +302,6 @@ pub fn Heap.recoverable(self, oldest: Snapshot, newest: Snapshot) -> Size fails 
   claim succeeds == @has_range(oldest, newest)
 
   (first, last) = @positions(oldest, newest)
-  proof timeline.soundness_gives(@timeline, @arena)
   @timeline.recoverable(first, last)
 }
 
@@ -347,7 +342,6 @@ fn Heap.reserve(edit self, size: Size) -> Block fails Refusal {
   birth = tick(edit @clock)
   headers.initialize(edit @arena, address, birth)
   proof {
-    arena.chunk_has_room(@arena, address)
     timeline.live_change_is_sound(@timeline, old @arena, @arena, address)
     headers.live_bytes_follow_one_block(old @arena, @arena, address)
   }

@@ -171,8 +171,6 @@ internal fn Timeline.map<T>(self, make: fn(Stamp, SlotNumber) -> T) -> List<T> {
 internal fn Timeline.has_snapshot_after(self, stamp: Stamp) -> Bool {
   claim if @has_sound_row() {
     result == any later: Stamp { @taken.has(later) and later > stamp }
-  } by {
-    stops_are_taken(self)
   }
 
   @stamps[@stamps.size - 1] > stamp
@@ -200,8 +198,6 @@ inline fn Timeline.push(edit self, stamp: Stamp) -> SlotNumber {
 
   claim @has_sound_row(), identical(@taken, (old @taken).with_entry(stamp, result))
 
-  proof stops_are_taken(self)
-  prove @stamps[@stamps.size - 1] < stamp
   position = @entries.size
   slot = @spare_slots.pop() else @slots.size
   taken = Slot { stamp, position }
@@ -209,9 +205,6 @@ inline fn Timeline.push(edit self, stamp: Stamp) -> SlotNumber {
   @entries.push(Entry { slot, older: position - 1, newer: position + 1, dead: DeadList.new() })
   @stamps.push(stamp)
   @taken = proof_only(@taken.with_entry(stamp, slot))
-  prove @has_sound_links()
-  prove @has_sound_slots()
-  prove @has_back_links(origin)
   slot
 }
 
@@ -228,7 +221,7 @@ internal inline fn Timeline.hold(edit self, edit arena: Arena, freed: Freed, dea
 
   if @batch.is_full() { @file_batch(edit arena) }
   spec (filed, before) = (self, arena)
-  prove @stamps[@stamps.size - 1] < death by { stops_are_taken(self) }
+  prove @stamps[@stamps.size - 1] < death
   headers.set_death(edit arena, freed.block, death)
   @batch.add(freed)
   proof holding_is_sound(filed, self, before, arena, freed)
@@ -265,7 +258,6 @@ inline fn Timeline.drop_each(
   var position = oldest
   while position <= newest {
     invariant @is_dropping(heir, position, arena), @stamps == old @stamps
-    invariant heir < oldest <= position <= (old @entries)[newest].newer
     invariant position <= newest or position == (old @entries)[newest].newer
     invariant every at in position..@entries.size { identical(@entries[at], (old @entries)[at]) }
     invariant every stamp: Stamp {
@@ -277,19 +269,15 @@ inline fn Timeline.drop_each(
         }
     }
 
-    invariant releases_only_unseen(old arena, arena, @taken)
     invariant arena.used_bytes
       == old arena.used_bytes - (old self).bytes_in(oldest, position, @stamps[heir])
 
     spec (before, between) = (self, arena)
-    prove (old self).is_stop(position) by { unfold @has_sound_links() }
     proof range_goes_on(old self, oldest, position, newest, @stamps[heir])
     @drop_one(edit arena, heir, position)
     proof unseen_stay_unseen(old arena, between, arena, before.taken, @taken)
     position = @entries[heir].newer
   }
-
-  prove every at in newest + 1..position { not (old self).is_stop(at) }
 }
 
 // Ends a drop, by having whatever now comes after `heir` lead back to it.
@@ -300,21 +288,8 @@ inline fn Timeline.link_back_to(edit self, heir: Position) {
   proved require @entries[heir].newer == @entries.size or @is_stop(@entries.size - 1)
   claim @has_sound_row(), keeps_lists(old self, self)
 
-  proof unfold @has_sound_links()
   next = @entries[heir].newer
   if next == @entries.size { @end_at(heir) } else { @entries[next].older = heir }
-  prove @has_sound_links()
-  prove @has_sound_slots() by { unfold (old self).has_sound_slots() }
-  prove @has_back_links(origin)
-  prove every arena: Arena {
-    if (old self).has_sound_lists(arena) {
-      every at in 0..@entries.size { @has_sound_list(at, arena) }
-    }
-  } by {
-    prove every at in 0..@entries.size { @has_sound_list(at, arena) } by {
-      prove (old self).has_sound_list(at, arena)
-    }
-  }
 }
 
 // Drops the snapshot that comes next after `heir`.
@@ -328,9 +303,7 @@ inline fn Timeline.drop_one(edit self, edit arena: Arena, heir: Position, positi
 
   proof lists_are_apart(self, heir, position, arena)
   dead = @vacate(heir, position)
-  spec vacated = self
   @entries[heir].dead.inherit(edit arena, dead, @stamps[heir])
-  proof row_is_kept(vacated, self)
   proof dropping_is_sound(old self, self, heir, position, old arena, arena)
 }
 
@@ -344,7 +317,6 @@ inline fn Timeline.vacate(edit self, heir: Position, position: Position) -> Dead
   claim identical(result, (old @entries)[position].dead),
     identical(@entries[heir].dead, (old @entries)[heir].dead)
 
-  proof unfold @has_sound_links()
   slot = @entries[position].slot.take() else panic("links skip the gaps")
   @slots[slot].stamp = beginning
   @spare_slots.push(slot)
@@ -411,9 +383,7 @@ inline fn Timeline.find_first_seen(edit self) -> [Position; batch.batch_limit] {
   spec earlier = found
   for position in found[..@batch.blocks.size] { @entries.prefetch(position + 1) }
   for at in 0..@batch.blocks.size {
-    invariant @has_sound_links(), has_same_stops(old @entries, @entries)
     invariant every i in 0..at { (old self).is_first_to_see(found[i], @batch.blocks[i].birth) }
-    invariant every i in at..@batch.blocks.size { found[i] == earlier[i] }
 
     found[at] = @skip_gaps(found[at] + 1)
     proof search_finds_first(old self, @batch.blocks[at].birth, earlier[at], found[at])
@@ -435,7 +405,6 @@ fn Timeline.skip_gaps(edit self, from: Position) -> Position {
     invariant @has_sound_links(), has_same_stops(old @entries, @entries)
     invariant from <= position, every at in from..position { not @is_stop(at) }
 
-    proof unfold @has_sound_links()
     next = @entries[position].newer
     if @entries[next].slot is not none { return next }
     @entries[position].newer = @entries[next].newer
@@ -457,7 +426,6 @@ fn Timeline.close_gaps(edit self) {
 
   spec var sources: List<Int> = [origin]
   var last: Position = origin
-  proof unfold @has_sound_slots()
   for position in 1..@entries.size {
     invariant sources.size == last + 1, (old self).has_stops_at(sources, position)
     invariant has_moved_entries(old self, self, sources, position)

@@ -343,14 +343,6 @@ proof fn pushing_is_sound(before: Arena, after: Arena, address: Address, class: 
     if before.is_listed(other) { after.is_linked_forward(other) }
   } by {
     unfold before.is_linked_forward(other)
-    unfold after.is_linked_forward(other)
-  }
-
-  prove every other: Int {
-    if before.is_listed(other) { after.is_linked_backward(other) }
-  } by {
-    unfold before.is_linked_backward(other)
-    unfold after.is_linked_backward(other)
   }
 }
 
@@ -379,14 +371,10 @@ proof fn popping_is_sound(before: Arena, after: Arena, class: SizeClass) {
     if after.is_listed(other) { after.is_linked_forward(other) }
   } by {
     unfold before.is_linked_forward(other)
-    unfold after.is_linked_forward(other)
   }
 
   prove every other: Int {
     if after.is_listed(other) { after.is_linked_backward(other) }
-  } by {
-    unfold before.is_linked_backward(other)
-    unfold after.is_linked_backward(other)
   }
 }
 
@@ -430,16 +418,12 @@ proof fn unlinking_is_sound(before: Arena, after: Arena, address: Address) {
   unfold before.is_linked_backward(address)
   prove every other: Int {
     if after.is_listed(other) { after.is_linked_forward(other) }
-  } by {
-    unfold before.is_linked_forward(other)
-    unfold after.is_linked_forward(other)
   }
 
   prove every other: Int {
     if after.is_listed(other) { after.is_linked_backward(other) }
   } by {
     unfold before.is_linked_backward(other)
-    unfold after.is_linked_backward(other)
   }
 }
 
@@ -456,7 +440,6 @@ proof fn taking_leaves_room(before: Arena, after: Arena, address: Address) {
   claim after.is_vacant(address, before.span(address))
   claim room_for(after.size_of(address)) == before.span(address)
 
-  opening_keeps_tag(before, after, address)
   tags_have_lengths(before)
 }
 
@@ -475,9 +458,6 @@ proof fn splitting_cuts(before: Arena, taken: Arena, after: Arena, address: Addr
   unfold before.is_tagged_truly(address)
   opening_keeps_tag(before, taken, end)
   prove if address + length < end { after.tag_at(end) == taken.tag_at(end) }
-  prove every other: Int {
-    if taken.is_listed(other) { before.is_listed(other) }
-  }
 
   prove writes_only(before, after, address, end + word_size)
 }
@@ -492,9 +472,6 @@ proof fn other_chunk_is_kept(before: Arena, after: Arena, start: Int, end: Int, 
   prove next <= start or address >= end
   prove address == end or after.tag_at(address) == before.tag_at(address)
   prove after.length_before(next) == before.length_before(next)
-  prove if before.has(address) {
-    every at in address..next - word_size { after.word(at) == before.word(at) }
-  }
 
   prove address == end or after.length_before(address) == before.length_before(address)
   unfold before.is_tagged_truly(address)
@@ -570,7 +547,6 @@ proof fn allocating_is_sound(
   claim every other: Address { other == address or keeps_chunk(before, after, other) }
 
   end = address + before.span(address)
-  prove cut.is_vacant(address, length)
   adding_is_laid_out(cut, after, address, length)
   lists_stay_sound(cut, after)
   unfold before.is_tagged_truly(address)
@@ -609,7 +585,6 @@ proof fn opening_is_sound(before: Arena, after: Arena, address: Address) {
 
   lists_stay_sound(before, after)
   unfold before.is_tagged_truly(address)
-  unfold before.is_tagged_truly(end)
 }
 
 // The chunk has been joined with its free neighbors, into one from `start` up to `end`.
@@ -649,17 +624,10 @@ proof fn releasing_is_sound(before: Arena, after: Arena, address: Address, start
   claim after.is_sound()
   claim every other: Address { other == address or keeps_chunk(before, after, other) }
 
-  unfold before.is_tagged_truly(address)
   prove is_flagged(before, after, end, true)
-      and (end == before.capacity + word_size or before.has(end)) by {
-    unfold before.is_tagged_truly(next)
-  }
+    and (end == before.capacity + word_size or before.has(end))
 
   prove every other in start..end { not after.has(other) }
-  prove after.is_tagged_truly(start)
-  prove if after.span(end) > 0 { after.is_tagged_truly(end) } by {
-    unfold before.is_tagged_truly(end)
-  }
 
   rewriting_is_sound(before, after, start, end)
   total_follows_one_chunk(before, after, address)
@@ -668,8 +636,6 @@ proof fn releasing_is_sound(before: Arena, after: Arena, address: Address, start
 internal proof fn chunk_has_room(arena: Arena, address: Address) {
   require arena.is_sound(), arena.has(address)
   claim room_for(arena.size_of(address)) >= shortest_listed, address < arena.capacity
-
-  tags_have_lengths(arena)
 }
 
 // Whatever is written in a chunk's body, the arena stays sound and the other chunks are kept.
@@ -677,11 +643,7 @@ internal proof fn body_write_is_local(before: Arena, after: Arena, address: Addr
   require before.is_sound(), before.has(address)
   require writes_within(before, after, address, before.end_of(address))
   claim after.is_sound()
-  claim every other: Address { other == address or keeps_chunk(before, after, other) } by {
-    if other != address and before.has(other) {
-      prove before.end_of(other) < address or other > before.end_of(address)
-    }
-  }
+  claim every other: Address { other == address or keeps_chunk(before, after, other) }
 
   tags_have_lengths(before)
   prove every other: Int {
@@ -692,14 +654,12 @@ internal proof fn body_write_is_local(before: Arena, after: Arena, address: Addr
 
   lists_stay_sound(before, after)
   total_follows_one_chunk(before, after, address)
-  prove not says_free(after.tag_at(after.capacity + word_size))
   prove every other: Int {
     if after.span(other) > 0 { after.is_tagged_truly(other) }
   } by {
     end = other + before.span(other)
     prove after.tag_at(other) == before.tag_at(other), after.tag_at(end) == before.tag_at(end)
     unfold before.is_tagged_truly(other)
-    unfold after.is_tagged_truly(other)
   }
 }
 
@@ -707,7 +667,6 @@ internal proof fn used_bytes_add_up(arena: Arena) {
   require arena.is_sound()
   claim arena.used_bytes == range_list(0, arena.capacity).sum(address => arena.room_at(address))
 
-  tags_have_lengths(arena)
   sum_same(range_list(0, arena.capacity), at => arena.used_at(at), at => arena.room_at(at))
 }
 
@@ -715,27 +674,15 @@ internal proof fn no_room_is_lost(arena: Arena) {
   require arena.is_sound(), every address: Address { not arena.has(address) }
   claim arena.is_one_free_stretch()
 
-  unfold arena.is_tagged_truly(word_size)
   prove every address in 0..arena.capacity { arena.used_at(address) == 0 }
 }
 
 internal proof fn bytes_are_in_memory(arena: Arena, start: Size, end: Int) {
   require arena.is_sound(), start <= end <= arena.bytes().size
   claim range_list(start, end).map(at => arena.byte(at)) == arena.bytes()[start..end]
-
-  prove arena.memory.size % word_size == 0
-  prove every at in start..end { arena.byte(at) == arena.memory[at] } by {
-    loaded_word_has_bytes(arena.memory, at - at % word_size)
-  }
 }
 
 internal proof fn bytes_are_within_words(before: Arena, after: Arena, start: Int, end: Int) {
   require start % word_size == 0, writes_bytes_within(before, after, start, end)
   claim writes_within(before, after, start, end)
-
-  prove every at: Int { start <= at < end or after.word(at) == before.word(at) } by {
-    if 0 <= at <= before.memory.size - word_size { loads_same(before.memory, at, after.memory, at) }
-    unfold word_in(before.memory, at)
-    unfold word_in(after.memory, at)
-  }
 }

@@ -17,13 +17,6 @@ spec fn is_rising(numbers: [Int]) -> Bool {
 proof fn rank_is_place(numbers: [Int], sorted: [Int], at: Int) {
   require is_permutation(sorted, numbers), is_rising(sorted), 0 <= at < sorted.size
   claim numbers.count(other => other < sorted[at]) == at
-
-  prove sorted[..at].count(other => other < sorted[at]) == at
-  prove sorted[at..].count(other => other < sorted[at]) == 0
-
-  count_join(sorted[..at], sorted[at..], other => other < sorted[at])
-  prove sorted == sorted[..at] + sorted[at..]
-  prove sorted.count(other => other < sorted[at]) == at
 }
 
 // The piece that a block starts out as, given its place in the order.
@@ -52,15 +45,6 @@ proof fn singles_match(
   claim has_same_blocks(singles, blocks, older)
 
   prove pieces.bytes_after(singles, older) == bytes_after(blocks, older)
-  prove every block: Address {
-    pieces.copies(singles, block, older) == copies(blocks, block, older)
-  } by {
-    prove every at, freed in blocks {
-      singles[at].copies(block, older) == Int(freed.block == block and freed.birth > older)
-    }
-
-    unfold copies(blocks, block, older)
-  }
 }
 
 proof fn singles_are_sound(
@@ -76,9 +60,6 @@ proof fn singles_are_sound(
   claim pieces.is_sound_row(singles, arena)
 
   singles_match(singles, blocks, positions, stamps, beginning)
-  prove every at in 0..singles.size { singles[at].is_sound(arena) } by {
-    unfold singles[at].is_sound(arena)
-  }
 }
 
 proof fn sorting_keeps_blocks(
@@ -109,10 +90,8 @@ proof fn sorting_keeps_blocks(
   }
 
   unsorted = order.map(place => single_at(blocks, stamps, place))
-  prove are_singles(unsorted, blocks, positions, stamps)
   singles_are_sound(unsorted, blocks, positions, stamps, arena)
   permutation_map(sorted, order, place => single_at(blocks, stamps, place))
-  pieces.reordering_adds(singles, [], unsorted, arena)
   prove every older: Stamp {
     if keys_follow_births(blocks, positions, stamps, older) {
       has_same_blocks(singles, blocks, older)
@@ -120,9 +99,6 @@ proof fn sorting_keeps_blocks(
   } by {
     singles_match(unsorted, blocks, positions, stamps, older)
   }
-
-  prove every place in sorted { 0 <= place and place / batch_limit < stamps.size }
-  prove every at, place in sorted { singles[at].key == stamps[place / batch_limit] }
 }
 
 internal proof fn adding_counts(blocks: [Freed], freed: Freed) {

@@ -43,9 +43,6 @@ proof fn later_entries_add_up(runs: SortedMap<Stamp, Piece>, older: Stamp) {
   prove later == runs.entries()[kept..]
   sorted.ranges_split_at_key(runs.entries(), sorted.WrappedKey { key: older })
   prove sorted.entries_up_to(runs.entries(), older) == runs.entries()[..kept]
-  prove every at in 0..kept { runs.entries()[at].key <= older }
-  prove every at, piece in row { (piece.key > older) == (at >= kept) }
-  prove bytes_after(row[..kept], older) == 0
   prove bytes_after(row[kept..], older) == later.sum(entry => entry.value.bytes)
 }
 
@@ -68,18 +65,6 @@ proof fn cut_is_by_key(row: [Piece], kept: Int, older: Stamp, arena: Arena) {
   later_copies_are_fewer(row[..kept])
   later_copies_are_fewer(row[kept..])
   pieces.row_splits(row, kept, arena)
-  prove bytes_after(row[..kept], older) == 0
-  prove bytes_after(row[kept..], beginning) == bytes_after(row[kept..], older)
-  prove every block: Address { copies(row[..kept], block, older) == 0 }
-  prove every block: Address {
-    copies(row[kept..], block, beginning) == copies(row[kept..], block, older)
-  } by {
-    sum_same(
-      row[kept..],
-      piece => piece.copies(block, beginning),
-      piece => piece.copies(block, older),
-    )
-  }
 }
 
 proof fn later_copies_are_fewer(row: [Piece]) {
@@ -136,18 +121,8 @@ proof fn merging_keeps_pieces(row: [Piece], added: [Piece]) {
   if added.last() is some(piece) {
     if row.last() is some(last) and last.key > piece.key {
       merging_keeps_pieces(row[..row.size - 1], added)
-      permutation_all(
-        merged(row[..row.size - 1], added),
-        row[..row.size - 1] + added,
-        each => each.key <= last.key,
-      )
     } else {
       merging_keeps_pieces(row, added[..added.size - 1])
-      permutation_all(
-        merged(row, added[..added.size - 1]),
-        row + added[..added.size - 1],
-        each => each.key <= piece.key,
-      )
     }
   }
 }

@@ -6,13 +6,7 @@ internal proof fn kept_chunk_is_untouched(before: Arena, after: Arena, block: Ad
   require before.is_sound(), keeps_chunk(before, after, block)
   claim is_untouched(before, after, block)
 
-  if before.has(block) {
-    chunk_has_room(before, block)
-    contents_are_kept(before, after, block)
-  }
-
-  unfold view(before, block)
-  unfold view(after, block)
+  if before.has(block) { contents_are_kept(before, after, block) }
 }
 
 proof fn contents_are_kept(before: Arena, after: Arena, block: Address) {
@@ -22,10 +16,6 @@ proof fn contents_are_kept(before: Arena, after: Arena, block: Address) {
   }
 
   claim contents_of(after, block) == contents_of(before, block)
-
-  prove every at in block + header_size..block + before.size_of(block) {
-    after.byte(at) == before.byte(at)
-  }
 }
 
 // Writing in a block's header leaves the other blocks alone, and this one's size and contents.
@@ -34,14 +24,11 @@ proof fn header_write_is_local(before: Arena, after: Arena, block: Address) {
     before.has(block),
     writes_within(before, after, block, block + header_size)
   claim after.is_sound()
-  claim every other: Address { other == block or is_untouched(before, after, other) } by {
-    if other != block { kept_chunk_is_untouched(before, after, other) }
-  }
+  claim every other: Address { other == block or is_untouched(before, after, other) }
 
   claim after.size_of(block) == before.size_of(block),
     contents_of(after, block) == contents_of(before, block)
 
-  chunk_has_room(before, block)
   body_write_is_local(before, after, block)
   contents_are_kept(before, after, block)
 }
@@ -50,7 +37,6 @@ internal proof fn contents_write_is_local(before: Arena, after: Arena, block: Ad
   require before.is_sound(), before.has(block), only_writes(before, after, block)
   claim changes_only_contents(before, after, block), link(after, block) == link(before, block)
 
-  chunk_has_room(before, block)
   arena.bytes_are_within_words(before, after, block + header_size, block + before.size_of(block))
   body_write_is_local(before, after, block)
   prove every other: Address { other == block or is_untouched(before, after, other) } by {
@@ -88,12 +74,6 @@ internal proof fn live_bytes_stay(before: Arena, after: Arena) {
   require after.capacity == before.capacity
   require every block: Address { live_length(after, block) == live_length(before, block) }
   claim live_bytes(after) == live_bytes(before)
-
-  sum_same(
-    range_list(0, before.capacity),
-    at => live_length(before, at),
-    at => live_length(after, at),
-  )
 }
 
 internal proof fn used_bytes_are_live_or_held(memory: Arena) {

@@ -95,11 +95,7 @@ proof fn bytes_skip_gaps(timeline: Timeline, start: Int, at: Int, older: Stamp) 
     == timeline.bytes_in(start, at, older) + timeline.bytes_at(at, older)
 
   end = timeline.entries[at].newer
-  prove at < end
-  prove every gap in at + 1..end { timeline.bytes_at(gap, older) == 0 }
   prove range_list(at + 1, end).sum(gap => timeline.bytes_at(gap, older)) == 0
-  unfold timeline.bytes_in(start, end, older)
-  unfold timeline.bytes_in(start, at, older)
 }
 
 // One step of a walk along a range.
@@ -123,8 +119,6 @@ proof fn range_goes_on(timeline: Timeline, oldest: Int, at: Int, newest: Int, ol
       }
 
   bytes_skip_gaps(timeline, oldest, at, older)
-  unfold timeline.has_sound_links()
-  unfold timeline.bytes_at(at, older)
 }
 
 proof fn predictions_agree(before: Timeline, after: Timeline, oldest: Position, newest: Position) {
@@ -134,36 +128,11 @@ proof fn predictions_agree(before: Timeline, after: Timeline, oldest: Position, 
     after.stamps == before.stamps
   claim after.is_range(oldest, newest),
     after.predicted(oldest, newest) == before.predicted(oldest, newest)
-
-  (older, end) = (before.stamp_at(before.entries[oldest].older), before.entries[newest].newer)
-  stops_are_taken(before)
-  prove is_boundary(before.taken, older), end <= before.entries.size
-  sum_same(
-    range_list(oldest, end),
-    at => after.bytes_at(at, older),
-    at => before.bytes_at(at, older),
-  )
-  prove after.bytes_in(oldest, end, older) == before.bytes_in(oldest, end, older)
 }
 
 internal spec fn Timeline.lists_add_up(self) -> Bool {
   every at, entry in @entries {
     if @is_stop(at) { entry.dead.adds_up() }
-  }
-}
-
-// What a sound timeline tells the code that uses it.
-internal proof fn soundness_gives(timeline: Timeline, arena: Arena) {
-  require timeline.is_sound(arena)
-  claim timeline.lists_add_up()
-  claim every block: Address {
-    if view(arena, block).is_live() {
-      link(arena, block) == no_address and not is_boundary(timeline.taken, view(arena, block).birth)
-    }
-  }
-
-  claim every block: Address {
-    if view(arena, block).is_held() { is_seen(view(arena, block), timeline.taken) }
   }
 }
 
@@ -174,8 +143,6 @@ proof fn list_has_its_blocks(timeline: Timeline, at: Int, arena: Arena, older: S
     timeline.entries[at].dead.copies(block, older)
       == Int(timeline.owns(at, block, arena) and view(arena, block).birth > older)
   }
-
-  prove timeline.has_sound_list(at, arena)
 }
 
 // A list that hasn't changed stays sound while it's owed the same blocks, and they're untouched.
@@ -193,9 +160,7 @@ proof fn list_is_kept(before: Timeline, after: Timeline, at: Int, was: Arena, no
 
   claim after.has_sound_list(at, now)
 
-  list_has_its_blocks(before, at, was, beginning)
   dead_list.list_stays_sound(before.entries[at].dead, was, now)
-  prove before.has_sound_list(at, was)
 }
 
 // Making, writing or releasing a block that isn't held makes no difference to the timeline.
@@ -212,7 +177,6 @@ internal proof fn live_change_is_sound(timeline: Timeline, was: Arena, now: Aren
   }
 
   prove every freed in timeline.batch.blocks { is_untouched(was, now, freed.block) }
-  prove has_sound_blocks(timeline.taken, now)
 }
 
 proof fn holding_is_sound(before: Timeline, after: Timeline, was: Arena, now: Arena, freed: Freed) {
@@ -233,21 +197,13 @@ proof fn holding_is_sound(before: Timeline, after: Timeline, was: Arena, now: Ar
 
   claim after.is_sound(now)
 
-  unfold has_sound_blocks(before.taken, was)
-  prove freed.birth > beginning, link(now, freed.block) == no_address
-  prove every each in before.batch.blocks {
-    each.block != freed.block and is_untouched(was, now, each.block)
-  }
-
   batch.adding_counts(before.batch.blocks, freed)
   prove after.has_sound_batch(now)
   prove every at in 0..after.entries.size { after.has_sound_list(at, now) } by {
     if after.is_stop(at) { list_is_kept(before, after, at, was, now) }
   }
 
-  prove before.taken.has(newest) by { stops_are_taken(before) }
   prove has_sound_blocks(after.taken, now)
-  row_is_kept(before, after)
 }
 
 // The row doesn't depend on the lists or the batch.
@@ -272,8 +228,6 @@ proof fn shortcuts_are_sound(before: Timeline, after: Timeline, arena: Arena) {
   require identical(after, Timeline { ..before, entries: after.entries })
   claim after.is_sound(arena), predicts_the_same(before, after)
 
-  prove after.has_sound_slots()
-  prove after.has_back_links(origin)
   prove after.has_sound_lists(arena)
 }
 
@@ -307,13 +261,6 @@ proof fn search_finds_first(timeline: Timeline, birth: Stamp, found: Size, first
     timeline.is_stop(first),
     every at in found + 1..first { not timeline.is_stop(at) }
   claim timeline.is_first_to_see(first, birth)
-
-  stops_are_taken(timeline)
-  prove every older: Stamp {
-    if timeline.taken.has(older) { (timeline.stamps[first] > older) == (birth > older) }
-  } by {
-    prove timeline.place_of(older) <= found or timeline.place_of(older) >= first
-  }
 }
 
 proof fn keys_are_as_good(timeline: Timeline, positions: [Size]) {
@@ -352,7 +299,6 @@ proof fn pieces_can_be_filed(timeline: Timeline, row: [Piece], was: Arena, now: 
 
   list_has_its_blocks(timeline, last, was, beginning)
   dead_list.list_stays_sound(timeline.entries[last].dead, was, now)
-  prove batch.has_same_blocks(row, timeline.batch.blocks, beginning)
 }
 
 proof fn filing_is_sound(before: Timeline, after: Timeline, was: Arena, cut: Arena, now: Arena) {
@@ -375,7 +321,6 @@ proof fn filing_is_sound(before: Timeline, after: Timeline, was: Arena, cut: Are
   list = after.entries[last].dead
   newest = before.stamps[last]
   row_is_kept(before, after)
-  prove before.entries[last].newer == last + 1
   batch.copies_follow_births(before.batch.blocks, was)
   prove every block: Address {
     if batch.copies(before.batch.blocks, block, beginning) > 0 {
@@ -390,26 +335,14 @@ proof fn filing_is_sound(before: Timeline, after: Timeline, was: Arena, cut: Are
           == Int(after.owns(last, block, now) and view(now, block).birth > older)
       }
     }
-  } by {
-    list_has_its_blocks(before, last, was, older)
-    prove batch.has_same_blocks(row, before.batch.blocks, older)
   }
 
   prove after.has_sound_list(last, now)
-  prove every block: Address {
-    is_untouched(was, now, block)
-      or (view(was, block).is_held() and view(was, block).death > newest)
-  }
 
   prove every at in 0..last { after.has_sound_list(at, now) } by {
-    if after.is_stop(at) {
-      prove before.entries[at].newer <= last by { unfold before.has_sound_links() }
-      prove before.stamp_at(before.entries[at].newer) <= newest
-      list_is_kept(before, after, at, was, now)
-    }
+    if after.is_stop(at) { list_is_kept(before, after, at, was, now) }
   }
 
-  prove after.has_sound_lists(now)
   prove has_sound_blocks(after.taken, now)
 }
 
@@ -438,18 +371,13 @@ proof fn pushing_is_sound(before: Timeline, after: Timeline, arena: Arena, stamp
     }
   }
 
-  prove after.has_sound_list(size, arena)
   prove every at in 0..size { after.has_sound_list(at, arena) } by {
     if before.is_stop(at) {
-      prove before.entries[at].newer <= size by { unfold before.has_sound_links() }
-      prove before.has_sound_list(at, arena)
       prove every block: Address {
         after.owns(at, block, arena) == before.owns(at, block, arena)
       }
 
-      list_has_its_blocks(before, at, arena, newest)
       dead_list.later_runs_have_fewer(before.entries[at].dead, newest, stamp)
-      prove every block: Address { before.entries[at].dead.copies(block, stamp) == 0 }
     }
   }
 }
@@ -471,10 +399,6 @@ proof fn moved_lists_are_sound(before: Timeline, after: Timeline, sources: [Int]
   }
 
   claim after.has_sound_lists(arena)
-
-  prove every at in 0..sources.size { after.has_sound_list(at, arena) } by {
-    prove before.has_sound_list(sources[at], arena)
-  }
 }
 
 // Partway through a drop, all is sound except that `next` doesn't yet lead back to `heir`.
@@ -511,8 +435,6 @@ proof fn lists_are_apart(timeline: Timeline, heir: Int, at: Int, arena: Arena) {
         + timeline.entries[at].dead.copies(block, beginning)
       <= 1
   }
-
-  prove timeline.is_stop(at)
 
   list_has_its_blocks(timeline, heir, arena, beginning)
   list_has_its_blocks(timeline, at, arena, beginning)
@@ -554,21 +476,6 @@ proof fn dropping_is_sound(
   neighbors_are_taken(before, heir, at)
   list_has_its_blocks(before, heir, was, beginning)
   list_has_its_blocks(before, at, was, beginning)
-  list_has_its_blocks(before, at, was, older)
-  prove every block: Address {
-    found = view(was, block)
-    view(now, block)
-      == if found.is_held() and dropped < found.death <= newer and found.birth > older {
-        View {}
-      } else {
-        found
-      }
-  }
-
-  prove every block: Address {
-    is_untouched(was, now, block)
-      or (view(was, block).is_held() and older < view(was, block).death <= newer)
-  }
 
   unseen_blocks_go(before.taken, older, dropped, newer, was, now)
   prove every stamp: Stamp {
@@ -578,17 +485,10 @@ proof fn dropping_is_sound(
           == Int(after.owns(heir, block, now) and view(now, block).birth > stamp)
       }
     }
-  } by {
-    list_has_its_blocks(before, heir, was, stamp)
-    list_has_its_blocks(before, at, was, stamp)
   }
 
-  prove after.has_sound_list(heir, now)
   prove every other in 0..after.entries.size { after.has_sound_list(other, now) } by {
-    if after.is_stop(other) and other != heir {
-      prove before.stamp_at(before.entries[other].newer) <= older or before.stamp_at(other) >= newer
-      list_is_kept(before, after, other, was, now)
-    }
+    if after.is_stop(other) and other != heir { list_is_kept(before, after, other, was, now) }
   }
 }
 
@@ -615,9 +515,6 @@ proof fn neighbors_are_taken(timeline: Timeline, heir: Int, at: Int) {
       timeline.stamp_at(entry.newer) <= timeline.stamps[heir] or timeline.stamp_at(other) >= newer
     }
   }
-
-  stops_are_taken(timeline)
-  unfold timeline.has_sound_links()
 }
 
 // The heart of the design: of the blocks that were freed while a snapshot was the newest, those
@@ -646,6 +543,8 @@ proof fn unseen_blocks_go(
     releases_only_unseen(was, now, taken.without(dropped))
 
   unfold has_sound_blocks(taken, was)
+
+  // If the dropped snapshot saw a block that stays, then so does one of its neighbors.
   prove every block: Address {
     if view(now, block).is_held() { is_seen(view(now, block), taken.without(dropped)) }
   } by {

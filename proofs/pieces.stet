@@ -2,14 +2,6 @@
 
 part of pieces
 
-// A piece's blocks are among its row's.
-internal proof fn piece_is_counted(row: [Piece], at: Int) {
-  require 0 <= at < row.size
-  claim every block: Address {
-    row[at].copies(block, beginning) <= copies(row, block, beginning)
-  }
-}
-
 internal proof fn piece_stays_sound(piece: Piece, before: Arena, after: Arena) {
   require piece.is_sound(before)
   require every block: Address {
@@ -18,13 +10,9 @@ internal proof fn piece_stays_sound(piece: Piece, before: Arena, after: Arena) {
 
   claim piece.is_sound(after)
 
-  unfold piece.is_sound(before)
-  prove every block in piece.blocks { is_untouched(before, after, block) } by {
-    prove piece.copies(block, beginning) > 0
-  }
+  prove every block in piece.blocks { is_untouched(before, after, block) }
 
   sum_same(piece.blocks, block => view(before, block).length, block => view(after, block).length)
-  unfold piece.is_sound(after)
 }
 
 // A row only depends on its own blocks.
@@ -37,21 +25,7 @@ internal proof fn row_stays_sound(row: [Piece], before: Arena, after: Arena) {
   claim is_sound_row(row, after)
 
   prove every at in 0..row.size { row[at].is_sound(after) } by {
-    piece_is_counted(row, at)
     piece_stays_sound(row[at], before, after)
-  }
-}
-
-internal proof fn rows_add_up(first: [Piece], second: [Piece]) {
-  claim every older: Stamp {
-    bytes_after(first + second, older) == bytes_after(first, older) + bytes_after(second, older)
-  }
-
-  claim every block: Address {
-    every older: Stamp {
-      copies(first + second, block, older)
-        == copies(first, block, older) + copies(second, block, older)
-    }
   }
 }
 
@@ -60,9 +34,6 @@ internal proof fn row_splits(row: [Piece], at: Int, arena: Arena) {
   claim is_sound_row(row[..at], arena),
     is_sound_row(row[at..], arena),
     is_union(row, row[..at], row[at..])
-
-  rows_add_up(row[..at], row[at..])
-  prove row == row[..at] + row[at..]
 }
 
 // Releasing a row from its end leaves the next piece sound.
@@ -70,7 +41,6 @@ internal proof fn next_piece_is_sound(row: [Piece], at: Int, before: Arena, afte
   require 0 <= at < row.size, is_sound_row(row, before), was_released(row[at + 1..], before, after)
   claim row[at].is_sound(after)
 
-  row_splits(row, at + 1, before)
   row_stays_sound(row[..at + 1], before, after)
 }
 
@@ -85,9 +55,6 @@ internal proof fn releases_add_up(
     was_released(row[at + 1..], before, between),
     was_released([row[at]], between, after)
   claim was_released(row[at..], before, after)
-
-  rows_add_up([row[at]], row[at + 1..])
-  prove row[at..] == [row[at]] + row[at + 1..]
 }
 
 // While a row is added a piece at a time, the next piece can always be added.
@@ -104,29 +71,12 @@ internal proof fn next_can_be_added(
     was_added(sum, row, added[..at], before, after)
   claim can_add(sum, [added[at]], after), is_union(added[..at + 1], added[..at], [added[at]])
 
-  row_splits(added, at + 1, before)
-  row_splits(added[..at + 1], at, before)
-  prove added[..at + 1][at..] == [added[at]], added[..at + 1][..at] == added[..at]
-  prove every block: Address {
-    copies(sum, block, beginning) + copies([added[at]], block, beginning) <= 1
-  }
-
   row_stays_sound([added[at]], before, after)
 }
 
 internal proof fn reordering_adds(sum: [Piece], row: [Piece], added: [Piece], arena: Arena) {
   require can_add(row, added, arena), is_permutation(sum, row + added)
   claim was_added(sum, row, added, arena, arena)
-
-  rows_add_up(row, added)
-  prove every older: Stamp { bytes_after(sum, older) == bytes_after(row + added, older) }
-  prove every block: Address {
-    every older: Stamp {
-      copies(sum, block, older) == copies(row + added, block, older)
-    }
-  }
-
-  permutation_all(sum, row + added, piece => piece.is_sound(arena))
 }
 
 internal proof fn prepending_adds(
@@ -143,9 +93,6 @@ internal proof fn prepending_adds(
   claim was_added(sum, row, [front], before, after)
 
   row_stays_sound(row, before, after)
-  prove every older: Stamp {
-    bytes_after(sum, older) == bytes_after(row, older) + bytes_after([front], older)
-  }
 
   prove is_union(sum, row, [front])
 }

@@ -26,9 +26,7 @@ proof fn writing_is_sound(
   claim is_sound(row, after, clock, held_bytes),
     headers.changes_only_contents(before, after, address)
 
-  unfold is_sound(row, before, clock, held_bytes)
   headers.contents_write_is_local(before, after, address)
-  timeline.soundness_gives(row, before)
   timeline.live_change_is_sound(row, before, after, address)
   headers.live_bytes_stay(before, after)
 }
@@ -52,7 +50,6 @@ pub proof fn held_blocks_are_needed(heap: Heap) {
   }
 
   needed_is_seen(heap)
-  timeline.soundness_gives(heap.timeline, heap.arena)
 }
 
 // Each count is the sum of its blocks' lengths.
@@ -74,9 +71,4 @@ pub proof fn no_room_is_lost(heap: Heap) {
   }
 
   arena.no_room_is_lost(heap.arena)
-}
-
-pub proof fn following_is_transitive(first: Heap, second: Heap, third: Heap) {
-  require can_follow(first, second), can_follow(second, third)
-  claim can_follow(first, third)
 }

@@ -157,19 +157,9 @@ proof fn closing_ends(before: Timeline, closed: Timeline, after: Timeline, sourc
   claim after.has_sound_row()
   claim keeps_lists(before, after)
 
-  unfold before.has_sound_links()
   prove after.has_sound_links()
-  prove every at in 0..sources.size { after.is_stop(at) }
-  prove after.has_back_links(origin)
-  prove every at, source in sources {
-    before.entries[source].newer == (sources.get(at + 1) else size)
-  }
 
-  unfold before.has_sound_slots()
   prove after.has_sound_slots()
-  prove every at, source in sources {
-    after.stamp_at(at + 1) == before.stamp_at(before.entries[source].newer)
-  }
 
   prove every arena: Arena {
     if before.has_sound_lists(arena) { after.has_sound_lists(arena) }
@@ -223,5 +213,4 @@ internal proof fn listing_is_complete(timeline: Timeline) {
 
   listing_grows(timeline, timeline.entries.size)
   unfold timeline.has_sound_links()
-  unfold timeline.has_sound_slots()
 }

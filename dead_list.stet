@@ -24,107 +24,6 @@ const short_limit = 128
 
 internal type DeadList { bytes: Size, runs: Runs }
 
-spec fn Runs.row(self) -> List<Piece> {
-  match self {
-    :short(row) => row
-    :long(runs) => row_of(runs)
-  }
-}
-
-spec fn Runs.is_ordered(self) -> Bool {
-  match self {
-    :short(row) => is_in_order(row) and row.size <= short_limit
-    :long(runs) => is_keyed(runs)
-  }
-}
-
-spec fn DeadList.row(self) -> List<Piece> { @runs.row() }
-
-// Whether nothing has changed but the links of the list's blocks.
-internal spec fn relinks_within(list: DeadList, before: Arena, after: Arena) -> Bool {
-  only_relinks(before, after) and every block: Address {
-    list.copies(block, beginning) > 0 or link(after, block) == link(before, block)
-  }
-}
-
-// How many times the list has the block, in the runs with a key after `older`.
-internal spec fn DeadList.copies(self, block: Address, older: Stamp) -> Int {
-  opaque
-
-  claim result >= 0
-
-  copies(@row(), block, older)
-}
-
-internal spec fn DeadList.bytes_after(self, older: Stamp) -> Int {
-  opaque
-  bytes_after(@row(), older)
-}
-
-internal spec fn DeadList.is_sound(self, arena: Arena) -> Bool {
-  opaque
-
-  claim if result { @adds_up() }
-
-  is_sound_row(@row(), arena) and @runs.is_ordered() and @bytes == bytes_after(@row(), beginning)
-}
-
-// The part of being sound that a prediction needs.
-internal spec fn DeadList.adds_up(self) -> Bool {
-  opaque
-  @runs.is_ordered() and @bytes == @row().sum(piece => piece.bytes)
-}
-
-// Whether this is `list` with the pieces added.
-internal spec fn DeadList.has_gained(
-  self,
-  list: DeadList,
-  added: [Piece],
-  before: Arena,
-  after: Arena,
-) -> Bool {
-  @is_sound(after)
-    and relinks_within(self, before, after)
-    and (every older: Stamp {
-      @bytes_after(older) == list.bytes_after(older) + bytes_after(added, older)
-    })
-    and every block: Address {
-      every older: Stamp {
-        @copies(block, older) == list.copies(block, older) + copies(added, block, older)
-      }
-    }
-}
-
-// Whether this is `list` with the runs of `dead` that `stamp` sees, and the rest have been
-// released.
-internal spec fn DeadList.has_inherited(
-  self,
-  list: DeadList,
-  dead: DeadList,
-  stamp: Stamp,
-  before: Arena,
-  after: Arena,
-) -> Bool {
-  after.is_sound()
-    and @is_sound(after)
-    and after.used_bytes == before.used_bytes - dead.bytes_after(stamp)
-    and (every block: Address {
-      view(after, block)
-        == if dead.copies(block, stamp) > 0 { View {} } else { view(before, block) }
-    })
-    and (every block: Address {
-      list.copies(block, beginning) + dead.copies(block, beginning) > 0
-        or link(after, block) == link(before, block)
-    })
-    and every block: Address {
-      every older: Stamp {
-        @copies(block, older)
-          == list.copies(block, older)
-            + if dead.copies(block, stamp) > 0 { 0 } else { dead.copies(block, older) }
-      }
-    }
-}
-
 internal fn DeadList.new() -> DeadList {
   claim every arena: Arena { result.is_sound(arena) }
   claim every block: Address {

@@ -18,103 +18,10 @@ internal const beginning = Stamp(0)
 // The death stamp of a block that hasn't been freed. It's later than every snapshot.
 internal const not_yet = Stamp(u64.max_value())
 
-internal spec fn is_ascending(stamps: [Stamp]) -> Bool {
-  every j in 0..stamps.size {
-    every i in 0..j { stamps[i] < stamps[j] }
-  }
-}
-
 const birth_field = 0
 const death_field = word_size
 const next_dead_field = 2 * word_size
 internal const header_size = 3 * word_size
-
-// What's at an address, as claims see it. It has the defaults if no block is there.
-internal spec data View {
-  length: Int = 0,
-  birth: Stamp = beginning,
-  death: Stamp = beginning,
-  contents: List<u8> = [],
-}
-
-internal spec fn View.is_live(self) -> Bool { @length > 0 and @death == not_yet }
-internal spec fn View.is_held(self) -> Bool { @length > 0 and @death != not_yet }
-internal spec fn View.is_seen_by(self, snapshot: Stamp) -> Bool { @birth < snapshot < @death }
-
-internal spec fn view(arena: Arena, block: Address) -> View {
-  opaque
-
-  claim result.length >= 0, (result.length > 0) == arena.has(block)
-  claim result.length > 0 or result == View {}
-
-  if not arena.has(block) { return View {} }
-  View {
-    length: room_for(arena.size_of(block)),
-    birth: Stamp(arena.word(block + birth_field)),
-    death: Stamp(arena.word(block + death_field)),
-    contents: contents_of(arena, block),
-  }
-}
-
-spec fn contents_of(arena: Arena, block: Address) -> List<u8> {
-  opaque
-  range_list(block + header_size, block + arena.size_of(block)).map(at => arena.byte(at))
-}
-
-internal spec fn link(arena: Arena, block: Address) -> Int {
-  opaque
-  if arena.has(block) { Int(arena.word(block + next_dead_field)) } else { no_address }
-}
-
-internal spec fn is_untouched(before: Arena, after: Arena, block: Address) -> Bool {
-  view(after, block) == view(before, block) and link(after, block) == link(before, block)
-}
-
-internal spec fn changes_only(before: Arena, after: Arena, block: Address) -> Bool {
-  after.is_sound() and every other: Address { other == block or is_untouched(before, after, other) }
-}
-
-internal spec fn only_relinks(before: Arena, after: Arena) -> Bool {
-  after.is_sound()
-    and after.used_bytes == before.used_bytes
-    and every block: Address { view(after, block) == view(before, block) }
-}
-
-internal spec fn live_bytes(arena: Arena) -> Int {
-  opaque
-  range_list(0, arena.capacity).sum(block => live_length(arena, block))
-}
-
-internal spec fn held_bytes(arena: Arena) -> Int {
-  opaque
-  range_list(0, arena.capacity).sum(block => held_length(arena, block))
-}
-
-spec fn live_length(arena: Arena, at: Int) -> Int {
-  if Address.of(at) is some(block) and view(arena, block).is_live() {
-    view(arena, block).length
-  } else {
-    0
-  }
-}
-
-spec fn held_length(arena: Arena, at: Int) -> Int {
-  if Address.of(at) is some(block) and view(arena, block).is_held() {
-    view(arena, block).length
-  } else {
-    0
-  }
-}
-
-internal spec fn changes_only_contents(before: Arena, after: Arena, block: Address) -> Bool {
-  changes_only(before, after, block)
-    and view(after, block) == View { ..view(before, block), contents: view(after, block).contents }
-}
-
-// Whether no byte has changed outside a block's contents.
-internal spec fn only_writes(before: Arena, after: Arena, block: Address) -> Bool {
-  writes_bytes_within(before, after, block + header_size, block + before.size_of(block))
-}
 
 internal fn initialize(edit arena: Arena, block: Address, born: Stamp) {
   proved require arena.is_sound(), arena.has(block)

@@ -3,8 +3,8 @@
 pub module
 
 import ./arena { Address, Arena, chunk_length }
-import ./headers { Stamp, View, beginning, header_size, not_yet, view }
 import ./batch { Freed }
+import ./headers { Stamp, View, beginning, header_size, not_yet, view }
 import ./timeline { Position, SlotNumber, Timeline, is_latest, is_seen }
 
 part terms, proofs/snapheap

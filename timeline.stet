@@ -48,76 +48,6 @@ internal type Timeline {
   pub readonly taken: ProofOnly<Taken> = proof_only(Taken()),
 }
 
-// Each held block is in just one place: on the list of the newest snapshot that sees it, or in the
-// batch. No other block is in either.
-internal spec fn Timeline.is_sound(self, arena: Arena) -> Bool {
-  arena.is_sound()
-    and @has_sound_row()
-    and @has_sound_lists(arena)
-    and @has_sound_batch(arena)
-    and has_sound_blocks(@taken, arena)
-}
-
-internal spec fn is_seen(block: View, taken: Taken) -> Bool {
-  opaque
-  any stamp: Stamp { taken.has(stamp) and block.is_seen_by(stamp) }
-}
-
-// Whether a stamp is later than every snapshot, birth and death so far.
-internal spec fn is_latest(stamp: Stamp, taken: Taken, arena: Arena) -> Bool {
-  beginning < stamp < not_yet
-    and (every other: Stamp {
-      if taken.has(other) { other < stamp }
-    })
-    and every block: Address {
-      found = view(arena, block)
-      found.birth < stamp and (found.death < stamp or found.death == not_yet)
-    }
-}
-
-internal spec fn releases_only_unseen(before: Arena, after: Arena, taken: Taken) -> Bool {
-  every block: Address {
-    was = view(before, block)
-    view(after, block) == was
-      or (view(after, block) == View {} and was.is_held() and not is_seen(was, taken))
-  }
-}
-
-// Whether just the range's snapshots have gone, with the predicted bytes and no block that's
-// needed.
-internal spec fn was_range_dropped(
-  timeline: Timeline,
-  left: Taken,
-  oldest: Position,
-  newest: Position,
-  before: Arena,
-  after: Arena,
-) -> Bool {
-  after.used_bytes == before.used_bytes - timeline.predicted(oldest, newest)
-    and releases_only_unseen(before, after, left)
-    and every stamp: Stamp {
-      left.get(stamp)
-        == if timeline.stamp_at(oldest) <= stamp <= timeline.stamp_at(newest) {
-          none
-        } else {
-          timeline.taken.get(stamp)
-        }
-    }
-}
-
-// What `recoverable` returns, and `drop_range` releases.
-internal spec fn Timeline.predicted(self, oldest: Position, newest: Position) -> Int {
-  if not @is_range(oldest, newest) { return 0 }
-  @bytes_in(oldest, @entries[newest].newer, @stamp_at(@entries[oldest].older))
-}
-
-internal spec fn Timeline.has_sound_row(self) -> Bool {
-  @has_sound_links()
-    and @has_sound_slots()
-    and @has_back_links(origin)
-    and @is_stop(@entries.size - 1)
-}
-
 internal fn Timeline.new() -> Timeline {
   claim result.has_sound_row(), result.taken.is_empty()
   claim every arena: Arena {
@@ -128,10 +58,6 @@ internal fn Timeline.new() -> Timeline {
 
   first = Entry { slot: none, older: origin, newer: 1, dead: DeadList.new() }
   Timeline { entries: [first], stamps: [beginning] }
-}
-
-internal spec fn Timeline.is_range(self, oldest: Position, newest: Position) -> Bool {
-  origin < oldest <= newest and @is_stop(oldest) and @is_stop(newest)
 }
 
 // Returns none if the snapshot has been dropped.
@@ -241,6 +167,7 @@ internal fn Timeline.drop_range(edit self, edit arena: Arena, oldest: Position, 
   if @entries.size > 2 * @count() + 1 { @close_gaps() }
 }
 
+// Turns each snapshot of the range into a gap.
 inline fn Timeline.drop_each(
   edit self,
   edit arena: Arena,
@@ -307,7 +234,7 @@ inline fn Timeline.drop_one(edit self, edit arena: Arena, heir: Position, positi
   proof dropping_is_sound(old self, self, heir, position, old arena, arena)
 }
 
-// Turns that snapshot into a gap, and returns its list.
+// Turns the snapshot after `heir` into a gap, and returns its list.
 inline fn Timeline.vacate(edit self, heir: Position, position: Position) -> DeadList {
   proved require @has_sound_links(), @has_sound_slots(), @has_back_links(position)
   proved require @is_stop(heir) and @entries[heir].newer == position < @entries.size
@@ -424,6 +351,7 @@ fn Timeline.close_gaps(edit self) {
   proved require @has_sound_row()
   claim @has_sound_row(), keeps_lists(old self, self)
 
+  // The position that each snapshot came from.
   spec var sources: List<Int> = [origin]
   var last: Position = origin
   for position in 1..@entries.size {

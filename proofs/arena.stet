@@ -1,8 +1,62 @@
-// What makes an arena sound, and the lemmas that keep it so. None of this is compiled.
+// What makes an arena sound, and the lemmas that keep it so.
 
 part of arena
 
-// The chunks lie end to end, their tags are true, and the free lists lead only to free chunks.
+// The word at a multiple of `word_size`. Memory that hasn't been reached counts as zeros.
+internal spec fn Arena.word(self, at: Int) -> u64 { word_in(@memory, at) }
+
+internal spec fn Arena.byte(self, at: Int) -> u8 {
+  byte_of(@word(at - at.floor_mod(word_size)), at.floor_mod(word_size))
+}
+
+// Whether a chunk that's in use starts at this address.
+internal spec fn Arena.has(self, address: Int) -> Bool { is_start(@starts, address) }
+
+// The size of the body of a chunk that's in use.
+internal spec fn Arena.size_of(self, address: Int) -> Int { size_in(@tag_at(address)) }
+
+internal spec fn Arena.room_at(self, address: Int) -> Int {
+  if @has(address) { room_for(@size_of(address)) } else { 0 }
+}
+
+// Where that chunk's padding ends.
+internal spec fn Arena.end_of(self, address: Int) -> Int {
+  address + room_for(@size_of(address)) - word_size
+}
+
+// Whether a chunk that was in use still is, with the same body, or else it still isn't.
+internal spec fn keeps_chunk(before: Arena, after: Arena, address: Address) -> Bool {
+  if not before.has(address) { return not after.has(address) }
+  after.has(address)
+    and after.size_of(address) == before.size_of(address)
+    and every at in address..before.end_of(address) { after.word(at) == before.word(at) }
+}
+
+// Whether nothing has changed but the words from `start` up to `end`.
+internal spec fn writes_within(before: Arena, after: Arena, start: Int, end: Int) -> Bool {
+  identical(after, Arena { ..before, memory: after.memory })
+    and after.memory.size == before.memory.size
+    and every at: Int { start <= at < end or after.word(at) == before.word(at) }
+}
+
+internal spec fn Arena.bytes(self) -> List<u8> { @memory }
+
+internal spec fn writes_bytes_within(before: Arena, after: Arena, start: Int, end: Int) -> Bool {
+  identical(after, Arena { ..before, memory: after.memory })
+    and after.memory.size == before.memory.size
+    and every at, byte in before.memory { start <= at < end or after.memory[at] == byte }
+}
+
+internal spec fn Arena.is_one_free_stretch(self) -> Bool {
+  @used_bytes == 0 and @span(word_size) == @capacity
+}
+
+internal spec fn room_for(body_size: Int) -> Int {
+  (word_size + body_size + granule - 1) / granule * granule
+}
+
+// The chunks lie end to end, their tags and their total are true, and the free lists lead only to
+// free chunks.
 internal spec fn Arena.is_sound(self) -> Bool {
   opaque
   @is_laid_out() and @has_true_tags() and @has_sound_lists() and @used_bytes == @total_in_use()

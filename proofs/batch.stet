@@ -1,6 +1,56 @@
-// Lemmas about sorting a batch and cutting it into pieces.
+// What makes a batch sound, and lemmas about sorting it and cutting it into pieces.
 
 part of batch
+
+// How many times a block is among those that were born after `older`.
+internal spec fn copies(blocks: [Freed], block: Address, older: Stamp) -> Int {
+  opaque
+
+  claim result >= 0, blocks.size > 0 or result == 0
+
+  blocks.sum(freed => Int(freed.block == block and freed.birth > older))
+}
+
+internal spec fn bytes_after(blocks: [Freed], older: Stamp) -> Int {
+  blocks.sum(freed => if freed.birth > older { freed.length } else { 0 })
+}
+
+// Each block is there once, with its true length and birth.
+internal spec fn is_sound(blocks: [Freed], arena: Arena) -> Bool {
+  (every block: Address { copies(blocks, block, beginning) <= 1 }) and every freed in blocks {
+    freed.length > 0
+      and freed.birth > beginning
+      and view(arena, freed.block).length == freed.length
+      and view(arena, freed.block).birth == freed.birth
+      and link(arena, freed.block) == no_address
+  }
+}
+
+// Whether each block's key is after `older` just if its birth is.
+internal spec fn keys_follow_births(
+  blocks: [Freed],
+  positions: [Size],
+  stamps: [Stamp],
+  older: Stamp,
+) -> Bool {
+  opaque
+  positions.size == blocks.size and every at, freed in blocks {
+    stamps.get(positions[at]) is some(key) and (key > older) == (freed.birth > older)
+  }
+}
+
+internal spec fn has_same_blocks(row: [Piece], blocks: [Freed], older: Stamp) -> Bool {
+  pieces.bytes_after(row, older) == bytes_after(blocks, older) and every block: Address {
+    pieces.copies(row, block, older) == copies(blocks, block, older)
+  }
+}
+
+// Whether the last stamp that's before a birth is among the `span` that start at `at`.
+internal spec fn is_born_within(birth: Stamp, stamps: [Stamp], at: Size, span: Int) -> Bool {
+  0 < span <= stamps.size - at
+    and stamps[at] < birth
+    and (at + span == stamps.size or birth <= stamps[at + span])
+}
 
 spec fn all_differ(numbers: [Int]) -> Bool {
   every j in 0..numbers.size {

@@ -2,6 +2,69 @@
 
 part of timeline
 
+// Each held block is in just one place: on the list of the newest snapshot that sees it, or in the
+// batch. No other block is in either.
+internal spec fn Timeline.is_sound(self, arena: Arena) -> Bool {
+  arena.is_sound()
+    and @has_sound_row()
+    and @has_sound_lists(arena)
+    and @has_sound_batch(arena)
+    and has_sound_blocks(@taken, arena)
+}
+
+internal spec fn is_seen(block: View, taken: Taken) -> Bool {
+  opaque
+  any stamp: Stamp { taken.has(stamp) and block.is_seen_by(stamp) }
+}
+
+// Whether a stamp is later than every snapshot, birth and death so far.
+internal spec fn is_latest(stamp: Stamp, taken: Taken, arena: Arena) -> Bool {
+  beginning < stamp < not_yet
+    and (every other: Stamp {
+      if taken.has(other) { other < stamp }
+    })
+    and every block: Address {
+      found = view(arena, block)
+      found.birth < stamp and (found.death < stamp or found.death == not_yet)
+    }
+}
+
+internal spec fn releases_only_unseen(before: Arena, after: Arena, taken: Taken) -> Bool {
+  every block: Address {
+    was = view(before, block)
+    view(after, block) == was
+      or (view(after, block) == View {} and was.is_held() and not is_seen(was, taken))
+  }
+}
+
+// Whether just the range's snapshots have gone, with the predicted bytes and no block that's
+// needed.
+internal spec fn was_range_dropped(
+  timeline: Timeline,
+  left: Taken,
+  oldest: Position,
+  newest: Position,
+  before: Arena,
+  after: Arena,
+) -> Bool {
+  after.used_bytes == before.used_bytes - timeline.predicted(oldest, newest)
+    and releases_only_unseen(before, after, left)
+    and every stamp: Stamp {
+      left.get(stamp)
+        == if timeline.stamp_at(oldest) <= stamp <= timeline.stamp_at(newest) {
+          none
+        } else {
+          timeline.taken.get(stamp)
+        }
+    }
+}
+
+// What `recoverable` returns, and `drop_range` releases.
+internal spec fn Timeline.predicted(self, oldest: Position, newest: Position) -> Int {
+  if not @is_range(oldest, newest) { return 0 }
+  @bytes_in(oldest, @entries[newest].newer, @stamp_at(@entries[oldest].older))
+}
+
 // Whether a block was freed between two stamps, is still held, and isn't waiting in the batch.
 spec fn is_filed(block: Address, from: Stamp, to: Stamp, waiting: [Freed], arena: Arena) -> Bool {
   view(arena, block).is_held()

@@ -2,6 +2,17 @@
 
 part of timeline
 
+internal spec fn Timeline.has_sound_row(self) -> Bool {
+  @has_sound_links()
+    and @has_sound_slots()
+    and @has_back_links(origin)
+    and @is_stop(@entries.size - 1)
+}
+
+internal spec fn Timeline.is_range(self, oldest: Position, newest: Position) -> Bool {
+  origin < oldest <= newest and @is_stop(oldest) and @is_stop(newest)
+}
+
 // Whether there's a snapshot, or the origin, at a position.
 spec fn Timeline.is_stop(self, position: Int) -> Bool {
   0 <= position < @entries.size and (position == origin or @entries[position].slot is not none)

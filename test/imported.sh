@@ -1,0 +1,29 @@
+#!/bin/sh
+# A program that imports the package mustn't have to repeat its proofs, as it would if a `pub`
+# function had a `proved require`.
+set -e
+
+package=$(pwd)
+scratch=$(mktemp -d)
+trap 'rm -rf "$scratch"' EXIT
+
+stet new "$scratch/user" tool empty
+cd "$scratch/user"
+rm -f src/*.tests
+stet add "$package" local/snapheap
+cat > src/main.stet <<'END'
+import local/snapheap { Heap }
+
+fn main() {
+  var heap = Heap.new(1024)
+  block = heap.allocate("otter")
+  for edit byte in heap.writable(block) { byte ^= 32 }
+  reader = heap.snapshot()
+  heap.free(block)
+  Console.print(heap.read_at(reader, block).utf8_lossy())
+  Console.print("{heap.recoverable(reader, reader)} predicted, {heap.drop(reader)} released")
+}
+END
+
+report=$(stet prove 2>&1) || { echo "$report"; exit 1; }
+case "$report" in *Proved*) echo "$report"; exit 1 ;; esac

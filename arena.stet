@@ -57,7 +57,7 @@ internal fn chunk_length(body_size: Int) -> Int {
 
 // The capacity is rounded down to whole granules.
 internal fn Arena.new(capacity: Size) -> Arena {
-  claim result.is_sound() and result.used_bytes == 0
+  claim result.is_sound(), result.used_bytes == 0, result.capacity == capacity - capacity % granule
   claim every address: Address { not result.has(address) }
 
   var arena = Arena {

@@ -84,10 +84,15 @@ const last_stamp = not_yet - 2
 
 // Returns the bytes that a block of this size takes in a heap: its contents and a 32-byte header,
 // rounded up to a multiple of 16. Every count of bytes in this package is a sum of footprints.
-pub fn footprint(size: Size) -> Int { chunk_length(header_size + size) }
+pub fn footprint(size: Size) -> Int {
+  claim result % 16 == 0, size + 32 <= result < size + 48
+
+  chunk_length(header_size + size)
+}
 
 // Makes an empty heap. The capacity is in bytes, and is rounded down to a multiple of 16.
 pub fn Heap.new(capacity: Size) -> Heap {
+  claim result.free_bytes() == capacity - capacity % 16
   claim every block: Block { result.is_released(block) }
   claim every snapshot: Snapshot { not result.has_snapshot(snapshot) }
 

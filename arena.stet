@@ -92,13 +92,7 @@ internal inline fn Arena.allocate(edit self, body_size: Int) -> Address? {
 
   length = chunk_length(body_size)
   address = if @stocked_classes.first_exact_from(length / granule) is some(class) {
-    found = @pop(class)
-    proof size_classes.exact_class_has_one_length((old self).span(found))
-    prove (old self).span(found) == class * granule
-    spec taken = self
-    @split(found, class * granule, length)
-    proof splitting_cuts(old self, taken, self, found, length)
-    found
+    @cut_from_short_chunk(class, length)
   } else {
     try @cut_from_long_chunk(length)
   }
@@ -106,6 +100,7 @@ internal inline fn Arena.allocate(edit self, body_size: Int) -> Address? {
   prove was_cut(old self, self, address, length)
   spec cut = self
   @set_tag(address, u64(body_size) << flag_bits)
+  proof tag_in_use_is_true(body_size)
   @flip_start(address)
   @used_bytes += length
   @lengths = proof_only(@lengths.with_entry(address, length))
@@ -234,6 +229,20 @@ fn Arena.reach(edit self, end: Int) {
 
   @memory.grow_to(min(end.round_up(growth_step), @capacity + word_size), 0)
   @starts.grow_to(@memory.size.ceil_div(64 * granule), 0)
+}
+
+inline fn Arena.cut_from_short_chunk(edit self, class: SizeClass, length: Size) -> Address {
+  proved require @is_sound(), @stocked_classes.has(class), class < exact_classes
+  proved require 0 < length <= class * granule, length % granule == 0
+  claim was_cut(old self, self, result, length)
+
+  found = @pop(class)
+  proof size_classes.exact_class_has_one_length((old self).span(found))
+  prove (old self).span(found) == class * granule
+  spec taken = self
+  @split(found, class * granule, length)
+  proof splitting_cuts(old self, taken, self, found, length)
+  found
 }
 
 fn Arena.cut_from_long_chunk(edit self, length: Int) -> Address? {

@@ -322,6 +322,14 @@ spec fn was_rewritten(before: Arena, after: Arena, start: Int, end: Int) -> Bool
     }
 }
 
+proof fn tag_in_use_is_true(body_size: Int) {
+  spec tag = u64(u64(body_size) << flag_bits)
+
+  require 0 <= body_size < 1 << 56
+
+  claim size_in(tag) == body_size, not says_free(tag), not says_follows_free(tag)
+}
+
 proof fn tags_have_lengths(arena: Arena) {
   require arena.is_sound()
   claim every address: Int {

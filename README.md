@@ -78,11 +78,16 @@ blocks, which a drop follows side by side.
 | File | Its job |
 |-|-|
 | snapheap.stet | The public calls, and checking handles |
-| snapshots/timeline.stet | Which snapshot holds a freed block, and which one inherits it |
-| snapshots/batch.stet | The blocks freed most recently, and finding their runs |
-| snapshots/dead_list.stet, snapshots/pieces.stet | One snapshot's runs, and releasing them |
-| memory/headers.stet | A block's stamps and its link |
-| memory/arena.stet, memory/size_classes.stet | A TLSF allocator, which joins free neighbors |
+| timeline.stet | Which snapshot holds a freed block, and which one inherits it |
+| batch.stet | The blocks freed most recently, and finding their runs |
+| dead_list.stet, pieces.stet | One snapshot's runs, and releasing them |
+| headers.stet | A block's stamps and its link |
+| arena.stet, size_classes.stet | A TLSF allocator, which joins free neighbors |
+| proved.stet | The rules, as claims about any series of calls |
+| terms.stet | The words that the public calls' claims use |
+| proofs/ | Each module's invariants and lemmas |
+
+To read a file without its proofs, run `stet doc timeline.stet --code`.
 
 ## Speed
 Apart from copying the contents, `allocate` takes constant time, unless it has to search one free
@@ -120,21 +125,43 @@ These times are from [bench/main.stet](bench/main.stet), whose readers all leave
 | Make a heap of 1 MiB, and hold and release one block in it | 0.5 µs |
 
 ## What's proved, and what isn't
-**Proved,** for calls that don't panic:
+**Proved,** for any series of calls that return, down to the bytes in the heap's memory. The first
+five are in [proved.stet](proved.stet).
+- A snapshot reads each block that was live when it was taken, with the bytes that it had then, until
+  it's dropped.
+- A freed block is held exactly as long as a snapshot taken between its birth and its freeing
+  exists. So a snapshot never holds a block that was born after it.
+- Dropping a range returns what `recoverable` predicted. `free_bytes()` grows by that much, and
+  `held_bytes` falls by it.
+- A block that you haven't freed or written stays live, with the contents that you gave it. A write
+  changes no other block, and is refused just if the block isn't live or a snapshot sees it.
+- A released block or a dropped snapshot never comes back, so its handle is refused from then on.
+- `read` and `free` accept exactly the live blocks, and `read_at` those that the snapshot sees.
+  `snapshots()` lists exactly those that haven't been dropped, in order. `recoverable` and the drops
+  accept exactly the ranges between two of those that aren't backward.
 - A refused `allocate`, `allocate_zeroed`, `free`, `drop` or `drop_range` changes nothing.
-- `read` and `free` accept exactly the blocks that `state` calls live. That `state` is right is
-  only tested.
-- `drop_range` returns the amount by which `free_bytes()` grew.
+- An allocation takes its `footprint`, and `live_bytes()` and `held_bytes` are their blocks' totals.
+  With no live block and no snapshot, the heap is one free stretch.
 - A handle comes back the same from `to_bytes` and `from_bytes`. No input makes `from_bytes` panic.
-- A length in a higher size class is longer than every length in a lower one.
 
-**Only tested:** the three rules at the top of this page, that live blocks keep their contents, that
-old or invalid handles are refused, and that no room is lost. The main test compares every block,
-snapshot and range with a model whose snapshots are plain sets. Others drop four snapshots in every
-order, wreck the headers that a drop shouldn't read, and release two million blocks in one call.
-[tests/plain.tests](tests/plain.tests) checks where each block goes, and which allocations are
-refused, against a plain version of the heap. The tests also check that the snapshots' links, slots
-and totals agree.
+Those rest on a claim about every `Heap`: chunks don't overlap, each held block is in just one place
+among the dead lists and the batch, and each piece's links, bytes and key agree with its blocks.
 
-**Checked at run time:** every access stays inside the heap's memory, and only a chunk that's in use
-is released. A bug in the package that broke either would panic.
+**Only tested,** since the proofs stop here:
+- **That calls return,** and don't panic or loop forever.
+- **That an allocation is accepted whenever a free stretch is long enough,** and which refusal each
+  call gives. [tests/model.tests](tests/model.tests) compares the heap with a model whose snapshots
+  are plain sets, including full heaps, long lists and dropped handles.
+- **Where each block goes.** [tests/plain.tests](tests/plain.tests) compares that with a plain
+  version of the heap.
+- **Time and memory, including that a drop never walks the live heap.**
+  [tests/costs.tests](tests/costs.tests) limits the counted steps of seven loads to about twice what
+  they take, so a smaller slowdown would pass. Other tests wreck the headers that a drop shouldn't
+  read, limit the room for snapshots' records, and release two million blocks in one call.
+- That you read back what you wrote through `writable`, and sharing a heap among tasks.
+
+**Checked at run time:** every access stays inside the heap's memory, only a chunk that's in use is
+released, and the 64-bit clock doesn't run out. Breaking one of those would panic.
+
+Importing the package doesn't make your program repeat its proofs. A claim of your own on code that
+calls the heap may, which takes about a minute the first time.

@@ -99,3 +99,18 @@ test "allocating and reading don't search the free stretches or the snapshots" {
     }
   })
 }
+
+test "a full heap doesn't search the stretches that are just too short, again and again" {
+  (shorter, longer) = (992, 1000)
+  expect_cpu_under(30ms, () => {
+    var heap = Heap.new(count * (footprint(shorter) + footprint(0)) + count / 2 * 16)
+    blocks = List.filled_by(count, at => {
+      _ = heap.allocate("")  // This keeps the stretches apart.
+      heap.allocate_zeroed(if at < count / 2 { longer } else { shorter })
+    })
+
+    for block in blocks { heap.free(block) }
+    for _ in 0..count / 2 { expect heap.allocate_zeroed(longer) succeeds }
+    for _ in 0..count / 2 { expect heap.allocate_zeroed(longer) fails :full }
+  })
+}

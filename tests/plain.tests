@@ -168,6 +168,24 @@ test "a tight heap places and refuses blocks as the plain one does" (seed: u32) 
   }
 }
 
+// Most of the gaps are in one or two classes, so many blocks have to go behind a shorter gap.
+test "a full heap of long blocks of similar sizes places them as the plain one does" (seed: u32) {
+  var rng = random.new(seed)
+  least = rng.between(950, 4200)
+  spread = least / 24
+  var pair = Pair.new(60 * least)
+  while pair.allocate(least + rng.below(spread)) and pair.allocate(0) {}
+  for step in 0..400 {
+    if step % 100 < 20 or rng.chance(0.3) {
+      // Seldom freeing a short block keeps most gaps apart, but has some of them joined.
+      at = rng.below(pair.blocks.size)
+      if pair.blocks[at].1.place.length > least or rng.chance(0.1) { pair.free(at) }
+    } else {
+      pair.allocate(least + rng.below(spread))
+    }
+  }
+}
+
 test "a small change feed goes as it does in the plain heap" {
   reader_count = each(3, 40)
   var pair = Pair.new(1 << 20), rng = random.new(1)

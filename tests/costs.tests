@@ -1,5 +1,6 @@
 // Limits on the work that calls take. A test's CPU time is a count of calls and loop passes, so
 // it's the same on every machine. Each limit is about twice what its test takes, setup included.
+import random
 import snapheap { Block, Heap, Refusal, Snapshot, footprint }
 import tasks
 
@@ -112,5 +113,32 @@ test "a full heap doesn't search the stretches that are just too short, again an
     for block in blocks { heap.free(block) }
     for _ in 0..count / 2 { expect heap.allocate_zeroed(longer) succeeds }
     for _ in 0..count / 2 { expect heap.allocate_zeroed(longer) fails :full }
+  })
+}
+
+// The seed sets the blocks' sizes, from a few bytes to several KiB, and how much they differ. The
+// new blocks tend to be longer than the old ones, so the stretches that don't fit pile up.
+test "calls on a heap that's full of holes take few steps, whatever the blocks' sizes" (seed: u32) {
+  expect_cpu_under(40ms, () => {
+    var rng = random.new(seed)
+    least = rng.below(64 << rng.below(8))
+    spread = 16 << rng.below(6)
+    sizes = List.filled_by(count, _ => least + rng.below(spread))
+    var heap = Heap.new(sizes.sum(size => footprint(0) + footprint(size)))
+    var blocks = sizes.map(size => {
+      _ = heap.allocate("")  // This keeps the holes apart.
+      heap.allocate_zeroed(size)
+    })
+
+    var reader = heap.snapshot()
+    while blocks.pop() is some(block) { heap.free(block) }
+    for _ in 0..count {
+      heap.drop(replace(edit reader, heap.snapshot()))
+      if not blocks.is_empty() and rng.chance(0.2) {
+        heap.free(blocks.swap_remove(rng.below(blocks.size)))
+      }
+
+      blocks.push(heap.allocate_zeroed(least + rng.below(2 * spread)) catch :full { continue })
+    }
   })
 }

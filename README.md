@@ -58,7 +58,8 @@ and run it with `stet build demo/main.stet -o tmp/demo && tmp/demo`.
   don't treat one as a secret.
 - Some memory is outside the capacity: one bit for every 16 bytes, and a record for each snapshot
   and each piece of a run (see below). That's why a full heap can still take snapshots, free and
-  drop. The room for snapshots' records is reused, and isn't given back while the heap lasts.
+  drop. A heap that gets nearly full also keeps records of its free stretches of 1 KiB or more. The
+  room for records is reused, and may not be given back while the heap lasts.
 - The capacity is reserved at once, and takes real memory as blocks first reach it, 2 MiB at a time
   where there are huge pages. A capacity that the machine can't supply stops the program, as any
   such allocation does.
@@ -83,6 +84,7 @@ blocks, which a drop follows side by side.
 | dead_list.stet, pieces.stet | One snapshot's runs, and releasing them |
 | headers.stet | A block's stamps and its link |
 | arena.stet, size_classes.stet | A TLSF allocator, which joins free neighbors |
+| fit_index.stet | Finding a free stretch that just fits, in a nearly full heap |
 | proved.stet | The rules, as claims about any series of calls |
 | terms.stet | The words that the public calls' claims use |
 | proofs/ | Each module's invariants and lemmas |
@@ -90,13 +92,17 @@ blocks, which a drop follows side by side.
 To read a file without its proofs, run `stet doc timeline.stet --code`.
 
 ## Speed
-Apart from copying the contents, `allocate` takes constant time, unless it has to search one free
-list to avoid `:full`. `read` and `read_at` take constant time. A freed block that's held costs one
-binary search among the snapshots, which is made with the rest of its batch. A drop takes a step for
-each block that it releases. Merging its list takes a few hundred steps at most, or if a list is
-long, a search for each run of the shorter one. Once half of the snapshots have gone, one drop also
-takes a step for each of them. `recoverable` reads no block. For each snapshot in the range it takes
-up to 128 steps, or if the list is long, a search and a step for each run that it counts.
+Apart from copying the contents, `allocate` takes constant time. The exception is a block of about
+1 KiB or more, when no free stretch is over 3% longer than it. Then the stretches of about its
+length are searched through an index. One call may have to add all of them to that, but each is
+added only once, and costs one search to remove when it's used or joined to a neighbor.
+
+`read` and `read_at` take constant time. A freed block that's held costs one binary search among the
+snapshots, which is made with the rest of its batch. A drop takes a step for each block that it
+releases. Merging its list takes a few hundred steps at most, or if a list is long, a search for
+each run of the shorter one. Once half of the snapshots have gone, one drop also takes a step for
+each of them. `recoverable` reads no block. For each snapshot in the range it takes up to 128 steps,
+or if the list is long, a search and a step for each run that it counts.
 
 [bench/change_feed.stet](bench/change_feed.stet) makes ten million edits to a million entries, with
 a new reader every 50 edits, one ancient reader, a prediction before each drop and an operator who
@@ -139,7 +145,8 @@ five are in [proved.stet](proved.stet).
 - `read` and `free` accept exactly the live blocks, and `read_at` those that the snapshot sees.
   `snapshots()` lists exactly those that haven't been dropped, in order. `recoverable` and the drops
   accept exactly the ranges between two of those that aren't backward.
-- A refused `allocate`, `allocate_zeroed`, `free`, `drop` or `drop_range` changes nothing.
+- A refused `allocate`, `allocate_zeroed`, `free`, `drop` or `drop_range` changes nothing, except
+  that an allocation may add to the index of free stretches.
 - An allocation takes its `footprint`, and `live_bytes()` and `held_bytes` are their blocks' totals.
   With no live block and no snapshot, the heap is one free stretch.
 - A handle comes back the same from `to_bytes` and `from_bytes`. No input makes `from_bytes` panic.
@@ -152,10 +159,10 @@ among the dead lists and the batch, and each piece's links, bytes and key agree 
 - **That an allocation is accepted whenever a free stretch is long enough,** and which refusal each
   call gives. [tests/model.tests](tests/model.tests) compares the heap with a model whose snapshots
   are plain sets, including full heaps, long lists and dropped handles.
-- **Where each block goes.** [tests/plain.tests](tests/plain.tests) compares that with a plain
-  version of the heap.
+- **Where each block goes,** and that the index makes no difference to that.
+  [tests/plain.tests](tests/plain.tests) compares it with a plain version of the heap.
 - **Time and memory, including that a drop never walks the live heap.**
-  [tests/costs.tests](tests/costs.tests) limits the counted steps of seven loads to about twice what
+  [tests/costs.tests](tests/costs.tests) limits the counted steps of nine loads to about twice what
   they take, so a smaller slowdown would pass. Other tests wreck the headers that a drop shouldn't
   read, limit the room for snapshots' records, and release two million blocks in one call.
 - That you read back what you wrote through `writable`, and sharing a heap among tasks.

@@ -10,6 +10,7 @@
 // One of a single granule has no room for links, so it's on no list, and waits for a neighbor to be
 // released. Handing it out as extra padding would make a chunk's length depend on where it landed.
 
+import ./fit_index { FitIndex }
 import ./size_classes { ClassSet, SizeClass, class_of, exact_classes, granule }
 
 part proofs/arena
@@ -41,6 +42,9 @@ internal type Arena {
   memory: List<u8> = [],
   free_lists: List<Address>,
   stocked_classes: ClassSet,
+  // The listed chunks that a search has come across. Lists only grow at the front, so each list
+  // ends with those that are in here.
+  searched: FitIndex,
   // A bit for each granule where a chunk in use starts. This is kept outside `memory`, because a
   // body can hold any bytes, including ones that look like a tag.
   starts: List<u64> = [],
@@ -64,6 +68,7 @@ internal fn Arena.new(capacity: Size) -> Arena {
     capacity: capacity / granule * granule,
     free_lists: List.filled(class_of(capacity) + 1, no_address),
     stocked_classes: ClassSet.new(),
+    searched: FitIndex.new(),
   }
 
   // A list that's reserved and then grown gets huge pages, and one that starts as zeros doesn't.
@@ -80,7 +85,7 @@ internal inline fn Arena.allocate(edit self, body_size: Int) -> Address? {
   require chunk_length(body_size) >= shortest_listed
   proved require @is_sound()
   claim @is_sound()
-  claim if result is none { identical(self, old self) }
+  claim if result is none { only_indexes(old self, self) }
   claim if result is some(made) {
     @has(made)
       and not (old self).has(made)
@@ -250,7 +255,7 @@ fn Arena.cut_from_long_chunk(edit self, length: Int) -> Address? {
   claim if result is some(found) {
     was_cut(old self, self, found, length)
   } else {
-    identical(self, old self)
+    only_indexes(old self, self) and @is_sound()
   }
 
   if length > @capacity - @used_bytes { return none }
@@ -266,36 +271,58 @@ fn Arena.cut_from_long_chunk(edit self, length: Int) -> Address? {
 }
 
 // Any chunk of a higher class is long enough, but only some in the length's own class are. So that
-// list is searched past its first chunk only when the alternative is to fail.
+// list is searched past its first chunk only when the alternative is to fail. A heap can stay that
+// full, so the search goes through an index, and no chunk is walked past twice.
 inline fn Arena.take_long_chunk(edit self, length: Size) -> Address? {
-  proved require @is_sound()
+  proved require @is_sound(), length % granule == 0
   claim if result is some(found) {
     was_taken(old self, self, found) and (old self).span(found) >= length
   } else {
-    identical(self, old self)
+    only_indexes(old self, self) and @is_sound()
   }
 
   proof tags_have_lengths(self)
   class = class_of(length)
-  var address = @free_lists[class]
-  if address != no_address and @length(address) >= length { return @pop(class) }
+  first = @free_lists[class]
+  if first != no_address and @length(first) >= length { return @pop(class) }
   if @stocked_classes.first_above(class) is some(higher) {
     proof size_classes.higher_class_is_longer(length, @span(@head(higher)))
     return @pop(higher)
   }
 
-  while address != no_address {
-    invariant address == no_address or @is_listed(address)
+  if first == no_address { return none }
+  proof size_classes.exact_class_has_one_length(length)
+  proof size_classes.exact_class_has_one_length(@span(first))
+  @index_list(class)
+  address = try @searched.latest_from(length)
+  proof tags_have_lengths(self)
+  @unlist(address, @length(address))
+  address
+}
 
-    if @length(address) >= length {
-      @unlist(address, @length(address))
-      return address
-    }
+// Adds the chunks that a list has gained since it was last searched, oldest first.
+fn Arena.index_list(edit self, class: SizeClass) {
+  proved require @is_sound(), class >= exact_classes
+  claim @is_sound(), only_indexes(old self, self)
 
+  proof tags_have_lengths(self)
+  var gained = List<Address>(), address = @free_lists[class]
+  while address != no_address and not @searched.has(address) {
+    invariant address == no_address or (@is_listed(address) and @class_at(address) == class)
+    invariant every each in gained { @is_listed(each) and @class_at(each) == class }
+
+    proof unfold @is_linked_forward(address)
+    gained.push(address)
     address = Address(@load(address + next_field))
   }
 
-  none
+  for each in reverse gained {
+    invariant only_indexes(old self, self), @has_sound_index()
+
+    @searched.add(each, @length(each))
+  }
+
+  proof indexing_is_sound(old self, self)
 }
 
 // Keeps the start of a free chunk that's on no list, and gives back the rest.
@@ -363,6 +390,7 @@ inline fn Arena.pop(edit self, class: SizeClass) -> Address {
 
   address = @free_lists[class]
   @lengths = proof_only(@lengths.without(address))
+  if class >= exact_classes { @searched.remove(address) }
   next = Address(@load(address + next_field))
   @free_lists[class] = next
   if next == no_address { @stocked_classes.remove(class) } else { @memory.prefetch(next) }
@@ -389,6 +417,7 @@ inline fn Arena.unlist(edit self, address: Address, length: Size) {
     return
   }
 
+  if class >= exact_classes { @searched.remove(address) }
   proof unfold @is_linked_forward(address)
   next = Address(@load(address + next_field))
   previous = Address(@load(address + previous_field))

@@ -107,7 +107,7 @@ pub fn Heap.free_bytes(self) -> Size { @arena.capacity - @arena.used_bytes }
 
 // Makes a block that has a copy of `contents`.
 pub fn Heap.allocate(edit self, contents: [u8]) -> Block fails Refusal {
-  claim if fails { identical(self, old self) }
+  claim if fails { changes_nothing(old self, self) }
   claim if succeeds {
     was_born(old self, self, result) and @contents_of(result) == contents
   }
@@ -130,7 +130,7 @@ pub fn Heap.allocate(edit self, contents: [u8]) -> Block fails Refusal {
 
 // Makes a block of zeros, for the caller to fill through `writable`.
 pub fn Heap.allocate_zeroed(edit self, size: Size) -> Block fails Refusal {
-  claim if fails { identical(self, old self) }
+  claim if fails { changes_nothing(old self, self) }
   claim if succeeds {
     was_born(old self, self, result) and @contents_of(result) == repeated_byte(0, size)
   }
@@ -329,7 +329,7 @@ fn tick(edit clock: Stamp) -> Stamp {
 
 // Makes a block whose contents are whatever was in that memory before.
 fn Heap.reserve(edit self, size: Size) -> Block fails Refusal {
-  claim if fails { identical(self, old self) }
+  claim if fails { changes_nothing(old self, self) }
   claim if succeeds {
     was_born(old self, self, result) and @arena.size_of(result.address) == header_size + size
   }
@@ -337,7 +337,11 @@ fn Heap.reserve(edit self, size: Size) -> Block fails Refusal {
   claim if succeeds { @arena.used_bytes == old @arena.used_bytes + footprint(size) }
 
   proof unfold is_sound(@timeline, @arena, @clock, @held_bytes)
-  address = @arena.allocate(header_size + size) else fail :full
+  address = @arena.allocate(header_size + size) else {
+    proof refusing_is_sound(@timeline, old @arena, @arena, @clock, @held_bytes)
+    fail :full
+  }
+
   prove every other: Address {
     other == address or headers.is_untouched(old @arena, @arena, other)
   } by {

@@ -36,6 +36,14 @@ pub spec fn keeps(before: Heap, after: Heap, block: Block) -> Bool {
   after.find(block) == before.find(block)
 }
 
+// Whether the heap is the same, but for an index of its free stretches that a search may add to.
+pub spec fn changes_nothing(before: Heap, after: Heap) -> Bool {
+  identical(after.timeline, before.timeline)
+    and (after.clock, after.held_bytes) == (before.clock, before.held_bytes)
+    and arena.only_indexes(before.arena, after.arena)
+    and every block: Block { keeps(before, after, block) }
+}
+
 pub spec fn changes_only(before: Heap, after: Heap, block: Block) -> Bool {
   (every other: Block { other == block or keeps(before, after, other) })
     and every snapshot: Snapshot {

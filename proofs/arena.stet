@@ -39,6 +39,11 @@ internal spec fn writes_within(before: Arena, after: Arena, start: Int, end: Int
     and every at: Int { start <= at < end or after.word(at) == before.word(at) }
 }
 
+// Whether nothing has changed but the index that speeds up a search.
+internal spec fn only_indexes(before: Arena, after: Arena) -> Bool {
+  identical(after, Arena { ..before, searched: after.searched })
+}
+
 internal spec fn Arena.bytes(self) -> List<u8> { @memory }
 
 internal spec fn writes_bytes_within(before: Arena, after: Arena, start: Int, end: Int) -> Bool {
@@ -209,8 +214,17 @@ spec fn Arena.is_linked_backward(self, address: Int) -> Bool {
       and @next_free(previous) == address)
 }
 
+spec fn Arena.has_sound_index(self) -> Bool {
+  every address: Address {
+    if @searched.length_of(address) is some(length) {
+      @is_listed(address) and @span(address) == length and @class_at(address) >= exact_classes
+    }
+  }
+}
+
 spec fn Arena.has_sound_lists(self) -> Bool {
-  (every class: SizeClass { @stocked_classes.has(class) == (@head(class) != no_address) })
+  @has_sound_index()
+    and (every class: SizeClass { @stocked_classes.has(class) == (@head(class) != no_address) })
     and (every class: SizeClass {
       @head(class) == no_address or (@is_listed(@head(class)) and @class_at(@head(class)) == class)
     })
@@ -338,7 +352,8 @@ proof fn tags_have_lengths(arena: Arena) {
 }
 
 proof fn lists_stay_sound(before: Arena, after: Arena) {
-  require before.has_sound_lists()
+  require before.has_sound_lists(),
+    identical(after.searched, before.searched) or after.has_sound_index()
   require after.free_lists == before.free_lists,
     identical(after.stocked_classes, before.stocked_classes)
   require every address: Int { after.is_listed(address) == before.is_listed(address) }
@@ -351,6 +366,19 @@ proof fn lists_stay_sound(before: Arena, after: Arena) {
   }
 
   claim after.has_sound_lists()
+}
+
+proof fn indexing_is_sound(before: Arena, after: Arena) {
+  require before.is_sound(), only_indexes(before, after), after.has_sound_index()
+  claim after.is_sound()
+
+  lists_stay_sound(before, after)
+  sum_same(range_list(0, before.capacity), at => before.used_at(at), at => after.used_at(at))
+  prove every other: Int {
+    if after.span(other) > 0 { after.is_tagged_truly(other) }
+  } by {
+    unfold before.is_tagged_truly(other)
+  }
 }
 
 proof fn adding_is_laid_out(before: Arena, after: Arena, address: Int, length: Int) {
@@ -373,6 +401,7 @@ proof fn pushing_is_sound(before: Arena, after: Arena, address: Address, class: 
     after.class_at(address) == class
   require every other: Int { other == address or after.span(other) == before.span(other) }
   require after.starts == before.starts, after.next_free(address) == next
+  require identical(after.searched, before.searched)
   require every other: SizeClass {
     after.head(other) == if other == class { address } else { before.head(other) }
   }
@@ -411,7 +440,7 @@ proof fn pushing_is_sound(before: Arena, after: Arena, address: Address, class: 
 proof fn popping_is_sound(before: Arena, after: Arena, class: SizeClass) {
   spec address = before.head(class)
 
-  require before.has_sound_lists(), address != no_address
+  require before.has_sound_lists(), address != no_address, after.has_sound_index()
   require every other: Int {
     after.span(other) == if other == address { 0 } else { before.span(other) }
   }
@@ -448,6 +477,7 @@ proof fn unlinking_is_sound(before: Arena, after: Arena, address: Address) {
   require before.has_sound_lists(),
     before.is_listed(address),
     before.head(before.class_at(address)) != address
+  require after.has_sound_index()
   require every other: Int {
     after.span(other) == if other == address { 0 } else { before.span(other) }
   }
@@ -602,6 +632,7 @@ proof fn allocating_is_sound(
   require after.capacity == cut.capacity,
     after.free_lists == cut.free_lists,
     identical(after.stocked_classes, cut.stocked_classes)
+  require identical(after.searched, cut.searched)
   require after.memory.size == cut.memory.size, after.used_bytes == before.used_bytes + length
   require room_for(after.size_of(address)) == length, length >= shortest_listed
   require not says_free(after.tag_at(address)), not says_follows_free(after.tag_at(address))
@@ -633,6 +664,7 @@ proof fn opening_is_sound(before: Arena, after: Arena, address: Address) {
   }
 
   require after.memory == before.memory, after.capacity == before.capacity
+  require identical(after.searched, before.searched)
   require after.free_lists == before.free_lists,
     identical(after.stocked_classes, before.stocked_classes)
 

@@ -31,6 +31,26 @@ proof fn writing_is_sound(
   headers.live_bytes_stay(before, after)
 }
 
+proof fn refusing_is_sound(
+  row: Timeline,
+  before: Arena,
+  after: Arena,
+  clock: Stamp,
+  held_bytes: Size,
+) {
+  require is_sound(row, before, clock, held_bytes), after.is_sound()
+  require arena.only_indexes(before, after)
+  claim is_sound(row, after, clock, held_bytes)
+  claim every block: Address { headers.is_untouched(before, after, block) }
+
+  prove every block: Address { headers.is_untouched(before, after, block) } by {
+    headers.kept_chunk_is_untouched(before, after, block)
+  }
+
+  timeline.live_change_is_sound(row, before, after, arena.no_address)
+  headers.live_bytes_stay(before, after)
+}
+
 // The words for callers say the same as the timeline's.
 proof fn needed_is_seen(heap: Heap) {
   claim every block: Block {

@@ -139,14 +139,14 @@ five are in [proved.stet](proved.stet).
   exists. So a snapshot never holds a block that was born after it.
 - Dropping a range returns what `recoverable` predicted. `free_bytes()` grows by that much, and
   `held_bytes` falls by it.
-- A block that you haven't freed or written stays live, with the contents that you gave it. A write
-  changes no other block, and is refused just if the block isn't live or a snapshot sees it.
+- A block that you haven't freed or written stays live, with the contents that you gave it.
+  `writable` lends those contents, and you read back what you wrote. A write changes no other block,
+  and is refused just if the block isn't live or a snapshot sees it.
 - A released block or a dropped snapshot never comes back, so its handle is refused from then on.
 - `read` and `free` accept exactly the live blocks, and `read_at` those that the snapshot sees.
   `snapshots()` lists exactly those that haven't been dropped, in order. `recoverable` and the drops
   accept exactly the ranges between two of those that aren't backward.
-- A refused `allocate`, `allocate_zeroed`, `free`, `drop` or `drop_range` changes nothing, except
-  that an allocation may add to the index of free stretches.
+- A refused call changes nothing, except that an allocation may add to the index of free stretches.
 - An allocation takes its `footprint`, and `live_bytes()` and `held_bytes` are their blocks' totals.
   With no live block and no snapshot, the heap is one free stretch.
 - A handle comes back the same from `to_bytes` and `from_bytes`. No input makes `from_bytes` panic.
@@ -165,7 +165,7 @@ among the dead lists and the batch, and each piece's links, bytes and key agree 
   [tests/costs.tests](tests/costs.tests) limits the counted steps of nine loads to about twice what
   they take, so a smaller slowdown would pass. Other tests wreck the headers that a drop shouldn't
   read, limit the room for snapshots' records, and release two million blocks in one call.
-- That you read back what you wrote through `writable`, and sharing a heap among tasks.
+- Sharing a heap among tasks.
 
 **Checked at run time:** every access stays inside the heap's memory, only a chunk that's in use is
 released, and the 64-bit clock doesn't run out. Breaking one of those would panic.

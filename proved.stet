@@ -1,6 +1,6 @@
 // The package's rules, proved for any series of calls. Users can't import this file, and nothing
 // runs it. The claims here use the real calls wherever they can, and not the proofs' own terms.
-import ./snapheap { Block, Heap, Refusal, Snapshot, can_follow, keeps }
+import ./snapheap { Block, Heap, Refusal, Snapshot, can_follow, changes_only, keeps }
 
 pub type Call =
   | allocate(List<u8>)
@@ -68,6 +68,27 @@ pub fn a_live_block_is_left_alone(edit heap: Heap, contents: [u8], calls: [Call]
 
   seen = heap.read(block) catch _ { return false }
   seen == contents
+}
+
+// `writable` lends a place, so it can't have claims of its own. It lends all of a block's contents,
+// and is refused just if the block isn't live or a snapshot sees it.
+pub fn a_write_lands_in_its_block(edit heap: Heap, block: Block, contents: [u8]) fails Refusal {
+  claim succeeds == ((old heap).is_live(block) and not (old heap).is_needed(block))
+  claim if fails { identical(heap, old heap) }
+  claim if succeeds { heap.is_live(block) and heap.contents_of(block) == contents }
+  claim changes_only(old heap, heap, block)
+
+  heap.writable(block).copy_from(contents)
+  proof snapheap.contents_follow_header(heap, block)
+}
+
+// Asking to write changes nothing by itself, and shows the bytes that are there.
+pub fn writable_lends_the_contents(edit heap: Heap, block: Block) -> List<u8> fails Refusal {
+  claim identical(heap, old heap)
+  claim if succeeds { result == heap.contents_of(block) }
+
+  proof snapheap.contents_follow_header(heap, block)
+  copy heap.writable(block)
 }
 
 pub fn a_released_block_never_returns(

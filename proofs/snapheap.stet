@@ -72,6 +72,18 @@ pub proof fn held_blocks_are_needed(heap: Heap) {
   needed_is_seen(heap)
 }
 
+// A live block's contents are the bytes that follow its header.
+pub proof fn contents_follow_header(heap: Heap, block: Block) {
+  spec (start, end) =
+    (block.address + header_size, block.address + heap.arena.size_of(block.address))
+
+  claim if heap.is_live(block) and start <= end <= heap.arena.bytes().size {
+    heap.contents_of(block) == heap.arena.bytes()[start..end]
+  }
+
+  if heap.is_live(block) { headers.contents_are_in_memory(heap.arena, block.address) }
+}
+
 // Each count is the sum of its blocks' lengths.
 pub proof fn byte_counts_are_true(heap: Heap) {
   claim heap.held_bytes == headers.held_bytes(heap.arena)

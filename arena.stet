@@ -252,6 +252,7 @@ inline fn Arena.cut_from_short_chunk(edit self, class: SizeClass, length: Size) 
 
 fn Arena.cut_from_long_chunk(edit self, length: Int) -> Address? {
   proved require @is_sound(), length >= shortest_listed and length % granule == 0
+  claim every other: Int { @has(other) == (old self).has(other) }
   claim if result is some(found) {
     was_cut(old self, self, found, length)
   } else {
@@ -295,7 +296,6 @@ inline fn Arena.take_long_chunk(edit self, length: Size) -> Address? {
   proof size_classes.exact_class_has_one_length(@span(first))
   @index_list(class)
   address = try @searched.latest_from(length)
-  proof tags_have_lengths(self)
   @unlist(address, @length(address))
   address
 }
@@ -311,17 +311,11 @@ fn Arena.index_list(edit self, class: SizeClass) {
     invariant address == no_address or (@is_listed(address) and @class_at(address) == class)
     invariant every each in gained { @is_listed(each) and @class_at(each) == class }
 
-    proof unfold @is_linked_forward(address)
     gained.push(address)
     address = Address(@load(address + next_field))
   }
 
-  for each in reverse gained {
-    invariant only_indexes(old self, self), @has_sound_index()
-
-    @searched.add(each, @length(each))
-  }
-
+  for each in reverse gained { @searched.add(each, @length(each)) }
   proof indexing_is_sound(old self, self)
 }
 

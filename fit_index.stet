@@ -66,8 +66,6 @@ internal fn FitIndex.latest_from(self, length: Size) -> Size? {
       @length_of(entry.value) is some(room) and room >= length
     }
 
-    invariant if latest is some(found) { @length_of(found) is some(room) and room >= length }
-
     (room, order) = first.key
     if order < latest_order { (latest, latest_order) = (first.value, order) }
     rest = rest.greater_than((room, 0))

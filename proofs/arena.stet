@@ -373,11 +373,8 @@ proof fn indexing_is_sound(before: Arena, after: Arena) {
   claim after.is_sound()
 
   lists_stay_sound(before, after)
-  sum_same(range_list(0, before.capacity), at => before.used_at(at), at => after.used_at(at))
   prove every other: Int {
     if after.span(other) > 0 { after.is_tagged_truly(other) }
-  } by {
-    unfold before.is_tagged_truly(other)
   }
 }
 
@@ -514,8 +511,6 @@ proof fn unlinking_is_sound(before: Arena, after: Arena, address: Address) {
 
   prove every other: Int {
     if after.is_listed(other) { after.is_linked_backward(other) }
-  } by {
-    unfold before.is_linked_backward(other)
   }
 }
 
@@ -547,7 +542,6 @@ proof fn splitting_cuts(before: Arena, taken: Arena, after: Arena, address: Addr
 
   claim was_cut(before, after, address, length)
 
-  unfold before.is_tagged_truly(address)
   opening_keeps_tag(before, taken, end)
   prove if address + length < end { after.tag_at(end) == taken.tag_at(end) }
 
@@ -567,7 +561,6 @@ proof fn other_chunk_is_kept(before: Arena, after: Arena, start: Int, end: Int, 
 
   prove address == end or after.length_before(address) == before.length_before(address)
   unfold before.is_tagged_truly(address)
-  unfold after.is_tagged_truly(address)
 }
 
 proof fn rewriting_is_sound(before: Arena, after: Arena, start: Int, end: Int) {

@@ -140,11 +140,8 @@ proof fn later_entries_add_up(runs: SortedMap<Stamp, Piece>, older: Stamp) {
   claim later.sum(entry => entry.value.bytes) == bytes_after(row_of(runs), older)
 
   kept = sorted.count_up_to(runs.entries(), older)
-  row = row_of(runs)
   prove later == runs.entries()[kept..]
   sorted.ranges_split_at_key(runs.entries(), sorted.WrappedKey { key: older })
-  prove sorted.entries_up_to(runs.entries(), older) == runs.entries()[..kept]
-  prove bytes_after(row[kept..], older) == later.sum(entry => entry.value.bytes)
 }
 
 // A row in order is cut where its keys pass `older`.

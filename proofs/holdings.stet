@@ -427,7 +427,6 @@ proof fn pushing_is_sound(before: Timeline, after: Timeline, arena: Arena, stamp
 
   newest = before.stamps[size - 1]
   stops_are_taken(before)
-  unfold has_sound_blocks(before.taken, arena)
   prove every block: Address {
     if view(arena, block).is_held() {
       view(arena, block).birth < newest and is_seen(view(arena, block), after.taken)
@@ -605,12 +604,11 @@ proof fn unseen_blocks_go(
   claim has_sound_blocks(taken.without(dropped), now),
     releases_only_unseen(was, now, taken.without(dropped))
 
-  unfold has_sound_blocks(taken, was)
-
   // If the dropped snapshot saw a block that stays, then so does one of its neighbors.
   prove every block: Address {
     if view(now, block).is_held() { is_seen(view(now, block), taken.without(dropped)) }
   } by {
+    // Those are the snapshots just before and just after it.
     found = view(was, block)
     prove if found.is_seen_by(dropped) {
       (taken.without(dropped).has(older) and found.is_seen_by(older))

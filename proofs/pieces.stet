@@ -133,8 +133,6 @@ internal proof fn piece_stays_sound(piece: Piece, before: Arena, after: Arena) {
 
   claim piece.is_sound(after)
 
-  prove every block in piece.blocks { is_untouched(before, after, block) }
-
   sum_same(piece.blocks, block => view(before, block).length, block => view(after, block).length)
 }
 

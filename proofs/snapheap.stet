@@ -43,12 +43,7 @@ proof fn refusing_is_sound(
   claim is_sound(row, after, clock, held_bytes)
   claim every block: Address { headers.is_untouched(before, after, block) }
 
-  prove every block: Address { headers.is_untouched(before, after, block) } by {
-    headers.kept_chunk_is_untouched(before, after, block)
-  }
-
   timeline.live_change_is_sound(row, before, after, arena.no_address)
-  headers.live_bytes_stay(before, after)
 }
 
 // The words for callers say the same as the timeline's.

@@ -96,7 +96,12 @@ pub fn Heap.new(capacity: Size) -> Heap {
   claim every block: Block { result.is_released(block) }
   claim every snapshot: Snapshot { not result.has_snapshot(snapshot) }
 
-  Heap { arena: Arena.new(capacity), timeline: Timeline.new() }
+  memory = Arena.new(capacity)
+  row = Timeline.new()
+
+  // Without this step, a program with a claim of its own can fail to repeat the proof.
+  proof empty_heap_is_sound(row, memory)
+  Heap { arena: memory, timeline: row }
 }
 
 // The bytes of the blocks that haven't been freed.

@@ -163,6 +163,14 @@ internal proof fn live_bytes_follow_one_block(before: Arena, after: Arena, block
   )
 }
 
+internal proof fn no_blocks_have_no_bytes(memory: Arena) {
+  require every block: Address { view(memory, block) == View {} }
+  claim live_bytes(memory) == 0
+
+  // This spares an importer a long search.
+  prove every at: Int { live_length(memory, at) == 0 }
+}
+
 internal proof fn live_bytes_stay(before: Arena, after: Arena) {
   require after.capacity == before.capacity
   require every block: Address { live_length(after, block) == live_length(before, block) }

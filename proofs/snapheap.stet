@@ -10,6 +10,17 @@ spec fn is_sound(row: Timeline, memory: Arena, clock: Stamp, held_bytes: Size) -
     and memory.used_bytes - held_bytes == headers.live_bytes(memory)
 }
 
+proof fn empty_heap_is_sound(row: Timeline, memory: Arena) {
+  require row.is_sound(memory), row.taken.is_empty(), memory.used_bytes == 0
+  require every block: Address { not memory.has(block) }
+  claim is_sound(row, memory, beginning, 0)
+
+  // These spare an importer a long search.
+  prove every block: Address { view(memory, block) == View {} }
+
+  headers.no_blocks_have_no_bytes(memory)
+}
+
 // Whatever is written in a live block, the heap stays sound.
 proof fn writing_is_sound(
   row: Timeline,

@@ -27,3 +27,23 @@ END
 
 report=$(stet prove 2>&1) || { echo "$report"; exit 1; }
 case "$report" in *Proved*) echo "$report"; exit 1 ;; esac
+
+# A claim of the user's own does repeat some of them, and proofs/found isn't there to help.
+cat > src/main.stet <<'END'
+import local/snapheap { Heap }
+
+fn reads_back(edit heap: Heap, contents: [u8]) -> Bool {
+  claim result
+
+  block = heap.allocate(contents) catch _ { return true }
+  seen = heap.read(block) catch _ { return false }
+  seen == contents
+}
+
+fn main() {
+  var heap = Heap.new(1024)
+  Console.print("{reads_back(edit heap, "otter")}")
+}
+END
+
+stet prove

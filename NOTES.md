@@ -1,6 +1,12 @@
 # Notes
 
 ## Open questions
+- **Should a heap refuse another heap's handles?** Here it can't tell them from its own. Two heaps
+  that have had the same calls give out equal handles, so a mix-up reads or frees the wrong block,
+  or drops the wrong snapshot, with no refusal. That could happen when moving to a larger heap.
+  Telling them apart would take an id in every handle, from the caller or from random numbers.
+- **Should `Heap.new` refuse a capacity that the machine can't supply?** Here that stops the
+  program, as any allocation that's too large does.
 - **Do a block's "bytes" include its header?** The spec doesn't say. Here every byte count includes
   the header and the padding, since that's the room that comes back. `footprint(size)` gives the
   count for one block.
@@ -19,5 +25,6 @@
 5. Dropping a snapshot doesn't walk the live heap.
 6. No room is lost: once every block is freed and every snapshot dropped, the heap is one free
    stretch again.
-7. A handle that's out of date is refused. It never reaches another block, and a refused call
-   changes nothing.
+7. A handle that's out of date is refused by the heap that it came from. It never reaches another
+   block there, and a refused call changes nothing that I can see.
+8. A heap that's nearly full doesn't search the same free stretches again and again.

@@ -1,20 +1,7 @@
 # Notes
 
 ## Open questions
-- **Should a heap refuse another heap's handles?** Here it can't tell them from its own. Two heaps
-  that have had the same calls give out equal handles, so a mix-up reads or frees the wrong block,
-  or drops the wrong snapshot, with no refusal. That could happen when moving to a larger heap.
-  Telling them apart would take an id in every handle, from the caller or from random numbers.
-- **Should `Heap.new` refuse a capacity that the machine can't supply?** Here that stops the
-  program, as any allocation that's too large does.
-- **Do a block's "bytes" include its header?** The spec doesn't say. Here every byte count includes
-  the header and the padding, since that's the room that comes back. `footprint(size)` gives the
-  count for one block.
-- **Should the heap grow?** Here its capacity is fixed, so that a full heap is the caller's signal
-  to choose which snapshots to drop.
-- **May tuning change a block's footprint, or where it goes?** Here it may not, since both decide
-  which allocations a tight heap refuses. A 16-byte header would save about 3% of the change feed's
-  memory, and reusing freed blocks without joining them saved about 3% of its time in a trial.
+None.
 
 ## Rules that must always hold
 1. A block that I freed stays intact for as long as a snapshot taken between its birth and its
@@ -28,3 +15,18 @@
 7. A handle that's out of date is refused by the heap that it came from. It never reaches another
    block there, and a refused call changes nothing that I can see.
 8. A heap that's nearly full doesn't search the same free stretches again and again.
+9. The largest size is exact, whether it's for now or foretold for a drop that I then make: a block
+   of that size is accepted, and one a byte longer is refused.
+10. After I drop a plan's range, my block fits. No range with fewer snapshots would have done, nor
+    an older one with as many. A plan names no snapshot outside its limit.
+11. Growing changes no block, no snapshot and no predicted bytes, and loses no room. The heap never
+    grows unasked, and never shrinks.
+12. A question or a refused call makes no difference to any later answer, or to where a later block
+    goes.
+13. No question walks the live blocks, or takes time for each pair of a held block and a snapshot.
+    The largest size is cheap enough to ask before every allocation, even in a heap full of holes.
+14. Growing by small steps doesn't copy the whole heap at each step.
+
+## Other rules
+- Tuning may not change a block's footprint, or where it goes in a heap that isn't grown, since
+  both decide which allocations a tight heap refuses. Places are still no promise to users.

@@ -147,6 +147,18 @@ internal fn Arena.release(edit self, address: Address) {
   proof releasing_is_sound(old self, self, address, start, end)
 }
 
+// Returns the length of the longest chunk that `allocate` could make, or 0 if it could make none.
+// The chunks of a class that isn't exact differ in length, so they're compared through the index.
+internal fn Arena.longest_free(edit self) -> Size {
+  proved require @is_sound()
+  claim @is_sound(), only_indexes(old self, self)
+
+  class = @stocked_classes.last() else return 0
+  if class < exact_classes { return class * granule }
+  @index_list(class)
+  @searched.longest() else panic("a stocked class has a chunk")
+}
+
 // Releasing a chunk touches memory in three steps, and each needs addresses from the one before.
 // These start to fetch it, so that a caller can wait for many chunks at once.
 internal fn Arena.prefetch_chunk(self, address: Address) {

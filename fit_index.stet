@@ -53,6 +53,9 @@ internal inline fn FitIndex.remove(edit self, address: Size) {
   if @keys.swap_remove(address) is some(key) { _ = @addresses.remove(key) }
 }
 
+// Returns the length of the longest chunk.
+internal fn FitIndex.longest(self) -> Int? { @addresses.last()?.key.0 }
+
 // Of the chunks that are at least this long, returns the one that was added last. It takes a search
 // for each length that they have.
 internal fn FitIndex.latest_from(self, length: Size) -> Size? {

@@ -15,6 +15,7 @@ test "a FitIndex agrees with a plain list" (seed: u32) {
       index.remove(address)
     }
 
+    expect index.longest() == chunks.map(chunk => chunk.1).max()
     for wanted in 0..=8 {
       latest = chunks.last_where(chunk => chunk.1 >= wanted)
       expect index.latest_from(wanted) == latest.map(chunk => chunk.0)

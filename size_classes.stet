@@ -89,3 +89,9 @@ internal inline fn ClassSet.first_above(self, class: SizeClass) -> SizeClass? {
   word = higher_words.trailing_zeros()
   word * 64 + @words[word].trailing_zeros()
 }
+
+// Returns the greatest member.
+internal fn ClassSet.last(self) -> SizeClass? {
+  word = max(@stocked_words.bit_width() - 1, 0)
+  if @words[word] == 0 { none } else { word * 64 + @words[word].bit_width() - 1 }
+}

@@ -26,6 +26,7 @@ test "a ClassSet agrees with a plain list" (toggled: List<SizeClass>, asked: Siz
       members.push(class)
     }
 
+    expect set.last() == members.max()
     for floor in [asked, class, 0] {
       expect set.first_above(floor) == members.filter(member => member > floor).min()
       granules = floor % (exact_classes + 2)

@@ -315,6 +315,25 @@ pub fn Heap.recoverable(self, oldest: Snapshot, newest: Snapshot) -> Size fails 
   @timeline.recoverable(first, last)
 }
 
+// Returns the largest size of contents that an allocation would accept now, or none if even an
+// empty block wouldn't fit. It takes `edit self` only to add to the index of free stretches.
+pub fn Heap.largest_size(edit self) -> Size? {
+  claim changes_nothing(old self, self)
+
+  largest_size_in(@longest_free())
+}
+
+fn largest_size_in(stretch: Size) -> Size? { Size.of(stretch - footprint(0)) }
+
+fn Heap.longest_free(edit self) -> Size {
+  claim changes_nothing(old self, self)
+
+  proof unfold is_sound(@timeline, @arena, @clock, @held_bytes)
+  longest = @arena.longest_free()
+  proof indexing_is_sound(@timeline, old @arena, @arena, @clock, @held_bytes)
+  longest
+}
+
 fn Heap.position(self, snapshot: Snapshot) -> Position fails Refusal {
   @timeline.find(snapshot.stamp, snapshot.slot) else fail :dropped
 }
@@ -343,7 +362,7 @@ fn Heap.reserve(edit self, size: Size) -> Block fails Refusal {
 
   proof unfold is_sound(@timeline, @arena, @clock, @held_bytes)
   address = @arena.allocate(header_size + size) else {
-    proof refusing_is_sound(@timeline, old @arena, @arena, @clock, @held_bytes)
+    proof indexing_is_sound(@timeline, old @arena, @arena, @clock, @held_bytes)
     fail :full
   }
 

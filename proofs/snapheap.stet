@@ -42,7 +42,7 @@ proof fn writing_is_sound(
   headers.live_bytes_stay(before, after)
 }
 
-proof fn refusing_is_sound(
+proof fn indexing_is_sound(
   row: Timeline,
   before: Arena,
   after: Arena,

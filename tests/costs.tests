@@ -142,3 +142,22 @@ test "calls on a heap that's full of holes take few steps, whatever the blocks' 
     }
   })
 }
+
+test "asking for the largest size before each allocation doesn't search the holes each time" {
+  expect_cpu_under(32ms, () => {
+    sizes = List.filled_by(count, at => 4064 + 16 * (at % 8))  // These are all of one class.
+    var heap = Heap.new(sizes.sum(size => footprint(0) + footprint(size)))
+    blocks = sizes.map(size => {
+      _ = heap.allocate("")  // This keeps the holes apart.
+      heap.allocate_zeroed(size)
+    })
+
+    for block in blocks { heap.free(block) }
+    for size in reverse sizes.sorted() {
+      expect heap.largest_size() == size
+      _ = heap.allocate_zeroed(size)
+    }
+
+    expect heap.largest_size() is none
+  })
+}

@@ -44,6 +44,8 @@ fn Model.longest_free_stretch(self) -> Int {
   longest
 }
 
+fn Model.largest_size(self) -> Size? { Size.of(@longest_free_stretch() - 32) }
+
 fn Model.recoverable(self, first: Int, last: Int) -> Int {
   @bytes(@ids_in(:held).filter(id => {
     not is_seen(id, @snapshots[..first]) and not is_seen(id, @snapshots[last + 1..])
@@ -117,6 +119,7 @@ fn write(edit heap: Heap, edit model: Model, id: Int) {
 fn expect_agreement(edit heap: Heap, model: Model) {
   expect_same_blocks(heap, model)
   expect_dropped_are_refused(edit heap, model)
+  expect heap.largest_size() == model.largest_size()
   for last, newest in model.snapshots {
     for first, oldest in model.snapshots[..last + 1] {
       expect heap.recoverable(oldest.handle, newest.handle) == model.recoverable(first, last)

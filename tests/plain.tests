@@ -95,15 +95,25 @@ type Pair {
   blocks: List<(Block, PlainBlock)> = [],
   snapshots: List<Snapshot> = [],
   last_freed_at: Map<Int, (Block, List<u8>)> = Map(),  // With the contents that it had.
+  asking: random.Rng? = none,  // If there is one, it picks questions to ask between the calls.
 }
 
 fn Pair.new(capacity: Size) -> Pair {
-  plain = PlainHeap { gaps: [Stretch { start: 0, length: capacity }] }
+  plain = PlainHeap { gaps: [Stretch { start: 0, length: capacity / 16 * 16 }] }
   Pair { heap: Heap.new(capacity), plain }
+}
+
+// The plain heap isn't told of a question, so the two only stay alike if asking changes nothing.
+fn Pair.maybe_ask(edit self) {
+  edit rng = @asking else return
+  if rng.chance(0.7) { return }
+  longest = @plain.gaps.map(gap => gap.length).max() else 0
+  expect @heap.largest_size() == Size.of(longest - 32)
 }
 
 // Returns false if both heaps are full.
 fn Pair.allocate(edit self, size: Size) -> ignorable Bool {
+  @maybe_ask()
   expected = @plain.allocate(size) else {
     expect @heap.allocate_zeroed(size) fails :full
     return false
@@ -117,6 +127,7 @@ fn Pair.allocate(edit self, size: Size) -> ignorable Bool {
 }
 
 fn Pair.free(edit self, at: Int) {
+  @maybe_ask()
   (block, expected) = @blocks.remove(at)
   contents = @heap.read(block)
   expect contents == List.filled(contents.size, u8.wrap(expected.birth))
@@ -150,13 +161,14 @@ fn Pair.drop_range(edit self, first: Int, last: Int) {
 }
 
 // The seed sets how large the heap and its blocks are, and how often each step is taken.
-test "a tight heap places and refuses blocks as the plain one does" (seed: u32) {
+fn run_tight_heap(seed: u32, asking: random.Rng? = none) {
   var rng = random.new(seed)
   var pair = Pair.new(16 * rng.between(2, 2000))
+  pair.asking = asking
   longest = [16, 100, 512, 3000][rng.below(4)]
   weights = [30.0, 24.0, [0.5, 3.0, 15.0][rng.below(3)], [0.5, 3.0][rng.below(2)]]
   for _ in 0..600 {
-    match try rng.weighted(weights) {
+    match rng.weighted(weights) else panic("the weights are positive") {
       0 => pair.allocate(rng.between(0, longest))
       1 => if not pair.blocks.is_empty() { pair.free(rng.below(pair.blocks.size)) }
       2 => pair.snapshot()
@@ -168,12 +180,21 @@ test "a tight heap places and refuses blocks as the plain one does" (seed: u32) 
   }
 }
 
+test "a tight heap places and refuses blocks as the plain one does" (seed: u32) {
+  run_tight_heap(seed)
+}
+
+test "questions make no difference to a tight heap" (seed: u32) {
+  run_tight_heap(seed, asking: random.new(~seed))
+}
+
 // Most of the gaps are in one or two classes, so many blocks have to go behind a shorter gap.
-test "a full heap of long blocks of similar sizes places them as the plain one does" (seed: u32) {
+fn run_long_blocks(seed: u32, asking: random.Rng? = none) {
   var rng = random.new(seed)
   least = rng.between(950, 4200)
   spread = least / 24
   var pair = Pair.new(60 * least)
+  pair.asking = asking
   while pair.allocate(least + rng.below(spread)) and pair.allocate(0) {}
   for step in 0..400 {
     if step % 100 < 20 or rng.chance(0.3) {
@@ -184,6 +205,14 @@ test "a full heap of long blocks of similar sizes places them as the plain one d
       pair.allocate(least + rng.below(spread))
     }
   }
+}
+
+test "a full heap of long blocks of similar sizes places them as the plain one does" (seed: u32) {
+  run_long_blocks(seed)
+}
+
+test "questions make no difference to a full heap of long blocks" (seed: u32) {
+  run_long_blocks(seed, asking: random.new(~seed))
 }
 
 test "a small change feed goes as it does in the plain heap" {

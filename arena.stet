@@ -159,6 +159,14 @@ internal fn Arena.longest_free(edit self) -> Size {
   @searched.longest() else panic("a stocked class has a chunk")
 }
 
+// Returns the start and the end of the free chunk that releasing this one would make.
+internal fn Arena.with_free_neighbors(self, address: Address) -> (Address, Int) {
+  var start = address, end = address + @length(address)
+  if @tag(address) & follows_free_flag != 0 { start -= Size(@load(address - 2 * word_size)) }
+  if @tag(end) & free_flag != 0 { end += @length(end) }
+  (start, end)
+}
+
 // Releasing a chunk touches memory in three steps, and each needs addresses from the one before.
 // These start to fetch it, so that a caller can wait for many chunks at once.
 internal fn Arena.prefetch_chunk(self, address: Address) {

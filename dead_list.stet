@@ -151,6 +151,16 @@ internal fn DeadList.bytes_unseen_by(self, older: Stamp) -> Size {
   bytes
 }
 
+// Adds the first block of each piece that `release_unseen_by` would release.
+internal fn DeadList.list_unseen_by(self, older: Stamp, edit firsts: List<Address>) {
+  match @runs {
+    :long(runs) => for entry in runs.iter().greater_than(older) { firsts.push(entry.value.first) }
+    :short(row) => for piece in row {
+      if piece.key > older { firsts.push(piece.first) }
+    }
+  }
+}
+
 // Starts to fetch what `bytes_unseen_by` is likely to read. A cache line holds two pieces.
 internal fn DeadList.prefetch(self) {
   :short(row) = @runs else return

@@ -4,6 +4,7 @@ pub module
 
 import ./arena { Address, Arena, chunk_length }
 import ./batch { Freed }
+import ./forecast { Site }
 import ./headers { Stamp, View, beginning, header_size, not_yet, view }
 import ./timeline { Position, SlotNumber, Timeline, is_latest, is_seen }
 
@@ -321,6 +322,25 @@ pub fn Heap.largest_size(edit self) -> Size? {
   claim changes_nothing(old self, self)
 
   largest_size_in(@longest_free())
+}
+
+// Returns what `largest_size` would straight after `drop_range`.
+pub fn Heap.largest_size_after(edit self, oldest: Snapshot, newest: Snapshot) -> Size?
+    fails Refusal {
+  claim succeeds == (old self).has_range(oldest, newest)
+  claim changes_nothing(old self, self)
+  claim if fails { identical(self, old self) }
+
+  made = forecast.longest_stretch(@sites(oldest, newest))
+  largest_size_in(max(made, @longest_free()))
+}
+
+// The sites of the blocks that `drop_range` would release.
+fn Heap.sites(self, oldest: Snapshot, newest: Snapshot) -> List<Site> fails Refusal {
+  claim succeeds == @has_range(oldest, newest)
+
+  (first, last) = @positions(oldest, newest)
+  forecast.sites_of(@arena, @timeline.releasable(@arena, first, last))
 }
 
 fn largest_size_in(stretch: Size) -> Size? { Size.of(stretch - footprint(0)) }

@@ -277,6 +277,37 @@ internal fn Timeline.recoverable(self, oldest: Position, newest: Position) -> Si
   bytes
 }
 
+// Lists the blocks that `drop_range` would release, in no particular order.
+internal fn Timeline.releasable(
+  self,
+  arena: Arena,
+  oldest: Position,
+  newest: Position,
+) -> List<Address> {
+  heir = @stamps[@entries[oldest].older]
+  var blocks = List<Address>(), position = oldest
+  while position <= newest {
+    @entries[position].dead.list_unseen_by(heir, edit blocks)
+    position = @entries[position].newer
+  }
+
+  // The pieces are followed side by side, so that the waits for their links overlap.
+  var followed = 0
+  while followed < blocks.size {
+    next = headers.next_dead(arena, blocks[followed])
+    if next != no_address { blocks.push(next) }
+    followed += 1
+  }
+
+  if position == @entries.size {
+    for freed in @batch.blocks {
+      if freed.birth > heir { blocks.push(freed.block) }
+    }
+  }
+
+  blocks
+}
+
 // Moves the batch to the newest snapshot's list, each block to the run of the oldest snapshot that
 // sees it. This has to be done before a snapshot is added or dropped.
 fn Timeline.file_batch(edit self, edit arena: Arena) {

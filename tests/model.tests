@@ -29,8 +29,15 @@ fn room_for(size: Int) -> Int { 32 + (size + 15) / 16 * 16 }
 fn Model.bytes(self, ids: [Int]) -> Int { ids.sum(id => room_for(@blocks[id].contents.size)) }
 
 // The model lets the heap choose where blocks go, and learns that from their handles.
-fn Model.longest_free_stretch(self) -> Int {
-  places = (@ids_in(:live) + @ids_in(:held)).map(id => {
+fn Model.longest_free_stretch(self) -> Int { @longest_stretch_around(@kept_by(@snapshots)) }
+
+// The blocks that would be in memory if these were the only snapshots.
+fn Model.kept_by(self, snapshots: [ModelSnapshot]) -> List<Int> {
+  @ids().filter(id => not @blocks[id].is_freed or is_seen(id, snapshots))
+}
+
+fn Model.longest_stretch_around(self, ids: [Int]) -> Int {
+  places = ids.map(id => {
     (Int(@blocks[id].handle.to_bytes().load_le64(0)) - 8, @bytes([id]))
   })
 
@@ -45,6 +52,10 @@ fn Model.longest_free_stretch(self) -> Int {
 }
 
 fn Model.largest_size(self) -> Size? { Size.of(@longest_free_stretch() - 32) }
+
+fn Model.largest_size_after(self, first: Int, last: Int) -> Size? {
+  Size.of(@longest_stretch_around(@kept_by(@snapshots[..first] + @snapshots[last + 1..])) - 32)
+}
 
 fn Model.recoverable(self, first: Int, last: Int) -> Int {
   @bytes(@ids_in(:held).filter(id => {
@@ -96,11 +107,20 @@ fn take_step(edit heap: Heap, edit model: Model, step: Step) {
     :drop_range(pick, more) => if not model.snapshots.is_empty() {
       first = Int(pick) % model.snapshots.size
       last = first + Int(more) % (model.snapshots.size - first)
-      released = heap.drop_range(model.snapshots[first].handle, model.snapshots[last].handle)
-      expect released == model.recoverable(first, last)
+      (oldest, newest) = (model.snapshots[first].handle, model.snapshots[last].handle)
+      foretold = heap.largest_size_after(oldest, newest)
+      expect heap.drop_range(oldest, newest) == model.recoverable(first, last)
       model.drop_range(first, last)
+      expect foretold == model.largest_size()
+      expect_largest_size(edit heap, foretold)
     }
   }
+}
+
+// Tries the size on the heap itself, so this doesn't depend on the model.
+fn expect_largest_size(edit heap: Heap, largest: Size?) {
+  expect heap.allocate_zeroed(largest.map(size => size + 1) else 0) fails :full
+  if largest is some(size) { heap.free(heap.allocate_zeroed(size)) }
 }
 
 fn write(edit heap: Heap, edit model: Model, id: Int) {
@@ -123,6 +143,8 @@ fn expect_agreement(edit heap: Heap, model: Model) {
   for last, newest in model.snapshots {
     for first, oldest in model.snapshots[..last + 1] {
       expect heap.recoverable(oldest.handle, newest.handle) == model.recoverable(first, last)
+      expect heap.largest_size_after(oldest.handle, newest.handle)
+        == model.largest_size_after(first, last)
     }
   }
 }
@@ -161,6 +183,7 @@ fn expect_dropped_are_refused(edit heap: Heap, model: Model) {
     other = model.snapshots.last() else continue
     for (oldest, newest) in [(dropped, other.handle), (other.handle, dropped)] {
       expect heap.recoverable(oldest, newest) fails :dropped
+      expect heap.largest_size_after(oldest, newest) fails :dropped
       expect heap.drop_range(oldest, newest) fails :dropped
     }
   }

@@ -40,6 +40,8 @@ fn PlainHeap.allocate(edit self, size: Int) -> PlainBlock? {
   PlainBlock { place: Stretch { start: gap.start, length }, birth: @clock }
 }
 
+fn PlainHeap.largest_size(self) -> Size? { Size.of((try @gaps.map(gap => gap.length).max()) - 32) }
+
 fn PlainHeap.release(edit self, place: Stretch) {
   var start = place.start, end = place.start + place.length
   if @gaps.find_where(gap => gap.start + gap.length == start) is some(at) {
@@ -107,8 +109,13 @@ fn Pair.new(capacity: Size) -> Pair {
 fn Pair.maybe_ask(edit self) {
   edit rng = @asking else return
   if rng.chance(0.7) { return }
-  longest = @plain.gaps.map(gap => gap.length).max() else 0
-  expect @heap.largest_size() == Size.of(longest - 32)
+  expect @heap.largest_size() == @plain.largest_size()
+  if @snapshots.is_empty() { return }
+  first = rng.below(@snapshots.size)
+  last = rng.between(first, @snapshots.size - 1)
+  var after = copy @plain
+  for _ in first..=last { _ = after.drop(first) }
+  expect @heap.largest_size_after(@snapshots[first], @snapshots[last]) == after.largest_size()
 }
 
 // Returns false if both heaps are full.

@@ -1,5 +1,31 @@
 // Worked examples of a writer who meets a full heap. A block of 32 bytes takes 64.
-import snapheap { Heap }
+import snapheap { Block, Heap, Snapshot }
+
+fn add(edit heap: Heap, letter: u8, size: Size = 32) -> Block {
+  heap.allocate(List.filled(size, letter))
+}
+
+// Makes a heap of 384 hold | A | B | C | D | E | F |. S1 holds A and C, and S2 holds D and E.
+fn scatter(edit heap: Heap) -> ([Block; 6], Snapshot, Snapshot) {
+  [a, b, c] = [add(edit heap, 'A'), add(edit heap, 'B'), add(edit heap, 'C')]
+  s1 = heap.snapshot()
+  for block in [a, c] { heap.free(block) }
+  [d, e] = [add(edit heap, 'D'), add(edit heap, 'E')]
+  s2 = heap.snapshot()
+  for block in [d, e] { heap.free(block) }
+  ([a, b, c, d, e, add(edit heap, 'F')], s1, s2)
+}
+
+// Makes a heap of 192 hold | A A | B |. The first three snapshots hold A, and the fourth holds B.
+fn share(edit heap: Heap) -> (Block, [Snapshot; 4]) {
+  a = add(edit heap, 'A', 96)
+  [s1, s2, s3] = [heap.snapshot(), heap.snapshot(), heap.snapshot()]
+  heap.free(a)
+  b = add(edit heap, 'B')
+  s4 = heap.snapshot()
+  heap.free(b)
+  (a, [s1, s2, s3, s4])
+}
 
 test "the largest size in a new heap" {
   (capacity, largest): (Size, Size?) = each((1000, 960), (32, 0), (31, none), (0, none))
@@ -22,4 +48,26 @@ test "the largest size is that of the longest stretch, even behind others of its
   }
 
   expect heap.largest_size() is none
+}
+
+test "two drops that recover the same bytes can make different room" {
+  var heap = Heap.new(384)
+  (_, s1, s2) = scatter(edit heap)
+  expect heap.largest_size() is none
+  expect heap.recoverable(s1, s1) == 128 and heap.recoverable(s2, s2) == 128
+  expect heap.largest_size_after(s1, s1) == 32
+  expect heap.largest_size_after(s2, s2) == 96
+  expect heap.largest_size_after(s1, s2) == 160
+  expect heap.largest_size_after(s2, s1) fails :backward_range
+
+  heap.drop(s1)
+  expect heap.largest_size_after(s1, s1) fails :dropped
+}
+
+test "a block's room only comes back with all of the snapshots that see it" {
+  var heap = Heap.new(192)
+  (_, [s1, s2, s3, s4]) = share(edit heap)
+  expect heap.largest_size_after(s1, s2) is none
+  expect heap.largest_size_after(s1, s3) == 96
+  expect heap.largest_size_after(s2, s4) == 32
 }

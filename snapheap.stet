@@ -52,6 +52,10 @@ pub Snapshot is Ordered
 // A block is `held` if it has been freed and a snapshot still sees it.
 pub type State = live | held | released
 
+// What it would take for a block to fit: nothing, dropping the range from the first of these
+// snapshots to the second, or more room than any drop would make.
+pub type Plan = fits | drop(Snapshot, Snapshot) | no_drop_helps
+
 // Why a call was refused. A call that's refused changes nothing.
 pub type Refusal = full | freed | frozen | dropped | not_in_snapshot | backward_range
 
@@ -333,6 +337,26 @@ pub fn Heap.largest_size_after(edit self, oldest: Snapshot, newest: Snapshot) ->
 
   made = forecast.longest_stretch(@sites(oldest, newest))
   largest_size_in(max(made, @longest_free()))
+}
+
+// Says how to make room for contents of this size. Of the ranges whose drop would do it, it gives
+// the one with the fewest snapshots, and among equals the oldest. A limit is a range's oldest and
+// newest snapshots, and then only the ranges inside that one count.
+pub fn Heap.plan(edit self, size: Size, limit: (Snapshot, Snapshot)? = none) -> Plan fails Refusal {
+  claim fails == (limit is some((oldest, newest)) and not (old self).has_range(oldest, newest))
+  claim changes_nothing(old self, self)
+  claim if fails { identical(self, old self) }
+
+  if limit is some((oldest, newest)) { _ = @positions(oldest, newest) }
+  if footprint(size) <= @longest_free() { return :fits }
+
+  var allowed = @snapshots()
+  if limit is some((oldest, newest)) { allowed.retain(each => oldest <= each <= newest) }
+  if allowed.is_empty() { return :no_drop_helps }
+  sites = @sites(allowed[0], allowed[allowed.size - 1])
+  (first, last) = forecast.cheapest_range(sites, allowed.map(each => each.stamp), footprint(size))
+    else return :no_drop_helps
+  :drop(allowed[first], allowed[last])
 }
 
 // The sites of the blocks that `drop_range` would release.

@@ -1,7 +1,7 @@
 // Compares the heap with a model that's written from the spec's words. The model has no stamps and
 // no dead lists: each snapshot is a copy of the set of blocks that were live when it was taken.
 import random
-import snapheap { Block, Heap, Snapshot, State }
+import snapheap { Block, Heap, Plan, Snapshot, State }
 
 data ModelBlock { handle: Block, contents: List<u8>, is_freed: Bool = false }
 data ModelSnapshot { handle: Snapshot, sees: Set<Int> }
@@ -57,6 +57,29 @@ fn Model.largest_size_after(self, first: Int, last: Int) -> Size? {
   Size.of(@longest_stretch_around(@kept_by(@snapshots[..first] + @snapshots[last + 1..])) - 32)
 }
 
+data Outcome { first: Int, last: Int, largest: Size? }
+
+// What dropping each range would do. Those with the fewest snapshots come first, oldest first.
+fn Model.outcomes(self) -> List<Outcome> {
+  var all = List<Outcome>()
+  for count in 1..=@snapshots.size {
+    for first in 0..=@snapshots.size - count {
+      last = first + count - 1
+      all.push(Outcome { first, last, largest: @largest_size_after(first, last) })
+    }
+  }
+
+  all
+}
+
+fn accepts(largest: Size?, size: Size) -> Bool { largest is some(most) and size <= most }
+
+fn Model.plan(self, size: Size, allowed: [Outcome]) -> Plan {
+  if accepts(@largest_size(), size) { return :fits }
+  found = allowed.first_where(each => accepts(each.largest, size)) else return :no_drop_helps
+  :drop(@snapshots[found.first].handle, @snapshots[found.last].handle)
+}
+
 fn Model.recoverable(self, first: Int, last: Int) -> Int {
   @bytes(@ids_in(:held).filter(id => {
     not is_seen(id, @snapshots[..first]) and not is_seen(id, @snapshots[last + 1..])
@@ -69,7 +92,14 @@ fn Model.drop_range(edit self, first: Int, last: Int) {
 }
 
 // A step's numbers are a size, or else pick among the blocks or snapshots that there are.
-type Step = allocate(u8) | write(u8) | free(u8) | snapshot | drop(u8) | drop_range(u8, u8)
+type Step =
+  | allocate(u8)
+  | write(u8)
+  | free(u8)
+  | snapshot
+  | drop(u8)
+  | drop_range(u8, u8)
+  | follow_plan(u8)
 
 fn take_step(edit heap: Heap, edit model: Model, step: Step) {
   match step {
@@ -114,6 +144,19 @@ fn take_step(edit heap: Heap, edit model: Model, step: Step) {
       expect foretold == model.largest_size()
       expect_largest_size(edit heap, foretold)
     }
+    :follow_plan(size) => {
+      plan = heap.plan(size)
+      expect plan == model.plan(size, model.outcomes())
+      if plan is :drop(oldest, newest) {
+        heap.drop_range(oldest, newest)
+        first = model.snapshots.count(each => each.handle < oldest)
+        model.drop_range(first, model.snapshots.count(each => each.handle < newest))
+      }
+
+      block_count = model.blocks.size
+      take_step(edit heap, edit model, :allocate(size))
+      expect (model.blocks.size > block_count) == (plan is not :no_drop_helps)
+    }
   }
 }
 
@@ -140,12 +183,29 @@ fn expect_agreement(edit heap: Heap, model: Model) {
   expect_same_blocks(heap, model)
   expect_dropped_are_refused(edit heap, model)
   expect heap.largest_size() == model.largest_size()
-  for last, newest in model.snapshots {
-    for first, oldest in model.snapshots[..last + 1] {
-      expect heap.recoverable(oldest.handle, newest.handle) == model.recoverable(first, last)
-      expect heap.largest_size_after(oldest.handle, newest.handle)
-        == model.largest_size_after(first, last)
-    }
+  outcomes = model.outcomes()
+  expect_same_plans(edit heap, model, outcomes, none)
+  for at, Outcome { first, last, largest } in outcomes {
+    (oldest, newest) = (model.snapshots[first].handle, model.snapshots[last].handle)
+    expect heap.recoverable(oldest, newest) == model.recoverable(first, last)
+    expect heap.largest_size_after(oldest, newest) == largest
+
+    // Trying every limit would take too long, so this tries about eight.
+    if at % (outcomes.size / 8 + 1) != 0 { continue }
+    inside = outcomes.filter(each => first <= each.first and each.last <= last)
+    expect_same_plans(edit heap, model, inside, (oldest, newest))
+  }
+}
+
+// Tries the sizes on either side of each one where the plan could change.
+fn expect_same_plans(
+  edit heap: Heap,
+  model: Model,
+  allowed: [Outcome],
+  limit: (Snapshot, Snapshot)?,
+) {
+  for edge in Set.of(allowed.map(each => each.largest else 0) + [model.largest_size() else 0]) {
+    for size in edge..=edge + 1 { expect heap.plan(size, limit) == model.plan(size, allowed) }
   }
 }
 
@@ -184,6 +244,7 @@ fn expect_dropped_are_refused(edit heap: Heap, model: Model) {
     for (oldest, newest) in [(dropped, other.handle), (other.handle, dropped)] {
       expect heap.recoverable(oldest, newest) fails :dropped
       expect heap.largest_size_after(oldest, newest) fails :dropped
+      expect heap.plan(0, limit: (oldest, newest)) fails :dropped
       expect heap.drop_range(oldest, newest) fails :dropped
     }
   }
@@ -230,6 +291,32 @@ test "the heap agrees with the model over a long run with many snapshots" (seed:
 
 test "a heap that keeps filling up agrees with the model" (seed: u32, granules: u8) {
   compare(long_run(seed), stride: 40, capacity: 32 + 16 * Int(granules))
+}
+
+test "a writer who follows the plans in a tight heap agrees with the model" (
+  seed: u32,
+  granules: u8,
+) {
+  steps =
+    long_run(seed).map(step => if step is :allocate(size) { :follow_plan(size) } else { step })
+  compare(steps, stride: 40, capacity: 32 + 16 * Int(granules))
+}
+
+// The blocks' lives are unrelated to their places, so a stretch can need any range.
+test "plans agree with the model in a heap that's mostly held" (seed: u32) {
+  var rng = random.new(seed), steps = List<Step>()
+  for round in 0..10 {
+    for _ in 0..8 { steps.push(:allocate(u8(rng.below(49)))) }
+    for _ in 0..2 { steps.push(:free(u8(8 * round + rng.below(8)))) }
+    for _ in 0..rng.between(1, 2) { steps.push(:snapshot) }
+    for _ in 0..10 {
+      steps.push(:free(u8(8 * round + 7 - rng.below(min(8 * round + 8, 24)))))
+    }
+
+    if rng.chance(0.4) { steps.push(:drop(u8(rng.below(256)))) }
+  }
+
+  compare(steps, stride: steps.size / 2, capacity: 3200)
 }
 
 test "lists of hundreds of runs keep and release the blocks that the model does" {

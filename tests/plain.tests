@@ -116,6 +116,9 @@ fn Pair.maybe_ask(edit self) {
   var after = copy @plain
   for _ in first..=last { _ = after.drop(first) }
   expect @heap.largest_size_after(@snapshots[first], @snapshots[last]) == after.largest_size()
+  if after.largest_size() is some(size) {
+    expect @heap.plan(size, limit: (@snapshots[first], @snapshots[last])) is not :no_drop_helps
+  }
 }
 
 // Returns false if both heaps are full.

@@ -1,5 +1,5 @@
 // Worked examples of a writer who meets a full heap. A block of 32 bytes takes 64.
-import snapheap { Block, Heap, Snapshot }
+import snapheap { Block, Heap, Snapshot, footprint }
 
 fn add(edit heap: Heap, letter: u8, size: Size = 32) -> Block {
   heap.allocate(List.filled(size, letter))
@@ -70,4 +70,56 @@ test "a block's room only comes back with all of the snapshots that see it" {
   expect heap.largest_size_after(s1, s2) is none
   expect heap.largest_size_after(s1, s3) == 96
   expect heap.largest_size_after(s2, s4) == 32
+}
+
+test "with no snapshots, a block either fits or no drop would make room" {
+  var heap = Heap.new(1000)
+  expect heap.plan(960) == :fits
+  expect heap.plan(each(961, 1 << 56)) == :no_drop_helps
+}
+
+test "a plan goes by the stretch that a drop would make, and takes the oldest of equals" {
+  var heap = Heap.new(384)
+  (_, s1, s2) = scatter(edit heap)
+  for size in [0, 32] { expect heap.plan(size) == :drop(s1, s1) }
+  for size in [33, 96] { expect heap.plan(size) == :drop(s2, s2) }
+  for size in [97, 160] { expect heap.plan(size) == :drop(s1, s2) }
+  expect heap.recoverable(s1, s2) == 256 and footprint(161) == 208
+  expect heap.plan(each(161, 1 << 56)) == :no_drop_helps
+}
+
+test "a plan stays inside its limit, and a bad limit is refused even if the block fits" {
+  var heap = Heap.new(384)
+  (_, s1, s2) = scatter(edit heap)
+  expect heap.plan(32, limit: (s2, s2)) == :drop(s2, s2)
+  expect heap.plan(97, limit: (s2, s2)) == :no_drop_helps
+  expect heap.plan(32, limit: (s2, s1)) fails :backward_range
+
+  heap.drop(s1)
+  expect heap.plan(32) == :fits
+  expect heap.plan(32, limit: (s1, s2)) fails :dropped
+}
+
+test "a plan takes the fewest snapshots, though an older range would do" {
+  var heap = Heap.new(192)
+  (_, [s1, _, s3, s4]) = share(edit heap)
+  expect heap.plan(32) == :drop(s4, s4)
+  expect heap.plan(33) == :drop(s1, s3)
+  expect heap.plan(97) == :drop(s1, s4)
+}
+
+test "a plan doesn't count the snapshots that have been dropped" {
+  var heap = Heap.new(192)
+  a = add(edit heap, 'A')
+  [s1, s2, s3] = [heap.snapshot(), heap.snapshot(), heap.snapshot()]
+  heap.free(a)
+  b = add(edit heap, 'B')
+  readers = List.filled_by(4, _ => heap.snapshot())
+  heap.free(b)
+  _ = add(edit heap, 'C')
+  expect heap.plan(32) == :drop(s1, s3)
+  heap.drop_range(readers[1], readers[2])
+  expect heap.plan(32) == :drop(readers[0], readers[3])
+  heap.drop(s2)
+  expect heap.plan(32) == :drop(s1, s3)
 }

@@ -1,4 +1,5 @@
-// A fixed stretch of memory that's cut into chunks. It knows nothing of snapshots.
+// A stretch of memory that's cut into chunks, and can grow at its end. It knows nothing of
+// snapshots.
 //
 // The chunks lie end to end, and each begins with a tag that has its size and two flags.
 //
@@ -40,6 +41,9 @@ internal type Arena {
   pub readonly used_bytes: Size = 0,
   // This reaches only a little past the furthest chunk that has been used.
   memory: List<u8> = [],
+  // The chunk that reaches the end. If it's free it doesn't end with its length, so growing finds
+  // it by this.
+  last_chunk: Address = no_address,
   free_lists: List<Address>,
   stocked_classes: ClassSet,
   // The listed chunks that a search has come across. Lists only grow at the front, so each list
@@ -78,6 +82,25 @@ internal fn Arena.new(capacity: Size) -> Arena {
   arena.reach(margin)
   if arena.capacity > 0 { arena.add_free(word_size, arena.capacity) }
   arena
+}
+
+// Adds free room at the end, and joins it with any that ends there.
+internal fn Arena.grow(edit self, capacity: Size) {
+  proved require @is_sound(), capacity > @capacity, capacity % granule == 0
+  claim @is_sound(), @capacity == capacity, @used_bytes == old @used_bytes
+  claim every address: Address { keeps_chunk(old self, self, address) }
+
+  // Unlike `reserve_exact`, this leaves room to spare, so that small steps seldom move the memory.
+  @memory.reserve(capacity + word_size - @memory.size)
+  @starts.reserve(capacity / granule / 64 + 1 - @starts.size)
+  @free_lists.grow_to(class_of(capacity) + 1, no_address)
+
+  ends_free = @capacity > 0 and not @is_in_use(@last_chunk)
+  start = if ends_free { @last_chunk } else { @capacity + word_size }
+  if ends_free { @unlist(start, @length(start)) }
+  @capacity = capacity
+  @reach(start + margin)
+  @add_free(start, capacity + word_size - start)
 }
 
 // Returns none only if no free chunk is long enough. The body has whatever bytes were there before.
@@ -369,7 +392,12 @@ inline fn Arena.add_free(edit self, address: Address, length: Size) {
   @lengths = proof_only(@lengths.with_entry(address, length))
   proof adding_is_laid_out(old self, self, address, length)
   @set_tag(address, (u64(length - word_size) << flag_bits) | free_flag)
-  if address + length < @capacity { @store(address + length - 2 * word_size, u64(length)) }
+  if address + length < @capacity {
+    @store(address + length - 2 * word_size, u64(length))
+  } else {
+    @last_chunk = address
+  }
+
   prove @is_marked_free(address, length)
   prove every at: Int {
     @word(at) == (old self).word(at) or address <= at + word_size < address + length

@@ -25,6 +25,7 @@ fn Arena.audit(self) -> List<Size> {
   }
 
   expect address == @capacity + word_size
+  expect @capacity == 0 or @last_chunk + @length(@last_chunk) == address
   expect used == @used_bytes and in_use == @starts.sum(word => word.count_ones())
   for class in 1..=class_of(@capacity) {
     var previous: Address = no_address, chunk = @free_lists[class]
@@ -117,5 +118,23 @@ test "a chunk can end anywhere around the edge of the memory that has been reach
   }
 
   arena.release(address)
+  expect arena.audit() == [arena.capacity]
+}
+
+test "growing joins a free end of any length, wherever the reached memory stops" {
+  (used, left) = (each(0, 32, growth_step - margin, growth_step), each(0, 16, 32, 2 * growth_step))
+  gained = each(16, 32, margin - 3 * granule, margin, 3 * growth_step)
+  var arena = Arena.new(used + left)
+  if used > 0 { arena.body(try arena.allocate(used - word_size)).fill(255) }
+  arena.grow(used + left + gained)
+  expect arena.audit() == [left + gained]
+  if left + gained >= shortest_listed {
+    last = try arena.allocate(left + gained - word_size)
+    arena.body(last).fill(255)
+    expect arena.audit() == []
+    arena.release(last)
+  }
+
+  if used > 0 { arena.release(word_size) }
   expect arena.audit() == [arena.capacity]
 }

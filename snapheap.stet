@@ -6,6 +6,7 @@ import ./arena { Address, Arena, chunk_length }
 import ./batch { Freed }
 import ./forecast { Site }
 import ./headers { Stamp, View, beginning, header_size, not_yet, view }
+import ./size_classes { granule }
 import ./timeline { Position, SlotNumber, Timeline, is_latest, is_seen }
 
 part terms, proofs/snapheap
@@ -57,7 +58,7 @@ pub type State = live | held | released
 pub type Plan = fits | drop(Snapshot, Snapshot) | no_drop_helps
 
 // Why a call was refused. A call that's refused changes nothing.
-pub type Refusal = full | freed | frozen | dropped | not_in_snapshot | backward_range
+pub type Refusal = full | freed | frozen | dropped | not_in_snapshot | backward_range | would_shrink
 
 Refusal is Shown {
   fn text(self) -> LogLine {
@@ -68,6 +69,7 @@ Refusal is Shown {
       :dropped => "the snapshot has been dropped"
       :not_in_snapshot => "the block wasn't live when the snapshot was taken"
       :backward_range => "the range's oldest snapshot is newer than its newest"
+      :would_shrink => "the new capacity is less than the present one"
     }
   }
 }
@@ -83,6 +85,7 @@ pub unique type Heap {
   claim is_sound(@timeline, @arena, @clock, @held_bytes)
   // proved.stet shows the same of a write through `writable`.
   claim every pub method except [writable] { can_follow(old self, self) }
+  claim every pub method except [writable, grow] { @capacity() == (old self).capacity() }
 
 // The clock stops short of `not_yet`. At a stamp a nanosecond, it would get here in 584 years.
 const last_stamp = not_yet - 2
@@ -107,6 +110,22 @@ pub fn Heap.new(capacity: Size) -> Heap {
   // Without this step, a program with a claim of its own can fail to repeat the proof.
   proof empty_heap_is_sound(row, memory)
   Heap { arena: memory, timeline: row }
+}
+
+// Takes a new capacity, rounded down to a multiple of 16. The new room goes at the end, and every
+// handle stays good.
+pub fn Heap.grow(edit self, capacity: Size) fails Refusal {
+  spec gained = capacity - capacity % 16 - (old self).capacity()
+
+  claim succeeds == (gained >= 0)
+  claim if gained <= 0 { identical(self, old self) }
+  claim if succeeds { @free_bytes() == (old self).free_bytes() + gained }
+  claim keeps_all(old self, self)
+
+  rounded = capacity - capacity % granule
+  if rounded < @arena.capacity { fail :would_shrink }
+  if rounded == @arena.capacity { return }
+  @arena.grow(rounded)
 }
 
 // The bytes of the blocks that haven't been freed.

@@ -13,6 +13,8 @@ pub spec fn Heap.is_held(self, block: Block) -> Bool { @find(block).is_held() }
 pub spec fn Heap.is_released(self, block: Block) -> Bool { @find(block).length == 0 }
 pub spec fn Heap.contents_of(self, block: Block) -> List<u8> { @find(block).contents }
 
+pub spec fn Heap.capacity(self) -> Size { @arena.capacity }
+
 pub spec fn Heap.has_snapshot(self, snapshot: Snapshot) -> Bool {
   @timeline.taken.get(snapshot.stamp) == snapshot.slot
 }
@@ -36,12 +38,16 @@ pub spec fn keeps(before: Heap, after: Heap, block: Block) -> Bool {
   after.find(block) == before.find(block)
 }
 
-// Whether the heap is the same, but for an index of its free stretches that a search may add to.
-pub spec fn changes_nothing(before: Heap, after: Heap) -> Bool {
+// Whether every block and every snapshot is the same.
+pub spec fn keeps_all(before: Heap, after: Heap) -> Bool {
   identical(after.timeline, before.timeline)
     and (after.clock, after.held_bytes) == (before.clock, before.held_bytes)
-    and arena.only_indexes(before.arena, after.arena)
     and every block: Block { keeps(before, after, block) }
+}
+
+// Whether the heap is the same, but for an index of its free stretches that a search may add to.
+pub spec fn changes_nothing(before: Heap, after: Heap) -> Bool {
+  keeps_all(before, after) and arena.only_indexes(before.arena, after.arena)
 }
 
 pub spec fn changes_only(before: Heap, after: Heap, block: Block) -> Bool {
@@ -105,7 +111,7 @@ pub spec fn revives_nothing(before: Heap, after: Heap) -> Bool {
 // What's true across any call, and so across any series of them.
 pub spec fn can_follow(before: Heap, after: Heap) -> Bool {
   before.clock <= after.clock
-    and after.arena.capacity == before.arena.capacity
+    and before.capacity() <= after.capacity()
     and keeps_editions(before, after)
     and revives_nothing(before, after)
 }

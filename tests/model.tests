@@ -100,6 +100,7 @@ type Step =
   | drop(u8)
   | drop_range(u8, u8)
   | follow_plan(u8)
+  | grow(i8)  // The capacity to ask for, less the present one.
 
 fn take_step(edit heap: Heap, edit model: Model, step: Step) {
   match step {
@@ -156,6 +157,12 @@ fn take_step(edit heap: Heap, edit model: Model, step: Step) {
       block_count = model.blocks.size
       take_step(edit heap, edit model, :allocate(size))
       expect (model.blocks.size > block_count) == (plan is not :no_drop_helps)
+    }
+    :grow(change) => if change < 0 {
+      expect heap.grow(max(model.capacity + change, 0)) fails :would_shrink
+    } else {
+      heap.grow(model.capacity + change)
+      model.capacity += change / 16 * 16
     }
   }
 }
@@ -300,6 +307,16 @@ test "a writer who follows the plans in a tight heap agrees with the model" (
   steps =
     long_run(seed).map(step => if step is :allocate(size) { :follow_plan(size) } else { step })
   compare(steps, stride: 40, capacity: 32 + 16 * Int(granules))
+}
+
+test "a tight heap that keeps growing agrees with the model" (seed: u32, granules: u8) {
+  var rng = random.new(~seed), steps = List<Step>()
+  for step in long_run(seed) {
+    steps.push(step)
+    if rng.chance(0.15) { steps.push(:grow(i8(rng.between(-20, 127)))) }
+  }
+
+  compare(steps, stride: 40, capacity: 32 + 16 * Int(granules % 64))
 }
 
 // The blocks' lives are unrelated to their places, so a stretch can need any range.

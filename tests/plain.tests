@@ -10,7 +10,12 @@ data PlainBlock { place: Stretch, birth: Int }
 data PlainSnapshot { stamp: Int, runs: Map<Int, List<Stretch>> = Map() }
 
 // The gap that was made or changed last is at the end of `gaps`.
-data PlainHeap { gaps: List<Stretch>, snapshots: List<PlainSnapshot> = [], clock: Int = 0 }
+data PlainHeap {
+  capacity: Size = 0,
+  gaps: List<Stretch> = [],
+  snapshots: List<PlainSnapshot> = [],
+  clock: Int = 0,
+}
 
 // Lengths are in the same class if they agree in their top six bits.
 fn class_floor(length: Int) -> Int {
@@ -50,6 +55,12 @@ fn PlainHeap.release(edit self, place: Stretch) {
 
   if @gaps.find_where(gap => gap.start == end) is some(at) { end += @gaps.remove(at).length }
   @gaps.push(Stretch { start, length: end - start })
+}
+
+fn PlainHeap.grow(edit self, capacity: Size) {
+  gained = capacity / 16 * 16 - @capacity
+  if gained > 0 { @release(Stretch { start: @capacity, length: gained }) }
+  @capacity += gained
 }
 
 fn PlainSnapshot.prepend(edit self, key: Int, places: List<Stretch>) {
@@ -101,14 +112,17 @@ type Pair {
 }
 
 fn Pair.new(capacity: Size) -> Pair {
-  plain = PlainHeap { gaps: [Stretch { start: 0, length: capacity / 16 * 16 }] }
+  var plain = PlainHeap {}
+  plain.grow(capacity)
   Pair { heap: Heap.new(capacity), plain }
 }
 
-// The plain heap isn't told of a question, so the two only stay alike if asking changes nothing.
+// The plain heap isn't told of these calls, so the two only stay alike if they change nothing.
 fn Pair.maybe_ask(edit self) {
   edit rng = @asking else return
   if rng.chance(0.7) { return }
+  expect @heap.grow(@plain.capacity - 1) fails :would_shrink
+  @heap.grow(@plain.capacity + 15)
   expect @heap.largest_size() == @plain.largest_size()
   if @snapshots.is_empty() { return }
   first = rng.below(@snapshots.size)
@@ -223,6 +237,24 @@ test "a full heap of long blocks of similar sizes places them as the plain one d
 
 test "questions make no difference to a full heap of long blocks" (seed: u32) {
   run_long_blocks(seed, asking: random.new(~seed))
+}
+
+test "a heap that grows whenever it's full places blocks as the plain one does" (seed: u32) {
+  var rng = random.new(seed), pair = Pair.new(16)
+  pair.asking = random.new(~seed)
+  longest = [16, 512, 3000, 20_000][rng.below(4)]
+  for _ in 0..100 {
+    size = rng.between(0, longest)
+    while not pair.allocate(size) {
+      capacity = pair.plain.capacity + rng.below(longest + 32)
+      pair.heap.grow(capacity)
+      pair.plain.grow(capacity)
+    }
+
+    if rng.chance(0.1) { pair.snapshot() }
+    if rng.chance(0.6) { pair.free(max(pair.blocks.size - 1 - rng.below(4), 0)) }
+    if pair.snapshots.size > 2 { pair.drop_range(0, 0) }
+  }
 }
 
 test "a small change feed goes as it does in the plain heap" {

@@ -123,3 +123,58 @@ test "a plan doesn't count the snapshots that have been dropped" {
   heap.drop(s2)
   expect heap.plan(32) == :drop(s1, s3)
 }
+
+test "a new capacity is rounded down, and is refused if it's less" {
+  var heap = Heap.new(1000)
+  heap.grow(995)
+  expect heap.grow(991) fails :would_shrink
+  expect heap.free_bytes() == 992 and heap.largest_size() == 960
+}
+
+test "a heap with no room can grow" {
+  var heap = Heap.new(0)
+  heap.grow(47)
+  expect heap.free_bytes() == 32
+  expect heap.allocate("") succeeds
+  expect heap.allocate("") fails :full
+}
+
+test "the new room is one stretch with the free room before it, now and later" {
+  var heap = Heap.new(384)
+  ([a, b, c, d, e, f], s1, s2) = scatter(edit heap)
+  heap.free(f)
+  heap.grow(512)
+  expect (heap.live_bytes(), heap.held_bytes, heap.free_bytes()) == (64, 256, 192)
+  expect heap.largest_size() == 160 and heap.largest_size_after(s2, s2) == 288
+  for (reader, blocks, letters) in [(s1, [a, b, c], "ABC"), (s2, [b, d, e], "BDE")] {
+    for at, block in blocks {
+      expect heap.read_at(reader, block) == List.filled(32, letters[at])
+    }
+  }
+
+  expect heap.read(f) fails :freed
+  heap.free(b)
+  expect heap.recoverable(s1, s2) == 320 and heap.drop_range(s1, s2) == 320
+  expect heap.largest_size() == 480
+}
+
+test "room that's too short for a block still counts when more is added" {
+  var heap = Heap.new(192)
+  (a, [s1, _, _, s4]) = share(edit heap)
+  heap.grow(208)
+  expect heap.free_bytes() == 16 and heap.largest_size() is none
+  expect heap.largest_size_after(s4, s4) == 48
+  heap.grow(224)
+  expect heap.largest_size() == 0
+  heap.grow(67_108_864)
+  expect heap.allocate_zeroed(67_108_641) fails :full
+  expect heap.allocate_zeroed(67_108_640) succeeds
+  expect heap.read_at(s1, a) == List.filled(96, u8('A'))
+}
+
+test "a handle that's kept inside a block is good after growing" {
+  var heap = Heap.new(96)
+  index = heap.allocate(heap.allocate("otter").to_bytes())
+  heap.grow(1 << 24)
+  expect heap.read(try Block.from_bytes(heap.read(index))) == "otter".bytes
+}

@@ -161,3 +161,53 @@ test "asking for the largest size before each allocation doesn't search the hole
     expect heap.largest_size() is none
   })
 }
+
+test "questions take no steps for the live blocks or the holes among them" {
+  expect_cpu_under(21ms, () => {
+    var heap = Heap.new(count * (footprint(0) + footprint(2000)) + 2 * footprint(2000))
+    blocks = List.filled_by(count, _ => {
+      hole = heap.allocate_zeroed(2000)
+      _ = heap.allocate("")
+      hole
+    })
+
+    held = heap.allocate_zeroed(4000)
+    for block in blocks { heap.free(block) }
+    reader = heap.snapshot()
+    heap.free(held)
+    for _ in 0..count {
+      expect heap.largest_size_after(reader, reader) == 2 * footprint(2000) - footprint(0)
+      expect heap.plan(4000) == :drop(reader, reader)
+    }
+  })
+}
+
+// Each row of blocks is long, and so is the range that it takes.
+test "a plan doesn't take a step for each pair of a held block and a snapshot" {
+  expect_cpu_under(54ms, () => {
+    var heap = Heap.new(count * footprint(0))
+    readers = List.filled_by(count, _ => {
+      block = heap.allocate("")
+      reader = heap.snapshot()
+      heap.free(block)
+      reader
+    })
+
+    half = count / 2 * footprint(0) - footprint(0)
+    for _ in 0..10 {
+      expect heap.plan(half) == :drop(readers[0], readers[count / 2 - 1])
+      expect heap.largest_size_after(readers[count / 2], readers[count - 1]) == half
+    }
+  })
+}
+
+test "growing doesn't walk the blocks, the holes or the free end" {
+  expect_cpu_under(11ms, () => {
+    capacity = 2 * count * footprint(0) + (1 << 24)
+    var heap = Heap.new(capacity)
+    blocks = List.filled_by(2 * count, _ => heap.allocate(""))
+    heap.free(heap.allocate_zeroed(1 << 23))
+    for at in 0..2 * count by 2 { heap.free(blocks[at]) }
+    for step in 1..=count { heap.grow(capacity + 16 * step) }
+  })
+}

@@ -1,8 +1,8 @@
 // Readers and a writer that run as separate tasks, and share one heap through a port.
-import snapheap { Block, Heap, Refusal, Snapshot }
+import snapheap { Block, Heap, Refusal, Snapshot, footprint }
 import tasks
 
-shared port Feed = Article { revise, open, text, close, held_bytes }
+shared port Feed = Article { revise, extend, open, text, close, held_bytes }
 
 type Article { heap: Heap, entry: Block, revision: Int = 0 }
 data Edition { snapshot: Snapshot, entry: Block, revision: Int }
@@ -19,6 +19,24 @@ fn Article.revise(edit self) fails Refusal {
   @heap.free(replace(edit @entry, revised))
   @revision += 1
 }
+
+// Makes the entry longer. If the heap is full, it evicts the readers of a plan, or else grows.
+fn Article.extend(edit self) fails Refusal {
+  contents = long_text(@revision + 1)
+  match @heap.plan(contents.size) {
+    :fits => {}
+    :drop(oldest, newest) => @heap.drop_range(oldest, newest)
+    :no_drop_helps => {
+      capacity = @heap.live_bytes() + @heap.held_bytes + @heap.free_bytes()
+      @heap.grow(capacity + footprint(contents.size))
+    }
+  }
+
+  @heap.free(replace(edit @entry, @heap.allocate(contents)))
+  @revision += 1
+}
+
+fn long_text(revision: Int) -> Text { "revision {revision}".pad_end(10 + 8 * revision) }
 
 fn Article.open(edit self) -> Edition {
   Edition { snapshot: @heap.snapshot(), entry: @entry, revision: @revision }
@@ -51,4 +69,26 @@ test "readers keep their editions while a writer runs, in any order" with Feed =
   })
 
   expect Feed.held_bytes() == 0
+}
+
+test "a writer who makes room loses no edit, and a reader is either evicted or unharmed"
+    with Feed = Article.new() {
+  roles = [Role.writer, :writer, :reader(1ms), :reader(2ms), :reader(7ms)]
+  simulate(only: [], () => {
+    _ = tasks.map(roles, role => match role {
+      :writer => for _ in 0..10 {
+        Feed.extend()
+        _ = tasks.sleep(1ms)
+      }
+      :reader(pause) => for _ in 0..3 {
+        edition = Feed.open()
+        _ = tasks.sleep(pause)
+        text = Feed.text(edition) catch :dropped { continue }
+        expect text.utf8_lossy() == long_text(edition.revision)
+        Feed.close(edition) catch :dropped {}
+      }
+    })
+  })
+
+  expect Feed.held_bytes() == 0 and Feed.text(Feed.open()).utf8_lossy() == long_text(20)
 }

@@ -90,17 +90,23 @@ internal fn Arena.grow(edit self, capacity: Size) {
   claim @is_sound(), @capacity == capacity, @used_bytes == old @used_bytes
   claim every address: Address { keeps_chunk(old self, self, address) }
 
+  proof tags_have_lengths(self)
+  ends_free = @capacity > 0 and not @is_in_use(@last_chunk)
+  start = if ends_free { @last_chunk } else { @capacity + word_size }
+  if ends_free { @unlist(start, @length(start)) }
+  spec opened = self
+
   // Unlike `reserve_exact`, this leaves room to spare, so that small steps seldom move the memory.
   @memory.reserve(capacity + word_size - @memory.size)
   @starts.reserve(capacity / granule / 64 + 1 - @starts.size)
   @free_lists.grow_to(class_of(capacity) + 1, no_address)
-
-  ends_free = @capacity > 0 and not @is_in_use(@last_chunk)
-  start = if ends_free { @last_chunk } else { @capacity + word_size }
-  if ends_free { @unlist(start, @length(start)) }
   @capacity = capacity
   @reach(start + margin)
+  proof lists_stay_sound(opened, self)
+
+  prove @is_vacant(start, capacity + word_size - start)
   @add_free(start, capacity + word_size - start)
+  proof growing_is_sound(old self, self, start)
 }
 
 // Returns none only if no free chunk is long enough. The body has whatever bytes were there before.
@@ -271,7 +277,7 @@ fn Arena.flip_start(edit self, address: Address) {
 
 fn Arena.reach(edit self, end: Int) {
   proved require @capacity % granule == 0, @memory.size % word_size == 0
-  claim @memory.size % word_size == 0
+  claim @memory.size % word_size == 0, @memory.size <= max(old @memory.size, @capacity + word_size)
   claim every at: Int { @word(at) == (old self).word(at) }
   claim every address: Int { @has(address) == (old self).has(address) }
 
@@ -386,7 +392,8 @@ inline fn Arena.add_free(edit self, address: Address, length: Size) {
     @span(other) == if other == address { length } else { (old self).span(other) }
   }
 
-  claim @is_marked_free(address, length)
+  claim @is_marked_free(address, length),
+    follows_last_chunk(old self, self, address, address + length)
   claim writes_only(old self, self, address, address + length)
 
   @lengths = proof_only(@lengths.with_entry(address, length))

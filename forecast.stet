@@ -7,6 +7,9 @@ import ./headers { Stamp }
 // one stretch if both blocks were released.
 internal type Site { start: Address, end: Int, birth: Stamp, death: Stamp }
 
+// The indexes of a range's oldest and newest snapshots.
+internal type Span = (Size, Size) where it.0 <= it.1
+
 // Returns the blocks' sites, in order of address.
 internal fn sites_of(arena: Arena, take blocks: List<Address>) -> List<Site> {
   blocks.sort_by_int(block => block)
@@ -33,8 +36,8 @@ internal fn longest_stretch(sites: [Site]) -> Size {
 //
 // A row of touching sites takes the range from its earliest birth to its latest death. More sites
 // never take less, so only the shortest row that ends at each site has to be tried.
-internal fn cheapest_range(sites: [Site], snapshots: [Stamp], length: Int) -> (Size, Size)? {
-  var best: (Size, Size)? = none, first = 0
+internal fn cheapest_range(sites: [Site], snapshots: [Stamp], length: Int) -> Span? {
+  var best: Span? = none, first = 0
   var births = Leaders {}, deaths = Leaders {}
   for at, site in sites {
     if begins_stretch(sites, at) { first = at }

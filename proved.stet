@@ -10,6 +10,10 @@ pub type Call =
   | snapshot
   | drop(Snapshot)
   | drop_range(Snapshot, Snapshot)
+  | largest_size
+  | largest_size_after(Snapshot, Snapshot)
+  | plan(Size, (Snapshot, Snapshot)?)
+  | grow(Size)
 
 // Until its snapshot is dropped, a reader gets the bytes that a block had when it was taken.
 pub fn a_reader_keeps_its_edition(edit heap: Heap, block: Block, calls: [Call]) -> Bool {
@@ -53,6 +57,19 @@ pub fn a_prediction_comes_true(edit heap: Heap, oldest: Snapshot, newest: Snapsh
   released == predicted
     and heap.free_bytes() == free_bytes + predicted
     and heap.held_bytes == held_bytes - predicted
+}
+
+pub fn growing_changes_no_prediction(
+  edit heap: Heap,
+  capacity: Size,
+  oldest: Snapshot,
+  newest: Snapshot,
+) -> Bool {
+  claim result
+
+  predicted = heap.recoverable(oldest, newest) catch _ { return true }
+  heap.grow(capacity) catch _ {}
+  predicted == (heap.recoverable(oldest, newest) catch _ { return false })
 }
 
 // Only a write to a live block changes it, and only freeing it ends its life.
@@ -146,6 +163,10 @@ fn make(edit heap: Heap, call: Call) {
       :snapshot => _ = heap.snapshot()
       :drop(snapshot) => _ = heap.drop(snapshot)
       :drop_range(oldest, newest) => _ = heap.drop_range(oldest, newest)
+      :largest_size => _ = heap.largest_size()
+      :largest_size_after(oldest, newest) => _ = heap.largest_size_after(oldest, newest)
+      :plan(size, limit) => _ = heap.plan(size, limit)
+      :grow(capacity) => heap.grow(capacity)
     }
   } catch _ {}
 }

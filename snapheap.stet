@@ -125,7 +125,9 @@ pub fn Heap.grow(edit self, capacity: Size) fails Refusal {
   rounded = capacity - capacity % granule
   if rounded < @arena.capacity { fail :would_shrink }
   if rounded == @arena.capacity { return }
+  proof unfold is_sound(@timeline, @arena, @clock, @held_bytes)
   @arena.grow(rounded)
+  proof growing_is_sound(@timeline, old @arena, @arena, @clock, @held_bytes)
 }
 
 // The bytes of the blocks that haven't been freed.
@@ -365,17 +367,33 @@ pub fn Heap.plan(edit self, size: Size, limit: (Snapshot, Snapshot)? = none) -> 
   claim fails == (limit is some((oldest, newest)) and not (old self).has_range(oldest, newest))
   claim changes_nothing(old self, self)
   claim if fails { identical(self, old self) }
+  claim if succeeds and result is :drop(oldest, newest) {
+    @has_range(oldest, newest)
+      and if limit is some((low, high)) { low <= oldest and newest <= high }
+  }
 
   if limit is some((oldest, newest)) { _ = @positions(oldest, newest) }
   if footprint(size) <= @longest_free() { return :fits }
 
-  var allowed = @snapshots()
-  if limit is some((oldest, newest)) { allowed.retain(each => oldest <= each <= newest) }
+  allowed = @snapshots_in(limit)
   if allowed.is_empty() { return :no_drop_helps }
   sites = @sites(allowed[0], allowed[allowed.size - 1])
   (first, last) = forecast.cheapest_range(sites, allowed.map(each => each.stamp), footprint(size))
     else return :no_drop_helps
   :drop(allowed[first], allowed[last])
+}
+
+fn Heap.snapshots_in(self, limit: (Snapshot, Snapshot)?) -> List<Snapshot> {
+  claim every each in result {
+    @has_snapshot(each) and if limit is some((oldest, newest)) { oldest <= each <= newest }
+  }
+
+  claim is_in_order(result)
+
+  all = @snapshots()
+  proof neighbors_give_order(all)
+  (oldest, newest) = limit else return all
+  all.filter(each => oldest <= each <= newest)
 }
 
 // The sites of the blocks that `drop_range` would release.

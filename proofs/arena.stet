@@ -64,7 +64,20 @@ internal spec fn room_for(body_size: Int) -> Int {
 // free chunks.
 internal spec fn Arena.is_sound(self) -> Bool {
   opaque
-  @is_laid_out() and @has_true_tags() and @has_sound_lists() and @used_bytes == @total_in_use()
+  @is_laid_out()
+    and @has_true_tags()
+    and @has_sound_lists()
+    and @used_bytes == @total_in_use()
+    and (@capacity == 0 or @is_last(@last_chunk))
+}
+
+spec fn Arena.is_last(self, address: Int) -> Bool {
+  @span(address) > 0 and address + @span(address) == @capacity + word_size
+}
+
+// Any free chunk that has been made from `start` up to `end` is noted, if it's the last.
+spec fn follows_last_chunk(before: Arena, after: Arena, start: Int, end: Int) -> Bool {
+  after.last_chunk == if start < end and end > before.capacity { start } else { before.last_chunk }
 }
 
 spec fn Arena.used_at(self, address: Int) -> Int {
@@ -106,6 +119,7 @@ spec fn span_in(lengths: SpecMap<Address, Size>, address: Int) -> Int {
 spec fn Arena.is_laid_out(self) -> Bool {
   @capacity % granule == 0
     and @memory.size % word_size == 0
+    and @memory.size <= @capacity + word_size
     and (every a: Int {
       if @span(a) > 0 {
         a % granule == word_size
@@ -258,6 +272,7 @@ spec fn Arena.is_vacant(self, address: Int, length: Int) -> Bool {
 // A free chunk has been taken off its list.
 spec fn was_taken(before: Arena, after: Arena, address: Address) -> Bool {
   before.is_free(address)
+    and after.last_chunk == before.last_chunk
     and after.is_laid_out()
     and after.has_sound_lists()
     and writes_only(before, after, 0, 0)
@@ -278,6 +293,7 @@ spec fn was_split(before: Arena, after: Arena, rest: Int, end: Int) -> Bool {
   (every other: Int {
     after.span(other) == if other == rest and rest < end { end - rest } else { before.span(other) }
   })
+    and follows_last_chunk(before, after, rest, end)
     and if rest < end {
       writes_only(before, after, rest, end) and after.is_marked_free(rest, end - rest)
     } else {
@@ -306,6 +322,7 @@ spec fn was_cut(before: Arena, after: Arena, address: Address, length: Int) -> B
     })
     and writes_only(before, after, address, end + word_size)
     and is_flagged(before, after, end, rest < end)
+    and follows_last_chunk(before, after, rest, end)
     and (rest == end or after.is_marked_free(rest, end - rest))
 }
 
@@ -354,8 +371,8 @@ proof fn tags_have_lengths(arena: Arena) {
 proof fn lists_stay_sound(before: Arena, after: Arena) {
   require before.has_sound_lists(),
     identical(after.searched, before.searched) or after.has_sound_index()
-  require after.free_lists == before.free_lists,
-    identical(after.stocked_classes, before.stocked_classes)
+  require every class: SizeClass { after.head(class) == before.head(class) }
+  require identical(after.stocked_classes, before.stocked_classes)
   require every address: Int { after.is_listed(address) == before.is_listed(address) }
   require every address: Int {
     if before.is_listed(address) {
@@ -625,7 +642,7 @@ proof fn allocating_is_sound(
   require after.capacity == cut.capacity,
     after.free_lists == cut.free_lists,
     identical(after.stocked_classes, cut.stocked_classes)
-  require identical(after.searched, cut.searched)
+  require identical(after.searched, cut.searched), after.last_chunk == cut.last_chunk
   require after.memory.size == cut.memory.size, after.used_bytes == before.used_bytes + length
   require room_for(after.size_of(address)) == length, length >= shortest_listed
   require not says_free(after.tag_at(address)), not says_follows_free(after.tag_at(address))
@@ -700,7 +717,7 @@ proof fn releasing_is_sound(before: Arena, after: Arena, address: Address, start
   }
 
   require writes_only(before, after, start, end + word_size)
-  require after.is_marked_free(start, end - start)
+  require after.is_marked_free(start, end - start), follows_last_chunk(before, after, start, end)
   require after.used_bytes == before.used_bytes - before.span(address)
   require if end > next {
     after.tag_at(end) == before.tag_at(end)
@@ -718,6 +735,61 @@ proof fn releasing_is_sound(before: Arena, after: Arena, address: Address, start
 
   rewriting_is_sound(before, after, start, end)
   total_follows_one_chunk(before, after, address)
+}
+
+// A free chunk now runs from `start` to the new end, in place of any that ran to the old one.
+spec fn was_extended(before: Arena, after: Arena, start: Int) -> Bool {
+  end = after.capacity + word_size
+  before.capacity < after.capacity
+    and start
+      == if before.capacity > 0 and not before.has(before.last_chunk) {
+        before.last_chunk
+      } else {
+        before.capacity + word_size
+      }
+    and (every other: Int { after.has(other) == before.has(other) })
+    and (every other: Int {
+      after.span(other) == if other == start { end - start } else { before.span(other) }
+    })
+    and writes_only(Arena { ..before, capacity: after.capacity }, after, start, end)
+}
+
+proof fn earlier_chunk_is_kept(before: Arena, after: Arena, start: Int, address: Address) {
+  require before.is_sound(), was_extended(before, after, start)
+  require before.span(address) > 0, address != start
+  claim after.is_tagged_truly(address), keeps_chunk(before, after, address)
+
+  next = address + before.span(address)
+  prove next <= start
+  prove after.tag_at(address) == before.tag_at(address)
+  prove next == start or after.tag_at(next) == before.tag_at(next)
+  prove after.length_before(next) == before.length_before(next)
+  prove after.length_before(address) == before.length_before(address)
+  unfold before.is_tagged_truly(address)
+}
+
+proof fn growing_is_sound(before: Arena, after: Arena, start: Address) {
+  require before.is_sound(), was_extended(before, after, start)
+  require after.is_laid_out(), after.has_sound_lists(), after.used_bytes == before.used_bytes
+  require after.is_marked_free(start, after.span(start)), after.last_chunk == start
+  claim after.is_sound()
+  claim every other: Address { keeps_chunk(before, after, other) } by {
+    if before.has(other) { earlier_chunk_is_kept(before, after, start, other) }
+  }
+
+  prove before.tag_at(after.capacity + word_size) == 0
+  prove after.tag_at(after.capacity + word_size) == 0
+  prove every other: Int {
+    if after.span(other) > 0 { after.is_tagged_truly(other) }
+  } by {
+    if other != start { earlier_chunk_is_kept(before, after, start, other) }
+  }
+
+  prove after.has_true_tags()
+
+  sum_same(range_list(0, before.capacity), at => before.used_at(at), at => after.used_at(at))
+  prove range_list(before.capacity, after.capacity).sum(at => after.used_at(at)) == 0
+  prove after.total_in_use() == before.total_in_use()
 }
 
 internal proof fn chunk_has_room(arena: Arena, address: Address) {

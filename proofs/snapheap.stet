@@ -57,6 +57,27 @@ proof fn indexing_is_sound(
   timeline.live_change_is_sound(row, before, after, arena.no_address)
 }
 
+proof fn growing_is_sound(
+  row: Timeline,
+  before: Arena,
+  after: Arena,
+  clock: Stamp,
+  held_bytes: Size,
+) {
+  require is_sound(row, before, clock, held_bytes), after.is_sound()
+  require after.capacity > before.capacity, after.used_bytes == before.used_bytes
+  require every block: Address { arena.keeps_chunk(before, after, block) }
+  claim is_sound(row, after, clock, held_bytes)
+  claim every block: Address { headers.is_untouched(before, after, block) }
+
+  prove every block: Address { headers.is_untouched(before, after, block) } by {
+    headers.kept_chunk_is_untouched(before, after, block)
+  }
+
+  timeline.live_change_is_sound(row, before, after, arena.no_address)
+  headers.new_room_has_no_live_bytes(before, after)
+}
+
 // The words for callers say the same as the timeline's.
 proof fn needed_is_seen(heap: Heap) {
   claim every block: Block {
@@ -109,4 +130,17 @@ pub proof fn no_room_is_lost(heap: Heap) {
   }
 
   arena.no_room_is_lost(heap.arena)
+}
+
+spec fn is_in_order(snapshots: [Snapshot]) -> Bool {
+  every j in 0..snapshots.size {
+    every i in 0..j { snapshots[i] < snapshots[j] }
+  }
+}
+
+proof fn neighbors_give_order(snapshots: [Snapshot]) {
+  require every at in 1..snapshots.size { snapshots[at - 1] < snapshots[at] }
+  claim is_in_order(snapshots)
+
+  if snapshots.size > 1 { neighbors_give_order(snapshots[..snapshots.size - 1]) }
 }

@@ -123,6 +123,7 @@ internal inline fn Arena.allocate(edit self, body_size: Int) -> Address? {
   }
 
   claim every other: Address { other == result or keeps_chunk(old self, self, other) }
+  claim answers_by_survey(old self, room_for(body_size), result is not none)
 
   length = chunk_length(body_size)
   address = if @stocked_classes.first_exact_from(length / granule) is some(class) {
@@ -180,12 +181,23 @@ internal fn Arena.release(edit self, address: Address) {
 // The chunks of a class that isn't exact differ in length, so they're compared through the index.
 internal fn Arena.longest_free(edit self) -> Size {
   proved require @is_sound()
-  claim @is_sound(), only_indexes(old self, self)
+  claim @is_sound(), only_indexes(old self, self), @has_longest(result)
 
-  class = @stocked_classes.last() else return 0
-  if class < exact_classes { return class * granule }
+  class = @stocked_classes.last() else {
+    proof no_class_has_no_room(self)
+    return 0
+  }
+
+  if class < exact_classes {
+    proof exact_class_is_longest(self, class)
+    return class * granule
+  }
+
   @index_list(class)
-  @searched.longest() else panic("a stocked class has a chunk")
+  longest = @searched.longest() else panic("a stocked class has a chunk")
+  if class_of(longest) != class { panic("the longest chunk is in the highest stocked class") }
+  proof index_has_longest(self, class, longest)
+  longest
 }
 
 // Returns the start and the end of the free chunk that releasing this one would make.
@@ -288,11 +300,12 @@ fn Arena.reach(edit self, end: Int) {
 inline fn Arena.cut_from_short_chunk(edit self, class: SizeClass, length: Size) -> Address {
   proved require @is_sound(), @stocked_classes.has(class), class < exact_classes
   proved require 0 < length <= class * granule, length % granule == 0
-  claim was_cut(old self, self, result, length)
+  claim was_cut(old self, self, result, length), (old self).has_room_at_hand(length)
 
   found = @pop(class)
   proof size_classes.exact_class_has_one_length((old self).span(found))
   prove (old self).span(found) == class * granule
+  proof chunk_at_hand_has_room(old self, found, length)
   spec taken = self
   @split(found, class * granule, length)
   proof splitting_cuts(old self, taken, self, found, length)
@@ -302,12 +315,14 @@ inline fn Arena.cut_from_short_chunk(edit self, class: SizeClass, length: Size) 
 fn Arena.cut_from_long_chunk(edit self, length: Int) -> Address? {
   proved require @is_sound(), length >= shortest_listed and length % granule == 0
   claim every other: Int { @has(other) == (old self).has(other) }
+  claim answers_by_survey(old self, length, result is not none)
   claim if result is some(found) {
     was_cut(old self, self, found, length)
   } else {
     only_indexes(old self, self) and @is_sound()
   }
 
+  proof room_is_within_free_bytes(self, length)
   if length > @capacity - @used_bytes { return none }
   address = try @take_long_chunk(length)
   spec unreached = self
@@ -325,6 +340,7 @@ fn Arena.cut_from_long_chunk(edit self, length: Int) -> Address? {
 // full, so the search goes through an index, and no chunk is walked past twice.
 inline fn Arena.take_long_chunk(edit self, length: Size) -> Address? {
   proved require @is_sound(), length % granule == 0
+  claim answers_by_survey(old self, length, result is not none)
   claim if result is some(found) {
     was_taken(old self, self, found) and (old self).span(found) >= length
   } else {
@@ -332,6 +348,7 @@ inline fn Arena.take_long_chunk(edit self, length: Size) -> Address? {
   }
 
   proof tags_have_lengths(self)
+  proof search_finds_room(self, length)
   class = class_of(length)
   first = @free_lists[class]
   if first != no_address and @length(first) >= length { return @pop(class) }
@@ -353,12 +370,16 @@ inline fn Arena.take_long_chunk(edit self, length: Size) -> Address? {
 fn Arena.index_list(edit self, class: SizeClass) {
   proved require @is_sound(), class >= exact_classes
   claim @is_sound(), only_indexes(old self, self)
+  claim @head(class) == no_address or @searched.length_of(@head(class)) is not none
+  claim if (old @searched).length_of(@head(class)) is not none { identical(self, old self) }
 
   proof tags_have_lengths(self)
   var gained = List<Address>(), address = @free_lists[class]
   while address != no_address and not @searched.has(address) {
     invariant address == no_address or (@is_listed(address) and @class_at(address) == class)
     invariant every each in gained { @is_listed(each) and @class_at(each) == class }
+    invariant (gained.first() else address) == @head(class)
+    invariant gained.is_empty() or @searched.length_of(@head(class)) is none
 
     gained.push(address)
     address = Address(@load(address + next_field))

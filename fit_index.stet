@@ -12,7 +12,8 @@ internal type FitIndex {
   order: Int = 0,
 }
   claim @addresses.is_valid()
-  claim every address, key in @keys { @addresses.get(key) == address and key.1 >= @order }
+  claim every address, key in @keys { @addresses.get(key) == address and @order <= key.1 < 0 }
+  claim @order <= 0
   claim every entry in @addresses.entries() { @keys.get(entry.value) == entry.key }
 
 // The length of the chunk at an address, if it's in the index.
@@ -54,17 +55,34 @@ internal inline fn FitIndex.remove(edit self, address: Size) {
 }
 
 // Returns the length of the longest chunk.
-internal fn FitIndex.longest(self) -> Int? { @addresses.last()?.key.0 }
+internal fn FitIndex.longest(self) -> Int? {
+  claim if result is some(length) {
+    any address: Size { @length_of(address) == length }
+  }
+
+  claim every address: Size {
+    if @length_of(address) is some(room) { result is some(length) and room <= length }
+  }
+
+  last = try @addresses.last()
+  prove @length_of(last.value) == last.key.0
+  last.key.0
+}
 
 // Of the chunks that are at least this long, returns the one that was added last. It takes a search
 // for each length that they have.
 internal fn FitIndex.latest_from(self, length: Size) -> Size? {
   claim if result is some(found) { @length_of(found) is some(room) and room >= length }
+  claim every address: Size {
+    if @length_of(address) is some(room) and room >= length { result is not none }
+  }
 
   var latest: Size? = none, latest_order = 0
   var rest = @addresses.iter().at_least((length, Int.min_value()))
+  spec all = rest
   while rest.next() is some(first) {
     invariant rest.is_valid()
+    invariant latest is not none or (latest_order == 0 and identical(rest, all))
     invariant every entry in rest.entries() {
       @length_of(entry.value) is some(room) and room >= length
     }

@@ -59,6 +59,26 @@ pub fn a_prediction_comes_true(edit heap: Heap, oldest: Snapshot, newest: Snapsh
     and heap.held_bytes == held_bytes - predicted
 }
 
+// A block of the largest size or less is accepted, and any longer one is refused.
+pub fn the_largest_size_is_exact(edit heap: Heap, contents: [u8], is_zeroed: Bool) -> Bool {
+  claim result
+
+  fits = heap.largest_size() is some(largest) and contents.size <= largest
+  fits == is_accepted(edit heap, contents, is_zeroed)
+}
+
+pub fn a_plan_knows_what_fits_now(
+  edit heap: Heap,
+  contents: [u8],
+  is_zeroed: Bool,
+  limit: (Snapshot, Snapshot)?,
+) -> Bool {
+  claim result
+
+  plan = heap.plan(contents.size, limit) catch _ { return true }
+  (plan is :fits) == is_accepted(edit heap, contents, is_zeroed)
+}
+
 pub fn growing_changes_no_prediction(
   edit heap: Heap,
   capacity: Size,
@@ -133,6 +153,16 @@ pub fn a_dropped_snapshot_never_returns(
   _ = heap.drop(snapshot) catch _ { return true }
   make_all(edit heap, calls)
   not heap.snapshots().has(snapshot)
+}
+
+fn is_accepted(edit heap: Heap, contents: [u8], is_zeroed: Bool) -> Bool {
+  if is_zeroed {
+    _ = heap.allocate_zeroed(contents.size) catch _ { return false }
+  } else {
+    _ = heap.allocate(contents) catch _ { return false }
+  }
+
+  true
 }
 
 fn Call.is_about(self, block: Block) -> Bool {

@@ -80,6 +80,9 @@ internal inline fn ClassSet.first_exact_from(self, granules: Size) -> SizeClass?
 // Returns the smallest member that's greater than `class`.
 internal inline fn ClassSet.first_above(self, class: SizeClass) -> SizeClass? {
   claim if result is some(found) { @has(found) and found > class }
+  claim every other: SizeClass {
+    if @has(other) and other > class { result is not none }
+  }
 
   higher_classes = @words[class / 64] & (~u64(1) <<% (class % 64))
   if higher_classes != 0 { return class / 64 * 64 + higher_classes.trailing_zeros() }
@@ -92,6 +95,11 @@ internal inline fn ClassSet.first_above(self, class: SizeClass) -> SizeClass? {
 
 // Returns the greatest member.
 internal fn ClassSet.last(self) -> SizeClass? {
+  claim if result is some(found) { @has(found) }
+  claim every other: SizeClass {
+    if @has(other) { result is some(found) and other <= found }
+  }
+
   word = max(@stocked_words.bit_width() - 1, 0)
   if @words[word] == 0 { none } else { word * 64 + @words[word].bit_width() - 1 }
 }

@@ -138,6 +138,7 @@ pub fn Heap.free_bytes(self) -> Size { @arena.capacity - @arena.used_bytes }
 
 // Makes a block that has a copy of `contents`.
 pub fn Heap.allocate(edit self, contents: [u8]) -> Block fails Refusal {
+  claim if (old self).known_fit(contents.size) is some(fits) { succeeds == fits }
   claim if fails { changes_nothing(old self, self) }
   claim if succeeds {
     was_born(old self, self, result) and @contents_of(result) == contents
@@ -161,6 +162,7 @@ pub fn Heap.allocate(edit self, contents: [u8]) -> Block fails Refusal {
 
 // Makes a block of zeros, for the caller to fill through `writable`.
 pub fn Heap.allocate_zeroed(edit self, size: Size) -> Block fails Refusal {
+  claim if (old self).known_fit(size) is some(fits) { succeeds == fits }
   claim if fails { changes_nothing(old self, self) }
   claim if succeeds {
     was_born(old self, self, result) and @contents_of(result) == repeated_byte(0, size)
@@ -345,6 +347,9 @@ pub fn Heap.recoverable(self, oldest: Snapshot, newest: Snapshot) -> Size fails 
 // empty block wouldn't fit. It takes `edit self` only to add to the index of free stretches.
 pub fn Heap.largest_size(edit self) -> Size? {
   claim changes_nothing(old self, self)
+  claim every size: Size {
+    @known_fit(size) == (result is some(largest) and size <= largest)
+  }
 
   largest_size_in(@longest_free())
 }
@@ -367,6 +372,7 @@ pub fn Heap.plan(edit self, size: Size, limit: (Snapshot, Snapshot)? = none) -> 
   claim fails == (limit is some((oldest, newest)) and not (old self).has_range(oldest, newest))
   claim changes_nothing(old self, self)
   claim if fails { identical(self, old self) }
+  claim if succeeds { @known_fit(size) == (result is :fits) }
   claim if succeeds and result is :drop(oldest, newest) {
     @has_range(oldest, newest)
       and if limit is some((low, high)) { low <= oldest and newest <= high }
@@ -407,7 +413,7 @@ fn Heap.sites(self, oldest: Snapshot, newest: Snapshot) -> List<Site> fails Refu
 fn largest_size_in(stretch: Size) -> Size? { Size.of(stretch - footprint(0)) }
 
 fn Heap.longest_free(edit self) -> Size {
-  claim changes_nothing(old self, self)
+  claim changes_nothing(old self, self), @arena.has_longest(result)
 
   proof unfold is_sound(@timeline, @arena, @clock, @held_bytes)
   longest = @arena.longest_free()
@@ -434,6 +440,7 @@ fn tick(edit clock: Stamp) -> Stamp {
 
 // Makes a block whose contents are whatever was in that memory before.
 fn Heap.reserve(edit self, size: Size) -> Block fails Refusal {
+  claim if (old self).known_fit(size) is some(fits) { succeeds == fits }
   claim if fails { changes_nothing(old self, self) }
   claim if succeeds {
     was_born(old self, self, result) and @arena.size_of(result.address) == header_size + size

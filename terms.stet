@@ -50,6 +50,12 @@ pub spec fn changes_nothing(before: Heap, after: Heap) -> Bool {
   keeps_all(before, after) and arena.only_indexes(before.arena, after.arena)
 }
 
+// Whether a size fits, if the index of free stretches is as complete as a question leaves it.
+pub spec fn Heap.known_fit(self, size: Size) -> Bool? {
+  if not @arena.is_surveyed() { return none }
+  @arena.has_room_at_hand(arena.room_for(header_size + size))
+}
+
 pub spec fn changes_only(before: Heap, after: Heap, block: Block) -> Bool {
   (every other: Block { other == block or keeps(before, after, other) })
     and every snapshot: Snapshot {

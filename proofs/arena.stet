@@ -247,6 +247,48 @@ spec fn Arena.has_sound_lists(self) -> Bool {
     }
 }
 
+// Whether a free chunk can be found without walking a list.
+spec fn Arena.is_at_hand(self, address: Address) -> Bool {
+  @is_listed(address)
+    and @stocked_classes.has(@class_at(address))
+    and (address == @head(@class_at(address)) or @searched.length_of(address) is not none)
+}
+
+internal spec fn Arena.has_room_at_hand(self, length: Int) -> Bool {
+  opaque
+  any address: Address { @is_at_hand(address) and @span(address) >= length }
+}
+
+// Whether a search would find nothing to add to the index. It only ever looks at the highest class.
+internal spec fn Arena.is_surveyed(self) -> Bool {
+  opaque
+  every class: SizeClass {
+    if class >= exact_classes and @is_highest(class) {
+      @searched.length_of(@head(class)) is not none and every address: Address {
+        @searched.length_of(address) is none or @class_at(address) <= class
+      }
+    }
+  }
+}
+
+spec fn Arena.is_highest(self, class: SizeClass) -> Bool {
+  @stocked_classes.has(class) and every other: SizeClass {
+    if @stocked_classes.has(other) { other <= class }
+  }
+}
+
+// Whether a request was accepted just if a chunk at hand had room, given a survey.
+internal spec fn answers_by_survey(before: Arena, length: Int, is_accepted: Bool) -> Bool {
+  not before.is_surveyed() or is_accepted == before.has_room_at_hand(length)
+}
+
+// Whether a survey has been made, and found this to be the longest chunk at hand, or 0 for none.
+internal spec fn Arena.has_longest(self, longest: Int) -> Bool {
+  @is_surveyed() and longest % granule == 0 and every length: Int {
+    if length > 0 { @has_room_at_hand(length) == (length <= longest) }
+  }
+}
+
 // Only free chunks' links have changed, and the chunks from `start` up to `end`.
 spec fn writes_only(before: Arena, after: Arena, start: Int, end: Int) -> Bool {
   after.capacity == before.capacity and every at: Int {
@@ -844,4 +886,158 @@ internal proof fn bytes_are_in_memory(arena: Arena, start: Size, end: Int) {
 internal proof fn bytes_are_within_words(before: Arena, after: Arena, start: Int, end: Int) {
   require start % word_size == 0, writes_bytes_within(before, after, start, end)
   claim writes_within(before, after, start, end)
+}
+
+proof fn chunk_at_hand_has_room(arena: Arena, address: Address, length: Int) {
+  require arena.is_at_hand(address), arena.span(address) >= length
+  claim arena.has_room_at_hand(length)
+}
+
+proof fn classes_follow_lengths(arena: Arena, address: Address, length: Size) {
+  spec class = arena.class_at(address)
+
+  require arena.is_sound(), arena.is_listed(address)
+
+  claim if class < exact_classes { arena.span(address) == class * granule }
+  claim if class > class_of(length) { arena.span(address) > length }
+  claim if class < class_of(length) { arena.span(address) < length }
+
+  size_classes.exact_class_has_one_length(arena.span(address))
+  size_classes.higher_class_is_longer(arena.span(address), length)
+  size_classes.higher_class_is_longer(length, arena.span(address))
+}
+
+// The places where `take_long_chunk` looks are just those that can have room at hand.
+proof fn search_finds_room(arena: Arena, length: Size) {
+  spec class = class_of(length)
+  spec first = arena.head(class)
+  spec has_higher = any higher: SizeClass { arena.stocked_classes.has(higher) and higher > class }
+  spec is_indexed = any address: Address {
+    arena.searched.length_of(address) is some(room) and room >= length
+  }
+
+  require arena.is_sound(), length % granule == 0
+
+  claim if has_higher or (first != no_address and arena.span(first) >= length) {
+    arena.has_room_at_hand(length)
+  } else if first == no_address {
+    not arena.has_room_at_hand(length)
+  } else {
+    not arena.is_surveyed()
+      or (arena.searched.length_of(first) is not none
+        and arena.has_room_at_hand(length) == is_indexed)
+  }
+
+  prove every address: Address {
+    if arena.is_listed(address) {
+      (arena.class_at(address) <= class or arena.span(address) > length)
+        and (arena.class_at(address) >= class or arena.span(address) < length)
+    }
+  } by {
+    classes_follow_lengths(arena, address, length)
+  }
+
+  prove every higher: SizeClass {
+    if arena.stocked_classes.has(higher) and higher > class { arena.has_room_at_hand(length) }
+  } by {
+    chunk_at_hand_has_room(arena, arena.head(higher), length)
+  }
+
+  size_classes.exact_class_has_one_length(length)
+  if first != no_address {
+    classes_follow_lengths(arena, first, length)
+    if arena.span(first) >= length { chunk_at_hand_has_room(arena, first, length) }
+  }
+}
+
+proof fn no_class_has_no_room(arena: Arena) {
+  require every class: SizeClass { not arena.stocked_classes.has(class) }
+  claim arena.has_longest(0)
+}
+
+proof fn longest_at_hand(arena: Arena, longest: Address) {
+  require arena.is_sound(), arena.is_surveyed(), arena.is_at_hand(longest)
+  require every address: Address {
+    if arena.is_at_hand(address) { arena.span(address) <= arena.span(longest) }
+  }
+
+  claim arena.has_longest(arena.span(longest))
+}
+
+proof fn exact_class_is_longest(arena: Arena, class: SizeClass) {
+  require arena.is_sound(), arena.is_highest(class), class < exact_classes
+  claim arena.has_longest(class * granule)
+
+  classes_follow_lengths(arena, arena.head(class), 0)
+  prove every address: Address {
+    if arena.is_at_hand(address) { arena.span(address) <= class * granule }
+  } by {
+    classes_follow_lengths(arena, address, 0)
+  }
+
+  longest_at_hand(arena, arena.head(class))
+}
+
+proof fn index_has_longest(arena: Arena, class: SizeClass, longest: Size) {
+  require arena.is_sound(), arena.is_highest(class), class_of(longest) == class
+  require arena.searched.length_of(arena.head(class)) is not none
+  require any address: Address { arena.searched.length_of(address) == longest }
+  require every address: Address {
+    if arena.searched.length_of(address) is some(length) { length <= longest }
+  }
+
+  claim arena.has_longest(longest)
+
+  prove every address: Address {
+    if arena.is_at_hand(address) or arena.searched.length_of(address) is not none {
+      arena.span(address) <= longest and arena.class_at(address) <= class
+    }
+  } by {
+    classes_follow_lengths(arena, address, longest)
+  }
+
+  prove arena.is_surveyed()
+  prove every address: Address {
+    if arena.searched.length_of(address) == longest { arena.has_longest(longest) }
+  } by {
+    prove arena.class_at(address) == class
+    longest_at_hand(arena, address)
+  }
+}
+
+// The chunks that start from `start` up to `stop` can't take more than the room up to their `end`.
+proof fn chunks_fit(arena: Arena, start: Int, stop: Int, end: Int) {
+  require arena.is_laid_out(), start <= stop, start <= end
+  require every at in start..stop { arena.span(at) == 0 or at + arena.span(at) <= end }
+  decreases stop - start
+  claim range_list(start, stop).sum(at => arena.used_at(at)) <= end - start
+
+  if start < stop {
+    chunks_fit(arena, start, stop - 1, if arena.span(stop - 1) > 0 { stop - 1 } else { end })
+  }
+}
+
+proof fn free_chunk_is_unused(arena: Arena, address: Address) {
+  require arena.is_sound(), arena.is_free(address)
+  claim arena.span(address) <= arena.capacity - arena.used_bytes
+
+  (end, limit) = (address + arena.span(address), arena.capacity + word_size)
+  prove range_list(0, word_size).sum(at => arena.used_at(at)) == 0
+  chunks_fit(arena, word_size, address, address)
+  prove range_list(address, end).sum(at => arena.used_at(at)) == 0
+  chunks_fit(arena, end, limit, limit)
+  prove range_list(0, address).sum(at => arena.used_at(at)) <= address - word_size
+  prove range_list(0, end).sum(at => arena.used_at(at)) <= address - word_size
+  prove arena.total_in_use() <= range_list(0, limit).sum(at => arena.used_at(at))
+}
+
+proof fn room_is_within_free_bytes(arena: Arena, length: Int) {
+  require arena.is_sound()
+  claim if arena.has_room_at_hand(length) { length <= arena.capacity - arena.used_bytes }
+
+  prove every address: Address {
+    if arena.is_at_hand(address) { arena.span(address) <= arena.capacity - arena.used_bytes }
+  } by {
+    free_chunk_is_unused(arena, address)
+  }
 }

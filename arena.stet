@@ -104,7 +104,6 @@ internal fn Arena.grow(edit self, capacity: Size) {
   @reach(start + margin)
   proof lists_stay_sound(opened, self)
 
-  prove @is_vacant(start, capacity + word_size - start)
   @add_free(start, capacity + word_size - start)
   proof growing_is_sound(old self, self, start)
 }
@@ -183,11 +182,7 @@ internal fn Arena.longest_free(edit self) -> Size {
   proved require @is_sound()
   claim @is_sound(), only_indexes(old self, self), @has_longest(result)
 
-  class = @stocked_classes.last() else {
-    proof no_class_has_no_room(self)
-    return 0
-  }
-
+  class = @stocked_classes.last() else return 0
   if class < exact_classes {
     proof exact_class_is_longest(self, class)
     return class * granule
@@ -305,7 +300,6 @@ inline fn Arena.cut_from_short_chunk(edit self, class: SizeClass, length: Size) 
   found = @pop(class)
   proof size_classes.exact_class_has_one_length((old self).span(found))
   prove (old self).span(found) == class * granule
-  proof chunk_at_hand_has_room(old self, found, length)
   spec taken = self
   @split(found, class * granule, length)
   proof splitting_cuts(old self, taken, self, found, length)
@@ -358,8 +352,6 @@ inline fn Arena.take_long_chunk(edit self, length: Size) -> Address? {
   }
 
   if first == no_address { return none }
-  proof size_classes.exact_class_has_one_length(length)
-  proof size_classes.exact_class_has_one_length(@span(first))
   @index_list(class)
   address = try @searched.latest_from(length)
   @unlist(address, @length(address))
@@ -488,7 +480,6 @@ inline fn Arena.unlist(edit self, address: Address, length: Size) {
   }
 
   if class >= exact_classes { @searched.remove(address) }
-  proof unfold @is_linked_forward(address)
   next = Address(@load(address + next_field))
   previous = Address(@load(address + previous_field))
   if next != no_address { @store(next + previous_field, u64(previous)) }

@@ -64,9 +64,7 @@ internal fn FitIndex.longest(self) -> Int? {
     if @length_of(address) is some(room) { result is some(length) and room <= length }
   }
 
-  last = try @addresses.last()
-  prove @length_of(last.value) == last.key.0
-  last.key.0
+  @addresses.last()?.key.0
 }
 
 // Of the chunks that are at least this long, returns the one that was added last. It takes a search

@@ -415,7 +415,6 @@ fn largest_size_in(stretch: Size) -> Size? { Size.of(stretch - footprint(0)) }
 fn Heap.longest_free(edit self) -> Size {
   claim changes_nothing(old self, self), @arena.has_longest(result)
 
-  proof unfold is_sound(@timeline, @arena, @clock, @held_bytes)
   longest = @arena.longest_free()
   proof indexing_is_sound(@timeline, old @arena, @arena, @clock, @held_bytes)
   longest

@@ -563,7 +563,6 @@ proof fn unlinking_is_sound(before: Arena, after: Arena, address: Address) {
   }
 
   unfold before.is_linked_forward(address)
-  unfold before.is_linked_backward(address)
   prove every other: Int {
     if after.is_listed(other) { after.is_linked_forward(other) }
   }
@@ -807,7 +806,6 @@ proof fn earlier_chunk_is_kept(before: Arena, after: Arena, start: Int, address:
   prove next == start or after.tag_at(next) == before.tag_at(next)
   prove after.length_before(next) == before.length_before(next)
   prove after.length_before(address) == before.length_before(address)
-  unfold before.is_tagged_truly(address)
 }
 
 proof fn growing_is_sound(before: Arena, after: Arena, start: Address) {
@@ -819,8 +817,9 @@ proof fn growing_is_sound(before: Arena, after: Arena, start: Address) {
     if before.has(other) { earlier_chunk_is_kept(before, after, start, other) }
   }
 
-  prove before.tag_at(after.capacity + word_size) == 0
   prove after.tag_at(after.capacity + word_size) == 0
+
+  // Nothing before `start` has changed. If the old last chunk was in use, it now has a neighbor.
   prove every other: Int {
     if after.span(other) > 0 { after.is_tagged_truly(other) }
   } by {
@@ -888,11 +887,6 @@ internal proof fn bytes_are_within_words(before: Arena, after: Arena, start: Int
   claim writes_within(before, after, start, end)
 }
 
-proof fn chunk_at_hand_has_room(arena: Arena, address: Address, length: Int) {
-  require arena.is_at_hand(address), arena.span(address) >= length
-  claim arena.has_room_at_hand(length)
-}
-
 proof fn classes_follow_lengths(arena: Arena, address: Address, length: Size) {
   spec class = arena.class_at(address)
 
@@ -902,7 +896,6 @@ proof fn classes_follow_lengths(arena: Arena, address: Address, length: Size) {
   claim if class > class_of(length) { arena.span(address) > length }
   claim if class < class_of(length) { arena.span(address) < length }
 
-  size_classes.exact_class_has_one_length(arena.span(address))
   size_classes.higher_class_is_longer(arena.span(address), length)
   size_classes.higher_class_is_longer(length, arena.span(address))
 }
@@ -939,43 +932,19 @@ proof fn search_finds_room(arena: Arena, length: Size) {
 
   prove every higher: SizeClass {
     if arena.stocked_classes.has(higher) and higher > class { arena.has_room_at_hand(length) }
-  } by {
-    chunk_at_hand_has_room(arena, arena.head(higher), length)
   }
 
   size_classes.exact_class_has_one_length(length)
-  if first != no_address {
-    classes_follow_lengths(arena, first, length)
-    if arena.span(first) >= length { chunk_at_hand_has_room(arena, first, length) }
-  }
-}
-
-proof fn no_class_has_no_room(arena: Arena) {
-  require every class: SizeClass { not arena.stocked_classes.has(class) }
-  claim arena.has_longest(0)
-}
-
-proof fn longest_at_hand(arena: Arena, longest: Address) {
-  require arena.is_sound(), arena.is_surveyed(), arena.is_at_hand(longest)
-  require every address: Address {
-    if arena.is_at_hand(address) { arena.span(address) <= arena.span(longest) }
-  }
-
-  claim arena.has_longest(arena.span(longest))
+  if first != no_address { classes_follow_lengths(arena, first, length) }
 }
 
 proof fn exact_class_is_longest(arena: Arena, class: SizeClass) {
   require arena.is_sound(), arena.is_highest(class), class < exact_classes
   claim arena.has_longest(class * granule)
 
-  classes_follow_lengths(arena, arena.head(class), 0)
   prove every address: Address {
     if arena.is_at_hand(address) { arena.span(address) <= class * granule }
-  } by {
-    classes_follow_lengths(arena, address, 0)
   }
-
-  longest_at_hand(arena, arena.head(class))
 }
 
 proof fn index_has_longest(arena: Arena, class: SizeClass, longest: Size) {
@@ -994,14 +963,6 @@ proof fn index_has_longest(arena: Arena, class: SizeClass, longest: Size) {
     }
   } by {
     classes_follow_lengths(arena, address, longest)
-  }
-
-  prove arena.is_surveyed()
-  prove every address: Address {
-    if arena.searched.length_of(address) == longest { arena.has_longest(longest) }
-  } by {
-    prove arena.class_at(address) == class
-    longest_at_hand(arena, address)
   }
 }
 
@@ -1026,8 +987,6 @@ proof fn free_chunk_is_unused(arena: Arena, address: Address) {
   chunks_fit(arena, word_size, address, address)
   prove range_list(address, end).sum(at => arena.used_at(at)) == 0
   chunks_fit(arena, end, limit, limit)
-  prove range_list(0, address).sum(at => arena.used_at(at)) <= address - word_size
-  prove range_list(0, end).sum(at => arena.used_at(at)) <= address - word_size
   prove arena.total_in_use() <= range_list(0, limit).sum(at => arena.used_at(at))
 }
 

@@ -182,16 +182,13 @@ internal proof fn new_room_has_no_live_bytes(before: Arena, after: Arena) {
   require every block: Address { view(after, block) == view(before, block) }
   claim live_bytes(after) == live_bytes(before)
 
-  prove every at in before.capacity..after.capacity { live_length(after, at) == 0 } by {
-    if before.has(at) { chunk_has_room(before, at) }
-  }
+  prove every at in before.capacity..after.capacity { live_length(after, at) == 0 }
 
   sum_same(
     range_list(0, before.capacity),
     at => live_length(before, at),
     at => live_length(after, at),
   )
-  prove range_list(before.capacity, after.capacity).sum(at => live_length(after, at)) == 0
 }
 
 internal proof fn used_bytes_are_live_or_held(memory: Arena) {

@@ -7,6 +7,8 @@ writer that keeps replacing entries while readers of different ages go on seeing
   exists. So one ancient snapshot never holds the blocks that were born after it.
 - Snapshots can be dropped in any order, and a drop never walks the live heap.
 - The heap says beforehand exactly how many bytes dropping a range of snapshots would recover.
+- When it's full, it says which snapshots to drop for a block to fit, or that no drop would help.
+  It can also grow, and keep every handle and snapshot.
 
 ## Using it
 Add the package to your project with `stet add PATH_TO_THIS_FOLDER local/snapheap`.
@@ -34,7 +36,8 @@ and run it with `stet build demo/main.stet -o tmp/demo && tmp/demo`.
 
 | Call | What it does | Refusals |
 |-|-|-|
-| `Heap.new(capacity)` | Makes a heap of a fixed number of bytes | |
+| `Heap.new(capacity)` | Makes a heap of that many bytes | |
+| `grow(capacity)` | Takes a new capacity, with the new room at the end | `:would_shrink` |
 | `allocate(contents)`, `allocate_zeroed(size)` | Returns a new `Block` | `:full` |
 | `read(block)` | Borrows a live block's bytes | `:freed` |
 | `writable(block)` | Borrows them to change, if no snapshot sees the block | `:freed`, `:frozen` |
@@ -46,24 +49,60 @@ and run it with `stet build demo/main.stet -o tmp/demo && tmp/demo`.
 | `drop(snapshot)` | Drops a snapshot, and returns the bytes released | `:dropped` |
 | `drop_range(oldest, newest)` | The same, for those two and all between them | `:dropped`, `:backward_range` |
 | `recoverable(oldest, newest)` | Returns what `drop_range` would | `:dropped`, `:backward_range` |
+| `largest_size()` | Returns the largest size that an allocation would accept, or none if even an empty block wouldn't fit | |
+| `largest_size_after(oldest, newest)` | Returns what that would be straight after `drop_range` | `:dropped`, `:backward_range` |
+| `plan(size)`, `plan(size, limit: (oldest, newest))` | Returns `:fits`, `:drop(oldest, newest)` or `:no_drop_helps` | `:dropped`, `:backward_range` |
 | `live_bytes()`, `held_bytes`, `free_bytes()` | Three counts that add up to the capacity | |
 | `block.to_bytes()`, `Block.from_bytes(bytes)` | Keeps a handle inside another block | |
 
 - Byte counts are sums of `footprint(size)`: the size plus a 32-byte header, rounded up to a
   multiple of 16. The capacity is rounded down to one.
 - Blocks never move, so `:full` means that no single free stretch is long enough. The bytes that a
-  drop recovers may be scattered.
+  drop recovers may be scattered, so go by `plan` or `largest_size_after` to make room.
 - A snapshot lasts until you drop it, even if you lose its handle. Use a handle only with the heap
   that it came from, since another heap may take it for one of its own. Handles can be guessed, so
   don't treat one as a secret.
 - Some memory is outside the capacity: one bit for every 16 bytes, and a record for each snapshot
   and each piece of a run (see below). That's why a full heap can still take snapshots, free and
-  drop. A heap that gets nearly full also keeps records of its free stretches of 1 KiB or more. The
-  room for records is reused, and may not be given back while the heap lasts.
+  drop. A heap that gets nearly full, or is asked what fits, also keeps records of its free
+  stretches of 1 KiB or more. The room for records is reused, and may not be given back while the
+  heap lasts.
 - The capacity is reserved at once, and takes real memory as blocks first reach it, 2 MiB at a time
-  where there are huge pages. A capacity that the machine can't supply stops the program, as any
-  such allocation does.
+  where there are huge pages. Growing may reserve up to twice the capacity, to spare the next steps
+  a move. A capacity that the machine can't supply stops the program, in `Heap.new` and in `grow`.
+  Where the system promises more memory than it has, that may only happen once blocks reach it.
 - A heap has no lock. [tests/tasks.tests](tests/tasks.tests) shares one among tasks through a port.
+
+### When the heap is full
+A writer plans, then drops or grows, and then allocates.
+
+```stet
+import local/snapheap { Block, Heap, footprint }
+
+fn store(edit heap: Heap, contents: [u8]) -> Block {
+  match heap.plan(contents.size) {
+    :fits => {}
+    :drop(oldest, newest) => heap.drop_range(oldest, newest)  // Their readers now get `:dropped`.
+    :no_drop_helps => {
+      capacity = heap.live_bytes() + heap.held_bytes + heap.free_bytes()
+      heap.grow(capacity + footprint(contents.size))
+    }
+  }
+
+  heap.allocate(contents)
+}
+```
+
+- Of the ranges after which the block would fit, a plan gives the one with the fewest snapshots,
+  counting those that remain. Among equals it gives the oldest.
+- To protect some readers, pass `limit: (oldest, newest)`. Then only ranges inside that one count,
+  and `:no_drop_helps` means that none of those would do. A bad limit is refused even if the block
+  fits.
+- `largest_size`, `largest_size_after` and `plan` drop nothing, need no room in the heap, and make
+  no difference to any later answer or to where a block goes. They take the heap with `edit` only
+  because they may add to its records of free stretches.
+- `grow` rounds down as `Heap.new` does, and does nothing if that gives the present capacity. The
+  new room is one stretch with any free room that ends there. A heap never grows unasked.
 
 ## How it works
 One clock stamps every birth, death and snapshot. A freed block that's older than the newest
@@ -84,7 +123,8 @@ blocks, which a drop follows side by side.
 | dead_list.stet, pieces.stet | One snapshot's runs, and releasing them |
 | headers.stet | A block's stamps and its link |
 | arena.stet, size_classes.stet | A TLSF allocator, which joins free neighbors |
-| fit_index.stet | Finding a free stretch that just fits, in a nearly full heap |
+| fit_index.stet | Finding the longest free stretch, or one that just fits in a nearly full heap |
+| forecast.stet | The stretches that a drop would make, and the fewest snapshots that make enough |
 | proved.stet | The rules, as claims about any series of calls |
 | terms.stet | The words that the public calls' claims use |
 | proofs/ | Each module's invariants and lemmas |
@@ -103,6 +143,17 @@ releases. Merging its list takes a few hundred steps at most, or if a list is lo
 each run of the shorter one. Once half of the snapshots have gone, one drop also takes a step for
 each of them. `recoverable` reads no block. For each snapshot in the range it takes up to 128 steps,
 or if the list is long, a search and a step for each run that it counts.
+
+`largest_size` goes through the same index for the stretches within 3% of the longest, so it takes
+one search once those have been added. That's all that `plan` does if the block fits. Otherwise it
+takes a step for each snapshot, sorts the held blocks that dropping its whole limit would release,
+and makes up to two searches among the snapshots for each. `largest_size_after` sorts those of its
+range. Both borrow memory outside the capacity for that. With 10,000 held blocks and as many
+snapshots, a plan took 1 ms, and with 60 MB held in a full heap of 524 MB, up to 40 ms.
+
+`grow` takes constant time, except when it has to reserve more memory and may move the heap. Then it
+at least doubles what's reserved. Growing a full heap of 512 MB by 4 KiB and filling that, 10,000
+times, took 35 ms.
 
 [bench/change_feed.stet](bench/change_feed.stet) makes ten million edits to a million entries, with
 a new reader every 50 edits, one ancient reader, a prediction before each drop and an operator who
@@ -132,7 +183,7 @@ These times are from [bench/main.stet](bench/main.stet), whose readers all leave
 
 ## What's proved, and what isn't
 **Proved,** for any series of calls that return, down to the bytes in the heap's memory. The first
-five are in [proved.stet](proved.stet).
+six are in [proved.stet](proved.stet).
 - A snapshot reads each block that was live when it was taken, with the bytes that it had then, until
   it's dropped.
 - A freed block is held exactly as long as a snapshot taken between its birth and its freeing
@@ -143,10 +194,16 @@ five are in [proved.stet](proved.stet).
   `writable` lends those contents, and you read back what you wrote. A write changes no other block,
   and is refused just if the block isn't live or a snapshot sees it.
 - A released block or a dropped snapshot never comes back, so its handle is refused from then on.
+- An allocation straight after `largest_size()` is accepted just if it's no longer than that, and
+  one straight after `plan` just if that said `:fits`.
+- Growing changes no block, no snapshot and no predicted bytes, and `free_bytes()` rises by the
+  difference. It's refused just if the rounded capacity is less. No other call changes the capacity.
 - `read` and `free` accept exactly the live blocks, and `read_at` those that the snapshot sees.
-  `snapshots()` lists exactly those that haven't been dropped, in order. `recoverable` and the drops
-  accept exactly the ranges between two of those that aren't backward.
-- A refused call changes nothing, except that an allocation may add to the index of free stretches.
+  `snapshots()` lists exactly those that haven't been dropped, in order. `recoverable`,
+  `largest_size_after`, the drops and a plan's limit accept exactly the ranges between two of those
+  that aren't backward. A plan names only snapshots that exist and are inside its limit.
+- A question or a refused call changes nothing, except that a question or an allocation may add to
+  the index of free stretches.
 - An allocation takes its `footprint`, and `live_bytes()` and `held_bytes` are their blocks' totals.
   With no live block and no snapshot, the heap is one free stretch.
 - A handle comes back the same from `to_bytes` and `from_bytes`. No input makes `from_bytes` panic.
@@ -156,19 +213,26 @@ among the dead lists and the batch, and each piece's links, bytes and key agree 
 
 **Only tested,** since the proofs stop here:
 - **That calls return,** and don't panic or loop forever.
-- **That an allocation is accepted whenever a free stretch is long enough,** and which refusal each
-  call gives. [tests/model.tests](tests/model.tests) compares the heap with a model whose snapshots
-  are plain sets, including full heaps, long lists and dropped handles.
-- **Where each block goes,** and that the index makes no difference to that.
-  [tests/plain.tests](tests/plain.tests) compares it with a plain version of the heap.
+- **That an allocation is accepted whenever a free stretch is long enough,** and so that the largest
+  size is that of the longest stretch, and which refusal each call gives.
+  [tests/model.tests](tests/model.tests) compares the heap with a model whose snapshots are plain
+  sets, including full heaps, growing ones, long lists and dropped handles.
+- **What's foretold of a drop:** that `largest_size_after` is exact, that a block fits once its
+  plan's range is dropped, that the range is the shortest and oldest, and that `:no_drop_helps` is
+  true. The model tries every range, and the tests make the drops and allocate.
+- **Where each block goes,** and that the index, and so a question, makes no difference to that or
+  to a later answer. [tests/plain.tests](tests/plain.tests) compares it with a plain version of the
+  heap.
 - **Time and memory, including that a drop never walks the live heap.**
-  [tests/costs.tests](tests/costs.tests) limits the counted steps of nine loads to about twice what
+  [tests/costs.tests](tests/costs.tests) limits the counted steps of 13 loads to about twice what
   they take, so a smaller slowdown would pass. Other tests wreck the headers that a drop shouldn't
-  read, limit the room for snapshots' records, and release two million blocks in one call.
+  read, limit the room for snapshots' records, release two million blocks in one call, and time
+  plans and growth in large heaps.
 - Sharing a heap among tasks.
 
 **Checked at run time:** every access stays inside the heap's memory, only a chunk that's in use is
-released, and the 64-bit clock doesn't run out. Breaking one of those would panic.
+released, the longest stretch in the index is in the highest size class that has any, a plan's range
+isn't backward, and the 64-bit clock doesn't run out. Breaking one of those would panic.
 
 Importing the package doesn't make your program repeat its proofs. A claim of your own on code that
 calls the heap may, which takes about a minute the first time.

@@ -180,6 +180,7 @@ fn make_all(edit heap: Heap, calls: [Call]) {
 
 fn make(edit heap: Heap, call: Call) {
   claim can_follow(old heap, heap)
+  claim call is :grow(_) or heap.capacity() == (old heap).capacity()
   claim every block: Block {
     if (old heap).is_live(block) and not call.is_about(block) { keeps(old heap, heap, block) }
   }

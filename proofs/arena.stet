@@ -806,6 +806,9 @@ proof fn earlier_chunk_is_kept(before: Arena, after: Arena, start: Int, address:
   prove next == start or after.tag_at(next) == before.tag_at(next)
   prove after.length_before(next) == before.length_before(next)
   prove after.length_before(address) == before.length_before(address)
+
+  // This spares an importer a long search.
+  unfold before.is_tagged_truly(address)
 }
 
 proof fn growing_is_sound(before: Arena, after: Arena, start: Address) {
@@ -966,12 +969,28 @@ proof fn index_has_longest(arena: Arena, class: SizeClass, longest: Size) {
   }
 }
 
-// The chunks that start from `start` up to `stop` can't take more than the room up to their `end`.
+// The bytes in use by the chunks that start from `start` up to `stop`.
+spec fn Arena.used_in(self, start: Int, stop: Int) -> Int {
+  opaque
+  range_list(start, stop).sum(at => @used_at(at))
+}
+
+proof fn used_bytes_split(arena: Arena, start: Int, middle: Int, stop: Int) {
+  require start <= middle <= stop
+  claim arena.used_in(start, stop) == arena.used_in(start, middle) + arena.used_in(middle, stop)
+}
+
+proof fn unused_range_adds_nothing(arena: Arena, start: Int, stop: Int) {
+  require every at in start..stop { not arena.has(at) }
+  claim arena.used_in(start, stop) == 0
+}
+
+// Those chunks can't take more than the room up to where they all `end`.
 proof fn chunks_fit(arena: Arena, start: Int, stop: Int, end: Int) {
   require arena.is_laid_out(), start <= stop, start <= end
   require every at in start..stop { arena.span(at) == 0 or at + arena.span(at) <= end }
   decreases stop - start
-  claim range_list(start, stop).sum(at => arena.used_at(at)) <= end - start
+  claim arena.used_in(start, stop) <= end - start
 
   if start < stop {
     chunks_fit(arena, start, stop - 1, if arena.span(stop - 1) > 0 { stop - 1 } else { end })
@@ -983,11 +1002,19 @@ proof fn free_chunk_is_unused(arena: Arena, address: Address) {
   claim arena.span(address) <= arena.capacity - arena.used_bytes
 
   (end, limit) = (address + arena.span(address), arena.capacity + word_size)
-  prove range_list(0, word_size).sum(at => arena.used_at(at)) == 0
+
+  // The total is cut into the parts before the first chunk, before this one, in it and after it.
+  // Spelling each out spares an importer a long search.
+  prove arena.used_bytes == arena.used_in(0, arena.capacity)
+  unused_range_adds_nothing(arena, arena.capacity, limit)
+  used_bytes_split(arena, 0, arena.capacity, limit)
+  unused_range_adds_nothing(arena, 0, word_size)
+  used_bytes_split(arena, 0, word_size, limit)
   chunks_fit(arena, word_size, address, address)
-  prove range_list(address, end).sum(at => arena.used_at(at)) == 0
+  used_bytes_split(arena, word_size, address, limit)
+  unused_range_adds_nothing(arena, address, end)
+  used_bytes_split(arena, address, end, limit)
   chunks_fit(arena, end, limit, limit)
-  prove arena.total_in_use() <= range_list(0, limit).sum(at => arena.used_at(at))
 }
 
 proof fn room_is_within_free_bytes(arena: Arena, length: Int) {

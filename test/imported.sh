@@ -40,9 +40,18 @@ fn reads_back(edit heap: Heap, contents: [u8]) -> Bool {
   seen == contents
 }
 
+fn fits_as_told(edit heap: Heap, contents: [u8]) -> Bool {
+  claim result
+
+  heap.grow(2048) catch _ {}
+  if (heap.plan(contents.size) catch _ { return false }) is not :fits { return true }
+  _ = heap.allocate(contents) catch _ { return false }
+  true
+}
+
 fn main() {
   var heap = Heap.new(1024)
-  Console.print("{reads_back(edit heap, "otter")}")
+  Console.print("{reads_back(edit heap, "otter")} {fits_as_told(edit heap, "heron")}")
 }
 END
 

@@ -1,7 +1,10 @@
 # Notes
 
 ## Open questions
-None.
+- **Should a trim stop at a held block that lies past the last live one?** The ticket cuts back to
+  where the last *live* block ends, and to the floor if none is live. That would cut off a block
+  that a snapshot still sees, and break rule 1. So here a trim stops at the last block that's live
+  or held. To get the rest back, drop the snapshots that hold it, and trim again.
 
 ## Rules that must always hold
 1. A block that I freed stays intact for as long as a snapshot taken between its birth and its
@@ -20,13 +23,18 @@ None.
 10. After I drop a plan's range, my block fits. No range with fewer snapshots would have done, nor
     an older one with as many. A plan names no snapshot outside its limit.
 11. Growing changes no block, no snapshot and no predicted bytes, and loses no room. The heap never
-    grows unasked, and never shrinks.
+    grows or shrinks unasked, and only a trim shrinks it.
 12. A question or a refused call makes no difference to any later answer, or to where a later block
     goes.
 13. No question walks the live blocks, or takes time for each pair of a held block and a snapshot.
     The largest size is cheap enough to ask before every allocation, even in a heap full of holes.
 14. Growing by small steps doesn't copy the whole heap at each step.
+15. Trimming moves and changes no block, live or held, and no snapshot or predicted bytes. It cuts
+    only the free room at the end, and all of that above the floor. Afterward the three counts of
+    bytes add up to the new capacity, and rules 9 and 10 still hold.
+16. The memory that a trim cuts off goes back to the system. A trim takes no longer than copying
+    what remains, and one that cuts nothing is cheap enough to call after every edit.
 
 ## Other rules
-- Tuning may not change a block's footprint, or where it goes in a heap that isn't grown, since
-  both decide which allocations a tight heap refuses. Places are still no promise to users.
+- Tuning may not change a block's footprint, or where it goes in a heap that isn't grown or trimmed,
+  since both decide which allocations a tight heap refuses. Places are still no promise to users.

@@ -1,5 +1,5 @@
-// A stretch of memory that's cut into chunks, and can grow at its end. It knows nothing of
-// snapshots.
+// A stretch of memory that's cut into chunks, and can grow or shrink at its end. It knows
+// nothing of snapshots.
 //
 // The chunks lie end to end, and each begins with a tag that has its size and two flags.
 //
@@ -41,8 +41,8 @@ internal type Arena {
   pub readonly used_bytes: Size = 0,
   // This reaches only a little past the furthest chunk that has been used.
   memory: List<u8> = [],
-  // The chunk that reaches the end. If it's free it doesn't end with its length, so growing finds
-  // it by this.
+  // The chunk that reaches the end. If it's free it doesn't end with its length, so growing and
+  // trimming find it by this. A trim can't find one that's in use, and leaves `no_address` instead.
   last_chunk: Address = no_address,
   free_lists: List<Address>,
   stocked_classes: ClassSet,
@@ -91,9 +91,8 @@ internal fn Arena.grow(edit self, capacity: Size) {
   claim every address: Address { keeps_chunk(old self, self, address) }
 
   proof tags_have_lengths(self)
-  ends_free = @capacity > 0 and not @is_in_use(@last_chunk)
-  start = if ends_free { @last_chunk } else { @capacity + word_size }
-  if ends_free { @unlist(start, @length(start)) }
+  start = @free_end()
+  if start < @capacity { @unlist(start, @length(start)) }
   spec opened = self
 
   // Unlike `reserve_exact`, this leaves room to spare, so that small steps seldom move the memory.
@@ -106,6 +105,27 @@ internal fn Arena.grow(edit self, capacity: Size) {
 
   @add_free(start, capacity + word_size - start)
   proof growing_is_sound(old self, self, start)
+}
+
+// Cuts off the free room at the end, but keeps a capacity of `floor`. Returns the bytes cut off.
+internal fn Arena.trim(edit self, floor: Size) -> Size {
+  proved require @is_sound(), floor % granule == 0
+
+  start = @free_end()
+  capacity = max(start - word_size, floor)
+  if capacity >= @capacity { return 0 }
+  cut = @capacity - capacity
+  @unlist(start, @length(start))
+
+  @memory = with_exact_room(@memory, capacity + word_size)
+  @starts = with_exact_room(@starts, capacity / granule / 64 + 1)
+  @capacity = capacity
+
+  // The new last tag mustn't look free. If it hasn't been reached, it will start out as zero.
+  if capacity < @memory.size { @set_tag(capacity + word_size, 0) }
+  @last_chunk = no_address
+  if start < capacity { @add_free(start, capacity + word_size - start) }
+  cut
 }
 
 // Returns none only if no free chunk is long enough. The body has whatever bytes were there before.
@@ -280,6 +300,21 @@ fn Arena.flip_start(edit self, address: Address) {
   claim every other: Int { @has(other) == ((old self).has(other) != (other == address)) }
 
   @starts[address / granule / 64] ^= u64(1) << (address / granule % 64)
+}
+
+// Where the free chunk at the end starts, or where one would if the arena grew.
+fn Arena.free_end(self) -> Address {
+  ends_free = @last_chunk != no_address and not @is_in_use(@last_chunk)
+  if ends_free { @last_chunk } else { @capacity + word_size }
+}
+
+// Copies the items that fit into a list with just this much room. Truncating would keep the memory,
+// and `shrink_to_fit` would also give up the room that hasn't been reached.
+fn with_exact_room<T: Copy>(items: [T], room: Size) -> List<T> {
+  var kept = List<T>()
+  kept.reserve_exact(room)
+  kept.extend(items.first_items(room))
+  kept
 }
 
 fn Arena.reach(edit self, end: Int) {

@@ -25,7 +25,13 @@ fn Arena.audit(self) -> List<Size> {
   }
 
   expect address == @capacity + word_size
-  expect @capacity == 0 or @last_chunk + @length(@last_chunk) == address
+  if @last_chunk == no_address {
+    expect not follows_free
+  } else {
+    expect @last_chunk + @length(@last_chunk) == address
+  }
+
+  expect address > @memory.size or @tag(address) & free_flag == 0
   expect used == @used_bytes and in_use == @starts.sum(word => word.count_ones())
   for class in 1..=class_of(@capacity) {
     var previous: Address = no_address, chunk = @free_lists[class]
@@ -137,4 +143,38 @@ test "growing joins a free end of any length, wherever the reached memory stops"
 
   if used > 0 { arena.release(word_size) }
   expect arena.audit() == [arena.capacity]
+}
+
+test "trimming leaves a free end of any length, whatever was there and wherever memory stops" {
+  used = each(0, 32, growth_step - margin, growth_step)
+  left = each(0, 16, 32, margin - granule, margin, growth_step, 2 * growth_step)
+  capacity = used + left + each(16, 32, 3 * growth_step)
+  var arena = Arena.new(capacity)
+  if used > 0 { arena.body(try arena.allocate(used - word_size)).fill(255) }
+  if each(false, true) { fill_and_release(edit arena, capacity - used) }
+
+  expect arena.trim(if left == 0 { 0 } else { used + left }) == capacity - used - left
+  expect arena.capacity == used + left and arena.memory.size <= used + left + word_size
+  expect arena.audit() == if left == 0 { [] } else { [left] }
+  if each(false, true) { fill_and_release(edit arena, left) }
+  if each(false, true) {
+    arena.grow(capacity)
+    expect arena.audit() == [capacity - used]
+    fill_and_release(edit arena, capacity - used)
+  }
+
+  if used > 0 {
+    expect arena.body(word_size) == List.filled(used - word_size, u8(255))
+    arena.release(word_size)
+  }
+
+  expect arena.audit() == if arena.capacity == 0 { [] } else { [arena.capacity] }
+}
+
+// Leaves a free stretch full of bytes that look like free chunks' tags.
+fn fill_and_release(edit arena: Arena, length: Size) {
+  if length < shortest_listed { return }
+  address = arena.allocate(length - word_size) else panic("the stretch is free")
+  arena.body(address).fill(255)
+  arena.release(address)
 }

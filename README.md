@@ -8,7 +8,7 @@ writer that keeps replacing entries while readers of different ages go on seeing
 - Snapshots can be dropped in any order, and a drop never walks the live heap.
 - The heap says beforehand exactly how many bytes dropping a range of snapshots would recover.
 - When it's full, it says which snapshots to drop for a block to fit, or that no drop would help.
-  It can also grow, and keep every handle and snapshot.
+  It can also grow, or give back the free room at its end, and keep every handle and snapshot.
 
 ## Using it
 Add the package to your project with `stet add PATH_TO_THIS_FOLDER local/snapheap`.
@@ -38,6 +38,7 @@ and run it with `stet build demo/main.stet -o tmp/demo && tmp/demo`.
 |-|-|-|
 | `Heap.new(capacity)` | Makes a heap of that many bytes | |
 | `grow(capacity)` | Takes a new capacity, with the new room at the end | `:would_shrink` |
+| `trim(floor)` | Gives back the free room at the end, down to a capacity of `floor`, and returns the bytes cut off | |
 | `allocate(contents)`, `allocate_zeroed(size)` | Returns a new `Block` | `:full` |
 | `read(block)` | Borrows a live block's bytes | `:freed` |
 | `writable(block)` | Borrows them to change, if no snapshot sees the block | `:freed`, `:frozen` |
@@ -103,6 +104,18 @@ fn store(edit heap: Heap, contents: [u8]) -> Block {
   because they may add to its records of free stretches.
 - `grow` rounds down as `Heap.new` does, and does nothing if that gives the present capacity. The
   new room is one stretch with any free room that ends there. A heap never grows unasked.
+
+### When the busy hour is over
+`heap.trim(1 << 20)` gives back the free room at the end, but keeps a capacity of at least 1 MiB.
+
+- It cuts the capacity back to where the last live or held block ends, or to the floor if that's
+  more. The floor is rounded down to a multiple of 16, and one at or above the present capacity
+  changes nothing. `free_bytes()` falls by the bytes that it returns.
+- Blocks never move, so free room between them stays, and one block near the end keeps all the room
+  before it. If that block is held, drop the snapshots that see it, and trim again.
+- The memory that's cut off goes back to the system. What remains is copied, so for a moment the
+  program has that part twice.
+- A trimmed heap can grow again. A heap is never trimmed unasked.
 
 ## How it works
 One clock stamps every birth, death and snapshot. A freed block that's older than the newest

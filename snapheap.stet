@@ -130,6 +130,11 @@ pub fn Heap.grow(edit self, capacity: Size) fails Refusal {
   proof growing_is_sound(@timeline, old @arena, @arena, @clock, @held_bytes)
 }
 
+// Cuts the capacity back to where the last live or held block ends, or to the floor if that's more,
+// and gives that memory back to the system. The floor is rounded down to a multiple of 16. Returns
+// the bytes by which the capacity fell. Every handle stays good.
+pub fn Heap.trim(edit self, floor: Size) -> ignorable Size { @arena.trim(floor - floor % granule) }
+
 // The bytes of the blocks that haven't been freed.
 pub fn Heap.live_bytes(self) -> Size { @arena.used_bytes - @held_bytes }
 

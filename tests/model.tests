@@ -36,11 +36,10 @@ fn Model.kept_by(self, snapshots: [ModelSnapshot]) -> List<Int> {
   @ids().filter(id => not @blocks[id].is_freed or is_seen(id, snapshots))
 }
 
-fn Model.longest_stretch_around(self, ids: [Int]) -> Int {
-  places = ids.map(id => {
-    (Int(@blocks[id].handle.to_bytes().load_le64(0)) - 8, @bytes([id]))
-  })
+fn Model.start_of(self, id: Int) -> Int { Int(@blocks[id].handle.to_bytes().load_le64(0)) - 8 }
 
+fn Model.longest_stretch_around(self, ids: [Int]) -> Int {
+  places = ids.map(id => (@start_of(id), @bytes([id])))
   var longest = 0, end = 0
   for (start, length) in places.sorted() + [(@capacity, 0)] {
     expect start >= end
@@ -91,6 +90,15 @@ fn Model.drop_range(edit self, first: Int, last: Int) {
   @snapshots.remove_range(first, last + 1)
 }
 
+// A held block counts as a live one does, since it has to stay intact.
+fn Model.trim(edit self, floor: Size) -> Int {
+  if floor >= @capacity { return 0 }
+  end = @kept_by(@snapshots).map(id => @start_of(id) + @bytes([id])).max() else 0
+  cut = @capacity - max(end, floor / 16 * 16)
+  @capacity -= cut
+  cut
+}
+
 // A step's numbers are a size, or else pick among the blocks or snapshots that there are.
 type Step =
   | allocate(u8)
@@ -101,6 +109,7 @@ type Step =
   | drop_range(u8, u8)
   | follow_plan(u8)
   | grow(i8)  // The capacity to ask for, less the present one.
+  | trim(u8)  // The floor, in 200ths of the present capacity.
 
 fn take_step(edit heap: Heap, edit model: Model, step: Step) {
   match step {
@@ -159,10 +168,15 @@ fn take_step(edit heap: Heap, edit model: Model, step: Step) {
       expect (model.blocks.size > block_count) == (plan is not :no_drop_helps)
     }
     :grow(change) => if change < 0 {
+      if model.capacity == 0 { return }  // There's no smaller capacity to ask for.
       expect heap.grow(max(model.capacity + change, 0)) fails :would_shrink
     } else {
       heap.grow(model.capacity + change)
       model.capacity += change / 16 * 16
+    }
+    :trim(share) => {
+      floor = model.capacity * Int(share) / 200
+      expect heap.trim(floor) == model.trim(floor)
     }
   }
 }
@@ -258,7 +272,8 @@ fn expect_dropped_are_refused(edit heap: Heap, model: Model) {
 }
 
 // Compares the two after every `stride` steps, and ends by checking that no room was lost.
-// Unless it's given a capacity, the heap never fills, since no step takes more than 288 bytes.
+// Unless it's given a capacity or trimmed, the heap never fills, since no step takes more than 288
+// bytes.
 fn compare(steps: [Step], stride: Int = 1, capacity: Size? = none) {
   var model = Model { capacity: capacity else (288 * (steps.size + 1)) }
   var heap = Heap.new(model.capacity)
@@ -269,7 +284,8 @@ fn compare(steps: [Step], stride: Int = 1, capacity: Size? = none) {
 
   for id in model.ids_in(:live) { heap.free(model.blocks[id].handle) }
   for snapshot in model.snapshots { heap.drop(snapshot.handle) }
-  expect heap.allocate_zeroed(model.capacity - 32) succeeds
+  expect heap.free_bytes() == model.capacity
+  expect_largest_size(edit heap, Size.of(model.capacity - 32))
 }
 
 type Steps = List<Step> where it.size <= 80
@@ -317,6 +333,22 @@ test "a tight heap that keeps growing agrees with the model" (seed: u32, granule
   }
 
   compare(steps, stride: 40, capacity: 32 + 16 * Int(granules % 64))
+}
+
+test "a heap that's trimmed and grown by turns agrees with the model" (seed: u32) {
+  var rng = random.new(~seed), steps = List<Step>()
+  for step in long_run(seed) {
+    if step is :allocate(_) and rng.chance(0.7) {
+      for _ in 0..3 { steps.push(:grow(i8(rng.between(-20, 127)))) }
+    }
+
+    steps.push(step)
+    if rng.chance(0.2) {
+      steps.push(:trim(u8([0, rng.between(150, 210)][rng.below(2)])))
+    }
+  }
+
+  compare(steps, stride: 80, capacity: 1024)
 }
 
 // The blocks' lives are unrelated to their places, so a stretch can need any range.

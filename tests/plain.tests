@@ -63,6 +63,19 @@ fn PlainHeap.grow(edit self, capacity: Size) {
   @capacity += gained
 }
 
+fn PlainHeap.trim(edit self, floor: Size) -> Int {
+  at = @gaps.find_where(gap => gap.start + gap.length == @capacity) else return 0
+  cut = min(@gaps[at].length, @capacity - floor / 16 * 16)
+  if cut <= 0 { return 0 }
+  gap = @gaps.remove(at)
+  if cut < gap.length {
+    @gaps.push(Stretch { start: gap.start, length: gap.length - cut })
+  }
+
+  @capacity -= cut
+  cut
+}
+
 fn PlainSnapshot.prepend(edit self, key: Int, places: List<Stretch>) {
   @runs[key] = places + (@runs.get(key) else [])
 }
@@ -121,7 +134,8 @@ fn Pair.new(capacity: Size) -> Pair {
 fn Pair.maybe_ask(edit self) {
   edit rng = @asking else return
   if rng.chance(0.7) { return }
-  expect @heap.grow(@plain.capacity - 1) fails :would_shrink
+  if @plain.capacity > 0 { expect @heap.grow(@plain.capacity - 1) fails :would_shrink }
+  expect @heap.trim(@plain.capacity) == 0
   @heap.grow(@plain.capacity + 15)
   expect @heap.largest_size() == @plain.largest_size()
   if @snapshots.is_empty() { return }
@@ -254,6 +268,28 @@ test "a heap that grows whenever it's full places blocks as the plain one does" 
     if rng.chance(0.1) { pair.snapshot() }
     if rng.chance(0.6) { pair.free(max(pair.blocks.size - 1 - rng.below(4), 0)) }
     if pair.snapshots.size > 2 { pair.drop_range(0, 0) }
+  }
+}
+
+test "a heap that's trimmed and grown by turns places blocks as the plain one does" (seed: u32) {
+  var rng = random.new(seed), pair = Pair.new(0)
+  pair.asking = random.new(~seed)
+  longest = [16, 512, 3000, 20_000][rng.below(4)]
+  for _ in 0..100 {
+    size = rng.between(0, longest)
+    while not pair.allocate(size) {
+      capacity = pair.plain.capacity + rng.below(4 * longest + 32)
+      pair.heap.grow(capacity)
+      pair.plain.grow(capacity)
+    }
+
+    if rng.chance(0.1) { pair.snapshot() }
+    if rng.chance(0.8) { pair.free(max(pair.blocks.size - 1 - rng.below(4), 0)) }
+    if pair.snapshots.size > 2 { pair.drop_range(0, 0) }
+    if rng.chance(0.5) {
+      floor = max(pair.plain.capacity - rng.below(2 * longest + 32), 0)
+      expect pair.heap.trim(floor) == pair.plain.trim(floor)
+    }
   }
 }
 

@@ -2,7 +2,7 @@
 import snapheap { Block, Heap, Refusal, Snapshot, footprint }
 import tasks
 
-shared port Feed = Article { revise, extend, open, text, close, held_bytes }
+shared port Feed = Article { revise, extend, trim, open, text, close, held_bytes }
 
 type Article { heap: Heap, entry: Block, revision: Int = 0 }
 data Edition { snapshot: Snapshot, entry: Block, revision: Int }
@@ -35,6 +35,8 @@ fn Article.extend(edit self) fails Refusal {
   @heap.free(replace(edit @entry, @heap.allocate(contents)))
   @revision += 1
 }
+
+fn Article.trim(edit self) { @heap.trim(0) }
 
 fn long_text(revision: Int) -> Text { "revision {revision}".pad_end(10 + 8 * revision) }
 
@@ -71,6 +73,14 @@ test "readers keep their editions while a writer runs, in any order" with Feed =
   expect Feed.held_bytes() == 0
 }
 
+fn read_unless_evicted(pause: Duration) {
+  edition = Feed.open()
+  _ = tasks.sleep(pause)
+  text = Feed.text(edition) catch :dropped { return }
+  expect text.utf8_lossy() == long_text(edition.revision)
+  Feed.close(edition) catch :dropped {}
+}
+
 test "a writer who makes room loses no edit, and a reader is either evicted or unharmed"
     with Feed = Article.new() {
   roles = [Role.writer, :writer, :reader(1ms), :reader(2ms), :reader(7ms)]
@@ -80,15 +90,28 @@ test "a writer who makes room loses no edit, and a reader is either evicted or u
         Feed.extend()
         _ = tasks.sleep(1ms)
       }
-      :reader(pause) => for _ in 0..3 {
-        edition = Feed.open()
-        _ = tasks.sleep(pause)
-        text = Feed.text(edition) catch :dropped { continue }
-        expect text.utf8_lossy() == long_text(edition.revision)
-        Feed.close(edition) catch :dropped {}
-      }
+      :reader(pause) => for _ in 0..3 { read_unless_evicted(pause) }
     })
   })
 
   expect Feed.held_bytes() == 0 and Feed.text(Feed.open()).utf8_lossy() == long_text(20)
+}
+
+test "trims between the edits and the reads harm neither" with Feed = Article.new() {
+  simulate(only: [], () => {
+    _ = tasks.map(
+      [0, 1, 2, 3],
+      task => for _ in 0..10 {
+        match task {
+          0 => Feed.extend()
+          1 => Feed.trim()
+          else => read_unless_evicted(task * 1ms)
+        }
+
+        _ = tasks.sleep(1ms)
+      },
+    )
+  })
+
+  expect Feed.held_bytes() == 0 and Feed.text(Feed.open()).utf8_lossy() == long_text(10)
 }

@@ -114,7 +114,8 @@ fn store(edit heap: Heap, contents: [u8]) -> Block {
 - Blocks never move, so free room between them stays, and one block near the end keeps all the room
   before it. If that block is held, drop the snapshots that see it, and trim again.
 - The memory that's cut off goes back to the system. What remains is copied, so for a moment the
-  program has that part twice.
+  program has that part twice. If the heap had under about 32 MiB, Stet's runtime may keep the old
+  memory for a few seconds before it gives it back.
 - A trimmed heap can grow again. A heap is never trimmed unasked.
 
 ## How it works
@@ -167,6 +168,11 @@ snapshots, a plan took 1 ms, and with 60 MB held in a full heap of 524 MB, up to
 `grow` takes constant time, except when it has to reserve more memory and may move the heap. Then it
 at least doubles what's reserved. Growing a full heap of 512 MB by 4 KiB and filling that, 10,000
 times, took 35 ms.
+
+A `trim` that cuts nothing takes constant time, and a million of them took 4 ms. One that cuts
+something copies what remains, which took 130 ms for 400 MiB. It also gives up the spare room that
+growing reserved, so the next `grow` may move the heap. To trim after every edit in a heap that's
+also growing, pass a floor that leaves it some room.
 
 [bench/change_feed.stet](bench/change_feed.stet) makes ten million edits to a million entries, with
 a new reader every 50 edits, one ancient reader, a prediction before each drop and an operator who

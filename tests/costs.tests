@@ -211,3 +211,16 @@ test "growing doesn't walk the blocks, the holes or the free end" {
     for step in 1..=count { heap.grow(capacity + 16 * step) }
   })
 }
+
+test "a trim that cuts nothing doesn't walk the blocks, the holes or the last block" {
+  expect_cpu_under(8ms, () => {
+    floor = 2 * count * footprint(0) + footprint(1 << 20)
+    var heap = Heap.new(floor + 1024)
+    blocks = List.filled_by(2 * count, _ => heap.allocate(""))
+    _ = heap.allocate_zeroed(1 << 20)
+    for at in 0..2 * count by 2 { heap.free(blocks[at]) }
+    for _ in 0..count { expect heap.trim(floor + 1024) == 0 }
+    expect heap.trim(0) == 1024
+    for _ in 0..count { expect heap.trim(0) == 0 }
+  })
+}

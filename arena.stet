@@ -110,12 +110,19 @@ internal fn Arena.grow(edit self, capacity: Size) {
 // Cuts off the free room at the end, but keeps a capacity of `floor`. Returns the bytes cut off.
 internal fn Arena.trim(edit self, floor: Size) -> Size {
   proved require @is_sound(), floor % granule == 0
+  claim @is_sound(), @capacity == old @capacity - result, @used_bytes == old @used_bytes
+  claim every address: Address { keeps_chunk(old self, self, address) }
+  claim if result == 0 { identical(self, old self) }
+  claim @capacity >= min(floor, old @capacity), @capacity <= floor or @ends_in_use()
 
+  proof tags_have_lengths(self)
   start = @free_end()
+  proof free_end_follows_chunk(self, start)
   capacity = max(start - word_size, floor)
   if capacity >= @capacity { return 0 }
   cut = @capacity - capacity
   @unlist(start, @length(start))
+  spec opened = self
 
   @memory = with_exact_room(@memory, capacity + word_size)
   @starts = with_exact_room(@starts, capacity / granule / 64 + 1)
@@ -124,7 +131,9 @@ internal fn Arena.trim(edit self, floor: Size) -> Size {
   // The new last tag mustn't look free. If it hasn't been reached, it will start out as zero.
   if capacity < @memory.size { @set_tag(capacity + word_size, 0) }
   @last_chunk = no_address
+  proof cutting_is_sound(old self, opened, self, start)
   if start < capacity { @add_free(start, capacity + word_size - start) }
+  proof trimming_is_sound(old self, self, start)
   cut
 }
 
@@ -304,6 +313,8 @@ fn Arena.flip_start(edit self, address: Address) {
 
 // Where the free chunk at the end starts, or where one would if the arena grew.
 fn Arena.free_end(self) -> Address {
+  claim result == @start_of_free_end()
+
   ends_free = @last_chunk != no_address and not @is_in_use(@last_chunk)
   if ends_free { @last_chunk } else { @capacity + word_size }
 }
@@ -311,6 +322,8 @@ fn Arena.free_end(self) -> Address {
 // Copies the items that fit into a list with just this much room. Truncating would keep the memory,
 // and `shrink_to_fit` would also give up the room that hasn't been reached.
 fn with_exact_room<T: Copy>(items: [T], room: Size) -> List<T> {
+  claim identical(result, items[..min(room, items.size)])
+
   var kept = List<T>()
   kept.reserve_exact(room)
   kept.extend(items.first_items(room))

@@ -14,6 +14,7 @@ pub type Call =
   | largest_size_after(Snapshot, Snapshot)
   | plan(Size, (Snapshot, Snapshot)?)
   | grow(Size)
+  | trim(Size)
 
 // Until its snapshot is dropped, a reader gets the bytes that a block had when it was taken.
 pub fn a_reader_keeps_its_edition(edit heap: Heap, block: Block, calls: [Call]) -> Bool {
@@ -90,6 +91,28 @@ pub fn growing_changes_no_prediction(
   predicted = heap.recoverable(oldest, newest) catch _ { return true }
   heap.grow(capacity) catch _ {}
   predicted == (heap.recoverable(oldest, newest) catch _ { return false })
+}
+
+pub fn trimming_changes_no_prediction(
+  edit heap: Heap,
+  floor: Size,
+  oldest: Snapshot,
+  newest: Snapshot,
+) -> Bool {
+  claim result
+
+  predicted = heap.recoverable(oldest, newest) catch _ { return true }
+  heap.trim(floor)
+  predicted == (heap.recoverable(oldest, newest) catch _ { return false })
+}
+
+// A trim costs nothing but free bytes, and says how many.
+pub fn trimming_takes_only_free_bytes(edit heap: Heap, floor: Size) -> Bool {
+  claim result
+
+  (live, held, free) = (heap.live_bytes(), heap.held_bytes, heap.free_bytes())
+  cut = heap.trim(floor)
+  (heap.live_bytes(), heap.held_bytes, heap.free_bytes() + cut) == (live, held, free)
 }
 
 // Only a write to a live block changes it, and only freeing it ends its life.
@@ -180,7 +203,8 @@ fn make_all(edit heap: Heap, calls: [Call]) {
 
 fn make(edit heap: Heap, call: Call) {
   claim can_follow(old heap, heap)
-  claim call is :grow(_) or heap.capacity() == (old heap).capacity()
+  claim call is :grow(_) or heap.capacity() <= (old heap).capacity()
+  claim call is :trim(_) or heap.capacity() >= (old heap).capacity()
   claim every block: Block {
     if (old heap).is_live(block) and not call.is_about(block) { keeps(old heap, heap, block) }
   }
@@ -198,6 +222,7 @@ fn make(edit heap: Heap, call: Call) {
       :largest_size_after(oldest, newest) => _ = heap.largest_size_after(oldest, newest)
       :plan(size, limit) => _ = heap.plan(size, limit)
       :grow(capacity) => heap.grow(capacity)
+      :trim(floor) => _ = heap.trim(floor)
     }
   } catch _ {}
 }

@@ -85,7 +85,8 @@ pub unique type Heap {
   claim is_sound(@timeline, @arena, @clock, @held_bytes)
   // proved.stet shows the same of a write through `writable`.
   claim every pub method except [writable] { can_follow(old self, self) }
-  claim every pub method except [writable, grow] { @capacity() == (old self).capacity() }
+  claim every pub method except [writable, grow] { @capacity() <= (old self).capacity() }
+  claim every pub method except [writable, trim] { @capacity() >= (old self).capacity() }
 
 // The clock stops short of `not_yet`. At a stamp a nanosecond, it would get here in 584 years.
 const last_stamp = not_yet - 2
@@ -127,13 +128,30 @@ pub fn Heap.grow(edit self, capacity: Size) fails Refusal {
   if rounded == @arena.capacity { return }
   proof unfold is_sound(@timeline, @arena, @clock, @held_bytes)
   @arena.grow(rounded)
-  proof growing_is_sound(@timeline, old @arena, @arena, @clock, @held_bytes)
+  proof resizing_is_sound(@timeline, old @arena, @arena, @clock, @held_bytes)
 }
 
 // Cuts the capacity back to where the last live or held block ends, or to the floor if that's more,
 // and gives that memory back to the system. The floor is rounded down to a multiple of 16. Returns
 // the bytes by which the capacity fell. Every handle stays good.
-pub fn Heap.trim(edit self, floor: Size) -> ignorable Size { @arena.trim(floor - floor % granule) }
+pub fn Heap.trim(edit self, floor: Size) -> ignorable Size {
+  spec least = min(floor - floor % 16, (old self).capacity())
+
+  claim @capacity() == (old self).capacity() - result
+  claim @free_bytes() == (old self).free_bytes() - result
+  claim if result == 0 { identical(self, old self) }
+  claim keeps_all(old self, self)
+
+  // The capacity is the least that has room for the floor and for every block.
+  claim @capacity() >= least, every block: Block { @end_of(block) <= @capacity() }
+  claim @capacity() == least or any block: Block { @end_of(block) == @capacity() }
+
+  proof unfold is_sound(@timeline, @arena, @clock, @held_bytes)
+  cut = @arena.trim(floor - floor % granule)
+  proof resizing_is_sound(@timeline, old @arena, @arena, @clock, @held_bytes)
+  proof blocks_end_with_chunks(self)
+  cut
+}
 
 // The bytes of the blocks that haven't been freed.
 pub fn Heap.live_bytes(self) -> Size { @arena.used_bytes - @held_bytes }

@@ -15,6 +15,11 @@ pub spec fn Heap.contents_of(self, block: Block) -> List<u8> { @find(block).cont
 
 pub spec fn Heap.capacity(self) -> Size { @arena.capacity }
 
+// The least capacity that has room for a block where it is, or 0 if it has been released.
+pub spec fn Heap.end_of(self, block: Block) -> Int {
+  if @is_released(block) { 0 } else { block.address - arena.word_size + @find(block).length }
+}
+
 pub spec fn Heap.has_snapshot(self, snapshot: Snapshot) -> Bool {
   @timeline.taken.get(snapshot.stamp) == snapshot.slot
 }
@@ -116,8 +121,5 @@ pub spec fn revives_nothing(before: Heap, after: Heap) -> Bool {
 
 // What's true across any call, and so across any series of them.
 pub spec fn can_follow(before: Heap, after: Heap) -> Bool {
-  before.clock <= after.clock
-    and before.capacity() <= after.capacity()
-    and keeps_editions(before, after)
-    and revives_nothing(before, after)
+  before.clock <= after.clock and keeps_editions(before, after) and revives_nothing(before, after)
 }

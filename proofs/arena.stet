@@ -68,7 +68,23 @@ internal spec fn Arena.is_sound(self) -> Bool {
     and @has_true_tags()
     and @has_sound_lists()
     and @used_bytes == @total_in_use()
-    and (@capacity == 0 or @is_last(@last_chunk))
+    and @knows_free_end()
+}
+
+// The last chunk is noted, unless it's in use or there's none.
+spec fn Arena.knows_free_end(self) -> Bool {
+  if @last_chunk != no_address { return @is_last(@last_chunk) }
+  every address: Int {
+    if @is_last(address) { @has(address) }
+  }
+}
+
+spec fn Arena.start_of_free_end(self) -> Int {
+  if @last_chunk == no_address or @has(@last_chunk) { @capacity + word_size } else { @last_chunk }
+}
+
+internal spec fn Arena.ends_in_use(self) -> Bool {
+  any address: Address { @has(address) and @end_of(address) == @capacity }
 }
 
 spec fn Arena.is_last(self, address: Int) -> Bool {
@@ -782,12 +798,7 @@ proof fn releasing_is_sound(before: Arena, after: Arena, address: Address, start
 spec fn was_extended(before: Arena, after: Arena, start: Int) -> Bool {
   end = after.capacity + word_size
   before.capacity < after.capacity
-    and start
-      == if before.capacity > 0 and not before.has(before.last_chunk) {
-        before.last_chunk
-      } else {
-        before.capacity + word_size
-      }
+    and start == before.start_of_free_end()
     and (every other: Int { after.has(other) == before.has(other) })
     and (every other: Int {
       after.span(other) == if other == start { end - start } else { before.span(other) }
@@ -834,6 +845,134 @@ proof fn growing_is_sound(before: Arena, after: Arena, start: Address) {
   sum_same(range_list(0, before.capacity), at => before.used_at(at), at => after.used_at(at))
   prove range_list(before.capacity, after.capacity).sum(at => after.used_at(at)) == 0
   prove after.total_in_use() == before.total_in_use()
+}
+
+// The chunks lie end to end, so going from one to the next leads to the one that ends at `end`.
+spec fn Arena.chunk_before(self, from: Int, end: Int) -> Int {
+  decreases end - from
+
+  next = from + @span(from)
+  if from < next < end { @chunk_before(next, end) } else { from }
+}
+
+proof fn chunk_before_ends_there(arena: Arena, from: Int, end: Int) {
+  spec found = arena.chunk_before(from, end)
+
+  require arena.is_sound(), arena.span(from) > 0, from < end
+  require arena.span(end) > 0 or end == arena.capacity + word_size
+  decreases end - from
+
+  claim arena.span(found) > 0, found + arena.span(found) == end
+
+  next = from + arena.span(from)
+  unfold arena.is_tagged_truly(from)
+  if next < end { chunk_before_ends_there(arena, next, end) }
+}
+
+proof fn free_end_follows_chunk(arena: Arena, start: Int) {
+  require arena.is_sound(), start == arena.start_of_free_end()
+  claim start == word_size or any address: Address {
+    arena.has(address) and arena.end_of(address) == start - word_size
+  }
+
+  if start > word_size {
+    chunk_before_ends_there(arena, word_size, start)
+    previous = arena.chunk_before(word_size, start)
+    unfold arena.is_tagged_truly(previous)
+    prove arena.has(previous), arena.end_of(previous) == start - word_size
+  }
+}
+
+// The free end has been taken off its list, and then the memory has been cut short inside it.
+proof fn cutting_is_sound(before: Arena, opened: Arena, after: Arena, start: Address) {
+  require before.is_sound(), start == before.start_of_free_end(), was_taken(before, opened, start)
+  require start - word_size <= after.capacity < before.capacity, after.capacity % granule == 0
+  require every other: Int { opened.has(other) == before.has(other) }
+  require after.starts
+    == opened.starts[..min(after.capacity / granule / 64 + 1, opened.starts.size)]
+  require after.memory.size == min(opened.memory.size, after.capacity + word_size)
+  require every at: Int { at >= after.capacity or after.word(at) == opened.word(at) }
+  require identical(after.lengths, opened.lengths), after.free_lists == opened.free_lists
+  require identical(after.stocked_classes, opened.stocked_classes)
+  require identical(after.searched, opened.searched)
+  claim after.is_laid_out(), after.has_sound_lists()
+  claim every other: Int { after.has(other) == before.has(other) }
+  claim every other: Int { after.span(other) == 0 or other + after.span(other) <= start }
+
+  prove every other: Int {
+    opened.span(other) == 0 or other + opened.span(other) <= start
+  }
+
+  prove every other: Int { after.has(other) == opened.has(other) }
+
+  lists_stay_sound(opened, after)
+}
+
+// The free chunk at `start` now runs to the new end, or has gone if that's where it began.
+spec fn was_shortened(before: Arena, after: Arena, start: Int) -> Bool {
+  end = after.capacity + word_size
+  start == before.start_of_free_end()
+    and start <= end
+    and after.capacity < before.capacity
+    and (every other: Int { after.has(other) == before.has(other) })
+    and (every other: Int {
+      after.span(other) == if other == start { end - start } else { before.span(other) }
+    })
+    and every at in 0..start - word_size {
+      after.word(at) == before.word(at)
+        or before.is_listed(at - next_field)
+        or before.is_listed(at - previous_field)
+    }
+}
+
+proof fn remaining_chunk_is_kept(before: Arena, after: Arena, start: Int, address: Address) {
+  require before.is_sound(), was_shortened(before, after, start)
+  require before.span(address) > 0, address != start
+  claim after.is_tagged_truly(address), keeps_chunk(before, after, address)
+
+  next = address + before.span(address)
+  prove next <= start
+  prove after.tag_at(address) == before.tag_at(address)
+  prove next == start or after.tag_at(next) == before.tag_at(next)
+  prove after.length_before(next) == before.length_before(next)
+  prove after.length_before(address) == before.length_before(address)
+  unfold before.is_tagged_truly(address)
+}
+
+proof fn trimming_is_sound(before: Arena, after: Arena, start: Address) {
+  require before.is_sound(), was_shortened(before, after, start)
+  require after.is_laid_out(), after.has_sound_lists(), after.used_bytes == before.used_bytes
+  require not says_free(after.tag_at(after.capacity + word_size))
+  require if start < after.capacity {
+    after.is_marked_free(start, after.span(start)) and after.last_chunk == start
+  } else {
+    after.last_chunk == no_address
+  }
+
+  claim after.is_sound()
+  claim every other: Address { keeps_chunk(before, after, other) } by {
+    if before.has(other) { remaining_chunk_is_kept(before, after, start, other) }
+  }
+
+  prove every other: Int {
+    if after.span(other) > 0 { after.is_tagged_truly(other) }
+  } by {
+    if other != start { remaining_chunk_is_kept(before, after, start, other) }
+  }
+
+  prove after.has_true_tags()
+  prove after.knows_free_end()
+
+  sum_same(range_list(0, after.capacity), at => before.used_at(at), at => after.used_at(at))
+  prove range_list(after.capacity, before.capacity).sum(at => before.used_at(at)) == 0
+  prove after.total_in_use() == before.total_in_use()
+}
+
+internal proof fn chunk_is_inside(arena: Arena, address: Address) {
+  require arena.is_sound(), arena.has(address)
+  claim arena.end_of(address) <= arena.capacity
+
+  tags_have_lengths(arena)
 }
 
 internal proof fn chunk_has_room(arena: Arena, address: Address) {

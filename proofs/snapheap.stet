@@ -57,7 +57,7 @@ proof fn indexing_is_sound(
   timeline.live_change_is_sound(row, before, after, arena.no_address)
 }
 
-proof fn growing_is_sound(
+proof fn resizing_is_sound(
   row: Timeline,
   before: Arena,
   after: Arena,
@@ -65,7 +65,7 @@ proof fn growing_is_sound(
   held_bytes: Size,
 ) {
   require is_sound(row, before, clock, held_bytes), after.is_sound()
-  require after.capacity > before.capacity, after.used_bytes == before.used_bytes
+  require after.used_bytes == before.used_bytes
   require every block: Address { arena.keeps_chunk(before, after, block) }
   claim is_sound(row, after, clock, held_bytes)
   claim every block: Address { headers.is_untouched(before, after, block) }
@@ -75,7 +75,28 @@ proof fn growing_is_sound(
   }
 
   timeline.live_change_is_sound(row, before, after, arena.no_address)
-  headers.new_room_has_no_live_bytes(before, after)
+  if after.capacity >= before.capacity {
+    headers.new_room_has_no_live_bytes(before, after)
+  } else {
+    headers.new_room_has_no_live_bytes(after, before)
+  }
+}
+
+proof fn blocks_end_with_chunks(heap: Heap) {
+  claim every block: Block { heap.end_of(block) <= heap.capacity() } by {
+    if heap.arena.has(block.address) { arena.chunk_is_inside(heap.arena, block.address) }
+  }
+
+  claim if heap.arena.ends_in_use() {
+    any block: Block { heap.end_of(block) == heap.capacity() }
+  }
+
+  prove every address: Address {
+    if heap.arena.has(address) {
+      heap.end_of(Block { address, birth: view(heap.arena, address).birth })
+        == heap.arena.end_of(address)
+    }
+  }
 }
 
 // The words for callers say the same as the timeline's.

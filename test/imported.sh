@@ -20,6 +20,7 @@ fn main() {
   for edit byte in heap.writable(block) { byte ^= 32 }
   reader = heap.snapshot()
   heap.free(block)
+  heap.trim(0)
   Console.print(heap.read_at(reader, block).utf8_lossy())
   Console.print("{heap.recoverable(reader, reader)} predicted, {heap.drop(reader)} released")
 }
@@ -44,6 +45,7 @@ fn fits_as_told(edit heap: Heap, contents: [u8]) -> Bool {
   claim result
 
   heap.grow(2048) catch _ {}
+  heap.trim(1536)
   if (heap.plan(contents.size) catch _ { return false }) is not :fits { return true }
   _ = heap.allocate(contents) catch _ { return false }
   true

@@ -146,7 +146,6 @@ pub fn Heap.trim(edit self, floor: Size) -> ignorable Size {
   claim @capacity() >= least, every block: Block { @end_of(block) <= @capacity() }
   claim @capacity() == least or any block: Block { @end_of(block) == @capacity() }
 
-  proof unfold is_sound(@timeline, @arena, @clock, @held_bytes)
   cut = @arena.trim(floor - floor % granule)
   proof resizing_is_sound(@timeline, old @arena, @arena, @clock, @held_bytes)
   proof blocks_end_with_chunks(self)

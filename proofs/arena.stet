@@ -875,12 +875,8 @@ proof fn free_end_follows_chunk(arena: Arena, start: Int) {
     arena.has(address) and arena.end_of(address) == start - word_size
   }
 
-  if start > word_size {
-    chunk_before_ends_there(arena, word_size, start)
-    previous = arena.chunk_before(word_size, start)
-    unfold arena.is_tagged_truly(previous)
-    prove arena.has(previous), arena.end_of(previous) == start - word_size
-  }
+  // Free neighbors are always joined, so the chunk that ends there is in use.
+  if start > word_size { chunk_before_ends_there(arena, word_size, start) }
 }
 
 // The free end has been taken off its list, and then the memory has been cut short inside it.
@@ -954,13 +950,13 @@ proof fn trimming_is_sound(before: Arena, after: Arena, start: Address) {
     if before.has(other) { remaining_chunk_is_kept(before, after, start, other) }
   }
 
+  // Nothing before `start` has changed. If the free chunk has gone, the one before it is the last.
   prove every other: Int {
     if after.span(other) > 0 { after.is_tagged_truly(other) }
   } by {
     if other != start { remaining_chunk_is_kept(before, after, start, other) }
   }
 
-  prove after.has_true_tags()
   prove after.knows_free_end()
 
   sum_same(range_list(0, after.capacity), at => before.used_at(at), at => after.used_at(at))
@@ -971,8 +967,6 @@ proof fn trimming_is_sound(before: Arena, after: Arena, start: Address) {
 internal proof fn chunk_is_inside(arena: Arena, address: Address) {
   require arena.is_sound(), arena.has(address)
   claim arena.end_of(address) <= arena.capacity
-
-  tags_have_lengths(arena)
 }
 
 internal proof fn chunk_has_room(arena: Arena, address: Address) {

@@ -216,7 +216,11 @@ six are in [proved.stet](proved.stet).
 - An allocation straight after `largest_size()` is accepted just if it's no longer than that, and
   one straight after `plan` just if that said `:fits`.
 - Growing changes no block, no snapshot and no predicted bytes, and `free_bytes()` rises by the
-  difference. It's refused just if the rounded capacity is less. No other call changes the capacity.
+  difference. It's refused just if the rounded capacity is less. No other call raises the capacity.
+- Trimming changes no block, live or held, no snapshot and no predicted bytes. It leaves the least
+  capacity that has room for the rounded floor and for every live or held block, unless that would
+  be a rise. It returns the fall in the capacity, and `free_bytes()` falls by as much. No other call
+  lowers the capacity.
 - `read` and `free` accept exactly the live blocks, and `read_at` those that the snapshot sees.
   `snapshots()` lists exactly those that haven't been dropped, in order. `recoverable`,
   `largest_size_after`, the drops and a plan's limit accept exactly the ranges between two of those
@@ -235,18 +239,18 @@ among the dead lists and the batch, and each piece's links, bytes and key agree 
 - **That an allocation is accepted whenever a free stretch is long enough,** and so that the largest
   size is that of the longest stretch, and which refusal each call gives.
   [tests/model.tests](tests/model.tests) compares the heap with a model whose snapshots are plain
-  sets, including full heaps, growing ones, long lists and dropped handles.
+  sets, including full heaps, grown and trimmed ones, long lists and dropped handles.
 - **What's foretold of a drop:** that `largest_size_after` is exact, that a block fits once its
   plan's range is dropped, that the range is the shortest and oldest, and that `:no_drop_helps` is
   true. The model tries every range, and the tests make the drops and allocate.
 - **Where each block goes,** and that the index, and so a question, makes no difference to that or
   to a later answer. [tests/plain.tests](tests/plain.tests) compares it with a plain version of the
   heap.
-- **Time and memory, including that a drop never walks the live heap.**
-  [tests/costs.tests](tests/costs.tests) limits the counted steps of 13 loads to about twice what
-  they take, so a smaller slowdown would pass. Other tests wreck the headers that a drop shouldn't
-  read, limit the room for snapshots' records, release two million blocks in one call, and time
-  plans and growth in large heaps.
+- **Time and memory, including that a drop never walks the live heap and that a trim gives memory
+  back.** [tests/costs.tests](tests/costs.tests) limits the counted steps of 14 loads to about twice
+  what they take, so a smaller slowdown would pass. Other tests wreck the headers that a drop
+  shouldn't read, limit the room for snapshots' records, release two million blocks in one call,
+  time plans, growth and trims in large heaps, and read the program's real memory after a trim.
 - Sharing a heap among tasks.
 
 **Checked at run time:** every access stays inside the heap's memory, only a chunk that's in use is

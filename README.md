@@ -201,45 +201,49 @@ These times are from [bench/main.stet](bench/main.stet), whose readers all leave
 | Make a heap of 1 MiB, and hold and release one block in it | 0.5 µs |
 
 ## What's proved, and what isn't
-**Proved,** for any series of calls that return, down to the bytes in the heap's memory. The first
-six are in [proved.stet](proved.stet).
+**Proved,** for any series of calls on one heap, down to the bytes in its memory, provided that the
+calls return. The first six are in [proved.stet](proved.stet).
 - A snapshot reads each block that was live when it was taken, with the bytes that it had then, until
   it's dropped.
 - A freed block is held exactly as long as a snapshot taken between its birth and its freeing
   exists. So a snapshot never holds a block that was born after it.
 - Dropping a range returns what `recoverable` predicted. `free_bytes()` grows by that much, and
   `held_bytes` falls by it.
-- A block that you haven't freed or written stays live, with the contents that you gave it.
-  `writable` lends those contents, and you read back what you wrote. A write changes no other block,
-  and is refused just if the block isn't live or a snapshot sees it.
+- A block stays live until you free it, with the contents that you gave it or last wrote. A write
+  changes no other block. It's refused exactly when the block isn't live or a snapshot sees it.
 - A released block or a dropped snapshot never comes back, so its handle is refused from then on.
-- An allocation straight after `largest_size()` is accepted just if it's no longer than that, and
-  one straight after `plan` just if that said `:fits`.
+- `largest_size()` agrees with an allocation made straight after it: that size or less is accepted,
+  and more is refused. Likewise, a block is accepted straight after `plan` exactly when that said
+  `:fits`.
 - Growing changes no block, no snapshot and no predicted bytes, and `free_bytes()` rises by the
-  difference. It's refused just if the rounded capacity is less. No other call raises the capacity.
-- Trimming changes no block, live or held, no snapshot and no predicted bytes. It leaves the least
-  capacity that has room for the rounded floor and for every live or held block, unless that would
-  be a rise. It returns the fall in the capacity, and `free_bytes()` falls by as much. No other call
-  lowers the capacity.
+  difference. It's refused exactly when the rounded capacity is less than the present one. No other
+  call raises the capacity.
+- Trimming changes no block, live or held, no snapshot and no predicted bytes. It cuts the capacity
+  back to where the last live or held block ends, but not below the rounded floor. It returns the
+  bytes cut off, and `free_bytes()` falls by as much. No other call lowers the capacity.
 - `read` and `free` accept exactly the live blocks, and `read_at` those that the snapshot sees.
-  `snapshots()` lists exactly those that haven't been dropped, in order. `recoverable`,
-  `largest_size_after`, the drops and a plan's limit accept exactly the ranges between two of those
-  that aren't backward. A plan names only snapshots that exist and are inside its limit.
-- A question or a refused call changes nothing, except that a question or an allocation may add to
-  the index of free stretches.
+  `snapshots()` lists exactly the snapshots that haven't been dropped, oldest first.
+- A range, or a plan's limit, is accepted exactly when both of its snapshots exist and it isn't
+  backward. A plan names only snapshots that exist and are inside its limit.
+- A refused call changes no block, no snapshot and no count of bytes. Nor does a *question*, which
+  is a call such as `recoverable`, `largest_size` or `plan`. At most they add to the heap's index of
+  free stretches.
 - An allocation takes its `footprint`, and `live_bytes()` and `held_bytes` are their blocks' totals.
   With no live block and no snapshot, the heap is one free stretch.
-- A handle comes back the same from `to_bytes` and `from_bytes`. No input makes `from_bytes` panic.
+- A block's handle comes back the same from `to_bytes` and `from_bytes`. No input makes `from_bytes`
+  panic.
 
-Those rest on a claim about every `Heap`: chunks don't overlap, each held block is in just one place
-among the dead lists and the batch, and each piece's links, bytes and key agree with its blocks.
+Those rest on a claim about every `Heap`: blocks and free stretches don't overlap, and each held
+block is recorded just once, with the right bytes and for the right snapshots.
 
 **Only tested,** since the proofs stop here:
 - **That calls return,** and don't panic or loop forever.
-- **That an allocation is accepted whenever a free stretch is long enough,** and so that the largest
-  size is that of the longest stretch, and which refusal each call gives.
+- **That free room can be used.** The proofs would allow a heap to refuse a block that it has room
+  for, if `largest_size` and `plan` said the same. So it's only tested that an allocation is accepted
+  whenever a free stretch is long enough, including room from a drop or from growing.
   [tests/model.tests](tests/model.tests) compares the heap with a model whose snapshots are plain
   sets, including full heaps, grown and trimmed ones, long lists and dropped handles.
+- **Which refusal** a refused call gives.
 - **What's foretold of a drop:** that `largest_size_after` is exact, that a block fits once its
   plan's range is dropped, that the range is the shortest and oldest, and that `:no_drop_helps` is
   true. The model tries every range, and the tests make the drops and allocate.
@@ -250,7 +254,8 @@ among the dead lists and the batch, and each piece's links, bytes and key agree 
   back.** [tests/costs.tests](tests/costs.tests) limits the counted steps of 14 loads to about twice
   what they take, so a smaller slowdown would pass. Other tests wreck the headers that a drop
   shouldn't read, limit the room for snapshots' records, release two million blocks in one call,
-  time plans, growth and trims in large heaps, and read the program's real memory after a trim.
+  time plans, growth and trims in large heaps, and read the program's real memory after one large
+  cut. After a series of small cuts it may not all go back: see [REVIEWS.md](REVIEWS.md).
 - Sharing a heap among tasks.
 
 **Checked at run time:** every access stays inside the heap's memory, only a chunk that's in use is

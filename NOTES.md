@@ -27,7 +27,9 @@
 12. A question or a refused call makes no difference to any later answer, or to where a later block
     goes.
 13. No question walks the live blocks, or takes time for each pair of a held block and a snapshot.
-    The largest size is cheap enough to ask before every allocation, even in a heap full of holes.
+    The largest size is cheap enough to ask before every allocation, even in a heap full of holes. A
+    plan that names a few snapshots doesn't go through the blocks that only a far longer range would
+    release, though it may take a step for each snapshot, even outside its limit.
 14. Growing by small steps doesn't copy the whole heap at each step.
 15. Trimming moves and changes no block, live or held, and no snapshot or predicted bytes. It cuts
     only the free room at the end, and all of that above the floor. Afterward the three counts of

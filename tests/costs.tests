@@ -201,6 +201,58 @@ test "a plan doesn't take a step for each pair of a held block and a snapshot" {
   })
 }
 
+// The seed sets where the few snapshots lie, and how far the other blocks' births and deaths are
+// spread, which makes for a few long runs or many short ones, on one list or on many.
+test "a plan for a few snapshots takes no steps for the blocks that far more of them see" (
+  seed: u32,
+) {
+  expect_cpu_under(18ms, () => {
+    var rng = random.new(seed), heap = Heap.new((count + 1) * footprint(0))
+    (total, few) = (300, rng.between(1, 5))
+    first = [0, total - few, rng.below(total - few)][rng.below(3)]
+    (births, deaths) = (1 << rng.below(8), 1 << rng.below(7))
+
+    // For the blocks that are born just before each snapshot, how many snapshots see each.
+    var lives = List.filled_by(total, _ => List<Int>())
+    lives[first].push(few)
+    for _ in 0..count {
+      born = rng.below(births)
+      lives[born].push(total - rng.below(deaths) - born)
+    }
+
+    var dying = List.filled_by(total, _ => List<Block>()), readers = List<Snapshot>()
+    for at in 0..total {
+      for life in lives[at] { dying[at + life - 1].push(heap.allocate("")) }
+      readers.push(heap.snapshot())
+      for block in dying[at] { heap.free(block) }
+    }
+
+    limit = if rng.chance(0.5) { none } else { (readers[min(first, 1)], readers[total - 1]) }
+    for _ in 0..50 {
+      expect heap.plan(0, limit) == :drop(readers[first], readers[first + few - 1])
+    }
+  })
+}
+
+// The blocks have lives of every length, and however many are tried, only all of them will do.
+test "a plan for many snapshots doesn't go through the same blocks again and again" {
+  expect_cpu_under(64ms, () => {
+    total = 1024
+    var heap = Heap.new((count + 10) * footprint(0)), readers = List<Snapshot>()
+    lasting = List.filled_by(10, _ => heap.allocate(""))
+    for at in 1..=total {
+      brief = List.filled_by(count * at / total - count * (at - 1) / total, _ => heap.allocate(""))
+      readers.push(heap.snapshot())
+      for block in brief { heap.free(block) }
+      if at > 1 and at.is_power_of_two() { heap.free(lasting[u64(at).trailing_zeros() - 1]) }
+    }
+
+    for _ in 0..20 {
+      expect heap.plan((count + 9) * footprint(0)) == :drop(readers[0], readers[total - 1])
+    }
+  })
+}
+
 test "growing doesn't walk the blocks, the holes or the free end" {
   expect_cpu_under(11ms, () => {
     capacity = 2 * count * footprint(0) + (1 << 24)

@@ -139,6 +139,7 @@ blocks, which a drop follows side by side.
 | arena.stet, size_classes.stet | A TLSF allocator, which joins free neighbors |
 | fit_index.stet | Finding the longest free stretch, or one that just fits in a nearly full heap |
 | forecast.stet | The stretches that a drop would make, and the fewest snapshots that make enough |
+| shortlist.stet | Which held blocks a plan tries first, and when it can stop |
 | proved.stet | The rules, as claims about any series of calls |
 | terms.stet | The words that the public calls' claims use |
 | proofs/ | Each module's invariants and lemmas |
@@ -160,10 +161,15 @@ or if the list is long, a search and a step for each run that it counts.
 
 `largest_size` goes through the same index for the stretches within 3% of the longest, so it takes
 one search once those have been added. That's all that `plan` does if the block fits. Otherwise it
-takes a step for each snapshot, sorts the held blocks that dropping its whole limit would release,
-and makes up to two searches among the snapshots for each. `largest_size_after` sorts those of its
-range. Both borrow memory outside the capacity for that. With 10,000 held blocks and as many
-snapshots, a plan took 1 ms, and with 60 MB held in a full heap of 524 MB, up to 40 ms.
+takes a few steps for each snapshot, even outside its limit, and tries the held blocks in tiers:
+those that one snapshot sees, those that up to 4 see, up to 16 and so on. It sorts them, makes up to
+two searches among the snapshots for each, and stops once it has a range that no later tier could
+beat. So its time goes by the blocks that up to four times as many snapshots see as it names, however
+many others are held. `:no_drop_helps` takes all that its limit would release, and
+`largest_size_after` sorts all of its range's. Both borrow memory outside the capacity for that.
+Among 10,000 snapshots and 500,000 held blocks, a plan took 0.06 ms to name one snapshot, and 50 ms
+to name them all. A million edits to a heap of 616 MB that stayed full took 1 s with plans, and 0.7 s
+by dropping the oldest reader until each block fitted.
 
 `grow` takes constant time, except when it has to reserve more memory and may move the heap. Then it
 at least doubles what's reserved. Growing a full heap of 512 MB by 4 KiB and filling that, 10,000
@@ -247,11 +253,12 @@ block is recorded just once, with the right bytes and for the right snapshots.
 - **What's foretold of a drop:** that `largest_size_after` is exact, that a block fits once its
   plan's range is dropped, that the range is the shortest and oldest, and that `:no_drop_helps` is
   true. The model tries every range, and the tests make the drops and allocate.
+  [tests/plans.tests](tests/plans.tests) checks plans among hundreds of snapshots.
 - **Where each block goes,** and that the index, and so a question, makes no difference to that or
   to a later answer. [tests/plain.tests](tests/plain.tests) compares it with a plain version of the
   heap.
 - **Time and memory, including that a drop never walks the live heap and that a trim gives memory
-  back.** [tests/costs.tests](tests/costs.tests) limits the counted steps of 14 loads to about twice
+  back.** [tests/costs.tests](tests/costs.tests) limits the counted steps of 16 loads to about twice
   what they take, so a smaller slowdown would pass. Other tests wreck the headers that a drop
   shouldn't read, limit the room for snapshots' records, release two million blocks in one call,
   time plans, growth and trims in large heaps, and read the program's real memory after one large

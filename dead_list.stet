@@ -151,14 +151,36 @@ internal fn DeadList.bytes_unseen_by(self, older: Stamp) -> Size {
   bytes
 }
 
-// Adds the first block of each piece that `release_unseen_by` would release.
-internal fn DeadList.list_unseen_by(self, older: Stamp, edit firsts: List<Address>) {
+// The key of the run that the fewest snapshots see, or `beginning` if there's none.
+internal fn DeadList.youngest_key(self) -> Stamp {
   match @runs {
-    :long(runs) => for entry in runs.iter().greater_than(older) { firsts.push(entry.value.first) }
-    :short(row) => for piece in row {
-      if piece.key > older { firsts.push(piece.first) }
+    :long(runs) => runs.last()?.key else beginning
+    :short(row) => row.last()?.key else beginning
+  }
+}
+
+// Adds the first block of each piece whose key is after `older` and no later than `youngest`. A
+// long list stops short once there are over `limit`. Returns the key to go on from, or else
+// `beginning`.
+internal fn DeadList.list_runs(
+  self,
+  youngest: Stamp,
+  older: Stamp,
+  edit firsts: List<Address>,
+  limit: Int,
+) -> Stamp {
+  match @runs {
+    :long(runs) => for entry in runs.iter().at_most(youngest).descending() {
+      if entry.key <= older or firsts.size > limit { return entry.key }
+      firsts.push(entry.value.first)
+    }
+    :short(row) => for piece in reverse row {
+      if piece.key <= older { return piece.key }
+      if piece.key <= youngest { firsts.push(piece.first) }
     }
   }
+
+  beginning
 }
 
 // Starts to fetch what `bytes_unseen_by` is likely to read. A cache line holds two pieces.

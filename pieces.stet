@@ -95,6 +95,20 @@ internal fn release_all(pieces: [Piece], edit arena: Arena) {
   }
 }
 
+// Adds the rest of the pieces that start with `blocks[from..]`. It follows them side by side, so
+// that the waits for their links overlap, and stops short once there are over `limit` blocks.
+// Returns where to go on from.
+internal fn follow(arena: Arena, edit blocks: List<Address>, from: Size, limit: Int) -> Size {
+  var followed = from
+  while followed < blocks.size <= limit {
+    next = headers.next_dead(arena, blocks[followed])
+    if next != no_address { blocks.push(next) }
+    followed += 1
+  }
+
+  followed
+}
+
 // Fetches the memory that releasing these pieces will touch. It follows all of them side by side,
 // and stops after `warm_limit` blocks.
 fn warm(pieces: [Piece], arena: Arena) {

@@ -4,8 +4,9 @@ pub module
 
 import ./arena { Address, Arena, chunk_length }
 import ./batch { Freed }
-import ./forecast { Site }
+import ./forecast
 import ./headers { Stamp, View, beginning, header_size, not_yet, view }
+import ./shortlist
 import ./size_classes { granule }
 import ./timeline { Position, SlotNumber, Timeline, is_latest, is_seen }
 
@@ -383,8 +384,9 @@ pub fn Heap.largest_size_after(edit self, oldest: Snapshot, newest: Snapshot) ->
   claim changes_nothing(old self, self)
   claim if fails { identical(self, old self) }
 
-  made = forecast.longest_stretch(@sites(oldest, newest))
-  largest_size_in(max(made, @longest_free()))
+  (first, last) = @positions(oldest, newest)
+  sites = forecast.sites_of(@arena, @timeline.releasable(@arena, first, last))
+  largest_size_in(max(forecast.longest_stretch(sites), @longest_free()))
 }
 
 // Says how to make room for contents of this size. Of the ranges whose drop would do it, it gives
@@ -405,8 +407,9 @@ pub fn Heap.plan(edit self, size: Size, limit: (Snapshot, Snapshot)? = none) -> 
 
   allowed = @snapshots_in(limit)
   if allowed.is_empty() { return :no_drop_helps }
-  sites = @sites(allowed[0], allowed[allowed.size - 1])
-  (first, last) = forecast.cheapest_range(sites, allowed.map(each => each.stamp), footprint(size))
+  (from, to) = @positions(allowed[0], allowed[allowed.size - 1])
+  stamps = allowed.map(each => each.stamp)
+  (first, last) = shortlist.cheapest_range(@timeline, @arena, from, to, stamps, footprint(size))
     else return :no_drop_helps
   :drop(allowed[first], allowed[last])
 }
@@ -422,14 +425,6 @@ fn Heap.snapshots_in(self, limit: (Snapshot, Snapshot)?) -> List<Snapshot> {
   proof neighbors_give_order(all)
   (oldest, newest) = limit else return all
   all.filter(each => oldest <= each <= newest)
-}
-
-// The sites of the blocks that `drop_range` would release.
-fn Heap.sites(self, oldest: Snapshot, newest: Snapshot) -> List<Site> fails Refusal {
-  claim succeeds == @has_range(oldest, newest)
-
-  (first, last) = @positions(oldest, newest)
-  forecast.sites_of(@arena, @timeline.releasable(@arena, first, last))
 }
 
 fn largest_size_in(stretch: Size) -> Size? { Size.of(stretch - footprint(0)) }

@@ -284,28 +284,39 @@ internal fn Timeline.releasable(
   oldest: Position,
   newest: Position,
 ) -> List<Address> {
-  heir = @stamps[@entries[oldest].older]
+  heir = @stamp_before(oldest)
   var blocks = List<Address>(), position = oldest
   while position <= newest {
-    @entries[position].dead.list_unseen_by(heir, edit blocks)
-    position = @entries[position].newer
+    _ = @list_at(position).list_runs(not_yet, heir, edit blocks, Int.max_value())
+    position = @position_after(position)
   }
 
-  // The pieces are followed side by side, so that the waits for their links overlap.
-  var followed = 0
-  while followed < blocks.size {
-    next = headers.next_dead(arena, blocks[followed])
-    if next != no_address { blocks.push(next) }
-    followed += 1
-  }
-
-  if position == @entries.size {
-    for freed in @batch.blocks {
-      if freed.birth > heir { blocks.push(freed.block) }
-    }
-  }
-
+  _ = pieces.follow(arena, edit blocks, 0, Int.max_value())
+  @list_batch(oldest, newest, edit blocks)
   blocks
+}
+
+// Adds the blocks of the batch that `drop_range` would release.
+internal fn Timeline.list_batch(
+  self,
+  oldest: Position,
+  newest: Position,
+  edit blocks: List<Address>,
+) {
+  if newest < @entries.size - 1 { return }
+  for freed in @batch.blocks {
+    if freed.birth > @stamp_before(oldest) { blocks.push(freed.block) }
+  }
+}
+
+internal fn Timeline.list_at(self, position: Position) -> read DeadList { @entries[position].dead }
+
+internal fn Timeline.position_after(self, position: Position) -> Position {
+  @entries[position].newer
+}
+
+internal fn Timeline.stamp_before(self, position: Position) -> Stamp {
+  @stamps[@entries[position].older]
 }
 
 // Moves the batch to the newest snapshot's list, each block to the run of the oldest snapshot that

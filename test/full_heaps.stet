@@ -2,16 +2,7 @@
 // below what they would if a plan walked the live blocks or growing copied the heap each time.
 import random
 import snapheap { Heap, Snapshot }
-
-fn check(holds: Bool, rule: Str) {
-  if not holds { panic("this rule was broken: {rule}") }
-}
-
-fn check_time(start: MonotonicTime, limit: Duration, what: Str) {
-  taken = Clock.monotonic() - start
-  Log.line("{what} took {taken}")
-  check(taken < limit, "{what} takes under {limit}")
-}
+import ./checks { check, check_time }
 
 fn plan_among_a_million_blocks() {
   var heap = Heap.new(64_640_000)

@@ -1,11 +1,8 @@
 // Replaces every one of a million entries under two readers, and then drops both in one call.
 import snapheap { Heap, footprint }
+import ./checks { check }
 
 const entry_count = 1_000_000
-
-fn check(holds: Bool, rule: Str) {
-  if not holds { panic("this rule was broken: {rule}") }
-}
 
 fn main() {
   edition_bytes = entry_count * footprint(8)

@@ -1,38 +1,6 @@
 // Trims heaps of full size, and watches the program's real memory where the system reports it.
-import io
 import snapheap { Heap }
-
-const mebibyte = 1 << 20
-
-fn check(holds: Bool, rule: Str) {
-  if not holds { panic("this rule was broken: {rule}") }
-}
-
-// Returns none on a system that has no /proc.
-fn real_memory() -> Int? {
-  status = io.read_text("/proc/self/status") catch e {
-    if e.reason is :missing { return none }
-    fail e
-  }
-
-  for line in status.lines() {
-    if line.words().list() is ["VmRSS:", amount, "kB"] {
-      return 1024 * (amount.to_int() else panic("the amount is a number"))
-    }
-  }
-
-  panic("the status has a line for real memory")
-}
-
-fn check_memory(least: Int, limit: Int, moment: Str) {
-  bytes = real_memory() else {
-    Log.line("the real memory {moment} can't be read here")
-    return
-  }
-
-  Log.line("real memory, {moment}: {bytes / mebibyte} MiB")
-  check(least <= bytes < limit, "the real memory {moment} is from {least} up to {limit} bytes")
-}
+import ./checks { check, check_memory, mebibyte }
 
 // It's done more than once, since an allocator may start to keep large pieces that come and go.
 fn trim_after_imports() {

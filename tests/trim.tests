@@ -98,3 +98,18 @@ test "a handle from far past the trimmed end is refused, before and after growin
     heap.grow(1 << 16)
   }
 }
+
+test "what a small trim cuts off is no part of the capacity, and comes back blank" {
+  var heap = Heap.new(1_024_000)
+  blocks = List.filled_by(16_000, _ => add(edit heap, 255))
+  heap.free(blocks[15_999])
+  expect heap.trim(0) == 64
+  expect heap.free_bytes() == 0 and heap.largest_size() is none
+  expect heap.allocate("") fails :full
+
+  heap.grow(1_024_000)
+  expect heap.largest_size() == 32
+  zeroed = heap.allocate_zeroed(32)
+  expect heap.read(zeroed) == contents(0)
+  expect heap.read(blocks[15_999]) fails :freed
+}

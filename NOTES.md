@@ -1,10 +1,7 @@
 # Notes
 
 ## Open questions
-- **Should a trim stop at a held block that lies past the last live one?** The ticket cuts back to
-  where the last *live* block ends, and to the floor if none is live. That would cut off a block
-  that a snapshot still sees, and break rule 1. So here a trim stops at the last block that's live
-  or held. To get the rest back, drop the snapshots that hold it, and trim again.
+None.
 
 ## Rules that must always hold
 1. A block that I freed stays intact for as long as a snapshot taken between its birth and its
@@ -32,10 +29,13 @@
     release, though it may take a step for each snapshot, even outside its limit.
 14. Growing by small steps doesn't copy the whole heap at each step.
 15. Trimming moves and changes no block, live or held, and no snapshot or predicted bytes. It cuts
-    only the free room at the end, and all of that above the floor. Afterward the three counts of
-    bytes add up to the new capacity, and rules 9 and 10 still hold.
-16. The memory that a trim cuts off goes back to the system. A trim takes no longer than copying
-    what remains, and one that cuts nothing is cheap enough to call after every edit.
+    only the free room past the last live or held block, and all of that above the floor. Afterward
+    the three counts of bytes add up to the new capacity, and rules 9 and 10 still hold.
+16. Of the memory that trims cut off, a heap may keep up to an eighth of its new capacity in all,
+    which is no part of the capacity and changes no answer. The rest goes back to the system.
+17. A whole series of trims takes about as long as copying the heap ten times, and growing and
+    trimming by small steps in turn doesn't copy it at each step. A trim that copies may have what
+    remains twice for a moment. One that cuts nothing is cheap enough to call after every edit.
 
 ## Other rules
 - Tuning may not change a block's footprint, or where it goes in a heap that isn't grown or trimmed,

@@ -1,0 +1,76 @@
+// Limits on the memory that a heap asks for and keeps. These count what's reserved, whether or not
+// it's real, so they're the same on every machine. The scripts in test/ read the real memory.
+import random
+import sim
+import snapheap { Block, Heap, footprint }
+import tasks
+
+fn capacity_of(heap: Heap) -> Size { heap.live_bytes() + heap.held_bytes + heap.free_bytes() }
+
+// A heap is copied into memory that it has just asked for, so this counts the copies.
+fn expect_copies_under(copies: Int, edit heap: Heap, work: fn(edit Heap) fails snapheap.Refusal) {
+  limit = copies * capacity_of(heap)
+  expect sim.bytes_allocated(() => work(edit heap)) < limit
+}
+
+// Checks that the heap keeps no more than a new one whose capacity is an eighth greater. It has to
+// leave room for a list that takes all the rest of a task's memory.
+fn expect_little_kept(make: concurrent fn() -> Heap fails snapheap.Refusal) {
+  limit = 16 << 20
+  expect tasks.isolated(limits: tasks.Limits { memory: limit }, () => {
+    heap = make()
+    capacity = capacity_of(heap)
+    allowed = sim.bytes_allocated(() => { _ = Heap.new(capacity + capacity / 8) }) + slack
+    var rest = List<u8>()
+    rest.reserve_exact(limit - allowed)
+    expect capacity_of(heap) == capacity
+  }) succeeds
+}
+
+// For the task itself, and the heap's table of free lists.
+const slack = 8192
+
+// The seed sets the heap's size, and the length of the steps.
+test "a whole series of trims copies the heap fewer than ten times" (seed: u32) {
+  var rng = random.new(seed), heap = Heap.new(rng.between(1 << 18, 1 << 19))
+  longest = 1024 << rng.below(8)
+  var blocks = List<Block>()
+  while heap.largest_size() is some(most) {
+    blocks.push(heap.allocate_zeroed(min(rng.below(longest), most)))
+  }
+
+  expect_copies_under(10, edit heap, (edit full) => {
+    for block in reverse blocks {
+      full.free(block)
+      expect full.trim(0) > 0
+    }
+  })
+}
+
+// The seed sets how often it grows, so the heap may drift either way, by up to an eighth.
+test "growing and trimming by small steps in turn seldom copies the heap" (seed: u32) {
+  var rng = random.new(seed), heap = Heap.new(1 << 19)
+  grows = rng.float()
+  expect_copies_under(10, edit heap, (edit busy) => {
+    for _ in 0..500 {
+      (capacity, step) = (capacity_of(busy), 16 * rng.between(1, 8))
+      if rng.chance(grows) { busy.grow(capacity + step) } else { busy.trim(capacity - step) }
+    }
+  })
+}
+
+test "after any growing and trimming, a trim leaves at most an eighth more than the capacity" (
+  seed: u32,
+) {
+  expect_little_kept(() => {
+    var rng = random.new(seed), heap = Heap.new(rng.between(1 << 10, 1 << 20))
+    for _ in 0..rng.below(30) {
+      step = rng.below(capacity_of(heap) >> rng.between(2, 7))
+      if rng.chance(0.3) { heap.grow(capacity_of(heap) + step) }
+      if rng.chance(0.7) { heap.trim(capacity_of(heap) - step) }
+    }
+
+    expect heap.trim(capacity_of(heap) - 16) == 16
+    heap
+  })
+}

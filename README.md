@@ -113,9 +113,10 @@ fn store(edit heap: Heap, contents: [u8]) -> Block {
   changes nothing. `free_bytes()` falls by the bytes that it returns.
 - Blocks never move, so free room between them stays, and one block near the end keeps all the room
   before it. If that block is held, drop the snapshots that see it, and trim again.
-- The memory that's cut off goes back to the system. What remains is copied, so for a moment the
-  program has that part twice. If the heap had under about 32 MiB, Stet's runtime may keep the old
-  memory for a few seconds before it gives it back.
+- A heap keeps some of the memory that trims cut off, up to an eighth of its new capacity in all.
+  That's no part of the capacity, and changes no answer. To give the rest back, a trim copies what
+  remains, so for a moment the program has that part twice. If the heap had under about 32 MiB,
+  Stet's runtime may keep the old memory for a few seconds before it gives it back.
 - A trimmed heap can grow again. A heap is never trimmed unasked.
 
 ## How it works
@@ -137,6 +138,7 @@ blocks, which a drop follows side by side.
 | dead_list.stet, pieces.stet | One snapshot's runs, and releasing them |
 | headers.stet | A block's stamps and its link |
 | arena.stet, size_classes.stet | A TLSF allocator, which joins free neighbors |
+| reservation.stet | How much memory to keep reserved, as the heap grows and is trimmed |
 | fit_index.stet | Finding the longest free stretch, or one that just fits in a nearly full heap |
 | forecast.stet | The stretches that a drop would make, and the fewest snapshots that make enough |
 | shortlist.stet | Which held blocks a plan tries first, and when it can stop |
@@ -172,13 +174,14 @@ to name them all. A million edits to a heap of 616 MB that stayed full took 1 s 
 by dropping the oldest reader until each block fitted.
 
 `grow` takes constant time, except when it has to reserve more memory and may move the heap. Then it
-at least doubles what's reserved. Growing a full heap of 512 MB by 4 KiB and filling that, 10,000
-times, took 35 ms.
+at least doubles what's reserved, or adds a sixteenth if a trim has cut something since the last
+time. Growing a full heap of 512 MB by 4 KiB and filling that, 10,000 times, took 35 ms.
 
-A `trim` that cuts nothing takes constant time, and a million of them took 4 ms. One that cuts
-something copies what remains, which took 130 ms for 400 MiB. It also gives up the spare room that
-growing reserved, so the next `grow` may move the heap. To trim after every edit in a heap that's
-also growing, pass a floor that leaves it some room.
+A `trim` that cuts nothing takes constant time, and a million of them took 4 ms. So does one that
+cuts something, until what's reserved is over an eighth more than the capacity. Then it copies what
+remains, which took 130 ms for 400 MiB. So a whole series of trims copies the heap about eight
+times, and you can trim after every edit, even in a heap that's also growing. Freeing 500 MB with a
+trim after each of its 500 blocks took 1.1 s.
 
 [bench/change_feed.stet](bench/change_feed.stet) makes ten million edits to a million entries, with
 a new reader every 50 edits, one ancient reader, a prediction before each drop and an operator who

@@ -12,6 +12,7 @@
 // released. Handing it out as extra padding would make a chunk's length depend on where it landed.
 
 import ./fit_index { FitIndex }
+import ./reservation { Reservation }
 import ./size_classes { ClassSet, SizeClass, class_of, exact_classes, granule }
 
 part proofs/arena
@@ -41,6 +42,7 @@ internal type Arena {
   pub readonly used_bytes: Size = 0,
   // This reaches only a little past the furthest chunk that has been used.
   memory: List<u8> = [],
+  pub readonly reservation: Reservation,
   // The chunk that reaches the end. If it's free it doesn't end with its length, so growing and
   // trimming find it by this. A trim can't find one that's in use, and leaves `no_address` instead.
   last_chunk: Address = no_address,
@@ -70,15 +72,14 @@ internal fn Arena.new(capacity: Size) -> Arena {
 
   var arena = Arena {
     capacity: capacity / granule * granule,
+    reservation: Reservation.new(capacity / granule * granule),
     free_lists: List.filled(class_of(capacity) + 1, no_address),
     stocked_classes: ClassSet.new(),
     searched: FitIndex.new(),
   }
 
   // A list that's reserved and then grown gets huge pages, and one that starts as zeros doesn't.
-  // The extra word is a last tag that's never free, so that every chunk has a tag after it.
-  arena.memory.reserve_exact(arena.capacity + word_size)
-  arena.starts.reserve_exact(arena.capacity / granule / 64 + 1)
+  arena.reserve_room()
   arena.reach(margin)
   if arena.capacity > 0 { arena.add_free(word_size, arena.capacity) }
   arena
@@ -95,9 +96,8 @@ internal fn Arena.grow(edit self, capacity: Size) {
   if start < @capacity { @unlist(start, @length(start)) }
   spec opened = self
 
-  // Unlike `reserve_exact`, this leaves room to spare, so that small steps seldom move the memory.
-  @memory.reserve(capacity + word_size - @memory.size)
-  @starts.reserve(capacity / granule / 64 + 1 - @starts.size)
+  @reservation.grow(capacity)
+  @reserve_room()
   @free_lists.grow_to(class_of(capacity) + 1, no_address)
   @capacity = capacity
   @reach(start + margin)
@@ -124,8 +124,13 @@ internal fn Arena.trim(edit self, floor: Size) -> Size {
   @unlist(start, @length(start))
   spec opened = self
 
-  @memory = with_exact_room(@memory, capacity + word_size)
-  @starts = with_exact_room(@starts, capacity / granule / 64 + 1)
+  @memory.truncate(capacity + word_size)
+  @starts.truncate(capacity / granule / 64 + 1)
+  if @reservation.trim(capacity) {
+    @memory = with_exact_room(@memory, capacity + word_size)
+    @starts = with_exact_room(@starts, capacity / granule / 64 + 1)
+  }
+
   @capacity = capacity
 
   // The new last tag mustn't look free. If it hasn't been reached, it will start out as zero.
@@ -317,6 +322,12 @@ fn Arena.free_end(self) -> Address {
 
   ends_free = @last_chunk != no_address and not @is_in_use(@last_chunk)
   if ends_free { @last_chunk } else { @capacity + word_size }
+}
+
+// The extra word is a last tag that's never free, so that every chunk has a tag after it.
+inline fn Arena.reserve_room(edit self) {
+  @memory.reserve_exact(@reservation.room + word_size - @memory.size)
+  @starts.reserve_exact(@reservation.room / granule / 64 + 1 - @starts.size)
 }
 
 // Copies the items that fit into a list with just this much room. Truncating would keep the memory,

@@ -133,8 +133,8 @@ pub fn Heap.grow(edit self, capacity: Size) fails Refusal {
 }
 
 // Cuts the capacity back to where the last live or held block ends, or to the floor if that's more,
-// and gives that memory back to the system. The floor is rounded down to a multiple of 16. Returns
-// the bytes by which the capacity fell. Every handle stays good.
+// and gives that memory back, but for up to an eighth of the new capacity. The floor is rounded
+// down to a multiple of 16. Returns the bytes by which the capacity fell. Every handle stays good.
 pub fn Heap.trim(edit self, floor: Size) -> ignorable Size {
   spec least = min(floor - floor % 16, (old self).capacity())
 

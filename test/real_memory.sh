@@ -1,0 +1,10 @@
+#!/bin/sh
+# A script in Stet is a development build, which keeps freed memory until it waits. So this builds
+# the program as a user would, and starts it afresh for each case.
+set -e
+
+scratch=$(mktemp -d)
+trap 'rm -rf "$scratch"' EXIT
+
+stet build tests/real_memory.stet -o "$scratch/real_memory"
+"$scratch/real_memory" busy_hour

@@ -32,7 +32,9 @@ None.
     only the free room past the last live or held block, and all of that above the floor. Afterward
     the three counts of bytes add up to the new capacity, and rules 9 and 10 still hold.
 16. Of the memory that trims cut off, a heap may keep up to an eighth of its new capacity in all,
-    which is no part of the capacity and changes no answer. The rest goes back to the system.
+    which is no part of the capacity and changes no answer. The rest goes back to the system. If no
+    snapshot remains, a trim that gives memory back also gives back the spare room for records, both
+    of snapshots and of free stretches.
 17. A whole series of trims takes about as long as copying the heap ten times, and growing and
     trimming by small steps in turn doesn't copy it at each step. A trim that copies may have what
     remains twice for a moment. One that cuts nothing is cheap enough to call after every edit.

@@ -74,3 +74,27 @@ test "after any growing and trimming, a trim leaves at most an eighth more than 
     heap
   })
 }
+
+// The seed sets how many snapshots come and go, and how many long holes a question then indexes.
+test "once no snapshot remains, a trim leaves no room for the records of a busy hour" (seed: u32) {
+  expect_little_kept(() => {
+    var rng = random.new(seed), heap = Heap.new(1 << 21), blocks = List<Block>()
+    for _ in 0..rng.below(1 << rng.below(10)) {
+      blocks.push(heap.allocate_zeroed(2000))
+      blocks.push(heap.allocate(""))
+    }
+
+    heap.trim(capacity_of(heap) - heap.free_bytes() + 1024)
+    chance = [0.0, 0.02, 1.0][rng.below(3)]
+    for at in 0..blocks.size by 2 {
+      if rng.chance(chance) { _ = heap.snapshot() }
+      heap.free(blocks[at])
+    }
+
+    for reader in heap.snapshots() { heap.drop(reader) }
+    _ = heap.largest_size()
+    for at in 1..blocks.size by 2 { heap.free(blocks[at]) }
+    expect heap.trim(16 * rng.below(56)) > 0
+    heap
+  })
+}

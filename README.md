@@ -66,8 +66,7 @@ and run it with `stet build demo/main.stet -o tmp/demo && tmp/demo`.
 - Some memory is outside the capacity: one bit for every 16 bytes, and a record for each snapshot
   and each piece of a run (see below). That's why a full heap can still take snapshots, free and
   drop. A heap that gets nearly full, or is asked what fits, also keeps records of its free
-  stretches of 1 KiB or more. The room for records is reused, and may not be given back while the
-  heap lasts.
+  stretches of 1 KiB or more. The room for records is reused, and only a trim gives it back.
 - The capacity is reserved at once, and takes real memory as blocks first reach it, 2 MiB at a time
   where there are huge pages. Growing may reserve up to twice the capacity, to spare the next steps
   a move. A capacity that the machine can't supply stops the program, in `Heap.new` and in `grow`.
@@ -117,6 +116,8 @@ fn store(edit heap: Heap, contents: [u8]) -> Block {
   That's no part of the capacity, and changes no answer. To give the rest back, a trim copies what
   remains, so for a moment the program has that part twice. If the heap had under about 32 MiB,
   Stet's runtime may keep the old memory for a few seconds before it gives it back.
+- If no snapshot remains, a trim that cuts something also gives back all the room for snapshots'
+  records. One that copies gives back the room for records of free stretches.
 - A trimmed heap can grow again. A heap is never trimmed unasked.
 
 ## How it works
@@ -152,7 +153,8 @@ To read a file without its proofs, run `stet doc timeline.stet --code`.
 Apart from copying the contents, `allocate` takes constant time. The exception is a block of about
 1 KiB or more, when no free stretch is over 3% longer than it. Then the stretches of about its
 length are searched through an index. One call may have to add all of them to that, but each is
-added only once, and costs one search to remove when it's used or joined to a neighbor.
+added only once, unless a trim copies the heap, and costs one search to remove when it's used or
+joined to a neighbor.
 
 `read` and `read_at` take constant time. A freed block that's held costs one binary search among the
 snapshots, which is made with the rest of its batch. A drop takes a step for each block that it

@@ -126,11 +126,7 @@ internal fn Arena.trim(edit self, floor: Size) -> Size {
 
   @memory.truncate(capacity + word_size)
   @starts.truncate(capacity / granule / 64 + 1)
-  if @reservation.trim(capacity) {
-    @memory = with_exact_room(@memory, capacity + word_size)
-    @starts = with_exact_room(@starts, capacity / granule / 64 + 1)
-  }
-
+  must_move = @reservation.trim(capacity)
   @capacity = capacity
 
   // The new last tag mustn't look free. If it hasn't been reached, it will start out as zero.
@@ -139,7 +135,19 @@ internal fn Arena.trim(edit self, floor: Size) -> Size {
   proof cutting_is_sound(old self, opened, self, start)
   if start < capacity { @add_free(start, capacity + word_size - start) }
   proof trimming_is_sound(old self, self, start)
+  if must_move { @move() }
   cut
+}
+
+// Gives back all the memory that the capacity doesn't need.
+fn Arena.move(edit self) {
+  proved require @is_sound(), @starts.size <= @capacity / granule / 64 + 1
+  claim @is_sound(), only_indexes(old self, self)
+
+  @memory = with_exact_room(@memory, @capacity + word_size)
+  @starts = with_exact_room(@starts, @capacity / granule / 64 + 1)
+  @searched = FitIndex.new()  // A search adds the chunks again, and finds the same one.
+  proof indexing_is_sound(old self, self)
 }
 
 // Returns none only if no free chunk is long enough. The body has whatever bytes were there before.

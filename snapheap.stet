@@ -122,7 +122,7 @@ pub fn Heap.grow(edit self, capacity: Size) fails Refusal {
   claim succeeds == (gained >= 0)
   claim if gained <= 0 { identical(self, old self) }
   claim if succeeds { @free_bytes() == (old self).free_bytes() + gained }
-  claim keeps_all(old self, self)
+  claim keeps_records(old self, self)
 
   rounded = capacity - capacity % granule
   if rounded < @arena.capacity { fail :would_shrink }
@@ -149,6 +149,7 @@ pub fn Heap.trim(edit self, floor: Size) -> ignorable Size {
 
   cut = @arena.trim(floor - floor % granule)
   proof resizing_is_sound(@timeline, old @arena, @arena, @clock, @held_bytes)
+  if cut > 0 { @timeline.trim(@arena) }
   proof blocks_end_with_chunks(self)
   cut
 }

@@ -43,16 +43,24 @@ pub spec fn keeps(before: Heap, after: Heap, block: Block) -> Bool {
   after.find(block) == before.find(block)
 }
 
-// Whether every block and every snapshot is the same.
+// Whether every block and every snapshot is the same. If there's no snapshot, the spare room for
+// their records may differ.
 pub spec fn keeps_all(before: Heap, after: Heap) -> Bool {
-  identical(after.timeline, before.timeline)
+  (identical(after.timeline, before.timeline) or every snapshot: Snapshot {
+    not before.has_snapshot(snapshot) and not after.has_snapshot(snapshot)
+  })
     and (after.clock, after.held_bytes) == (before.clock, before.held_bytes)
     and every block: Block { keeps(before, after, block) }
 }
 
+// Whether that room is the same too.
+pub spec fn keeps_records(before: Heap, after: Heap) -> Bool {
+  keeps_all(before, after) and identical(after.timeline, before.timeline)
+}
+
 // Whether the heap is the same, but for an index of its free stretches that a search may add to.
 pub spec fn changes_nothing(before: Heap, after: Heap) -> Bool {
-  keeps_all(before, after) and arena.only_indexes(before.arena, after.arena)
+  keeps_records(before, after) and arena.only_indexes(before.arena, after.arena)
 }
 
 // Whether a size fits, if the index of free stretches is as complete as a question leaves it.

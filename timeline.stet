@@ -94,6 +94,16 @@ internal fn Timeline.map<T>(self, make: fn(Stamp, SlotNumber) -> T) -> List<T> {
   values
 }
 
+// Gives back the room for records, if no snapshot remains.
+internal fn Timeline.trim(edit self, arena: Arena) {
+  proved require @is_sound(arena)
+  claim @is_sound(arena), every stamp: Stamp { @taken.get(stamp) == (old @taken).get(stamp) }
+  claim identical(self, old self) or every stamp: Stamp { not @taken.has(stamp) }
+
+  if @has_snapshot_after(beginning) { return }
+  self = Timeline.new()
+}
+
 internal fn Timeline.has_snapshot_after(self, stamp: Stamp) -> Bool {
   claim if @has_sound_row() {
     result == any later: Stamp { @taken.has(later) and later > stamp }

@@ -8,3 +8,5 @@ trap 'rm -rf "$scratch"' EXIT
 
 stet build tests/real_memory.stet -o "$scratch/real_memory"
 "$scratch/real_memory" busy_hour
+"$scratch/real_memory" many_heaps 0
+"$scratch/real_memory" made_first

@@ -32,9 +32,49 @@ fn trim_after_a_busy_hour() {
   check(is_refused(heap, first) and is_refused(heap, last), "dropped snapshots stay dropped")
 }
 
+// This spins, since a sleep would bring in the runtime for tasks, which gives memory back by
+// itself.
+fn check_memory_stays_under(limit: Int, wait: Duration) {
+  check_memory(0, limit, "after the trims")
+  start = Clock.monotonic()
+  while Clock.monotonic() - start < wait {}
+  check_memory(0, limit, "{wait} later")
+}
+
+fn trim_a_thousand_heaps(wait: Duration) {
+  var heaps = List.filled_by(1000, _ => {
+    var heap = Heap.new(1_048_576)
+    _ = heap.allocate_zeroed(32)
+    heap.free(heap.allocate_zeroed(1_000_000))
+    heap
+  })
+
+  for edit heap in heaps { check(heap.trim(0) == 1_048_512, "one block remains") }
+  check_memory_stays_under(32 * mebibyte, wait)
+  check(heaps.all(heap => heap.live_bytes() == 64), "the heaps last until they've been measured")
+}
+
+fn trim_heaps_that_were_all_made_first() {
+  var heaps = List.filled_by(16_000, _ => Heap.new(65_536))
+  for edit heap in heaps {
+    _ = heap.allocate_zeroed(32)
+    heap.free(heap.allocate_zeroed(60_000))
+  }
+
+  for edit heap in heaps { check(heap.trim(0) == 65_472, "one block remains") }
+  check_memory(0, 32 * mebibyte, "after the trims")
+  check(heaps.all(heap => heap.live_bytes() == 64), "the heaps last until they've been measured")
+}
+
+fn duration_of(seconds: Str) -> Duration {
+  Duration.from_seconds(seconds.to_int() else panic("the wait is a number"))
+}
+
 fn main() {
   match Env.args() {
     ["busy_hour"] => trim_after_a_busy_hour()
+    ["many_heaps", seconds] => trim_a_thousand_heaps(duration_of(seconds))
+    ["made_first"] => trim_heaps_that_were_all_made_first()
     else => panic("there's no such case")
   }
 }

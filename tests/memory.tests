@@ -27,8 +27,8 @@ fn expect_little_kept(make: concurrent fn() -> Heap fails snapheap.Refusal) {
   }) succeeds
 }
 
-// For the task itself, and the heap's table of free lists.
-const slack = 8192
+// The task itself takes a little over 4 KiB.
+const slack = 4608
 
 // The seed sets the heap's size, and the length of the steps.
 test "a whole series of trims copies the heap fewer than ten times" (seed: u32) {

@@ -1,4 +1,5 @@
 // Trims heaps, and reads the program's real memory. test/real_memory.sh runs each case by itself.
+import random
 import snapheap { Heap, Snapshot }
 import /test/checks { check, check_memory, mebibyte }
 
@@ -66,6 +67,29 @@ fn trim_heaps_that_were_all_made_first() {
   check(heaps.all(heap => heap.live_bytes() == 64), "the heaps last until they've been measured")
 }
 
+// Whatever a heap has been through, none of its records may stay behind where its memory was.
+fn trim_heaps_with_any_history(wait: Duration) {
+  var rng = random.new(1)
+  var heaps = List.filled_by(1000, _ => {
+    var heap = Heap.new([32_768, 1_048_576][rng.below(2)])
+    blocks = List.filled_by(rng.below(100), _ => heap.allocate(""))
+    readers = List.filled_by(rng.below(100), _ => heap.snapshot())
+    for block in blocks { heap.free(block) }
+    heap.grow(1_048_576)
+    heap.free(heap.allocate_zeroed(heap.largest_size() else panic("the heap has room")))
+    share_dropped = [0.0, 0.5, 1.0][rng.below(3)]
+    for reader in readers {
+      if rng.chance(share_dropped) { heap.drop(reader) }
+    }
+
+    heap
+  })
+
+  for edit heap in heaps { heap.trim(0) }
+  check_memory_stays_under(32 * mebibyte, wait)
+  check(heaps.all(heap => heap.live_bytes() == 0), "the heaps last until they've been measured")
+}
+
 fn duration_of(seconds: Str) -> Duration {
   Duration.from_seconds(seconds.to_int() else panic("the wait is a number"))
 }
@@ -75,6 +99,7 @@ fn main() {
     ["busy_hour"] => trim_after_a_busy_hour()
     ["many_heaps", seconds] => trim_a_thousand_heaps(duration_of(seconds))
     ["made_first"] => trim_heaps_that_were_all_made_first()
+    ["any_history", seconds] => trim_heaps_with_any_history(duration_of(seconds))
     else => panic("there's no such case")
   }
 }

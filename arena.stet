@@ -139,15 +139,22 @@ internal fn Arena.trim(edit self, floor: Size) -> Size {
   cut
 }
 
-// Gives back all the memory that the capacity doesn't need.
+// Gives back all the memory that the capacity doesn't need. No list may stay where it was: it would
+// keep the runtime from joining the freed memory on either side, and Linux would in time fill in
+// the huge page around it. The new lists are made first, or they'd be cut from that same memory.
 fn Arena.move(edit self) {
   proved require @is_sound(), @starts.size <= @capacity / granule / 64 + 1
-  claim @is_sound(), only_indexes(old self, self)
+  claim @is_sound()
+  claim identical(self, Arena { ..old self, free_lists: @free_lists, searched: @searched })
 
-  @memory = with_exact_room(@memory, @capacity + word_size)
-  @starts = with_exact_room(@starts, @capacity / granule / 64 + 1)
+  (@memory, @starts, @free_lists) = (
+    with_exact_room(@memory, @capacity + word_size),
+    with_exact_room(@starts, @capacity / granule / 64 + 1),
+    with_exact_room(@free_lists, class_of(@capacity) + 1),
+  )
+
   @searched = FitIndex.new()  // A search adds the chunks again, and finds the same one.
-  proof indexing_is_sound(old self, self)
+  proof moving_is_sound(old self, self)
 }
 
 // Returns none only if no free chunk is long enough. The body has whatever bytes were there before.
@@ -336,6 +343,7 @@ fn Arena.free_end(self) -> Address {
 inline fn Arena.reserve_room(edit self) {
   @memory.reserve_exact(@reservation.room + word_size - @memory.size)
   @starts.reserve_exact(@reservation.room / granule / 64 + 1 - @starts.size)
+  @free_lists.reserve_exact(class_of(@reservation.room) + 1 - @free_lists.size)
 }
 
 // Copies the items that fit into a list with just this much room. Truncating would keep the memory,

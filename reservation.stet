@@ -2,7 +2,7 @@
 
 // The room is the capacity that the arena's memory could hold without moving. All of it is counted
 // as kept, since a huge page or a reused allocation is real memory even where no chunk has reached.
-internal type Reservation { pub readonly room: Int, was_trimmed: Bool = false }
+internal type Reservation { pub readonly room: Size, was_trimmed: Bool = false }
 
 internal fn Reservation.new(capacity: Size) -> Reservation { Reservation { room: capacity } }
 

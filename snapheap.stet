@@ -147,9 +147,15 @@ pub fn Heap.trim(edit self, floor: Size) -> ignorable Size {
   claim @capacity() >= least, every block: Block { @end_of(block) <= @capacity() }
   claim @capacity() == least or any block: Block { @end_of(block) == @capacity() }
 
+  room = @arena.reservation.room
   cut = @arena.trim(floor - floor % granule)
   proof resizing_is_sound(@timeline, old @arena, @arena, @clock, @held_bytes)
-  if cut > 0 { @timeline.trim(@arena) }
+
+  // Copying the records mustn't take longer than it's worth. A piece is no larger than its blocks.
+  if cut > 0 {
+    @timeline.trim(@arena, copy_limit: room - @arena.reservation.room - @held_bytes)
+  }
+
   proof blocks_end_with_chunks(self)
   cut
 }

@@ -94,15 +94,23 @@ internal fn Timeline.map<T>(self, make: fn(Stamp, SlotNumber) -> T) -> List<T> {
   values
 }
 
-// Gives back the room for records, if no snapshot remains.
-internal fn Timeline.trim(edit self, arena: Arena) {
+// Gives back the room for records, if no snapshot remains. Otherwise it moves them, for the same
+// reason as `Arena.move` does, if they take no more than `copy_limit` bytes besides their pieces.
+internal fn Timeline.trim(edit self, arena: Arena, copy_limit: Int) {
   proved require @is_sound(arena)
   claim @is_sound(arena), every stamp: Stamp { @taken.get(stamp) == (old @taken).get(stamp) }
   claim identical(self, old self) or every stamp: Stamp { not @taken.has(stamp) }
 
-  if @has_snapshot_after(beginning) { return }
-  self = Timeline.new()
+  if not @has_snapshot_after(beginning) {
+    self = Timeline.new()
+  } else if @record_bytes() <= copy_limit {
+    moved = copy self
+    _ = replace(edit self, moved)
+  }
 }
+
+// Roughly what the records take, besides the pieces of their lists.
+internal fn Timeline.record_bytes(self) -> Int { 96 * @slots.size }
 
 internal fn Timeline.has_snapshot_after(self, stamp: Stamp) -> Bool {
   claim if @has_sound_row() {

@@ -964,6 +964,31 @@ proof fn trimming_is_sound(before: Arena, after: Arena, start: Address) {
   prove after.total_in_use() == before.total_in_use()
 }
 
+// No free chunk is longer than the capacity, so the lists of the classes above that are empty.
+proof fn moving_is_sound(before: Arena, after: Arena) {
+  require before.is_sound(), after.has_sound_index()
+  require identical(after, Arena {
+    ..before,
+    free_lists: after.free_lists,
+    searched: after.searched,
+  })
+
+  require after.free_lists
+    == before.free_lists[..min(class_of(before.capacity) + 1, before.free_lists.size)]
+  claim after.is_sound()
+
+  prove every class: SizeClass { after.head(class) == before.head(class) } by {
+    if before.head(class) != no_address {
+      classes_follow_lengths(before, before.head(class), before.capacity)
+    }
+  }
+
+  lists_stay_sound(before, after)
+  prove every other: Int {
+    if after.span(other) > 0 { after.is_tagged_truly(other) }
+  }
+}
+
 internal proof fn chunk_is_inside(arena: Arena, address: Address) {
   require arena.is_sound(), arena.has(address)
   claim arena.end_of(address) <= arena.capacity

@@ -9,3 +9,4 @@ trap 'rm -rf "$scratch"' EXIT
 stet build tests/real_memory.stet -o "$scratch/real_memory"
 "$scratch/real_memory" many_heaps 120
 "$scratch/real_memory" any_history 120
+"$scratch/real_memory" grown 120

@@ -11,3 +11,4 @@ stet build tests/real_memory.stet -o "$scratch/real_memory"
 "$scratch/real_memory" many_heaps 0
 "$scratch/real_memory" made_first
 "$scratch/real_memory" any_history 0
+"$scratch/real_memory" grown 0

@@ -12,3 +12,5 @@ stet build tests/real_memory.stet -o "$scratch/real_memory"
 "$scratch/real_memory" made_first
 "$scratch/real_memory" any_history 0
 "$scratch/real_memory" grown 0
+"$scratch/real_memory" long_blocks
+"$scratch/real_memory" short_blocks

@@ -92,6 +92,21 @@ fn trim_heaps_with_any_history(may_grow: Bool, wait: Duration) {
   check(heaps.all(heap => heap.live_bytes() == 0), "the heaps last until they've been measured")
 }
 
+// Frees an import newest first, with a trim after each block.
+fn trim_after_every_free(count: Size, size: Size) {
+  var heap = Heap.new(1_048_576)
+  _ = heap.allocate_zeroed(32)
+  heap.grow(536_870_912)
+  imported = List.filled_by(count, _ => heap.allocate_zeroed(size))
+  for block in reverse imported {
+    heap.free(block)
+    heap.trim(1_048_576)
+  }
+
+  check_memory(0, 8 * mebibyte, "after a series of trims")
+  check(heap.live_bytes() == 64, "the heap lasts until it has been measured")
+}
+
 fn duration_of(seconds: Str) -> Duration {
   Duration.from_seconds(seconds.to_int() else panic("the wait is a number"))
 }
@@ -104,6 +119,8 @@ fn main() {
     ["any_history", seconds] =>
       trim_heaps_with_any_history(may_grow: false, wait: duration_of(seconds))
     ["grown", seconds] => trim_heaps_with_any_history(may_grow: true, wait: duration_of(seconds))
+    ["long_blocks"] => trim_after_every_free(500, 1_000_000)
+    ["short_blocks"] => trim_after_every_free(10_000, 4064)
     else => panic("there's no such case")
   }
 }

@@ -107,6 +107,27 @@ fn trim_after_every_free(count: Size, size: Size) {
   check(heap.live_bytes() == 64, "the heap lasts until it has been measured")
 }
 
+// One heap has busy hours of any size, with or without snapshots, and is trimmed by steps of any
+// length. The first is large, since README.md promises less of a heap that never has been.
+fn trim_after_any_busy_hours() {
+  var rng = random.new(1), heap = Heap.new(1_048_576)
+  for hour in 0..24 {
+    capacity = rng.between(if hour == 0 { 32 } else { 2 }, 32 << rng.below(3)) * mebibyte
+    heap.grow(capacity)
+    if rng.chance(0.5) {
+      first = hold_one_block(edit heap)
+      for _ in 2..capacity / 64 { _ = hold_one_block(edit heap) }
+      heap.drop_range(first, hold_one_block(edit heap))
+    } else {
+      heap.free(heap.allocate_zeroed(capacity - 32))
+    }
+
+    step = capacity >> rng.below(10)
+    while heap.trim(max(heap.free_bytes() - step, mebibyte)) > 0 {}
+    check_memory(0, 8 * mebibyte, "after a heap of {capacity} is trimmed by steps of {step}")
+  }
+}
+
 fn duration_of(seconds: Str) -> Duration {
   Duration.from_seconds(seconds.to_int() else panic("the wait is a number"))
 }
@@ -121,6 +142,7 @@ fn main() {
     ["grown", seconds] => trim_heaps_with_any_history(may_grow: true, wait: duration_of(seconds))
     ["long_blocks"] => trim_after_every_free(500, 1_000_000)
     ["short_blocks"] => trim_after_every_free(10_000, 4064)
+    ["any_hours"] => trim_after_any_busy_hours()
     else => panic("there's no such case")
   }
 }

@@ -4,6 +4,7 @@ pub module
 
 import ./arena { Address, Arena, chunk_length }
 import ./batch { Freed }
+import ./flusher { Flusher }
 import ./forecast
 import ./headers { Stamp, View, beginning, header_size, not_yet, view }
 import ./shortlist
@@ -82,6 +83,7 @@ pub unique type Heap {
   arena: Arena,
   timeline: Timeline,
   clock: Stamp = beginning,
+  flusher: Flusher = Flusher.new(),
 }
   claim is_sound(@timeline, @arena, @clock, @held_bytes)
   // proved.stet shows the same of a write through `writable`.
@@ -147,13 +149,18 @@ pub fn Heap.trim(edit self, floor: Size) -> ignorable Size {
   claim @capacity() >= least, every block: Block { @end_of(block) <= @capacity() }
   claim @capacity() == least or any block: Block { @end_of(block) == @capacity() }
 
-  room = @arena.reservation.room
+  (room, records) = (@arena.reservation.room, @timeline.record_bytes())
   cut = @arena.trim(floor - floor % granule)
   proof resizing_is_sound(@timeline, old @arena, @arena, @clock, @held_bytes)
-
-  // Copying the records mustn't take longer than it's worth. A piece is no larger than its blocks.
   if cut > 0 {
-    @timeline.trim(@arena, copy_limit: room - @arena.reservation.room - @held_bytes)
+    // Copying the records mustn't take longer than it's worth. A piece is no larger than its
+    // blocks.
+    kept = @arena.reservation.room
+    @timeline.trim(@arena, copy_limit: room - kept - @held_bytes)
+
+    // If the arena has moved, all of its old room has been freed.
+    freed = records - @timeline.record_bytes() + if kept < room { room } else { 0 }
+    @flusher.flush(freed, kept)
   }
 
   proof blocks_end_with_chunks(self)

@@ -25,16 +25,24 @@ None.
     goes.
 13. No question walks the live blocks, or takes time for each pair of a held block and a snapshot.
     The largest size is cheap enough to ask before every allocation, even in a heap full of holes. A
-    plan that names a few snapshots doesn't go through the blocks that only a far longer range would
-    release, though it may take a step for each snapshot, even outside its limit.
+    plan that names a few snapshots doesn't take time for all the blocks that only a far longer
+    range would release, though it may take a step for each snapshot, even outside its limit.
 14. Growing by small steps doesn't copy the whole heap at each step.
 15. Trimming moves and changes no block, live or held, and no snapshot or predicted bytes. It cuts
     only the free room past the last live or held block, and all of that above the floor. Afterward
     the three counts of bytes add up to the new capacity, and rules 9 and 10 still hold.
 16. Of the memory that trims cut off, a heap may keep up to an eighth of its new capacity in all,
-    which is no part of the capacity and changes no answer. The rest goes back to the system. If no
-    snapshot remains, a trim that gives memory back also gives back the spare room for records, both
-    of snapshots and of free stretches.
+    which is no part of the capacity and changes no answer. If no snapshot remains, a trim that
+    gives memory back also gives back the spare room for records, both of snapshots and of free
+    stretches. The rest goes back to the system and stays there, within these limits, which are the
+    runtime's:
+    - Without tasks, it may keep about 64 MiB, plus as much as the program has in use, of what's
+      freed by heaps that have never had 33 MiB. Reserving and dropping a long list clears that out.
+    - Without tasks and with huge pages, each piece of over 2 KiB that lies among the freed memory
+      may come to take 2 MiB. Fewer and larger heaps avoid that, as does turning huge pages off.
+    - A program with tasks, or a development build, has neither limit, but may keep it all until it
+      waits for a few seconds. JavaScript and native libraries leave it to their own allocators.
+    - A Wasm build gives nothing back.
 17. A whole series of trims takes about as long as copying the heap ten times, and growing and
     trimming by small steps in turn doesn't copy it at each step. A trim that copies may have what
     remains twice for a moment. One that cuts nothing is cheap enough to call after every edit.

@@ -114,11 +114,43 @@ fn store(edit heap: Heap, contents: [u8]) -> Block {
   before it. If that block is held, drop the snapshots that see it, and trim again.
 - A heap keeps some of the memory that trims cut off, up to an eighth of its new capacity in all.
   That's no part of the capacity, and changes no answer. To give the rest back, a trim copies what
-  remains, so for a moment the program has that part twice. If the heap had under about 32 MiB,
-  Stet's runtime may keep the old memory for a few seconds before it gives it back.
+  remains, so for a moment the program has that part twice.
 - If no snapshot remains, a trim that cuts something also gives back all the room for snapshots'
   records. One that copies gives back the room for records of free stretches.
 - A trimmed heap can grow again. A heap is never trimmed unasked.
+
+### What reaches the system
+A trim gives memory back to Stet's runtime, which decides when the system gets it. These figures are
+from Linux. [bench/plain_lists.stet](bench/plain_lists.stet) meets the same limits with plain lists,
+and its cases are named in parentheses.
+
+In a program that's made by `stet build` and has no tasks, a large heap's memory goes back at once,
+after one trim or a series. *Large* means that it has at some time had 33 MiB, counting a trim's
+copy. To prompt the runtime, its trims reserve 33 MiB again for a moment. That isn't real memory,
+but a limit on memory counts it. Such a program has two limits.
+
+- **The runtime may keep what smaller heaps give back,** for reuse. That's up to about 64 MiB in
+  all, plus as much again as the program has in use. A heap of 17 MiB that's trimmed by steps left
+  25 MiB (`steps`), and 1,000 heaps of 1 MiB that were each trimmed by half gave back almost nothing
+  (`halved`). To clear that out, `reserve_exact` a `List<u8>` as large as the program has been, and
+  at least 33 MiB, and then drop it.
+- **With huge pages, memory can come back.** Any piece of over 2 KiB that lies among the freed
+  memory may come to take 2 MiB, as Linux fills in the page around it, at about 95 MiB a minute. So
+  many heaps of under 32 MiB may, at worst, take again all that they had. The piece may be one of
+  yours (`between`), or what remains of a heap or of its snapshots' records (`scattered`). Heaps
+  that are trimmed to under 2 KiB, with no snapshot, mostly stay down: 1,000 of them fell from 1 GiB
+  to 5 MiB, and had 8 two minutes later. Trimmed in a random order they fell to 31, and could
+  reach 72. Otherwise use fewer and larger heaps, or turn off transparent huge pages.
+
+Other kinds of build differ.
+
+| Build | What goes back |
+|-|-|
+| A program with tasks | All of it, with neither limit, once the program has waited for a few seconds, as in `tasks.sleep`. Until then it keeps all that heaps of under 32 MiB free, and about 64 MiB more. |
+| `--dev`, `stet run` and scripts | The same. So **if it never waits, a heap of under 32 MiB gives nothing back.** |
+| Wasm: `--lib wasm` or `--target wasm32-wasip1` | **Nothing,** since Wasm's memory can't shrink. It's reused, but a series of trims may double it. |
+| JavaScript | What the garbage collector gives back, once it has run. |
+| A native library | What its allocator gives back. From Python, a series of trims left about 50 MiB. |
 
 ## How it works
 One clock stamps every birth, death and snapshot. A freed block that's older than the newest
@@ -143,6 +175,7 @@ blocks, which a drop follows side by side.
 | fit_index.stet | Finding the longest free stretch, or one that just fits in a nearly full heap |
 | forecast.stet | The stretches that a drop would make, and the fewest snapshots that make enough |
 | shortlist.stet | Which held blocks a plan tries first, and when it can stop |
+| flusher.stet | Getting the runtime to pass freed memory on to the system |
 | proved.stet | The rules, as claims about any series of calls |
 | terms.stet | The words that the public calls' claims use |
 | proofs/ | Each module's invariants and lemmas |
@@ -168,12 +201,12 @@ one search once those have been added. That's all that `plan` does if the block 
 takes a few steps for each snapshot, even outside its limit, and tries the held blocks in tiers:
 those that one snapshot sees, those that up to 4 see, up to 16 and so on. It sorts them, makes up to
 two searches among the snapshots for each, and stops once it has a range that no later tier could
-beat. So its time goes by the blocks that up to four times as many snapshots see as it names, however
-many others are held. `:no_drop_helps` takes all that its limit would release, and
+beat. So a plan that names n snapshots takes time in proportion to the blocks that fewer than 4n
+see, however many others are held. `:no_drop_helps` takes all that its limit would release, and
 `largest_size_after` sorts all of its range's. Both borrow memory outside the capacity for that.
 Among 10,000 snapshots and 500,000 held blocks, a plan took 0.06 ms to name one snapshot, and 50 ms
-to name them all. A million edits to a heap of 616 MB that stayed full took 1 s with plans, and 0.7 s
-by dropping the oldest reader until each block fitted.
+to name them all. A million edits to a heap of 616 MB that stayed full took 1 s with plans, and
+0.7 s by dropping the oldest reader until each block fitted.
 
 `grow` takes constant time, except when it has to reserve more memory and may move the heap. Then it
 at least doubles what's reserved, or adds a sixteenth if a trim has cut something since the last
@@ -266,8 +299,9 @@ block is recorded just once, with the right bytes and for the right snapshots.
   back.** [tests/costs.tests](tests/costs.tests) limits the counted steps of 16 loads to about twice
   what they take, so a smaller slowdown would pass. Other tests wreck the headers that a drop
   shouldn't read, limit the room for snapshots' records, release two million blocks in one call,
-  time plans, growth and trims in large heaps, and read the program's real memory after one large
-  cut. After a series of small cuts it may not all go back: see [REVIEWS.md](REVIEWS.md).
+  and time plans, growth and trims in large heaps. [tests/memory.tests](tests/memory.tests) limits
+  what a heap copies and keeps, and [test/real_memory.sh](test/real_memory.sh) reads the program's
+  real memory. `slow/memory_stays_down.sh` reads it again after a wait, and has to be run by hand.
 - Sharing a heap among tasks.
 
 **Checked at run time:** every access stays inside the heap's memory, only a chunk that's in use is

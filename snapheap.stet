@@ -153,8 +153,8 @@ pub fn Heap.trim(edit self, floor: Size) -> ignorable Size {
   cut = @arena.trim(floor - floor % granule)
   proof resizing_is_sound(@timeline, old @arena, @arena, @clock, @held_bytes)
   if cut > 0 {
-    // Copying the records mustn't take longer than it's worth. A piece is no larger than its
-    // blocks.
+    // The records are only copied if they're smaller than what's given back. Their lists' pieces
+    // take no more than the held blocks do.
     kept = @arena.reservation.room
     @timeline.trim(@arena, copy_limit: room - kept - @held_bytes)
 

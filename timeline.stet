@@ -104,6 +104,7 @@ internal fn Timeline.trim(edit self, arena: Arena, copy_limit: Int) {
   if not @has_snapshot_after(beginning) {
     self = Timeline.new()
   } else if @record_bytes() <= copy_limit {
+    // The copy is made while the old records are still there, so it can't take their place.
     moved = copy self
     _ = replace(edit self, moved)
   }

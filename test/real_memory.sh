@@ -8,6 +8,8 @@ trap 'rm -rf "$scratch"' EXIT
 
 stet build tests/real_memory.stet -o "$scratch/real_memory"
 "$scratch/real_memory" busy_hour
+# Linux fills in huge pages every ten seconds.
+"$scratch/real_memory" busier_hour 12
 "$scratch/real_memory" many_heaps 0
 "$scratch/real_memory" made_first
 "$scratch/real_memory" any_history 0

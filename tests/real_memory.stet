@@ -10,6 +10,12 @@ fn hold_one_block(edit heap: Heap) -> Snapshot {
   reader
 }
 
+fn hold_and_drop(edit heap: Heap, snapshots: Int) {
+  first = hold_one_block(edit heap)
+  for _ in 2..snapshots { _ = hold_one_block(edit heap) }
+  heap.drop_range(first, hold_one_block(edit heap))
+}
+
 fn is_refused(heap: Heap, reader: Snapshot) -> Bool {
   _ = heap.recoverable(reader, reader) catch :dropped { return true }
   false
@@ -40,6 +46,14 @@ fn check_memory_stays_under(limit: Int, wait: Duration) {
   start = Clock.monotonic()
   while Clock.monotonic() - start < wait {}
   check_memory(0, limit, "{wait} later")
+}
+
+fn trim_after_a_busier_hour(wait: Duration) {
+  var heap = Heap.new(128 * mebibyte)
+  hold_and_drop(edit heap, 2 << 20)
+  heap.trim(mebibyte)
+  check_memory_stays_under(8 * mebibyte, wait)
+  check(heap.free_bytes() == mebibyte, "the heap lasts until it has been measured")
 }
 
 fn trim_a_thousand_heaps(wait: Duration) {
@@ -115,9 +129,7 @@ fn trim_after_any_busy_hours() {
     capacity = rng.between(if hour == 0 { 32 } else { 2 }, 32 << rng.below(3)) * mebibyte
     heap.grow(capacity)
     if rng.chance(0.5) {
-      first = hold_one_block(edit heap)
-      for _ in 2..capacity / 64 { _ = hold_one_block(edit heap) }
-      heap.drop_range(first, hold_one_block(edit heap))
+      hold_and_drop(edit heap, capacity / 64)
     } else {
       heap.free(heap.allocate_zeroed(capacity - 32))
     }
@@ -135,6 +147,7 @@ fn duration_of(seconds: Str) -> Duration {
 fn main() {
   match Env.args() {
     ["busy_hour"] => trim_after_a_busy_hour()
+    ["busier_hour", seconds] => trim_after_a_busier_hour(duration_of(seconds))
     ["many_heaps", seconds] => trim_a_thousand_heaps(duration_of(seconds))
     ["made_first"] => trim_heaps_that_were_all_made_first()
     ["any_history", seconds] =>

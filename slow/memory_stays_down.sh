@@ -10,3 +10,4 @@ stet build tests/real_memory.stet -o "$scratch/real_memory"
 "$scratch/real_memory" many_heaps 120
 "$scratch/real_memory" any_history 120
 "$scratch/real_memory" grown 120
+"$scratch/real_memory" any_hours 60

@@ -16,4 +16,4 @@ stet build tests/real_memory.stet -o "$scratch/real_memory"
 "$scratch/real_memory" grown 0
 "$scratch/real_memory" long_blocks
 "$scratch/real_memory" short_blocks
-"$scratch/real_memory" any_hours
+"$scratch/real_memory" any_hours 0

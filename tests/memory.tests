@@ -98,3 +98,35 @@ test "once no snapshot remains, a trim leaves no room for the records of a busy 
     heap
   })
 }
+
+// The room that's freed by many small allocations can become real memory again, as README.md says.
+// The seed sets how many blocks each snapshot holds, and how old they are.
+test "a snapshot that holds a few blocks of one age asks for no more memory than an empty one" (
+  seed: u32,
+) {
+  var rng = random.new(seed), idle = Heap.new(1 << 19), busy = Heap.new(1 << 19)
+  var groups = List.filled_by(1000, _ => List<Block>())
+  for edit group in groups { group.reserve(8) }
+  for edit old_group in groups[..rng.below(1000)] {
+    add_blocks(edit busy, edit old_group, edit rng)
+  }
+
+  for_empty = sim.bytes_allocated(() => {
+    for _ in groups { _ = idle.snapshot() }
+  })
+
+  for_holding = sim.bytes_allocated(() => {
+    for edit group in groups {
+      if group.is_empty() { add_blocks(edit busy, edit group, edit rng) }
+      _ = busy.snapshot()
+      for block in group { busy.free(block) }
+    }
+  })
+
+  // The heap's one batch of freed blocks takes a little.
+  expect for_holding < for_empty + 1024
+}
+
+fn add_blocks(edit heap: Heap, edit blocks: List<Block>, edit rng: random.Rng) {
+  for _ in 0..=rng.below(8) { blocks.push(heap.allocate("")) }
+}

@@ -123,7 +123,7 @@ fn trim_after_every_free(count: Size, size: Size) {
 
 // One heap has busy hours of any size, with or without snapshots, and is trimmed by steps of any
 // length. The first is large, since README.md promises less of a heap that never has been.
-fn trim_after_any_busy_hours() {
+fn trim_after_any_busy_hours(wait: Duration) {
   var rng = random.new(1), heap = Heap.new(1_048_576)
   for hour in 0..24 {
     capacity = rng.between(if hour == 0 { 32 } else { 2 }, 32 << rng.below(3)) * mebibyte
@@ -138,6 +138,9 @@ fn trim_after_any_busy_hours() {
     while heap.trim(max(heap.free_bytes() - step, mebibyte)) > 0 {}
     check_memory(0, 8 * mebibyte, "after a heap of {capacity} is trimmed by steps of {step}")
   }
+
+  check_memory_stays_under(8 * mebibyte, wait)
+  check(heap.free_bytes() == mebibyte, "the heap lasts until it has been measured")
 }
 
 fn duration_of(seconds: Str) -> Duration {
@@ -155,7 +158,7 @@ fn main() {
     ["grown", seconds] => trim_heaps_with_any_history(may_grow: true, wait: duration_of(seconds))
     ["long_blocks"] => trim_after_every_free(500, 1_000_000)
     ["short_blocks"] => trim_after_every_free(10_000, 4064)
-    ["any_hours"] => trim_after_any_busy_hours()
+    ["any_hours", seconds] => trim_after_any_busy_hours(duration_of(seconds))
     else => panic("there's no such case")
   }
 }

@@ -16,8 +16,18 @@ import ./pieces {
 part proofs/dead_list
 
 // A short list is in order of key, and may have a run in several pieces, with its front piece last.
-// A long one has a single piece for each run.
-type Runs = short(List<Piece>) | long(Box<SortedMap<Stamp, Piece>>)
+// A long one has a single piece for each run. A lone piece gets no allocation, since the room of
+// millions of small ones can become real memory again after they're freed.
+type Runs = lone([Piece; 1]) | short(List<Piece>) | long(Box<SortedMap<Stamp, Piece>>)
+
+// The pieces of a list that isn't long.
+inline fn Runs.short_row(self) -> [Piece] {
+  match self {
+    :lone(row) => row
+    :short(row) => row
+    :long(_) => panic("the list isn't long")
+  }
+}
 
 // The most pieces that a short list has.
 const short_limit = 128
@@ -55,13 +65,16 @@ inline fn Runs.add(edit self, edit arena: Arena, added: [Piece]) {
   claim was_added(@row(), (old self).row(), added, old arena, arena), @is_ordered()
 
   spec before = @row()
+  if self is :lone(row) { self = :short(row.list()) }
   match edit self {
+    :lone(_) => panic("a lone piece has just been put in a list")
     :long(runs) => for _at, piece in added {
       invariant is_keyed(runs), was_added(row_of(runs), before, added[.._at], old arena, arena)
 
       proof pieces.next_can_be_added(row_of(runs), before, added, _at, old arena, arena)
       add_to_tree(edit runs, edit arena, piece)
     }
+    :short(row) if row.is_empty() and added.size == 1 => self = :lone([added[0]])
     :short(row) => {
       merge_rows(edit row, added)
       proof pieces.reordering_adds(row, before, added, arena)
@@ -111,11 +124,11 @@ internal fn DeadList.merge(edit self, edit arena: Arena, take other: DeadList) {
   // Only the shorter list's runs are moved, so handing a long one down many snapshots is cheap.
   if @is_empty() or other.run_count() > @run_count() { swap(edit self, edit other) }
   match other.runs {
-    :short(row) => @add(edit arena, row)
     :long(runs) => {
       proof tree_is_in_order(runs)
       @add(edit arena, runs.values())
     }
+    else => @add(edit arena, other.runs.short_row())
   }
 }
 
@@ -135,8 +148,9 @@ internal fn DeadList.bytes_unseen_by(self, older: Stamp) -> Size {
         bytes += entry.value.bytes
       }
     }
-    :short(row) => {
+    else => {
       // In a long range, most lists have few runs that are older than the range.
+      row = @runs.short_row()
       bytes = @bytes
       for _at, piece in row {
         invariant bytes == @bytes - row[.._at].sum(each => each.bytes),
@@ -155,7 +169,7 @@ internal fn DeadList.bytes_unseen_by(self, older: Stamp) -> Size {
 internal fn DeadList.youngest_key(self) -> Stamp {
   match @runs {
     :long(runs) => runs.last()?.key else beginning
-    :short(row) => row.last()?.key else beginning
+    else => @runs.short_row().last()?.key else beginning
   }
 }
 
@@ -174,7 +188,7 @@ internal fn DeadList.list_runs(
       if entry.key <= older or firsts.size > limit { return entry.key }
       firsts.push(entry.value.first)
     }
-    :short(row) => for piece in reverse row {
+    else => for piece in reverse @runs.short_row() {
       if piece.key <= older { return piece.key }
       if piece.key <= youngest { firsts.push(piece.first) }
     }
@@ -239,6 +253,10 @@ inline fn Runs.release_unseen_by(edit self, edit arena: Arena, older: Stamp) {
         _ = runs.pop_last()
       }
     }
+    :lone(row) => if row[0].key > older {
+      pieces.release_all(row, edit arena)
+      self = :short([])
+    }
     :short(row) => {
       kept = row.count(piece => piece.key <= older)
       proof count_finds_cut(row, older)
@@ -251,6 +269,7 @@ inline fn Runs.release_unseen_by(edit self, edit arena: Arena, older: Stamp) {
 
 fn DeadList.run_count(self) -> Size {
   match @runs {
+    :lone(_) => 1
     :long(runs) => runs.size
     :short(row) => {
       var count = row.size

@@ -111,7 +111,7 @@ internal fn Timeline.trim(edit self, arena: Arena, copy_limit: Int) {
 }
 
 // Roughly what the records take, besides the pieces of their lists.
-internal fn Timeline.record_bytes(self) -> Int { 96 * @slots.size }
+internal fn Timeline.record_bytes(self) -> Int { 112 * @slots.size }
 
 internal fn Timeline.has_snapshot_after(self, stamp: Stamp) -> Bool {
   claim if @has_sound_row() {

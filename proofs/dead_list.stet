@@ -4,6 +4,7 @@ part of dead_list
 
 spec fn Runs.row(self) -> List<Piece> {
   match self {
+    :lone(row) => row.list()
     :short(row) => row
     :long(runs) => row_of(runs)
   }
@@ -11,6 +12,7 @@ spec fn Runs.row(self) -> List<Piece> {
 
 spec fn Runs.is_ordered(self) -> Bool {
   match self {
+    :lone(_) => true
     :short(row) => is_in_order(row) and row.size <= short_limit
     :long(runs) => is_keyed(runs)
   }

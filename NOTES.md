@@ -1,7 +1,9 @@
 # Notes
 
 ## Open questions
-None.
+- Is rule 16's limit on short lists acceptable? It's the runtime's, and a program without the
+  package meets it too. A pool of the heap's own for all of its snapshots' lists might avoid it, but
+  would mean rewriting those lists and their proofs. For now the limit stands.
 
 ## Rules that must always hold
 1. A block that I freed stays intact for as long as a snapshot taken between its birth and its
@@ -40,8 +42,12 @@ None.
       freed by heaps that have never had 33 MiB. Reserving and dropping a long list clears that out.
     - Without tasks and with huge pages, each piece of over 2 KiB that lies among the freed memory
       may come to take 2 MiB. Fewer and larger heaps avoid that, as does turning huge pages off.
-    - A program with tasks, or a development build, has neither limit, but may keep it all until it
-      waits for a few seconds. JavaScript and native libraries leave it to their own allocators.
+    - Without tasks and with huge pages, the room of the program's short lists may come back, past
+      their first 32 MB. A heap has up to about 32 bytes of those for each block that's held at
+      once. Holding under a million avoids that, as does turning huge pages off.
+    - A program with tasks, or a development build, has none of those limits, but may keep it all
+      until it waits for a few seconds. JavaScript and native libraries leave it to their own
+      allocators.
     - A Wasm build gives nothing back.
 17. A whole series of trims takes about as long as copying the heap ten times, and growing and
     trimming by small steps in turn doesn't copy it at each step. A trim that copies may have what

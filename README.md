@@ -127,7 +127,7 @@ and its cases are named in parentheses.
 In a program that's made by `stet build` and has no tasks, a large heap's memory goes back at once,
 after one trim or a series. *Large* means that it has at some time had 33 MiB, counting a trim's
 copy. To prompt the runtime, its trims reserve 33 MiB again for a moment. That isn't real memory,
-but a limit on memory counts it. Such a program has two limits.
+but a limit on memory counts it. Such a program has three limits.
 
 - **The runtime may keep what smaller heaps give back,** for reuse. That's up to about 64 MiB in
   all, plus as much again as the program has in use. A heap of 17 MiB that's trimmed by steps left
@@ -141,12 +141,18 @@ but a limit on memory counts it. Such a program has two limits.
   that are trimmed to under 2 KiB, with no snapshot, mostly stay down: 1,000 of them fell from 1 GiB
   to 5 MiB, and had 8 two minutes later. Trimmed in a random order they fell to 31, and could
   reach 72. Otherwise use fewer and larger heaps, or turn off transparent huge pages.
+- **With huge pages, so can the records of over a million held blocks,** even in a large heap. The
+  runtime keeps a little of all the room that short lists have had, and past the program's first
+  32 MB of them, Linux fills it in again (`short`). A snapshot has such a list if its blocks are in
+  2 to 64 pieces (see below), so that's up to about 32 bytes for each block that was held at once.
+  Four million blocks, held 50 to a snapshot, left 4 MiB after a trim and 108 in the end. To avoid
+  that, drop snapshots sooner, or turn off transparent huge pages.
 
 Other kinds of build differ.
 
 | Build | What goes back |
 |-|-|
-| A program with tasks | All of it, with neither limit, once the program has waited for a few seconds, as in `tasks.sleep`. Until then it keeps all that heaps of under 32 MiB free, and about 64 MiB more. |
+| A program with tasks | All of it, with none of those limits, once the program has waited for a few seconds, as in `tasks.sleep`. Until then it keeps all that heaps of under 32 MiB free, and about 64 MiB more. |
 | `--dev`, `stet run` and scripts | The same. So **if it never waits, a heap of under 32 MiB gives nothing back.** |
 | Wasm: `--lib wasm` or `--target wasm32-wasip1` | **Nothing,** since Wasm's memory can't shrink. It's reused, but a series of trims may double it. |
 | JavaScript | What the garbage collector gives back, once it has run. |

@@ -29,6 +29,14 @@ fn shrink_by_steps() -> List<List<u8>> {
   [list]
 }
 
+// Nothing stays, and the runtime is told to clear out what it has kept.
+fn free_short_lists() -> List<List<u8>> {
+  _ = List.filled_by(2_000_000, _ => list_of(64))
+  var prompt = List<u8>()
+  prompt.reserve_exact(256 * mebibyte)
+  []
+}
+
 fn report(moment: Str) {
   bytes = real_memory() else panic("this needs /proc")
   Console.print("{moment}: {bytes / mebibyte} MiB")
@@ -41,7 +49,8 @@ fn main() {
     "scattered" => shrink_newest_first(4000)
     "halved" => shrink_newest_first(520_000)
     "steps" => shrink_by_steps()
-    else => panic("the cases are between, scattered, halved and steps")
+    "short" => free_short_lists()
+    else => panic("the cases are between, scattered, halved, steps and short")
   }
 
   report("at once")

@@ -12,7 +12,7 @@
 // released. Handing it out as extra padding would make a chunk's length depend on where it landed.
 
 import ./fit_index { FitIndex }
-import ./reservation { Reservation }
+import ./reservation { Reservation, TrimmedRoom }
 import ./size_classes { ClassSet, SizeClass, class_of, exact_classes, granule }
 
 part proofs/arena
@@ -42,7 +42,7 @@ internal type Arena {
   pub readonly used_bytes: Size = 0,
   // This reaches only a little past the furthest chunk that has been used.
   memory: List<u8> = [],
-  pub readonly reservation: Reservation,
+  reservation: Reservation,
   // The chunk that reaches the end. If it's free it doesn't end with its length, so growing and
   // trimming find it by this. A trim can't find one that's in use, and leaves `no_address` instead.
   last_chunk: Address = no_address,
@@ -107,26 +107,35 @@ internal fn Arena.grow(edit self, capacity: Size) {
   proof growing_is_sound(old self, self, start)
 }
 
-// Cuts off the free room at the end, but keeps a capacity of `floor`. Returns the bytes cut off.
-internal fn Arena.trim(edit self, floor: Size) -> Size {
+// The bytes that a trim has cut off the capacity, and what it has done with the memory.
+internal data Trimmed { cut: Size, room: TrimmedRoom }
+
+// Cuts off the free room at the end, but keeps a capacity of `floor`. Returns none if that cuts
+// nothing.
+internal fn Arena.trim(edit self, floor: Size) -> Trimmed? {
   proved require @is_sound(), floor % granule == 0
-  claim @is_sound(), @capacity == old @capacity - result, @used_bytes == old @used_bytes
+  claim @is_sound(), @used_bytes == old @used_bytes
   claim every address: Address { keeps_chunk(old self, self, address) }
-  claim if result == 0 { identical(self, old self) }
+  claim if result is some(trimmed) {
+    trimmed.cut > 0 and @capacity == old @capacity - trimmed.cut
+  } else {
+    identical(self, old self)
+  }
+
   claim @capacity >= min(floor, old @capacity), @capacity <= floor or @ends_in_use()
 
   proof tags_have_lengths(self)
   start = @free_end()
   proof free_end_follows_chunk(self, start)
   capacity = max(start - word_size, floor)
-  if capacity >= @capacity { return 0 }
+  if capacity >= @capacity { return none }
   cut = @capacity - capacity
   @unlist(start, @length(start))
   spec opened = self
 
   @memory.truncate(capacity + word_size)
-  @starts.truncate(capacity / granule / 64 + 1)
-  must_move = @reservation.trim(capacity)
+  @starts.truncate(starts_size(capacity))
+  room = @reservation.trim(capacity)
   @capacity = capacity
 
   // The new last tag mustn't look free. If it hasn't been reached, it will start out as zero.
@@ -135,21 +144,21 @@ internal fn Arena.trim(edit self, floor: Size) -> Size {
   proof cutting_is_sound(old self, opened, self, start)
   if start < capacity { @add_free(start, capacity + word_size - start) }
   proof trimming_is_sound(old self, self, start)
-  if must_move { @move() }
-  cut
+  if room.has_moved() { @move() }
+  Trimmed { cut, room }
 }
 
 // Gives back all the memory that the capacity doesn't need. No list may stay where it was: it would
 // keep the runtime from joining the freed memory on either side, and Linux would in time fill in
 // the huge page around it. The new lists are made first, or they'd be cut from that same memory.
 fn Arena.move(edit self) {
-  proved require @is_sound(), @starts.size <= @capacity / granule / 64 + 1
+  proved require @is_sound(), @starts.size <= starts_size(@capacity)
   claim @is_sound()
   claim identical(self, Arena { ..old self, free_lists: @free_lists, searched: @searched })
 
   (@memory, @starts, @free_lists) = (
     with_exact_room(@memory, @capacity + word_size),
-    with_exact_room(@starts, @capacity / granule / 64 + 1),
+    with_exact_room(@starts, starts_size(@capacity)),
     with_exact_room(@free_lists, class_of(@capacity) + 1),
   )
 
@@ -339,10 +348,13 @@ fn Arena.free_end(self) -> Address {
   if ends_free { @last_chunk } else { @capacity + word_size }
 }
 
+// The most words that `starts` has at this capacity, counting a bit for the last tag.
+fn starts_size(capacity: Size) -> Size { capacity / granule / 64 + 1 }
+
 // The extra word is a last tag that's never free, so that every chunk has a tag after it.
 inline fn Arena.reserve_room(edit self) {
   @memory.reserve_exact(@reservation.room + word_size - @memory.size)
-  @starts.reserve_exact(@reservation.room / granule / 64 + 1 - @starts.size)
+  @starts.reserve_exact(starts_size(@reservation.room) - @starts.size)
   @free_lists.reserve_exact(class_of(@reservation.room) + 1 - @free_lists.size)
 }
 

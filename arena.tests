@@ -153,7 +153,7 @@ test "trimming leaves a free end of any length, whatever was there and wherever 
   if used > 0 { arena.body(try arena.allocate(used - word_size)).fill(255) }
   if each(false, true) { fill_and_release(edit arena, capacity - used) }
 
-  expect arena.trim(if left == 0 { 0 } else { used + left }) == capacity - used - left
+  expect arena.trim(if left == 0 { 0 } else { used + left })?.cut == capacity - used - left
   expect arena.capacity == used + left and arena.memory.size <= used + left + word_size
   expect arena.audit() == if left == 0 { [] } else { [left] }
   if each(false, true) { fill_and_release(edit arena, left) }

@@ -16,13 +16,23 @@ internal fn Reservation.grow(edit self, capacity: Size) {
   @was_trimmed = false
 }
 
-// Returns true if the room has been cut back to the capacity, and so the memory has to move.
-internal fn Reservation.trim(edit self, capacity: Size) -> Bool {
+// Keeps the room until it's over an eighth more than the capacity, and then cuts it back to that
+// capacity, so the memory has to move.
+internal fn Reservation.trim(edit self, capacity: Size) -> TrimmedRoom {
   claim 8 * (@room - capacity) <= capacity
-  claim @room == if result { capacity } else { old @room }
+  claim @room == if result.has_moved() { capacity } else { old @room }
+  claim result.kept == @room, result.freed == if result.has_moved() { old @room } else { 0 }
 
   @was_trimmed = true
-  if @room <= capacity + capacity / 8 { return false }
-  @room = capacity
-  true
+  if @room <= capacity + capacity / 8 { return TrimmedRoom { kept: @room, freed: 0 } }
+  TrimmedRoom { kept: capacity, freed: replace(edit @room, capacity) }
+}
+
+// What a trim does with the room. A move frees all of the old room, since the kept room is new.
+internal data TrimmedRoom { kept: Size, freed: Size }
+
+internal fn TrimmedRoom.has_moved(self) -> Bool { @freed > 0 }
+
+internal fn TrimmedRoom.given_back(self) -> Size {
+  if @has_moved() { @freed - @kept } else { 0 }
 }

@@ -2,7 +2,7 @@
 
 pub module
 
-import ./arena { Address, Arena, chunk_length }
+import ./arena { Address, Arena, Trimmed, chunk_length }
 import ./batch { Freed }
 import ./flusher { Flusher }
 import ./forecast
@@ -149,20 +149,18 @@ pub fn Heap.trim(edit self, floor: Size) -> ignorable Size {
   claim @capacity() >= least, every block: Block { @end_of(block) <= @capacity() }
   claim @capacity() == least or any block: Block { @end_of(block) == @capacity() }
 
-  (room, records) = (@arena.reservation.room, @timeline.record_bytes())
-  cut = @arena.trim(floor - floor % granule)
+  proof blocks_end_with_chunks(self)
+  Trimmed { cut, room } = @arena.trim(floor - floor % granule) else return 0
   proof resizing_is_sound(@timeline, old @arena, @arena, @clock, @held_bytes)
-  if cut > 0 {
-    // The records are only copied if they're smaller than what's given back. Their lists' pieces
-    // take no more than the held blocks do.
-    kept = @arena.reservation.room
-    @timeline.trim(@arena, copy_limit: room - kept - @held_bytes)
 
-    // If the arena has moved, all of its old room has been freed.
-    freed = records - @timeline.record_bytes() + if kept < room { room } else { 0 }
-    @flusher.flush(freed, kept)
+  var freed_records = 0
+  if @timeline.is_empty() {
+    freed_records = @timeline.start_afresh(@arena)
+  } else if @timeline.is_cheap_to_move(room.given_back(), @held_bytes) {
+    @timeline.move()
   }
 
+  @flusher.flush(room, freed_records)
   proof blocks_end_with_chunks(self)
   cut
 }

@@ -36,6 +36,10 @@ type Entry { slot: SlotNumber?, older: Position, newer: Position, dead: DeadList
 // A spare slot has the stamp `beginning`.
 type Slot { stamp: Stamp, position: Position }
 
+// The bytes of an Entry, a Stamp and a Slot, which each snapshot has. A package can't ask for the
+// size of a type, so timeline.tests checks this.
+const record_size = 112
+
 // Each snapshot's stamp and slot, as claims see them.
 internal type Taken = SpecMap<Stamp, SlotNumber>
 
@@ -94,24 +98,36 @@ internal fn Timeline.map<T>(self, make: fn(Stamp, SlotNumber) -> T) -> List<T> {
   values
 }
 
-// Gives back the room for records, if no snapshot remains. Otherwise it moves them, for the same
-// reason as `Arena.move` does, if they take no more than `copy_limit` bytes besides their pieces.
-internal fn Timeline.trim(edit self, arena: Arena, copy_limit: Int) {
-  proved require @is_sound(arena)
-  claim @is_sound(arena), every stamp: Stamp { @taken.get(stamp) == (old @taken).get(stamp) }
-  claim identical(self, old self) or every stamp: Stamp { not @taken.has(stamp) }
+internal fn Timeline.is_empty(self) -> Bool { not @has_snapshot_after(beginning) }
 
-  if not @has_snapshot_after(beginning) {
-    self = Timeline.new()
-  } else if @record_bytes() <= copy_limit {
-    // The copy is made while the old records are still there, so it can't take their place.
-    moved = copy self
-    _ = replace(edit self, moved)
-  }
+// Frees the room for records, now that no snapshot remains. Returns roughly how many bytes that is.
+internal fn Timeline.start_afresh(edit self, arena: Arena) -> Int {
+  proved require @is_sound(arena), @is_empty()
+  claim @is_sound(arena),
+    every stamp: Stamp { not @taken.has(stamp) and not (old @taken).has(stamp) }
+
+  freed = @record_bytes()
+  self = Timeline.new()
+  freed
+}
+
+// Whether a move would copy no more than a trim has given back. The lists' pieces are counted as
+// the bytes of the held blocks, since a piece is no larger than a block.
+internal fn Timeline.is_cheap_to_move(self, given_back: Size, held_bytes: Size) -> Bool {
+  @record_bytes() + held_bytes <= given_back
+}
+
+// Moves the records to new memory, for the same reason as `Arena.move` does.
+internal fn Timeline.move(edit self) {
+  claim identical(self, old self)
+
+  // The copy is made while the old records are still there, so it can't take their place.
+  moved = copy self
+  _ = replace(edit self, moved)
 }
 
 // Roughly what the records take, besides the pieces of their lists.
-internal fn Timeline.record_bytes(self) -> Int { 112 * @slots.size }
+fn Timeline.record_bytes(self) -> Int { record_size * @slots.size }
 
 internal fn Timeline.has_snapshot_after(self, stamp: Stamp) -> Bool {
   claim if @has_sound_row() {

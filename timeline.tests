@@ -1,4 +1,5 @@
 import random
+import sim
 
 test "the timeline's room depends on the snapshots that exist, not those that have left" (
   seed: u32,
@@ -13,4 +14,14 @@ test "the timeline's room depends on the snapshots that exist, not those that ha
     timeline.drop_range(edit arena, leaving, leaving)
     expect timeline.entries.size < 2 * most and timeline.slots.size == most
   }
+}
+
+test "record_size is what a snapshot takes in the timeline's lists" {
+  var timeline = Timeline { entries: [], stamps: [] }
+  count = 1024
+  expect count * record_size == sim.bytes_allocated(() => {
+    timeline.entries.reserve_exact(count)
+    timeline.stamps.reserve_exact(count)
+    timeline.slots.reserve_exact(count)
+  })
 }

@@ -884,8 +884,7 @@ proof fn cutting_is_sound(before: Arena, opened: Arena, after: Arena, start: Add
   require before.is_sound(), start == before.start_of_free_end(), was_taken(before, opened, start)
   require start - word_size <= after.capacity < before.capacity, after.capacity % granule == 0
   require every other: Int { opened.has(other) == before.has(other) }
-  require after.starts
-    == opened.starts[..min(after.capacity / granule / 64 + 1, opened.starts.size)]
+  require after.starts == opened.starts[..min(starts_size(after.capacity), opened.starts.size)]
   require after.memory.size == min(opened.memory.size, after.capacity + word_size)
   require every at: Int { at >= after.capacity or after.word(at) == opened.word(at) }
   require identical(after.lengths, opened.lengths), after.free_lists == opened.free_lists

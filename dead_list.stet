@@ -15,22 +15,25 @@ import ./pieces {
 
 part proofs/dead_list
 
-// A short list is in order of key, and may have a run in several pieces, with its front piece last.
-// A long one has a single piece for each run. A lone piece gets no allocation, since the room of
-// millions of small ones can become real memory again after they're freed.
-type Runs = lone([Piece; 1]) | short(List<Piece>) | long(Box<SortedMap<Stamp, Piece>>)
-
-// The pieces of a list that isn't long.
-inline fn Runs.short_row(self) -> [Piece] {
-  match self {
-    :lone(row) => row
-    :short(row) => row
-    :long(_) => panic("the list isn't long")
-  }
-}
+// A variant for just the lists that aren't long would add 8 bytes to each snapshot's record, so the
+// three cases stand side by side.
+type Runs =
+  // This needs no allocation. The room of millions of small ones can become real memory again after
+  // they're freed.
+  | lone(Piece)
+  // The pieces are in order of key. A run may be in several, with its front piece last.
+  | short(List<Piece>)
+  // Each run is a single piece.
+  | long(Box<SortedMap<Stamp, Piece>>)
 
 // The most pieces that a short list has.
 const short_limit = 128
+
+const pieces_per_cache_line = 2
+
+// A prediction reads a short list only up to the first piece that its range would release. In a
+// long range that's usually one of the first few, and fetching twice this many was slower.
+const pieces_prefetched = 10
 
 internal type DeadList { bytes: Size, runs: Runs }
 
@@ -65,24 +68,29 @@ inline fn Runs.add(edit self, edit arena: Arena, added: [Piece]) {
   claim was_added(@row(), (old self).row(), added, old arena, arena), @is_ordered()
 
   spec before = @row()
-  if self is :lone(row) { self = :short(row.list()) }
   match edit self {
-    :lone(_) => panic("a lone piece has just been put in a list")
+    :short(row) if row.is_empty() and added.size == 1 => self = :lone(added[0])
+    :lone(piece) => self = runs_of([piece], added, edit arena)
+    :short(row) => self = runs_of(replace(edit row, []), added, edit arena)
     :long(runs) => for _at, piece in added {
       invariant is_keyed(runs), was_added(row_of(runs), before, added[.._at], old arena, arena)
 
       proof pieces.next_can_be_added(row_of(runs), before, added, _at, old arena, arena)
       add_to_tree(edit runs, edit arena, piece)
     }
-    :short(row) if row.is_empty() and added.size == 1 => self = :lone([added[0]])
-    :short(row) => {
-      merge_rows(edit row, added)
-      proof pieces.reordering_adds(row, before, added, arena)
-      if row.size <= short_limit { return }
-      join_runs(edit row, edit arena)
-      if row.size > short_limit / 2 { self = :long(Box.of(tree_of(row))) }
-    }
   }
+}
+
+// Merges two rows into a short list, or into a long one if they have too many runs for that.
+inline fn runs_of(take row: List<Piece>, added: [Piece], edit arena: Arena) -> Runs {
+  proved require can_add(row, added, arena), is_in_order(row), is_in_order(added)
+  claim was_added(result.row(), old row, added, old arena, arena), result.is_ordered()
+
+  merge_rows(edit row, added)
+  proof pieces.reordering_adds(row, old row, added, arena)
+  if row.size <= short_limit { return :short(row) }
+  join_runs(edit row, edit arena)
+  if row.size <= short_limit / 2 { :short(row) } else { :long(Box.of(tree_of(row))) }
 }
 
 // Takes over the blocks of a dropped snapshot's list that `stamp` sees, and releases the rest.
@@ -124,11 +132,12 @@ internal fn DeadList.merge(edit self, edit arena: Arena, take other: DeadList) {
   // Only the shorter list's runs are moved, so handing a long one down many snapshots is cheap.
   if @is_empty() or other.run_count() > @run_count() { swap(edit self, edit other) }
   match other.runs {
+    :lone(piece) => @add(edit arena, [piece])
+    :short(row) => @add(edit arena, row)
     :long(runs) => {
       proof tree_is_in_order(runs)
       @add(edit arena, runs.values())
     }
-    else => @add(edit arena, other.runs.short_row())
   }
 }
 
@@ -137,21 +146,11 @@ internal fn DeadList.bytes_unseen_by(self, older: Stamp) -> Size {
   proved require @adds_up()
   claim result == @bytes_after(older)
 
-  var bytes: Size = 0
   match @runs {
-    :long(runs) => {
-      proof later_entries_add_up(runs, older)
-      for entry in runs.iter().greater_than(older) {
-        invariant bytes + _rest.entries().sum(each => each.value.bytes)
-          == bytes_after(row_of(runs), older)
-
-        bytes += entry.value.bytes
-      }
-    }
-    else => {
+    :lone(piece) => if piece.key > older { piece.bytes } else { 0 }
+    :short(row) => {
       // In a long range, most lists have few runs that are older than the range.
-      row = @runs.short_row()
-      bytes = @bytes
+      var bytes = @bytes
       for _at, piece in row {
         invariant bytes == @bytes - row[.._at].sum(each => each.bytes),
           bytes_after(row[.._at], older) == 0
@@ -159,17 +158,30 @@ internal fn DeadList.bytes_unseen_by(self, older: Stamp) -> Size {
         if piece.key > older { break }
         bytes -= piece.bytes
       }
+
+      bytes
+    }
+    :long(runs) => {
+      proof later_entries_add_up(runs, older)
+      var bytes: Size = 0
+      for entry in runs.iter().greater_than(older) {
+        invariant bytes + _rest.entries().sum(each => each.value.bytes)
+          == bytes_after(row_of(runs), older)
+
+        bytes += entry.value.bytes
+      }
+
+      bytes
     }
   }
-
-  bytes
 }
 
 // The key of the run that the fewest snapshots see, or `beginning` if there's none.
 internal fn DeadList.youngest_key(self) -> Stamp {
   match @runs {
+    :lone(piece) => piece.key
+    :short(row) => row.last()?.key else beginning
     :long(runs) => runs.last()?.key else beginning
-    else => @runs.short_row().last()?.key else beginning
   }
 }
 
@@ -184,23 +196,28 @@ internal fn DeadList.list_runs(
   limit: Int,
 ) -> Stamp {
   match @runs {
+    :lone(piece) => {
+      if piece.key <= older { return piece.key }
+      if piece.key <= youngest { firsts.push(piece.first) }
+    }
+    :short(row) => for piece in reverse row {
+      if piece.key <= older { return piece.key }
+      if piece.key <= youngest { firsts.push(piece.first) }
+    }
     :long(runs) => for entry in runs.iter().at_most(youngest).descending() {
       if entry.key <= older or firsts.size > limit { return entry.key }
       firsts.push(entry.value.first)
-    }
-    else => for piece in reverse @runs.short_row() {
-      if piece.key <= older { return piece.key }
-      if piece.key <= youngest { firsts.push(piece.first) }
     }
   }
 
   beginning
 }
 
-// Starts to fetch what `bytes_unseen_by` is likely to read. A cache line holds two pieces.
+// Starts to fetch what `bytes_unseen_by` is likely to read. A lone piece is in the list's own
+// record, and a tree can't be fetched without waiting for its nodes.
 internal fn DeadList.prefetch(self) {
   :short(row) = @runs else return
-  for at in 0..10 by 2 { row.prefetch(at) }
+  for at in 0..pieces_prefetched by pieces_per_cache_line { row.prefetch(at) }
 }
 
 // Releases the blocks that were born after an older snapshot, starting with the youngest run.
@@ -239,6 +256,17 @@ inline fn Runs.release_unseen_by(edit self, edit arena: Arena, older: Stamp) {
   claim was_released(before[@row().size..], old arena, arena)
 
   match edit self {
+    :lone(piece) => if piece.key > older {
+      piece.release(edit arena)
+      self = :short([])
+    }
+    :short(row) => {
+      kept = row.count(piece => piece.key <= older)
+      proof count_finds_cut(row, older)
+      proof pieces.row_splits(row, kept, arena)
+      pieces.release_all(row[kept..], edit arena)
+      row.truncate(kept)
+    }
     :long(runs) => {
       while runs.last() is some(youngest) and youngest.key > older {
         spec kept = runs.entries().size
@@ -253,29 +281,18 @@ inline fn Runs.release_unseen_by(edit self, edit arena: Arena, older: Stamp) {
         _ = runs.pop_last()
       }
     }
-    :lone(row) => if row[0].key > older {
-      pieces.release_all(row, edit arena)
-      self = :short([])
-    }
-    :short(row) => {
-      kept = row.count(piece => piece.key <= older)
-      proof count_finds_cut(row, older)
-      proof pieces.row_splits(row, kept, arena)
-      pieces.release_all(row[kept..], edit arena)
-      row.truncate(kept)
-    }
   }
 }
 
 fn DeadList.run_count(self) -> Size {
   match @runs {
     :lone(_) => 1
-    :long(runs) => runs.size
     :short(row) => {
       var count = row.size
       for at in 1..row.size { count -= Int(row[at].key == row[at - 1].key) }
       count
     }
+    :long(runs) => runs.size
   }
 }
 

@@ -63,7 +63,7 @@ test "a run of many blocks doesn't keep many pieces" {
   for _ in 0..1000 {
     block = try arena.allocate(headers.header_size)
     list.add_block(edit arena, block, Stamp(1))
-    expect list.runs is not :long(_) and list.runs.short_row().size <= short_limit
+    expect list.runs is :lone(_) or (list.runs is :short(row) and row.size <= short_limit)
   }
 
   list.release_unseen_by(edit arena, headers.beginning)

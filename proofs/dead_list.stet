@@ -4,7 +4,7 @@ part of dead_list
 
 spec fn Runs.row(self) -> List<Piece> {
   match self {
-    :lone(row) => row.list()
+    :lone(piece) => [piece]
     :short(row) => row
     :long(runs) => row_of(runs)
   }

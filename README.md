@@ -180,6 +180,7 @@ blocks, which a drop follows side by side.
 | reservation.stet | How much memory to keep reserved, as the heap grows and is trimmed |
 | fit_index.stet | Finding the longest free stretch, or one that just fits in a nearly full heap |
 | forecast.stet | The stretches that a drop would make, and the fewest snapshots that make enough |
+| releasable.stet | Gathering the blocks that a drop would release |
 | shortlist.stet | Which held blocks a plan tries first, and when it can stop |
 | flusher.stet | Getting the runtime to pass freed memory on to the system |
 | proved.stet | The rules, as claims about any series of calls |

@@ -176,19 +176,10 @@ internal fn DeadList.bytes_unseen_by(self, older: Stamp) -> Size {
   }
 }
 
-// The key of the run that the fewest snapshots see, or `beginning` if there's none.
-internal fn DeadList.youngest_key(self) -> Stamp {
-  match @runs {
-    :lone(piece) => piece.key
-    :short(row) => row.last()?.key else beginning
-    :long(runs) => runs.last()?.key else beginning
-  }
-}
-
 // Adds the first block of each piece whose key is after `older` and no later than `youngest`. A
 // long list stops short once there are over `limit`. Returns the key to go on from, or else
 // `beginning`.
-internal fn DeadList.list_runs(
+internal inline fn DeadList.list_runs(
   self,
   youngest: Stamp,
   older: Stamp,

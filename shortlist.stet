@@ -3,11 +3,10 @@
 // A drop only releases a block if it takes every snapshot that sees it. So if the best range among
 // the blocks that up to n snapshots see has at most n itself, no other block can give a better one.
 
-import ./arena { Address, Arena }
+import ./arena { Arena }
 import ./forecast { Span }
 import ./headers { Stamp }
-import ./pieces
-import ./timeline { Position, Timeline }
+import ./releasable { Releasable, no_limit }
 
 // Each tier reaches this many times as far as the one before.
 const tier_ratio = 4
@@ -20,94 +19,64 @@ const search_ratio = 4
 // A search of fewer blocks than this isn't much quicker.
 const least_search = 32
 
-// A list that has blocks left to gather, with its snapshot's index and the youngest of their keys.
-type Source { index: Size, position: Position, key: Stamp }
-
-// The first `end` blocks include all those that up to `reach` snapshots see.
+// The first `end` blocks that were gathered include all those that up to `reach` snapshots see.
 type Tier { reach: Size, end: Size }
 
 type Shortlist {
-  timeline: read Timeline,
-  arena: read Arena,
-  stamps: [Stamp],  // The snapshots that may be dropped.
-  heir: Stamp,      // The one just before those.
-  sources: List<Source>,
-  blocks: List<Address>,
-  followed: Size,  // The blocks before this have had their links followed.
-  tiers: List<Tier> = [],
+  releasable: Releasable,
+  stamps: [Stamp],
+  reach: Size,  // That of the last tier that has been gathered.
+  // The tiers that have been gathered, and that no search has covered yet.
+  unsearched: List<Tier>,
+  // The most blocks that the next search may cover.
+  search_limit: Int = least_search,
 }
 
-// Of the ranges from `oldest` to `newest` whose drop would make a stretch of this length, returns
-// the shortest, and of those the oldest. Its ends are indexes into `stamps`, which has to have just
-// the snapshots from `oldest` to `newest`.
-internal fn cheapest_range(
-  timeline: Timeline,
+// Of the ranges whose drop would make a stretch of this length, returns the shortest, and of those
+// the oldest. Its ends are indexes into `stamps`, which has the snapshots that `releasable` is for.
+// That starts out with the first tier gathered, which is the blocks that only one snapshot sees.
+internal fn search_by_tiers(
   arena: Arena,
-  oldest: Position,
-  newest: Position,
+  take releasable: Releasable,
   stamps: [Stamp],
   length: Int,
 ) -> Span? {
-  var list = Shortlist.new(timeline, arena, oldest, newest, stamps)
-  var searched = 0, budget = least_search
-  while not list.is_complete() {
-    if list.tiers.size == searched { list.gather_tier(Int.max_value()) }
-    budget = max(budget, list.tiers[searched].end)
-    list.gather(search_ratio * budget)
-    if list.is_complete() { break }
-
-    searched = list.tiers.count(tier => tier.end <= budget)
-    Tier { reach, end } = list.tiers[searched - 1]
-    sites = forecast.sites_of(arena, copy list.blocks[..end])
+  unshared = Tier { reach: 1, end: releasable.blocks.size }
+  var list = Shortlist { releasable, stamps, reach: unshared.reach, unsearched: [unshared] }
+  while list.next_tier_to_search() is some(tier) {
+    sites = forecast.sites_of(arena, copy list.releasable.blocks[..tier.end])
     best = forecast.cheapest_range(sites, stamps, length)
-    if best is some((first, last)) and last - first < reach { return best }
-    budget *= search_ratio
+    if best is some((first, last)) and last - first < tier.reach { return best }
   }
 
-  forecast.cheapest_range(forecast.sites_of(arena, take list.blocks), stamps, length)
+  forecast.cheapest_range(forecast.sites_of(arena, list.releasable.into_blocks()), stamps, length)
 }
 
-fn Shortlist.new(
-  timeline: Timeline,
-  arena: Arena,
-  oldest: Position,
-  newest: Position,
-  stamps: [Stamp],
-) -> Shortlist {
-  heir = timeline.stamp_before(oldest)
-  var sources = List<Source>(), position = oldest
-  for index in 0..stamps.size {
-    key = timeline.list_at(position).youngest_key()
-    if key > heir { sources.push(Source { index, position, key }) }
-    position = timeline.position_after(position)
-  }
+// Returns the farthest tier that's within the search's limit, or none once there are too few blocks
+// past that limit to be worth leaving out.
+fn Shortlist.next_tier_to_search(edit self) -> Tier? {
+  if @releasable.is_complete() { return none }
 
-  // The batch is too short to be worth sorting into tiers.
-  var blocks = List<Address>()
-  timeline.list_batch(oldest, newest, edit blocks)
-  Shortlist { timeline, arena, stamps, heir, sources, followed: blocks.size, blocks }
-}
+  // A search has to cover one new tier, however large that is.
+  if @unsearched.is_empty() { @gather_tier(no_limit) }
+  @search_limit = max(@search_limit, @unsearched[0].end)
 
-fn Shortlist.is_complete(self) -> Bool { @sources.is_empty() }
+  enough = search_ratio * @search_limit
+  while not @releasable.is_complete() and @releasable.blocks.size <= enough { @gather_tier(enough) }
+  if @releasable.is_complete() { return none }
 
-// Goes on until there are over `limit` blocks, or none is left.
-fn Shortlist.gather(edit self, limit: Int) {
-  while not @is_complete() and @blocks.size <= limit { @gather_tier(limit) }
+  covered = @unsearched.count(tier => tier.end <= @search_limit)
+  farthest = @unsearched[covered - 1]
+  @unsearched.remove_range(0, covered)
+  @search_limit *= search_ratio
+  farthest
 }
 
 // Adds the next tier. It stops short once there are over `limit` blocks, and can go on later.
 fn Shortlist.gather_tier(edit self, limit: Int) {
-  reach = @tiers.last().map(tier => tier_ratio * tier.reach) else 1
-  for edit source in @sources {
-    older = @stamps.get(source.index - reach) else @heir
-    if source.key <= older { continue }
-    source.key =
-      @timeline.list_at(source.position).list_runs(source.key, older, edit @blocks, limit)
-    if @blocks.size > limit { return }
-  }
-
-  @followed = pieces.follow(@arena, edit @blocks, @followed, limit)
-  if @followed < @blocks.size { return }
-  @sources.retain(source => source.key > @heir)
-  @tiers.push(Tier { reach, end: @blocks.size })
+  (stamps, reach, heir) = (@stamps, tier_ratio * @reach, @releasable.heir)
+  @releasable.gather_more(index => stamps.get(index - reach) else heir, limit)
+  if @releasable.blocks.size > limit { return }
+  @unsearched.push(Tier { reach, end: @releasable.blocks.size })
+  @reach = reach
 }

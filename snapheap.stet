@@ -7,9 +7,8 @@ import ./batch { Freed }
 import ./flusher { Flusher }
 import ./forecast
 import ./headers { Stamp, View, beginning, header_size, not_yet, view }
-import ./shortlist
 import ./size_classes { granule }
-import ./timeline { Position, SlotNumber, Timeline, is_latest, is_seen }
+import ./timeline { Position, Range, SlotNumber, Timeline, is_latest, is_seen }
 
 part terms, proofs/snapheap
 
@@ -396,8 +395,8 @@ pub fn Heap.largest_size_after(edit self, oldest: Snapshot, newest: Snapshot) ->
   claim changes_nothing(old self, self)
   claim if fails { identical(self, old self) }
 
-  (first, last) = @positions(oldest, newest)
-  sites = forecast.sites_of(@arena, @timeline.releasable(@arena, first, last))
+  released = @timeline.releasable(@arena, @positions(oldest, newest), :all)
+  sites = forecast.sites_of(@arena, released.into_blocks())
   largest_size_in(max(forecast.longest_stretch(sites), @longest_free()))
 }
 
@@ -414,29 +413,11 @@ pub fn Heap.plan(edit self, size: Size, limit: (Snapshot, Snapshot)? = none) -> 
       and if limit is some((low, high)) { low <= oldest and newest <= high }
   }
 
-  if limit is some((oldest, newest)) { _ = @positions(oldest, newest) }
+  allowed: Range? = if limit is some((oldest, newest)) { @positions(oldest, newest) } else { none }
   if footprint(size) <= @longest_free() { return :fits }
-
-  allowed = @snapshots_in(limit)
-  if allowed.is_empty() { return :no_drop_helps }
-  (from, to) = @positions(allowed[0], allowed[allowed.size - 1])
-  stamps = allowed.map(each => each.stamp)
-  (first, last) = shortlist.cheapest_range(@timeline, @arena, from, to, stamps, footprint(size))
-    else return :no_drop_helps
-  :drop(allowed[first], allowed[last])
-}
-
-fn Heap.snapshots_in(self, limit: (Snapshot, Snapshot)?) -> List<Snapshot> {
-  claim every each in result {
-    @has_snapshot(each) and if limit is some((oldest, newest)) { oldest <= each <= newest }
-  }
-
-  claim is_in_order(result)
-
-  all = @snapshots()
-  proof neighbors_give_order(all)
-  (oldest, newest) = limit else return all
-  all.filter(each => oldest <= each <= newest)
+  (first, last) =
+    @timeline.range_to_drop(@arena, footprint(size), allowed) else return :no_drop_helps
+  :drop(@snapshot_at(first), @snapshot_at(last))
 }
 
 fn largest_size_in(stretch: Size) -> Size? { Size.of(stretch - footprint(0)) }
@@ -453,10 +434,15 @@ fn Heap.position(self, snapshot: Snapshot) -> Position fails Refusal {
   @timeline.find(snapshot.stamp, snapshot.slot) else fail :dropped
 }
 
-fn Heap.positions(self, oldest: Snapshot, newest: Snapshot) -> (Position, Position) fails Refusal {
+fn Heap.positions(self, oldest: Snapshot, newest: Snapshot) -> Range fails Refusal {
   (first, last) = (@position(oldest), @position(newest))
   if first > last { fail :backward_range }
   (first, last)
+}
+
+fn Heap.snapshot_at(self, position: Position) -> Snapshot {
+  (stamp, slot) = @timeline.snapshot_at(position)
+  Snapshot { stamp, slot }
 }
 
 fn tick(edit clock: Stamp) -> Stamp {

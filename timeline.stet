@@ -15,11 +15,16 @@ import ./headers {
 import ./batch { Batch, Freed }
 import ./dead_list { DeadList }
 import ./pieces { Piece }
+import ./releasable { Releasable }
+import ./shortlist
 
 part proofs/timeline, proofs/holdings
 
 // A place in the row. It's good until the next drop.
 internal type Position = Size
+
+// The positions of a range's oldest and newest snapshots.
+internal type Range = (Position, Position)
 
 internal type SlotNumber = Size
 
@@ -76,6 +81,15 @@ internal fn Timeline.find(self, stamp: Stamp, slot: SlotNumber) -> Position? {
 
   found = try @slots.get(slot)
   if found.stamp == stamp { found.position } else { none }
+}
+
+// The reverse of `find`.
+internal fn Timeline.snapshot_at(self, position: Position) -> (Stamp, SlotNumber) {
+  claim if @has_sound_row() and @is_range(position, position) {
+    @taken.get(result.0) == result.1 and result.0 == @stamp_at(position) and result.0 != beginning
+  }
+
+  (@stamps[position], @entries[position].slot else panic("a position isn't a gap"))
 }
 
 // Returns a value for each snapshot, oldest first.
@@ -312,46 +326,64 @@ internal fn Timeline.recoverable(self, oldest: Position, newest: Position) -> Si
   bytes
 }
 
-// Lists the blocks that `drop_range` would release, in no particular order.
-internal fn Timeline.releasable(
+// How much to gather at first: every block, or those that only one snapshot sees.
+internal type Extent = all | unshared
+
+// Gathers the blocks that `drop_range` would release. This and its helpers are inline, since a
+// short range would otherwise spend much of its time on the calls.
+internal inline fn Timeline.releasable(
   self,
   arena: Arena,
-  oldest: Position,
-  newest: Position,
-) -> List<Address> {
-  heir = @stamp_before(oldest)
-  var blocks = List<Address>(), position = oldest
+  range: Range,
+  extent: Extent,
+) -> Releasable {
+  (oldest, newest) = range
+  var found = Releasable.new(arena, heir: @stamps[@entries[oldest].older]), position = oldest
   while position <= newest {
-    _ = @list_at(position).list_runs(not_yet, heir, edit blocks, Int.max_value())
-    position = @position_after(position)
+    older = match extent {
+      :all => found.heir
+      :unshared => @stamps[@entries[position].older]
+    }
+
+    found.add_list(@entries[position].dead, older)
+    position = @entries[position].newer
   }
 
-  _ = pieces.follow(arena, edit blocks, 0, Int.max_value())
-  @list_batch(oldest, newest, edit blocks)
-  blocks
+  found.follow_links()
+  if position == @entries.size { found.add_batch(@batch.blocks) }
+  found
 }
 
-// Adds the blocks of the batch that `drop_range` would release.
-internal fn Timeline.list_batch(
-  self,
-  oldest: Position,
-  newest: Position,
-  edit blocks: List<Address>,
-) {
-  if newest < @entries.size - 1 { return }
-  for freed in @batch.blocks {
-    if freed.birth > @stamp_before(oldest) { blocks.push(freed.block) }
+// Of the ranges inside the limit whose drop would make a stretch of this length, returns the one
+// with the fewest snapshots, and of those the oldest.
+internal fn Timeline.range_to_drop(self, arena: Arena, length: Int, limit: Range?) -> Range? {
+  proved require if limit is some((oldest, newest)) { @is_range(oldest, newest) }
+  claim if result is some((first, last)) {
+    @is_range(first, last)
+      and if limit is some((oldest, newest)) { oldest <= first and last <= newest }
   }
+
+  allowed = @positions_in(limit else (origin + 1, @entries.size - 1))
+  unshared = @releasable(arena, (try allowed.first(), try allowed.last()), :unshared)
+  (first, last) =
+    try shortlist.search_by_tiers(arena, unshared, allowed.map(at => @stamps[at]), length)
+  (allowed[first], allowed[last])
 }
 
-internal fn Timeline.list_at(self, position: Position) -> read DeadList { @entries[position].dead }
+// Lists where the snapshots are, without the gaps.
+fn Timeline.positions_in(self, range: Range) -> List<Position> {
+  claim every position in result { range.0 <= position <= range.1 and @is_stop(position) }
+  claim every j in 0..result.size {
+    every i in 0..j { result[i] < result[j] }
+  }
 
-internal fn Timeline.position_after(self, position: Position) -> Position {
-  @entries[position].newer
-}
+  var positions = List<Position>()
+  positions.reserve(min(@count(), range.1 + 1 - range.0))
+  for position in range.0..range.1 + 1 {
+    if @entries[position].slot is not none { positions.push(position) }
+  }
 
-internal fn Timeline.stamp_before(self, position: Position) -> Stamp {
-  @stamps[@entries[position].older]
+  positions
 }
 
 // Moves the batch to the newest snapshot's list, each block to the run of the oldest snapshot that

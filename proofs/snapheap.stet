@@ -152,16 +152,3 @@ pub proof fn no_room_is_lost(heap: Heap) {
 
   arena.no_room_is_lost(heap.arena)
 }
-
-spec fn is_in_order(snapshots: [Snapshot]) -> Bool {
-  every j in 0..snapshots.size {
-    every i in 0..j { snapshots[i] < snapshots[j] }
-  }
-}
-
-proof fn neighbors_give_order(snapshots: [Snapshot]) {
-  require every at in 1..snapshots.size { snapshots[at - 1] < snapshots[at] }
-  claim is_in_order(snapshots)
-
-  if snapshots.size > 1 { neighbors_give_order(snapshots[..snapshots.size - 1]) }
-}

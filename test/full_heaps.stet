@@ -3,16 +3,12 @@
 import random
 import snapheap { Heap, Snapshot }
 import ./checks { check, check_time }
+import ./setups { hold_one_block }
 
 fn plan_among_a_million_blocks() {
   var heap = Heap.new(64_640_000)
   for _ in 0..1_000_000 { _ = heap.allocate_zeroed(32) }
-  readers = List.filled_by(10_000, _ => {
-    block = heap.allocate_zeroed(32)
-    reader = heap.snapshot()
-    heap.free(block)
-    reader
-  })
+  readers = List.filled_by(10_000, _ => hold_one_block(edit heap))
 
   var start = Clock.monotonic()
   check(heap.plan(319_968) == :drop(readers[0], readers[4999]), "the oldest of equals is chosen")
@@ -32,9 +28,7 @@ fn plan_for_one_snapshot_among_many_blocks() {
   var heap = Heap.new(32_000_064)
   lasting = List.filled_by(500_000, _ => heap.allocate_zeroed(32))
   var readers = List.filled_by(4999, _ => heap.snapshot())
-  brief = heap.allocate_zeroed(32)
-  readers.push(heap.snapshot())
-  heap.free(brief)
+  readers.push(hold_one_block(edit heap))
   for _ in 0..5000 { readers.push(heap.snapshot()) }
   for block in lasting { heap.free(block) }
   check(heap.plan(33) == :drop(readers[0], readers[9999]), "a longer block takes every snapshot")

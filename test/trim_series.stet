@@ -1,25 +1,17 @@
 // Trims heaps of full size by small steps.
 import snapheap { Heap }
 import ./checks { check, check_time }
+import ./setups { Importer }
 
-// Frees an import newest first, with a trim after each block.
-fn trim_after_every_free(count: Size, size: Size, cutting_trims: Int, limit: Duration) {
-  var heap = Heap.new(1_048_576)
-  contents = List.filled(32, u8('A'))
-  kept = heap.allocate(contents)
-  heap.grow(536_870_912)
-  imported = List.filled_by(count, _ => heap.allocate_zeroed(size))
+fn time_trims_of_an_import(count: Size, size: Size, cutting_trims: Int, limit: Duration) {
+  var importer = Importer.new()
+  importer.load(count, size)
 
   start = Clock.monotonic()
-  cuts = imported.reversed().map(block => {
-    heap.free(block)
-    heap.trim(1_048_576)
-  })
-
+  cutting = importer.trim_after_every_free()
   check_time(start, limit, "trimming after each of {count} frees")
-  check(cuts.count(cut => cut > 0) == cutting_trims, "each trim above the floor cuts something")
-  check(cuts.sum() == 535_822_336, "the heap is cut back to its floor")
-  check(heap.read(kept) == contents, "the live block is intact")
+  check(cutting == cutting_trims, "each trim above the floor cuts something")
+  importer.check_lasting_block()
 }
 
 fn grow_and_trim_by_turns() {
@@ -40,6 +32,6 @@ fn grow_and_trim_by_turns() {
 
 fn main() {
   grow_and_trim_by_turns()
-  trim_after_every_free(500, 1_000_000, cutting_trims: 499, limit: 5s)
-  trim_after_every_free(10_000, 4064, cutting_trims: 9745, limit: 2s)
+  time_trims_of_an_import(500, 1_000_000, cutting_trims: 499, limit: 5s)
+  time_trims_of_an_import(10_000, 4064, cutting_trims: 9745, limit: 2s)
 }

@@ -1,8 +1,8 @@
 // Worked examples that each go through several of the heap's jobs. A block of 32 bytes takes 64.
 import arrays
 import snapheap { Block, Heap, Refusal }
-
-fn contents(letter: u8) -> List<u8> { List.filled(32, letter) }
+import /test/setups { hold_one_block }
+import ./helpers { add, contents }
 
 test "each refusal shows as a sentence" {
   (refusal, words): (Refusal, Str) = each(
@@ -33,7 +33,7 @@ test "sixteen zeros make a handle, which finds no block" {
 
 test "a snapshot that's taken after a trim is newer than those dropped before it" {
   var heap = Heap.new(1024)
-  a = heap.allocate(contents('A'))
+  a = add(edit heap, 'A')
   [s1, s2] = [heap.snapshot(), heap.snapshot()]
   for reader in [s1, s2] { heap.drop(reader) }
   expect heap.trim(0) == 960
@@ -47,9 +47,9 @@ test "a snapshot that's taken after a trim is newer than those dropped before it
 
 test "a snapshot that inherits a block still releases its own" {
   var heap = Heap.new(128)
-  a = heap.allocate(contents('A'))
+  a = add(edit heap, 'A')
   s1 = heap.snapshot()
-  b = heap.allocate(contents('B'))
+  b = add(edit heap, 'B')
   s2 = heap.snapshot()
   heap.free(b)
   s3 = heap.snapshot()
@@ -67,9 +67,9 @@ test "a snapshot that inherits a block still releases its own" {
 
 test "snapshots read, predict and plan as before once a trim has moved their records" {
   var heap = Heap.new(1_048_576)
-  a = heap.allocate(contents('A'))
+  a = add(edit heap, 'A')
   s1 = heap.snapshot()
-  b = heap.allocate(contents('B'))
+  b = add(edit heap, 'B')
   s2 = heap.snapshot()
   for block in [a, b] { heap.free(block) }
   expect heap.trim(0) == 1_048_448
@@ -103,12 +103,7 @@ test "a plan weighs blocks that one snapshot sees against those that five or a h
   var readers = List.filled_by(5, _ => heap.snapshot())
   heap.free(long)
   _ = heap.allocate_zeroed(32)
-  for _ in 0..5 {
-    block = heap.allocate_zeroed(32)
-    readers.push(heap.snapshot())
-    heap.free(block)
-  }
-
+  for _ in 0..5 { readers.push(hold_one_block(edit heap)) }
   _ = heap.allocate_zeroed(32)
   many = List.filled_by(200, _ => heap.allocate_zeroed(32))
   for _ in 0..100 { readers.push(heap.snapshot()) }

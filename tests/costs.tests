@@ -3,6 +3,7 @@
 import random
 import snapheap { Block, Heap, Refusal, Snapshot, footprint }
 import tasks
+import /test/setups { hold_one_block }
 
 const count = 4000
 
@@ -30,9 +31,7 @@ test "a drop doesn't walk the live blocks, or those that an older snapshot holds
     _ = heap.snapshot()
     for at in 0..count by 2 { heap.free(staying[at]) }
     for _ in 0..count {
-      block = heap.allocate("")
-      reader = heap.snapshot()
-      heap.free(block)
+      reader = hold_one_block(edit heap, 0)
       drop_as_predicted(edit heap, reader, 1)
     }
   })
@@ -54,9 +53,9 @@ test "a list of many runs is handed down without visiting them" {
     var lasting = List<Block>(), readers = List<Snapshot>()
     for _ in 0..count {
       lasting.push(heap.allocate(""))
-      brief = heap.allocate("")
-      readers.push(heap.snapshot())
-      heap.free(brief)  // So each heir has a list of its own to merge with.
+
+      // So each heir has a list of its own to merge with.
+      readers.push(hold_one_block(edit heap, 0))
     }
 
     for block in lasting { heap.free(block) }
@@ -186,12 +185,7 @@ test "questions take no steps for the live blocks or the holes among them" {
 test "a plan doesn't take a step for each pair of a held block and a snapshot" {
   expect_cpu_under(54ms, () => {
     var heap = Heap.new(count * footprint(0))
-    readers = List.filled_by(count, _ => {
-      block = heap.allocate("")
-      reader = heap.snapshot()
-      heap.free(block)
-      reader
-    })
+    readers = List.filled_by(count, _ => hold_one_block(edit heap, 0))
 
     half = count / 2 * footprint(0) - footprint(0)
     for _ in 0..10 {

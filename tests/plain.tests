@@ -253,21 +253,33 @@ test "questions make no difference to a full heap of long blocks" (seed: u32) {
   run_long_blocks(seed, asking: random.new(~seed))
 }
 
+// Allocates a block, growing by up to `longest_step` at a time until it fits. Then it may take a
+// snapshot, free a recent block and drop the oldest snapshot.
+fn Pair.edit_with_growth(
+  edit self,
+  edit rng: random.Rng,
+  longest: Size,
+  longest_step: Size,
+  chance_of_free: F64,
+) {
+  size = rng.between(0, longest)
+  while not @allocate(size) {
+    capacity = @plain.capacity + rng.below(longest_step)
+    @heap.grow(capacity)
+    @plain.grow(capacity)
+  }
+
+  if rng.chance(0.1) { @snapshot() }
+  if rng.chance(chance_of_free) { @free(max(@blocks.size - 1 - rng.below(4), 0)) }
+  if @snapshots.size > 2 { @drop_range(0, 0) }
+}
+
 test "a heap that grows whenever it's full places blocks as the plain one does" (seed: u32) {
   var rng = random.new(seed), pair = Pair.new(16)
   pair.asking = random.new(~seed)
   longest = [16, 512, 3000, 20_000][rng.below(4)]
   for _ in 0..100 {
-    size = rng.between(0, longest)
-    while not pair.allocate(size) {
-      capacity = pair.plain.capacity + rng.below(longest + 32)
-      pair.heap.grow(capacity)
-      pair.plain.grow(capacity)
-    }
-
-    if rng.chance(0.1) { pair.snapshot() }
-    if rng.chance(0.6) { pair.free(max(pair.blocks.size - 1 - rng.below(4), 0)) }
-    if pair.snapshots.size > 2 { pair.drop_range(0, 0) }
+    pair.edit_with_growth(edit rng, longest, longest_step: longest + 32, chance_of_free: 0.6)
   }
 }
 
@@ -276,16 +288,7 @@ test "a heap that's trimmed and grown by turns places blocks as the plain one do
   pair.asking = random.new(~seed)
   longest = [16, 512, 3000, 20_000][rng.below(4)]
   for _ in 0..100 {
-    size = rng.between(0, longest)
-    while not pair.allocate(size) {
-      capacity = pair.plain.capacity + rng.below(4 * longest + 32)
-      pair.heap.grow(capacity)
-      pair.plain.grow(capacity)
-    }
-
-    if rng.chance(0.1) { pair.snapshot() }
-    if rng.chance(0.8) { pair.free(max(pair.blocks.size - 1 - rng.below(4), 0)) }
-    if pair.snapshots.size > 2 { pair.drop_range(0, 0) }
+    pair.edit_with_growth(edit rng, longest, longest_step: 4 * longest + 32, chance_of_free: 0.8)
     if rng.chance(0.5) {
       floor = max(pair.plain.capacity - rng.below(2 * longest + 32), 0)
       expect pair.heap.trim(floor) == pair.plain.trim(floor)

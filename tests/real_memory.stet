@@ -2,13 +2,7 @@
 import random
 import snapheap { Heap, Snapshot }
 import /test/checks { check, check_memory, mebibyte }
-
-fn hold_one_block(edit heap: Heap) -> Snapshot {
-  block = heap.allocate_zeroed(32)
-  reader = heap.snapshot()
-  heap.free(block)
-  reader
-}
+import /test/setups { Importer, hold_one_block }
 
 fn hold_and_drop(edit heap: Heap, snapshots: Int) {
   first = hold_one_block(edit heap)
@@ -82,8 +76,8 @@ fn trim_heaps_that_were_all_made_first() {
 }
 
 // Whatever a heap has been through, none of its records may stay behind where its memory was.
-// Growing leaves gaps where the runtime would scatter any piece of over 2 KiB, as README.md says,
-// so heaps that have grown keep no snapshot.
+// Growing leaves gaps where the runtime would scatter any allocation of over 2 KiB, as README.md
+// says, so heaps that have grown keep no snapshot.
 fn trim_heaps_with_any_history(may_grow: Bool, wait: Duration) {
   var rng = random.new(1)
   var heaps = List.filled_by(1000, _ => {
@@ -106,19 +100,12 @@ fn trim_heaps_with_any_history(may_grow: Bool, wait: Duration) {
   check(heaps.all(heap => heap.live_bytes() == 0), "the heaps last until they've been measured")
 }
 
-// Frees an import newest first, with a trim after each block.
-fn trim_after_every_free(count: Size, size: Size) {
-  var heap = Heap.new(1_048_576)
-  _ = heap.allocate_zeroed(32)
-  heap.grow(536_870_912)
-  imported = List.filled_by(count, _ => heap.allocate_zeroed(size))
-  for block in reverse imported {
-    heap.free(block)
-    heap.trim(1_048_576)
-  }
-
+fn trim_an_import_by_steps(count: Size, size: Size) {
+  var importer = Importer.new()
+  importer.load(count, size)
+  importer.trim_after_every_free()
   check_memory(0, 8 * mebibyte, "after a series of trims")
-  check(heap.live_bytes() == 64, "the heap lasts until it has been measured")
+  importer.check_lasting_block()  // This also makes the heap last until it has been measured.
 }
 
 // One heap has busy hours of any size, with or without snapshots, and is trimmed by steps of any
@@ -156,8 +143,8 @@ fn main() {
     ["any_history", seconds] =>
       trim_heaps_with_any_history(may_grow: false, wait: duration_of(seconds))
     ["grown", seconds] => trim_heaps_with_any_history(may_grow: true, wait: duration_of(seconds))
-    ["long_blocks"] => trim_after_every_free(500, 1_000_000)
-    ["short_blocks"] => trim_after_every_free(10_000, 4064)
+    ["long_blocks"] => trim_an_import_by_steps(500, 1_000_000)
+    ["short_blocks"] => trim_an_import_by_steps(10_000, 4064)
     ["any_hours", seconds] => trim_after_any_busy_hours(duration_of(seconds))
     else => panic("there's no such case")
   }

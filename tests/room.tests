@@ -1,9 +1,7 @@
 // Worked examples of a writer who meets a full heap. A block of 32 bytes takes 64.
 import snapheap { Block, Heap, Snapshot, footprint }
-
-fn add(edit heap: Heap, letter: u8, size: Size = 32) -> Block {
-  heap.allocate(List.filled(size, letter))
-}
+import /test/setups { hold_one_block }
+import ./helpers { add }
 
 // Makes a heap of 384 hold | A | B | C | D | E | F |. S1 holds A and C, and S2 holds D and E.
 fn scatter(edit heap: Heap) -> ([Block; 6], Snapshot, Snapshot) {
@@ -21,10 +19,7 @@ fn share(edit heap: Heap) -> (Block, [Snapshot; 4]) {
   a = add(edit heap, 'A', 96)
   [s1, s2, s3] = [heap.snapshot(), heap.snapshot(), heap.snapshot()]
   heap.free(a)
-  b = add(edit heap, 'B')
-  s4 = heap.snapshot()
-  heap.free(b)
-  (a, [s1, s2, s3, s4])
+  (a, [s1, s2, s3, hold_one_block(edit heap)])
 }
 
 test "the largest size in a new heap" {

@@ -1,8 +1,6 @@
 // Worked examples of giving back the room at the end. A block of 32 bytes takes 64.
-import snapheap { Block, Heap }
-
-fn contents(letter: u8) -> List<u8> { List.filled(32, letter) }
-fn add(edit heap: Heap, letter: u8) -> Block { heap.allocate(contents(letter)) }
+import snapheap { Heap }
+import ./helpers { add, contents }
 
 fn counts(heap: Heap) -> (Size, Size, Size) {
   (heap.live_bytes(), heap.held_bytes, heap.free_bytes())

@@ -212,8 +212,8 @@ internal fn Arena.release(edit self, address: Address) {
   @used_bytes -= end - start
   @lengths = proof_only(@lengths.without(address))
   proof opening_is_sound(old self, self, address)
-  if @tag(address) & follows_free_flag != 0 {
-    start -= Size(@load(address - 2 * word_size))
+  if @free_chunk_before(address) is some(previous) {
+    start = previous
     @unlist(start, address - start)
   }
 
@@ -255,10 +255,9 @@ internal fn Arena.longest_free(edit self) -> Size {
 
 // Returns the start and the end of the free chunk that releasing this one would make.
 internal fn Arena.with_free_neighbors(self, address: Address) -> (Address, Int) {
-  var start = address, end = address + @length(address)
-  if @tag(address) & follows_free_flag != 0 { start -= Size(@load(address - 2 * word_size)) }
+  var end = address + @length(address)
   if @tag(end) & free_flag != 0 { end += @length(end) }
-  (start, end)
+  (@free_chunk_before(address) else address, end)
 }
 
 // Releasing a chunk touches memory in three steps, and each needs addresses from the one before.
@@ -275,9 +274,7 @@ internal fn Arena.prefetch_neighbors(self, address: Address) {
 }
 
 internal fn Arena.prefetch_free_neighbors(self, address: Address) {
-  if @tag(address) & follows_free_flag != 0 {
-    @memory.prefetch(address - Size(@load(address - 2 * word_size)))
-  }
+  if @free_chunk_before(address) is some(previous) { @memory.prefetch(previous) }
 }
 
 // Says whether any number is the address of a chunk that's in use.
@@ -314,6 +311,12 @@ internal fn Arena.store(edit self, at: Int, word: u64) {
 
 fn Arena.tag(self, address: Address) -> u64 { @load(address - word_size) }
 fn Arena.set_tag(edit self, address: Address, tag: u64) { @store(address - word_size, tag) }
+
+// A free chunk ends with its length, which is the word before the next chunk's tag.
+inline fn Arena.free_chunk_before(self, address: Address) -> Address? {
+  if @tag(address) & follows_free_flag == 0 { return none }
+  address - Size(@load(address - 2 * word_size))
+}
 
 fn Arena.set_flags(edit self, address: Address, flags: u64) {
   proved require address % word_size == 0, @memory.size % word_size == 0

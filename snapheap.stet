@@ -185,12 +185,7 @@ pub fn Heap.allocate(edit self, contents: [u8]) -> Block fails Refusal {
   block = @reserve(contents.size)
   spec reserved = @arena
   @contents(block).copy_from(contents)
-  proof {
-    headers.contents_write_is_local(reserved, @arena, block.address)
-    headers.contents_are_in_memory(@arena, block.address)
-    writing_is_sound(@timeline, reserved, @arena, @clock, @held_bytes, block.address)
-  }
-
+  proof writing_is_sound(@timeline, reserved, @arena, @clock, @held_bytes, block.address)
   block
 }
 
@@ -207,12 +202,7 @@ pub fn Heap.allocate_zeroed(edit self, size: Size) -> Block fails Refusal {
   block = @reserve(size)
   spec reserved = @arena
   @contents(block).fill(0)
-  proof {
-    headers.contents_write_is_local(reserved, @arena, block.address)
-    headers.contents_are_in_memory(@arena, block.address)
-    writing_is_sound(@timeline, reserved, @arena, @clock, @held_bytes, block.address)
-  }
-
+  proof writing_is_sound(@timeline, reserved, @arena, @clock, @held_bytes, block.address)
   block
 }
 

@@ -794,20 +794,25 @@ proof fn releasing_is_sound(before: Arena, after: Arena, address: Address, start
   total_follows_one_chunk(before, after, address)
 }
 
-// A free chunk now runs from `start` to the new end, in place of any that ran to the old one.
-spec fn was_extended(before: Arena, after: Arena, start: Int) -> Bool {
+// The free chunk at the end now runs from `start` to the new end, or has gone if that's where it
+// began. Before it, only free chunks' links have changed.
+spec fn was_resized(before: Arena, after: Arena, start: Int) -> Bool {
   end = after.capacity + word_size
-  before.capacity < after.capacity
-    and start == before.start_of_free_end()
+  start == before.start_of_free_end()
+    and start <= end
     and (every other: Int { after.has(other) == before.has(other) })
     and (every other: Int {
       after.span(other) == if other == start { end - start } else { before.span(other) }
     })
-    and writes_only(Arena { ..before, capacity: after.capacity }, after, start, end)
+    and every at in 0..start - word_size {
+      after.word(at) == before.word(at)
+        or before.is_listed(at - next_field)
+        or before.is_listed(at - previous_field)
+    }
 }
 
 proof fn earlier_chunk_is_kept(before: Arena, after: Arena, start: Int, address: Address) {
-  require before.is_sound(), was_extended(before, after, start)
+  require before.is_sound(), was_resized(before, after, start)
   require before.span(address) > 0, address != start
   claim after.is_tagged_truly(address), keeps_chunk(before, after, address)
 
@@ -823,9 +828,13 @@ proof fn earlier_chunk_is_kept(before: Arena, after: Arena, start: Int, address:
 }
 
 proof fn growing_is_sound(before: Arena, after: Arena, start: Address) {
-  require before.is_sound(), was_extended(before, after, start)
+  spec widened = Arena { ..before, capacity: after.capacity }
+
+  require before.is_sound(), was_resized(before, after, start), before.capacity < after.capacity
+  require writes_only(widened, after, start, after.capacity + word_size)
   require after.is_laid_out(), after.has_sound_lists(), after.used_bytes == before.used_bytes
   require after.is_marked_free(start, after.span(start)), after.last_chunk == start
+
   claim after.is_sound()
   claim every other: Address { keeps_chunk(before, after, other) } by {
     if before.has(other) { earlier_chunk_is_kept(before, after, start, other) }
@@ -903,39 +912,8 @@ proof fn cutting_is_sound(before: Arena, opened: Arena, after: Arena, start: Add
   lists_stay_sound(opened, after)
 }
 
-// The free chunk at `start` now runs to the new end, or has gone if that's where it began.
-spec fn was_shortened(before: Arena, after: Arena, start: Int) -> Bool {
-  end = after.capacity + word_size
-  start == before.start_of_free_end()
-    and start <= end
-    and after.capacity < before.capacity
-    and (every other: Int { after.has(other) == before.has(other) })
-    and (every other: Int {
-      after.span(other) == if other == start { end - start } else { before.span(other) }
-    })
-    and every at in 0..start - word_size {
-      after.word(at) == before.word(at)
-        or before.is_listed(at - next_field)
-        or before.is_listed(at - previous_field)
-    }
-}
-
-proof fn remaining_chunk_is_kept(before: Arena, after: Arena, start: Int, address: Address) {
-  require before.is_sound(), was_shortened(before, after, start)
-  require before.span(address) > 0, address != start
-  claim after.is_tagged_truly(address), keeps_chunk(before, after, address)
-
-  next = address + before.span(address)
-  prove next <= start
-  prove after.tag_at(address) == before.tag_at(address)
-  prove next == start or after.tag_at(next) == before.tag_at(next)
-  prove after.length_before(next) == before.length_before(next)
-  prove after.length_before(address) == before.length_before(address)
-  unfold before.is_tagged_truly(address)
-}
-
 proof fn trimming_is_sound(before: Arena, after: Arena, start: Address) {
-  require before.is_sound(), was_shortened(before, after, start)
+  require before.is_sound(), was_resized(before, after, start), after.capacity < before.capacity
   require after.is_laid_out(), after.has_sound_lists(), after.used_bytes == before.used_bytes
   require not says_free(after.tag_at(after.capacity + word_size))
   require if start < after.capacity {
@@ -946,14 +924,14 @@ proof fn trimming_is_sound(before: Arena, after: Arena, start: Address) {
 
   claim after.is_sound()
   claim every other: Address { keeps_chunk(before, after, other) } by {
-    if before.has(other) { remaining_chunk_is_kept(before, after, start, other) }
+    if before.has(other) { earlier_chunk_is_kept(before, after, start, other) }
   }
 
   // Nothing before `start` has changed. If the free chunk has gone, the one before it is the last.
   prove every other: Int {
     if after.span(other) > 0 { after.is_tagged_truly(other) }
   } by {
-    if other != start { remaining_chunk_is_kept(before, after, start, other) }
+    if other != start { earlier_chunk_is_kept(before, after, start, other) }
   }
 
   prove after.knows_free_end()

@@ -137,14 +137,22 @@ internal proof fn contents_write_is_local(before: Arena, after: Arena, block: Ad
   }
 }
 
+// Whether a block's contents are the bytes that follow its header.
+internal spec fn has_contents_in_memory(memory: Arena, block: Address) -> Bool {
+  (start, end) = (block + header_size, block + memory.size_of(block))
+  if start <= end <= memory.bytes().size {
+    view(memory, block).contents == memory.bytes()[start..end]
+  } else {
+    true
+  }
+}
+
 internal proof fn contents_are_in_memory(memory: Arena, block: Address) {
   spec (start, end) = (block + header_size, block + memory.size_of(block))
 
   require memory.is_sound(), memory.has(block)
 
-  claim if start <= end <= memory.bytes().size {
-    view(memory, block).contents == memory.bytes()[start..end]
-  }
+  claim has_contents_in_memory(memory, block)
 
   if start <= end <= memory.bytes().size { arena.bytes_are_in_memory(memory, start, end) }
 }

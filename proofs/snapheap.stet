@@ -21,7 +21,7 @@ proof fn empty_heap_is_sound(row: Timeline, memory: Arena) {
   headers.no_blocks_have_no_bytes(memory)
 }
 
-// Whatever is written in a live block, the heap stays sound.
+// Whatever is written in a live block, the heap stays sound, and the block has those contents.
 proof fn writing_is_sound(
   row: Timeline,
   before: Arena,
@@ -36,8 +36,10 @@ proof fn writing_is_sound(
 
   claim is_sound(row, after, clock, held_bytes),
     headers.changes_only_contents(before, after, address)
+  claim headers.has_contents_in_memory(after, address)
 
   headers.contents_write_is_local(before, after, address)
+  headers.contents_are_in_memory(after, address)
   timeline.live_change_is_sound(row, before, after, address)
   headers.live_bytes_stay(before, after)
 }

@@ -50,7 +50,7 @@ internal type Arena {
   stocked_classes: ClassSet,
   // The listed chunks that a search has come across. Lists only grow at the front, so each list
   // ends with those that are in here.
-  searched: FitIndex,
+  index: FitIndex,
   // A bit for each granule where a chunk in use starts. This is kept outside `memory`, because a
   // body can hold any bytes, including ones that look like a tag.
   starts: List<u64> = [],
@@ -75,7 +75,7 @@ internal fn Arena.new(capacity: Size) -> Arena {
     reservation: Reservation.new(capacity / granule * granule),
     free_lists: List.filled(class_of(capacity) + 1, no_address),
     stocked_classes: ClassSet.new(),
-    searched: FitIndex.new(),
+    index: FitIndex.new(),
   }
 
   // A list that's reserved and then grown gets huge pages, and one that starts as zeros doesn't.
@@ -154,7 +154,7 @@ internal fn Arena.trim(edit self, floor: Size) -> Trimmed? {
 fn Arena.move(edit self) {
   proved require @is_sound(), @starts.size <= starts_size(@capacity)
   claim @is_sound()
-  claim identical(self, Arena { ..old self, free_lists: @free_lists, searched: @searched })
+  claim identical(self, Arena { ..old self, free_lists: @free_lists, index: @index })
 
   (@memory, @starts, @free_lists) = (
     with_exact_room(@memory, @capacity + word_size),
@@ -162,7 +162,7 @@ fn Arena.move(edit self) {
     with_exact_room(@free_lists, class_of(@capacity) + 1),
   )
 
-  @searched = FitIndex.new()  // A search adds the chunks again, and finds the same one.
+  @index = FitIndex.new()  // A search adds the chunks again, and finds the same one.
   proof moving_is_sound(old self, self)
 }
 
@@ -180,7 +180,7 @@ internal inline fn Arena.allocate(edit self, body_size: Int) -> Address? {
   }
 
   claim every other: Address { other == result or keeps_chunk(old self, self, other) }
-  claim answers_by_survey(old self, room_for(body_size), result is not none)
+  claim answers_by_index(old self, room_for(body_size), result is not none)
 
   length = chunk_length(body_size)
   address = if @stocked_classes.first_exact_from(length / granule) is some(class) {
@@ -247,7 +247,7 @@ internal fn Arena.longest_free(edit self) -> Size {
   }
 
   @index_list(class)
-  longest = @searched.longest() else panic("a stocked class has a chunk")
+  longest = @index.longest() else panic("a stocked class has a chunk")
   if class_of(longest) != class { panic("the longest chunk is in the highest stocked class") }
   proof index_has_longest(self, class, longest)
   longest
@@ -399,7 +399,7 @@ inline fn Arena.cut_from_short_chunk(edit self, class: SizeClass, length: Size) 
 fn Arena.cut_from_long_chunk(edit self, length: Int) -> Address? {
   proved require @is_sound(), length >= shortest_listed and length % granule == 0
   claim every other: Int { @has(other) == (old self).has(other) }
-  claim answers_by_survey(old self, length, result is not none)
+  claim answers_by_index(old self, length, result is not none)
   claim if result is some(found) {
     was_cut(old self, self, found, length)
   } else {
@@ -424,7 +424,7 @@ fn Arena.cut_from_long_chunk(edit self, length: Int) -> Address? {
 // full, so the search goes through an index, and no chunk is walked past twice.
 inline fn Arena.take_long_chunk(edit self, length: Size) -> Address? {
   proved require @is_sound(), length % granule == 0
-  claim answers_by_survey(old self, length, result is not none)
+  claim answers_by_index(old self, length, result is not none)
   claim if result is some(found) {
     was_taken(old self, self, found) and (old self).span(found) >= length
   } else {
@@ -443,7 +443,7 @@ inline fn Arena.take_long_chunk(edit self, length: Size) -> Address? {
 
   if first == no_address { return none }
   @index_list(class)
-  address = try @searched.latest_from(length)
+  address = try @index.latest_from(length)
   @unlist(address, @length(address))
   address
 }
@@ -452,22 +452,22 @@ inline fn Arena.take_long_chunk(edit self, length: Size) -> Address? {
 fn Arena.index_list(edit self, class: SizeClass) {
   proved require @is_sound(), class >= exact_classes
   claim @is_sound(), only_indexes(old self, self)
-  claim @head(class) == no_address or @searched.length_of(@head(class)) is not none
-  claim if (old @searched).length_of(@head(class)) is not none { identical(self, old self) }
+  claim @head(class) == no_address or @index.length_of(@head(class)) is not none
+  claim if (old @index).length_of(@head(class)) is not none { identical(self, old self) }
 
   proof tags_have_lengths(self)
   var gained = List<Address>(), address = @free_lists[class]
-  while address != no_address and not @searched.has(address) {
+  while address != no_address and not @index.has(address) {
     invariant address == no_address or (@is_listed(address) and @class_at(address) == class)
     invariant every each in gained { @is_listed(each) and @class_at(each) == class }
     invariant (gained.first() else address) == @head(class)
-    invariant gained.is_empty() or @searched.length_of(@head(class)) is none
+    invariant gained.is_empty() or @index.length_of(@head(class)) is none
 
     gained.push(address)
     address = Address(@load(address + next_field))
   }
 
-  for each in reverse gained { @searched.add(each, @length(each)) }
+  for each in reverse gained { @index.add(each, @length(each)) }
   proof indexing_is_sound(old self, self)
 }
 
@@ -542,7 +542,7 @@ inline fn Arena.pop(edit self, class: SizeClass) -> Address {
 
   address = @free_lists[class]
   @lengths = proof_only(@lengths.without(address))
-  if class >= exact_classes { @searched.remove(address) }
+  if class >= exact_classes { @index.remove(address) }
   next = Address(@load(address + next_field))
   @free_lists[class] = next
   if next == no_address { @stocked_classes.remove(class) } else { @memory.prefetch(next) }
@@ -569,7 +569,7 @@ inline fn Arena.unlist(edit self, address: Address, length: Size) {
     return
   }
 
-  if class >= exact_classes { @searched.remove(address) }
+  if class >= exact_classes { @index.remove(address) }
   next = Address(@load(address + next_field))
   previous = Address(@load(address + previous_field))
   if next != no_address { @store(next + previous_field, u64(previous)) }

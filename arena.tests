@@ -39,7 +39,7 @@ fn Arena.audit(self) -> List<Size> {
     while chunk != no_address {
       expect unseen.swap_remove(chunk) and class_of(@length(chunk)) == class
       expect previous == no_address or @load(chunk + previous_field) == u64(previous)
-      expect @searched.has(chunk) or not @searched.has(previous)
+      expect @index.has(chunk) or not @index.has(previous)
       (previous, chunk) = (chunk, Address(@load(chunk + next_field)))
     }
   }

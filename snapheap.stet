@@ -123,7 +123,7 @@ pub fn Heap.grow(edit self, capacity: Size) fails Refusal {
   claim succeeds == (gained >= 0)
   claim if gained <= 0 { identical(self, old self) }
   claim if succeeds { @free_bytes() == (old self).free_bytes() + gained }
-  claim keeps_records(old self, self)
+  claim keeps_blocks_snapshots_and_records(old self, self)
 
   rounded = capacity - capacity % granule
   if rounded < @arena.capacity { fail :would_shrink }
@@ -142,7 +142,7 @@ pub fn Heap.trim(edit self, floor: Size) -> ignorable Size {
   claim @capacity() == (old self).capacity() - result
   claim @free_bytes() == (old self).free_bytes() - result
   claim if result == 0 { identical(self, old self) }
-  claim keeps_all(old self, self)
+  claim keeps_blocks_and_snapshots(old self, self)
 
   // The capacity is the least that has room for the floor and for every block.
   claim @capacity() >= least, every block: Block { @end_of(block) <= @capacity() }
@@ -182,10 +182,10 @@ pub fn Heap.allocate(edit self, contents: [u8]) -> Block fails Refusal {
     @free_bytes() == (old self).free_bytes() - footprint(contents.size)
   }
 
-  block = @reserve(contents.size)
-  spec reserved = @arena
+  block = @make_block(contents.size)
+  spec unfilled = @arena
   @contents(block).copy_from(contents)
-  proof writing_is_sound(@timeline, reserved, @arena, @clock, @held_bytes, block.address)
+  proof writing_is_sound(@timeline, unfilled, @arena, @clock, @held_bytes, block.address)
   block
 }
 
@@ -199,10 +199,10 @@ pub fn Heap.allocate_zeroed(edit self, size: Size) -> Block fails Refusal {
 
   claim if succeeds { @free_bytes() == (old self).free_bytes() - footprint(size) }
 
-  block = @reserve(size)
-  spec reserved = @arena
+  block = @make_block(size)
+  spec unfilled = @arena
   @contents(block).fill(0)
-  proof writing_is_sound(@timeline, reserved, @arena, @clock, @held_bytes, block.address)
+  proof writing_is_sound(@timeline, unfilled, @arena, @clock, @held_bytes, block.address)
   block
 }
 
@@ -443,7 +443,7 @@ fn tick(edit clock: Stamp) -> Stamp {
 }
 
 // Makes a block whose contents are whatever was in that memory before.
-fn Heap.reserve(edit self, size: Size) -> Block fails Refusal {
+fn Heap.make_block(edit self, size: Size) -> Block fails Refusal {
   claim if (old self).known_fit(size) is some(fits) { succeeds == fits }
   claim if fails { changes_nothing(old self, self) }
   claim if succeeds {

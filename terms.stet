@@ -45,7 +45,7 @@ pub spec fn keeps(before: Heap, after: Heap, block: Block) -> Bool {
 
 // Whether every block and every snapshot is the same. If there's no snapshot, the spare room for
 // their records may differ.
-pub spec fn keeps_all(before: Heap, after: Heap) -> Bool {
+pub spec fn keeps_blocks_and_snapshots(before: Heap, after: Heap) -> Bool {
   (identical(after.timeline, before.timeline) or every snapshot: Snapshot {
     not before.has_snapshot(snapshot) and not after.has_snapshot(snapshot)
   })
@@ -53,19 +53,20 @@ pub spec fn keeps_all(before: Heap, after: Heap) -> Bool {
     and every block: Block { keeps(before, after, block) }
 }
 
-// Whether that room is the same too.
-pub spec fn keeps_records(before: Heap, after: Heap) -> Bool {
-  keeps_all(before, after) and identical(after.timeline, before.timeline)
+// Whether the spare room for records is the same too.
+pub spec fn keeps_blocks_snapshots_and_records(before: Heap, after: Heap) -> Bool {
+  keeps_blocks_and_snapshots(before, after) and identical(after.timeline, before.timeline)
 }
 
 // Whether the heap is the same, but for an index of its free stretches that a search may add to.
 pub spec fn changes_nothing(before: Heap, after: Heap) -> Bool {
-  keeps_records(before, after) and arena.only_indexes(before.arena, after.arena)
+  keeps_blocks_snapshots_and_records(before, after)
+    and arena.only_indexes(before.arena, after.arena)
 }
 
 // Whether a size fits, if the index of free stretches is as complete as a question leaves it.
 pub spec fn Heap.known_fit(self, size: Size) -> Bool? {
-  if not @arena.is_surveyed() { return none }
+  if not @arena.has_current_index() { return none }
   @arena.has_room_at_hand(arena.room_for(header_size + size))
 }
 

@@ -41,7 +41,7 @@ internal spec fn writes_within(before: Arena, after: Arena, start: Int, end: Int
 
 // Whether nothing has changed but the index that speeds up a search.
 internal spec fn only_indexes(before: Arena, after: Arena) -> Bool {
-  identical(after, Arena { ..before, searched: after.searched })
+  identical(after, Arena { ..before, index: after.index })
 }
 
 internal spec fn Arena.bytes(self) -> List<u8> { @memory }
@@ -246,7 +246,7 @@ spec fn Arena.is_linked_backward(self, address: Int) -> Bool {
 
 spec fn Arena.has_sound_index(self) -> Bool {
   every address: Address {
-    if @searched.length_of(address) is some(length) {
+    if @index.length_of(address) is some(length) {
       @is_listed(address) and @span(address) == length and @class_at(address) >= exact_classes
     }
   }
@@ -267,7 +267,7 @@ spec fn Arena.has_sound_lists(self) -> Bool {
 spec fn Arena.is_at_hand(self, address: Address) -> Bool {
   @is_listed(address)
     and @stocked_classes.has(@class_at(address))
-    and (address == @head(@class_at(address)) or @searched.length_of(address) is not none)
+    and (address == @head(@class_at(address)) or @index.length_of(address) is not none)
 }
 
 internal spec fn Arena.has_room_at_hand(self, length: Int) -> Bool {
@@ -276,12 +276,12 @@ internal spec fn Arena.has_room_at_hand(self, length: Int) -> Bool {
 }
 
 // Whether a search would find nothing to add to the index. It only ever looks at the highest class.
-internal spec fn Arena.is_surveyed(self) -> Bool {
+internal spec fn Arena.has_current_index(self) -> Bool {
   opaque
   every class: SizeClass {
     if class >= exact_classes and @is_highest(class) {
-      @searched.length_of(@head(class)) is not none and every address: Address {
-        @searched.length_of(address) is none or @class_at(address) <= class
+      @index.length_of(@head(class)) is not none and every address: Address {
+        @index.length_of(address) is none or @class_at(address) <= class
       }
     }
   }
@@ -293,14 +293,14 @@ spec fn Arena.is_highest(self, class: SizeClass) -> Bool {
   }
 }
 
-// Whether a request was accepted just if a chunk at hand had room, given a survey.
-internal spec fn answers_by_survey(before: Arena, length: Int, is_accepted: Bool) -> Bool {
-  not before.is_surveyed() or is_accepted == before.has_room_at_hand(length)
+// Whether a request was accepted just if a chunk at hand had room, given a current index.
+internal spec fn answers_by_index(before: Arena, length: Int, is_accepted: Bool) -> Bool {
+  not before.has_current_index() or is_accepted == before.has_room_at_hand(length)
 }
 
-// Whether a survey has been made, and found this to be the longest chunk at hand, or 0 for none.
+// Whether the index is current, and this is the longest chunk at hand, or 0 for none.
 internal spec fn Arena.has_longest(self, longest: Int) -> Bool {
-  @is_surveyed() and longest % granule == 0 and every length: Int {
+  @has_current_index() and longest % granule == 0 and every length: Int {
     if length > 0 { @has_room_at_hand(length) == (length <= longest) }
   }
 }
@@ -427,8 +427,7 @@ proof fn tags_have_lengths(arena: Arena) {
 }
 
 proof fn lists_stay_sound(before: Arena, after: Arena) {
-  require before.has_sound_lists(),
-    identical(after.searched, before.searched) or after.has_sound_index()
+  require before.has_sound_lists(), identical(after.index, before.index) or after.has_sound_index()
   require every class: SizeClass { after.head(class) == before.head(class) }
   require identical(after.stocked_classes, before.stocked_classes)
   require every address: Int { after.is_listed(address) == before.is_listed(address) }
@@ -473,7 +472,7 @@ proof fn pushing_is_sound(before: Arena, after: Arena, address: Address, class: 
     after.class_at(address) == class
   require every other: Int { other == address or after.span(other) == before.span(other) }
   require after.starts == before.starts, after.next_free(address) == next
-  require identical(after.searched, before.searched)
+  require identical(after.index, before.index)
   require every other: SizeClass {
     after.head(other) == if other == class { address } else { before.head(other) }
   }
@@ -699,7 +698,7 @@ proof fn allocating_is_sound(
   require after.capacity == cut.capacity,
     after.free_lists == cut.free_lists,
     identical(after.stocked_classes, cut.stocked_classes)
-  require identical(after.searched, cut.searched), after.last_chunk == cut.last_chunk
+  require identical(after.index, cut.index), after.last_chunk == cut.last_chunk
   require after.memory.size == cut.memory.size, after.used_bytes == before.used_bytes + length
   require room_for(after.size_of(address)) == length, length >= shortest_listed
   require not says_free(after.tag_at(address)), not says_follows_free(after.tag_at(address))
@@ -731,7 +730,7 @@ proof fn opening_is_sound(before: Arena, after: Arena, address: Address) {
   }
 
   require after.memory == before.memory, after.capacity == before.capacity
-  require identical(after.searched, before.searched)
+  require identical(after.index, before.index)
   require after.free_lists == before.free_lists,
     identical(after.stocked_classes, before.stocked_classes)
 
@@ -898,7 +897,7 @@ proof fn cutting_is_sound(before: Arena, opened: Arena, after: Arena, start: Add
   require every at: Int { at >= after.capacity or after.word(at) == opened.word(at) }
   require identical(after.lengths, opened.lengths), after.free_lists == opened.free_lists
   require identical(after.stocked_classes, opened.stocked_classes)
-  require identical(after.searched, opened.searched)
+  require identical(after.index, opened.index)
   claim after.is_laid_out(), after.has_sound_lists()
   claim every other: Int { after.has(other) == before.has(other) }
   claim every other: Int { after.span(other) == 0 or other + after.span(other) <= start }
@@ -944,11 +943,7 @@ proof fn trimming_is_sound(before: Arena, after: Arena, start: Address) {
 // No free chunk is longer than the capacity, so the lists of the classes above that are empty.
 proof fn moving_is_sound(before: Arena, after: Arena) {
   require before.is_sound(), after.has_sound_index()
-  require identical(after, Arena {
-    ..before,
-    free_lists: after.free_lists,
-    searched: after.searched,
-  })
+  require identical(after, Arena { ..before, free_lists: after.free_lists, index: after.index })
 
   require after.free_lists
     == before.free_lists[..min(class_of(before.capacity) + 1, before.free_lists.size)]
@@ -1044,7 +1039,7 @@ proof fn search_finds_room(arena: Arena, length: Size) {
   spec first = arena.head(class)
   spec has_higher = any higher: SizeClass { arena.stocked_classes.has(higher) and higher > class }
   spec is_indexed = any address: Address {
-    arena.searched.length_of(address) is some(room) and room >= length
+    arena.index.length_of(address) is some(room) and room >= length
   }
 
   require arena.is_sound(), length % granule == 0
@@ -1054,9 +1049,8 @@ proof fn search_finds_room(arena: Arena, length: Size) {
   } else if first == no_address {
     not arena.has_room_at_hand(length)
   } else {
-    not arena.is_surveyed()
-      or (arena.searched.length_of(first) is not none
-        and arena.has_room_at_hand(length) == is_indexed)
+    not arena.has_current_index()
+      or (arena.index.length_of(first) is not none and arena.has_room_at_hand(length) == is_indexed)
   }
 
   prove every address: Address {
@@ -1087,16 +1081,16 @@ proof fn exact_class_is_longest(arena: Arena, class: SizeClass) {
 
 proof fn index_has_longest(arena: Arena, class: SizeClass, longest: Size) {
   require arena.is_sound(), arena.is_highest(class), class_of(longest) == class
-  require arena.searched.length_of(arena.head(class)) is not none
-  require any address: Address { arena.searched.length_of(address) == longest }
+  require arena.index.length_of(arena.head(class)) is not none
+  require any address: Address { arena.index.length_of(address) == longest }
   require every address: Address {
-    if arena.searched.length_of(address) is some(length) { length <= longest }
+    if arena.index.length_of(address) is some(length) { length <= longest }
   }
 
   claim arena.has_longest(longest)
 
   prove every address: Address {
-    if arena.is_at_hand(address) or arena.searched.length_of(address) is not none {
+    if arena.is_at_hand(address) or arena.index.length_of(address) is not none {
       arena.span(address) <= longest and arena.class_at(address) <= class
     }
   } by {

@@ -185,17 +185,18 @@ internal proof fn live_bytes_stay(before: Arena, after: Arena) {
   claim live_bytes(after) == live_bytes(before)
 }
 
-internal proof fn new_room_has_no_live_bytes(before: Arena, after: Arena) {
-  require before.is_sound(), before.capacity <= after.capacity
-  require every block: Address { view(after, block) == view(before, block) }
-  claim live_bytes(after) == live_bytes(before)
+// If two arenas have the same blocks, none lies in the room that only the larger has.
+internal proof fn extra_room_has_no_live_bytes(smaller: Arena, larger: Arena) {
+  require smaller.is_sound(), smaller.capacity <= larger.capacity
+  require every block: Address { view(larger, block) == view(smaller, block) }
+  claim live_bytes(larger) == live_bytes(smaller)
 
-  prove every at in before.capacity..after.capacity { live_length(after, at) == 0 }
+  prove every at in smaller.capacity..larger.capacity { live_length(larger, at) == 0 }
 
   sum_same(
-    range_list(0, before.capacity),
-    at => live_length(before, at),
-    at => live_length(after, at),
+    range_list(0, smaller.capacity),
+    at => live_length(smaller, at),
+    at => live_length(larger, at),
   )
 }
 

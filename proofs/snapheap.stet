@@ -77,10 +77,12 @@ proof fn resizing_is_sound(
   }
 
   timeline.live_change_is_sound(row, before, after, arena.no_address)
+
+  // The lemma takes the smaller arena first, and for a trim that's the later one.
   if after.capacity >= before.capacity {
-    headers.new_room_has_no_live_bytes(before, after)
+    headers.extra_room_has_no_live_bytes(smaller: before, larger: after)
   } else {
-    headers.new_room_has_no_live_bytes(after, before)
+    headers.extra_room_has_no_live_bytes(smaller: after, larger: before)
   }
 }
 

@@ -3,7 +3,7 @@
 import random
 import snapheap { Heap, Snapshot }
 import ./checks { check, check_time }
-import ./setups { hold_one_block }
+import /tests/holding { hold_one_block }
 
 fn plan_among_a_million_blocks() {
   var heap = Heap.new(64_640_000)

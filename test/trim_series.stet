@@ -1,7 +1,7 @@
 // Trims heaps of full size by small steps.
 import snapheap { Heap }
 import ./checks { check, check_time }
-import ./setups { Importer }
+import ./importer { Importer }
 
 fn time_trims_of_an_import(count: Size, size: Size, cutting_trims: Int, limit: Duration) {
   var importer = Importer.new()

@@ -1,7 +1,7 @@
 // Trims heaps of full size, and watches the program's real memory where the system reports it.
 import snapheap { Heap }
 import ./checks { check, check_memory, check_time, mebibyte }
-import ./setups { Importer }
+import ./importer { Importer }
 
 // It's done more than once, since the runtime may start to keep large allocations that come and go.
 fn trim_after_imports() {

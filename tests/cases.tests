@@ -1,7 +1,7 @@
 // Worked examples that each go through several of the heap's jobs. A block of 32 bytes takes 64.
 import arrays
 import snapheap { Block, Heap, Refusal }
-import /test/setups { hold_one_block }
+import ./holding { hold_one_block }
 import ./helpers { add, contents }
 
 test "each refusal shows as a sentence" {

@@ -3,7 +3,7 @@
 import random
 import snapheap { Block, Heap, Refusal, Snapshot, footprint }
 import tasks
-import /test/setups { hold_one_block }
+import ./holding { hold_one_block }
 
 const count = 4000
 

@@ -2,7 +2,8 @@
 import random
 import snapheap { Heap, Snapshot }
 import /test/checks { check, check_memory, mebibyte }
-import /test/setups { Importer, hold_one_block }
+import /test/importer { Importer }
+import ./holding { hold_one_block }
 
 fn hold_and_drop(edit heap: Heap, snapshots: Int) {
   first = hold_one_block(edit heap)

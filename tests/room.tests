@@ -1,6 +1,6 @@
 // Worked examples of a writer who meets a full heap. A block of 32 bytes takes 64.
 import snapheap { Block, Heap, Snapshot, footprint }
-import /test/setups { hold_one_block }
+import ./holding { hold_one_block }
 import ./helpers { add }
 
 // Makes a heap of 384 hold | A | B | C | D | E | F |. S1 holds A and C, and S2 holds D and E.

@@ -1,14 +1,6 @@
-// The heaps that several tests and scripts set up.
-import snapheap { Block, Heap, Snapshot }
+// The import that several scripts load, free and trim.
+import snapheap { Block, Heap }
 import ./checks { check }
-
-// Makes a block that only a new snapshot holds, and returns that snapshot.
-pub fn hold_one_block(edit heap: Heap, size: Size = 32) -> Snapshot {
-  block = heap.allocate_zeroed(size)
-  reader = heap.snapshot()
-  heap.free(block)
-  reader
-}
 
 const floor = 1_048_576
 const lasting_contents = [u8('A'); 32]

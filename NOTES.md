@@ -25,8 +25,8 @@
     answer. If no snapshot remains, a trim that gives memory back also gives back the spare room for
     records, both of snapshots and of free stretches.
 11. No drop or question walks the live blocks, and no question takes time for each pair of a held
-    block and a snapshot. A plan that names a few snapshots doesn't take time for all the blocks that
-    only a far longer range would release, though it may take a step for each snapshot.
+    block and a snapshot. A plan that names a few snapshots doesn't take time for all the blocks
+    that only a far longer range would release, though it may take a step for each snapshot.
 12. A heap that's nearly full doesn't search the same free stretches again and again. The largest
     size is cheap enough to ask before every allocation, even in a heap full of holes.
 13. Growing by small steps doesn't copy the heap at each step, even with trims between them. A whole

@@ -241,26 +241,26 @@ shows each exception without the package, in the cases that are named in parenth
    were each trimmed by half gave the system almost nothing (`halved`).
 
    To clear that out, call `reserve_exact` on a `List<u8>` for as many bytes as the program has ever
-   had, and at least 33 MiB, and then discard it. A heap that has had 33 MiB does the like itself,
+   had, and at least 33 MiB, and then discard it. A heap that has had 33 MiB does much the same,
    so its trims reserve 33 MiB more for a moment. That isn't real memory, but it counts toward any
    cap that's set on the program's memory.
 
-2. **With huge pages, real memory can rise again around buffers that stay.** Any buffer of over 2
-   KiB that lies among the memory given back may come to take 2 MiB, as Linux fills in the huge page
-   around it, at about 95 MiB a minute. The buffer may be one of yours (`between`), or what remains
-   of a heap or of its records (`scattered`). So many heaps of under 32 MiB may, at worst, take
-   again all that they had. Heaps that are trimmed to under 2 KiB, with no snapshot, mostly stay
-   down: 1,000 of them fell from 1 GiB to 5 MiB, and had 8 MiB two minutes later. Trimmed in a
-   random order, they fell to 31 MiB, and could reach 72 MiB.
+2. **With huge pages, real memory can rise again around buffers that stay.** Any buffer of over
+   2 KiB that lies among the memory given back may come to take 2 MiB, as Linux fills in the huge
+   page around it, at about 95 MiB a minute. The buffer may be one of yours (`between`), or what
+   remains of a heap or of its records (`scattered`). A program with many heaps of under 32 MiB may,
+   at worst, take again all that they had. Heaps that are trimmed to under 2 KiB, with no snapshot,
+   mostly stay down: 1,000 of them fell from 1 GiB to 5 MiB, and had 8 MiB two minutes later.
+   Trimmed in a random order, they fell to 31 MiB, and could reach 72 MiB.
 
    To avoid that, use fewer and larger heaps, or turn off transparent huge pages.
 
 3. **With huge pages, it can also rise again if over a million blocks were held at once,** whatever
    the heap's capacity. A snapshot's records have a small buffer if its held blocks are in 2 to 64
-   *pieces*, where a piece is up to eight blocks of about the same age. Past the program's first 32
-   MB of small buffers, Linux fills in again the memory that they had (`short`). That's up to about
-   32 bytes for each block that was held at once. Four million blocks, held 50 to a snapshot, left 4
-   MiB after a trim, and 108 MiB in the end.
+   *pieces*, where a piece is up to eight blocks of about the same age. Past the program's first
+   32 MB of small buffers, Linux fills in again the memory that they had (`short`). That's up to
+   about 32 bytes for each block that was held at once. Four million blocks, held 50 to a snapshot,
+   left 4 MiB after a trim, and 108 MiB in the end.
 
    To avoid that, drop snapshots soon enough to hold under a million blocks, or turn off transparent
    huge pages.

@@ -124,7 +124,6 @@ internal fn Arena.trim(edit self, floor: Size) -> Trimmed? {
 
   claim @capacity >= min(floor, old @capacity), @capacity <= floor or @ends_in_use()
 
-  proof tags_have_lengths(self)
   start = @free_end()
   proof free_end_follows_chunk(self, start)
   capacity = max(start - word_size, floor)

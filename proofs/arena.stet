@@ -820,7 +820,6 @@ proof fn earlier_chunk_is_kept(before: Arena, after: Arena, start: Int, address:
   prove after.tag_at(address) == before.tag_at(address)
   prove next == start or after.tag_at(next) == before.tag_at(next)
   prove after.length_before(next) == before.length_before(next)
-  prove after.length_before(address) == before.length_before(address)
 
   // This spares an importer a long search.
   unfold before.is_tagged_truly(address)
@@ -847,8 +846,6 @@ proof fn growing_is_sound(before: Arena, after: Arena, start: Address) {
   } by {
     if other != start { earlier_chunk_is_kept(before, after, start, other) }
   }
-
-  prove after.has_true_tags()
 
   sum_same(range_list(0, before.capacity), at => before.used_at(at), at => after.used_at(at))
   prove range_list(before.capacity, after.capacity).sum(at => after.used_at(at)) == 0
@@ -901,10 +898,6 @@ proof fn cutting_is_sound(before: Arena, opened: Arena, after: Arena, start: Add
   claim after.is_laid_out(), after.has_sound_lists()
   claim every other: Int { after.has(other) == before.has(other) }
   claim every other: Int { after.span(other) == 0 or other + after.span(other) <= start }
-
-  prove every other: Int {
-    opened.span(other) == 0 or other + opened.span(other) <= start
-  }
 
   prove every other: Int { after.has(other) == opened.has(other) }
 

@@ -400,6 +400,7 @@ proof fn filing_is_sound(before: Timeline, after: Timeline, was: Arena, cut: Are
     }
   }
 
+  // The newest snapshot's list has gained the batch, and the others are as they were.
   prove after.has_sound_list(last, now)
 
   prove every at in 0..last { after.has_sound_list(at, now) } by {

@@ -44,6 +44,7 @@ proof fn writing_is_sound(
   headers.live_bytes_stay(before, after)
 }
 
+// A search only adds to the arena's index, which no block or snapshot depends on.
 proof fn indexing_is_sound(
   row: Timeline,
   before: Arena,

@@ -1,5 +1,4 @@
 // Worked examples that each go through several of the heap's jobs. A block of 32 bytes takes 64.
-import arrays
 import snapheap { Block, Heap, Refusal }
 import ./holding { hold_one_block }
 import ./helpers { add, contents }
@@ -109,8 +108,8 @@ test "a plan weighs blocks that one snapshot sees against those that five or a h
   for _ in 0..100 { readers.push(heap.snapshot()) }
   for block in many { heap.free(block) }
 
-  [s1, s2, s5, s6, s9, s10, s11, s109, s110] =
-    arrays.map([1, 2, 5, 6, 9, 10, 11, 109, 110], number => readers[number - 1])
+  [s1, s2, _, _, s5, s6, _, _, s9, s10, s11, ..] = readers else panic("there are 110 readers")
+  (s109, s110) = (readers[108], readers[109])
   expect heap.plan(224) == :drop(s6, s9)
   expect heap.plan(288) == :drop(s1, s5) and heap.plan(288, limit: (s2, s110)) == :drop(s6, s10)
   expect heap.plan(289) == :drop(s11, s110) and heap.plan(289, limit: (s1, s109)) == :no_drop_helps
